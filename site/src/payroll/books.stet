@@ -1,0 +1,42 @@
+// What the specialist starts with: a year of pay stubs, and the draft statements to check.
+import json { Json }
+import time { Date }
+import ./money { Usd }
+
+// One earning, deduction or tax on a stub. A deduction's amount is positive, as a stub prints it.
+pub data Line { code: Text, amount: Usd }
+
+// Printed numbers can repeat or be blank, so a check is known by its `id`.
+pub data Check {
+  id: Int,
+  number: Text,
+  worked_through: Date,
+  paid_on: Date,
+  is_void: Bool = false,
+  lines: List<Line>,
+}
+
+// `draft` has the draft statement's figures by box id, and is empty if there's no statement.
+pub data Employee { id: Text, name: Text, checks: List<Check>, draft: Map<Text, Usd> }
+
+// The id is the number on the form, such as "1" or "12D".
+pub data Box { id: Text, title: Text }
+
+pub data Books {
+  company: Text,
+  year: Int,
+  codes: List<Text>,
+  boxes: List<Box>,
+  employees: List<Employee>,
+}
+
+pub Books is Json
+
+// Wages belong to the year in which they're paid, whenever the work was done.
+pub fn Check.belongs_in(self, year: Int) -> Bool { not @is_void and @paid_on.year == year }
+
+pub fn Check.amount_of(self, code: Str) -> Usd {
+  @lines.sum(line => if line.code == code { line.amount } else { 0 })
+}
+
+pub fn Employee.drafted(self, box: Str) -> Usd { @draft.get(box) else 0 }
