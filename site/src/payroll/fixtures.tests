@@ -1,8 +1,9 @@
 // Short ways to write books in tests. The tax year is always 2026.
 import time { Date }
-import ./books { Check, Line }
+import ./basis { Basis }
+import ./books { Books, Box, Check, Employee, Line }
 import ./money { Usd }
-import ./rules { Rule }
+import ./rules { Rule, Rules }
 
 pub fn day(text: Str) -> Date { Date.parse(text) else panic("that isn't a date") }
 
@@ -26,4 +27,24 @@ pub fn stub(
 
 pub fn wages_rule() -> Rule {
   Rule { feeds: Map.of_pairs([("Pay", :add), ("Life", :add), ("401k", :subtract)]) }
+}
+
+// Box 1 is wages after the 401(k), and box 3 is wages before it, up to a cap of 5,000.
+pub fn plain_basis() -> Basis {
+  capped = Rule { feeds: Map.of_pairs([("Pay", :add), ("Life", :add)]), cap: 5000 }
+  Basis { rules: Rules { boxes: Map.of_pairs([("1", wages_rule()), ("3", capped)]) } }
+}
+
+pub fn person(name: Str, checks: List<Check>, box_1: Usd, box_3: Usd) -> Employee {
+  Employee { id: name, name, checks, draft: Map.of_pairs([("1", box_1), ("3", box_3)]) }
+}
+
+pub fn company(employees: List<Employee>) -> Books {
+  Books {
+    company: "Tiny Co",
+    year: 2026,
+    codes: ["Pay", "Life", "401k"],
+    boxes: [Box { id: "1", title: "Wages" }, Box { id: "3", title: "Capped wages" }],
+    employees,
+  }
 }

@@ -1,0 +1,90 @@
+// The basis on which a draft is judged: the rules in force, and the draft's known faults.
+//
+// The two are kept apart. What a box should say comes from the rules alone, so no fault that's
+// accepted can ever leak into a corrected figure.
+import ./books { Check, Employee }
+import ./money { Usd }
+import ./rules { Cap, Feed, Rule, Rules }
+
+// How often a draft counted a check.
+pub table Count | times: Int {
+  left_out      | 0
+  once          | 1
+  twice         | 2
+}
+
+pub type RuleChange = feed(box: Text, code: Text, feed: Feed) | cap(box: Text, cap: Cap?)
+
+// One way in which a draft can depart from the rules. Each sets something to a value, so making
+// the same change twice is no different from making it once.
+pub type Change =
+  | for_all(RuleChange)
+  | for_one(employee: Text, change: RuleChange)
+  | recount(employee: Text, check: Int, count: Count)
+  | slip(employee: Text, box: Text, excess: Usd)
+
+pub data Basis { rules: Rules, faults: List<Change> = [] }
+
+pub fn RuleChange.box(self) -> Str {
+  match self {
+    :feed(box, _, _) | :cap(box, _) => box
+  }
+}
+
+pub fn RuleChange.apply_to(self, edit rule: Rule) {
+  match self {
+    :feed(_, code, feed) => rule.feeds[code] = feed
+    :cap(_, cap) => rule.cap = cap
+  }
+}
+
+// Whether the change has any bearing on this employee's box.
+pub fn Change.concerns(self, employee: Str, box: Str) -> Bool {
+  match self {
+    :for_all(change) => change.box() == box
+    :for_one(id, change) => id == employee and change.box() == box
+    :recount(id, _, _) => id == employee
+    :slip(id, slipped, _) => id == employee and slipped == box
+  }
+}
+
+pub fn Basis.with_faults(self, more: [Change]) -> Basis {
+  Basis { rules: @rules, faults: @faults + more }
+}
+
+pub fn Basis.change_rule(edit self, change: RuleChange) {
+  change.apply_to(edit @rules.boxes.get_or_insert(change.box(), Rule {}))
+}
+
+// How the draft worked out one employee's box, as far as is known.
+pub data Method { rule: Rule, counts: Map<Int, Count> = Map(), excess: Usd = 0 }
+
+pub fn Basis.method(self, employee: Str, box: Str) -> Method {
+  claim if @faults.is_empty() { identical(result, Method { rule: @rules.for_box(box) }) }
+
+  method_of(@rules.for_box(box), @faults.filter(fault => fault.concerns(employee, box)))
+}
+
+fn method_of(take rule: Rule, faults: [Change]) -> Method {
+  var method = Method { rule }
+  for fault in faults {
+    match fault {
+      :for_all(change) | :for_one(_, change) => change.apply_to(edit method.rule)
+      :recount(_, check, count) => method.counts[check] = count
+      :slip(_, _, excess) => method.excess = excess
+    }
+  }
+
+  method
+}
+
+pub fn Method.count(self, check: Check, year: Int) -> Count {
+  @counts.get(check.id) else if check.belongs_in(year) { :once } else { :left_out }
+}
+
+// The total before the cap.
+pub fn Method.total(self, employee: Employee, year: Int) -> Usd {
+  employee.checks.sum(check => @rule.share(check) * @count(check, year).times)
+}
+
+pub fn Method.figure(self, total: Usd) -> Usd { @rule.capped(total) + @excess }

@@ -1,0 +1,71 @@
+// An employee's draft statement, set beside what the stubs say.
+import ./basis { Basis }
+import ./books { Books, Employee }
+import ./money { Usd }
+
+// One box of one statement. `rebuilt` is what it should say, and `expected` is what the draft
+// would say if its known faults were the whole story.
+pub data Cell { draft: Usd, rebuilt: Usd, expected: Usd }
+
+// These are in order from best to worst.
+pub table Status | label: Str {
+  matches        | "Matches"
+  explained      | "Explained"
+  open           | "Unexplained"
+}
+
+// The cells are in the order of the books' boxes.
+pub data Statement { cells: List<Cell> }
+
+// How much of the draft's figure is still unexplained.
+pub fn Cell.gap(self) -> Usd { @draft - @expected }
+
+pub fn Cell.is_open(self) -> Bool { @draft != @expected }
+
+pub fn Cell.status(self) -> Status {
+  // There's no tolerance, so a box that's a cent out never passes.
+  claim (result == :matches) == (@draft == @rebuilt and @draft == @expected)
+  claim (result == :open) == (@draft != @expected)
+
+  if @is_open() { :open } else if @draft == @rebuilt { :matches } else { :explained }
+}
+
+// A statement is as bad as its worst box.
+pub fn Statement.status(self) -> Status {
+  claim (result == :matches) == @cells.all(cell => cell.status() == :matches)
+  claim (result == :open) == @cells.any(cell => cell.status() == :open)
+
+  if @cells.any(cell => cell.is_open()) { return :open }
+  if @cells.all(cell => cell.status() == :matches) { :matches } else { :explained }
+}
+
+pub fn cell_of(employee: Employee, box: Str, year: Int, basis: Basis) -> Cell {
+  claim result.draft == (employee.draft.get(box) else 0)
+  claim result.rebuilt == basis.rules.for_box(box).rebuild(employee.checks, year)
+
+  // A draft with no known faults is expected to be right.
+  claim if basis.faults.is_empty() { result.expected == result.rebuilt }
+
+  method = basis.method(employee.id, box)
+  Cell {
+    draft: employee.drafted(box),
+    rebuilt: basis.rules.for_box(box).rebuild(employee.checks, year),
+    expected: method.figure(method.total(employee, year)),
+  }
+}
+
+pub fn statement_of(books: Books, employee: Employee, basis: Basis) -> Statement {
+  Statement { cells: books.boxes.map(box => cell_of(employee, box.id, books.year, basis)) }
+}
+
+// Everyone's statements, in the order of the books' employees.
+pub fn statements_of(books: Books, basis: Basis) -> List<Statement> {
+  claim result.size == books.employees.size
+  claim every i, employee in books.employees {
+    every j, box in books.boxes {
+      result[i].cells[j] == cell_of(employee, box.id, books.year, basis)
+    }
+  }
+
+  books.employees.map(employee => statement_of(books, employee, basis))
+}

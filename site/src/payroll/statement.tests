@@ -1,0 +1,44 @@
+import ./basis { Change }
+import ./fixtures { company, person, plain_basis, stub }
+
+fn ann() -> Employee {
+  checks = [
+    stub(1, "2026-03-01", [("Pay", 3000), ("Life", 10), ("401k", 100)]),
+    stub(2, "2026-04-01", [("Pay", 2500)], is_void: true),
+  ]
+
+  person("Ann", checks, 5410, 5000)
+}
+
+fn expected_with(faults: [Change]) -> List<Usd> {
+  statement = statement_of(company([ann()]), ann(), plain_basis().with_faults(faults))
+  expect statement.cells.map(cell => cell.rebuilt) == [2910, 3010]
+  statement.cells.map(cell => cell.expected)
+}
+
+test "each kind of fault changes what's expected, and never what's rebuilt" {
+  expect expected_with([]) == [2910, 3010]
+  expect expected_with([:for_all(:feed("1", "401k", :ignore))]) == [3010, 3010]
+  expect expected_with([:for_one("Ann", :feed("3", "Life", :subtract))]) == [2910, 2990]
+  expect expected_with([:for_all(:cap("1", 2000))]) == [2000, 3010]
+  expect expected_with([:recount("Ann", 1, :left_out)]) == [0, 0]
+  expect expected_with([:slip("Ann", "3", 0.09)]) == [2910, 3010.09]
+}
+
+test "a check that's counted by mistake is still under the one yearly cap" {
+  expect expected_with([:recount("Ann", 2, :once)]) == [5410, 5000]
+  expect expected_with([:recount("Ann", 1, :twice)]) == [5820, 5000]
+}
+
+test "someone else's faults make no difference" {
+  expect expected_with([:recount("Bo", 2, :once), :slip("Bo", "1", 5)]) == [2910, 3010]
+  expect expected_with([:for_one("Bo", :cap("1", 0))]) == [2910, 3010]
+}
+
+test "a statement is explained only when every box is, to the cent" {
+  books = company([ann()])
+  voided = plain_basis().with_faults([:recount("Ann", 2, :once)])
+  expect statement_of(books, ann(), plain_basis()).status() == :open
+  expect statement_of(books, ann(), voided).status() == :explained
+  expect statement_of(books, ann(), voided.with_faults([:slip("Ann", "3", 0.01)])).status() == :open
+}
