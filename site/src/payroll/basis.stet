@@ -31,7 +31,7 @@ pub fn RuleChange.box(self) -> Str {
   }
 }
 
-pub fn RuleChange.apply_to(self, edit rule: Rule) {
+fn RuleChange.apply_to(self, edit rule: Rule) {
   match self {
     :feed(_, code, feed) => rule.feeds[code] = feed
     :cap(_, cap) => rule.cap = cap
@@ -52,8 +52,12 @@ pub fn Basis.with_faults(self, more: [Change]) -> Basis {
   Basis { rules: @rules, faults: @faults + more }
 }
 
-pub fn Basis.change_rule(edit self, change: RuleChange) {
-  change.apply_to(edit @rules.boxes.get_or_insert(change.box(), Rule {}))
+pub fn amended(take rules: Rules, changes: [RuleChange]) -> Rules {
+  for change in changes {
+    change.apply_to(edit rules.boxes.get_or_insert(change.box(), Rule {}))
+  }
+
+  rules
 }
 
 // How the draft worked out one employee's box, as far as is known.

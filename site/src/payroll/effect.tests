@@ -1,4 +1,4 @@
-import ./basis { Basis }
+import ./basis { Basis, amended }
 import ./fixtures { company, person, plain_basis, stub }
 import ./money { Usd }
 import ./statement { statements_of }
@@ -19,15 +19,13 @@ fn outcomes(before: Basis, after: Basis) -> List<Outcome> {
 }
 
 test "a rule change reports what it breaks beside what it fixes" {
-  var changed = plain_basis()
-  changed.change_rule(:feed("1", "Life", :ignore))
+  changed = Basis { rules: amended(plain_basis().rules, [:feed("1", "Life", :ignore)]) }
   expect outcomes(plain_basis(), changed) == [:fixed, :broken, :improved, :shifted, :unchanged]
 }
 
 test "an accepted fault doesn't hide what a later rule change breaks" {
   before = plain_basis().with_faults([:for_all(:cap("3", none))])
-  var after = copy before
-  after.change_rule(:cap("3", 105))
+  after = Basis { ..before, rules: amended(before.rules, [:cap("3", 105)]) }
   expect outcomes(before, after) == [:broken, :broken, :shifted, :broken, :unchanged]
 }
 

@@ -1,0 +1,35 @@
+import ./cause { for_everyone }
+import ./fixtures { company, person, plain_basis, stub }
+import ./statement { Cell }
+
+const life_left_out: List<RuleChange> = [:feed("1", "Life", :ignore)]
+
+fn books_of_ann() -> Books {
+  company([person("Ann", [stub(1, "2026-03-01", [("Pay", 100), ("Life", 10)])], 100, 110)])
+}
+
+fn fresh_review() -> Review { Review { supplied_rules: plain_basis().rules } }
+
+fn box_1(review: Review) -> Cell { statements_of(books_of_ann(), review.basis())[0].cells[0] }
+
+test "blaming the draft explains a box, and leaves it to be corrected" {
+  review = fresh_review().after(:accept(:fault(for_everyone(:pay_code, life_left_out))))
+  expect box_1(review) == Cell { draft: 100, rebuilt: 110, expected: 100 }
+}
+
+test "blaming the rules makes the box match" {
+  review = fresh_review().after(:accept(:new_rules(life_left_out)))
+  expect box_1(review) == Cell { draft: 100, rebuilt: 100, expected: 100 }
+}
+
+test "withdrawing an entry is previewed like any other change, and takes only that entry away" {
+  new_cap = Entry.new_rules([:cap("3", 9000)])
+  review = fresh_review().after(:accept(:new_rules(life_left_out))).after(:accept(new_cap))
+  expect review.preview(books_of_ann(), :withdraw(0)).map(impact => impact.outcome) == [:broken]
+  expect review.after(:withdraw(0)) == fresh_review().after(:accept(new_cap))
+}
+
+test "only a cause that's the same for everyone can become a rule" {
+  expect for_everyone(:pay_code, life_left_out).as_rule_changes() == life_left_out
+  expect Cause { kind: :voided, changes: [:recount("Ann", 1, :once)] }.as_rule_changes() is none
+}
