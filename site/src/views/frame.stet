@@ -1,0 +1,22 @@
+// The bar that's above every screen.
+import icons { Icon }
+import router
+import ../desk
+
+pub view Frame(children: view()) {
+  live section = router.segments().first() else "employees"
+
+  <div class="shell">
+    <header>
+      <a class="brand" href="/"><Icon name={icons.scale}/>"Pay Stubs and Year End"</a>
+      <nav>
+        <a href="/" aria-current={if @section == "employees" { "page" }}>
+          <Icon name={icons.table_2}/>
+          "Statements"
+        </a>
+      </nav>
+      <div class="muted wide-only">"{desk.books.company} · {desk.books.year}"</div>
+    </header>
+    <main class="flow">children()</main>
+  </div>
+}
