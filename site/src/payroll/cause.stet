@@ -2,19 +2,19 @@
 import ./basis { Change, RuleChange }
 
 // These are in order from the likeliest story to the least likely.
-pub table Kind     | label: Str {
-  voided           | "Voided check"
-  paid_next_year   | "Year boundary"
-  worked_last_year | "Year boundary"
-  by_work_date     | "Year boundary"
-  pay_code         | "Pay code"
-  cap              | "Yearly cap"
-  missing_check    | "Missing check"
-  doubled_check    | "Doubled check"
-  own_pay_code     | "Employee setup"
-  swapped_digits   | "Typing slip"
-  proposed         | "Your proposal"
-  by_hand          | "By hand"
+pub table Kind        | label: Str {
+  voided              | "Voided check"
+  paid_outside_year   | "Year boundary"
+  worked_outside_year | "Year boundary"
+  by_work_date        | "Year boundary"
+  pay_code            | "Pay code"
+  cap                 | "Yearly cap"
+  missing_check       | "Missing check"
+  doubled_check       | "Doubled check"
+  own_pay_code        | "Employee setup"
+  swapped_digits      | "Typing slip"
+  proposed            | "Your proposal"
+  by_hand             | "By hand"
 }
 
 pub data Cause { kind: Kind, changes: List<Change> }
