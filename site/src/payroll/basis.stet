@@ -92,3 +92,14 @@ pub fn Method.total(self, employee: Employee, year: Int) -> Usd {
 }
 
 pub fn Method.figure(self, total: Usd) -> Usd { @rule.capped(total) + @excess }
+
+// The year's total of each code that's on the employee's checks, as the draft counted them.
+pub fn Method.totals_by_code(self, employee: Employee, year: Int) -> Map<Text, Usd> {
+  var totals = Map<Text, Usd>()
+  for check in employee.checks {
+    times = @count(check, year).times
+    for line in check.lines { totals.get_or_insert(line.code, 0) += line.amount * times }
+  }
+
+  totals
+}
