@@ -1,5 +1,5 @@
 // An employee's draft statement, set beside what the stubs say.
-import ./basis { Basis }
+import ./basis { Basis, Change }
 import ./books { Books, Employee }
 import ./money { Usd }
 
@@ -68,4 +68,30 @@ pub fn statements_of(books: Books, basis: Basis) -> List<Statement> {
   }
 
   books.employees.map(employee => statement_of(books, employee, basis))
+}
+
+// The statements as they'd be with more faults. The search asks this of every cause that it thinks
+// of, so only the boxes that those faults concern are added up again.
+pub fn restated(
+  books: Books,
+  basis: Basis,
+  current: [Statement],
+  faults: [Change],
+) -> List<Statement> {
+  claim if current == statements_of(books, basis) {
+    result == statements_of(books, basis.with_faults(faults))
+  }
+
+  after = basis.with_faults(faults)
+  List.filled_by(books.employees.size, i => Statement {
+    cells: List.filled_by(books.boxes.size, j => {
+      employee = books.employees[i]
+      box = books.boxes[j].id
+      if faults.any(fault => fault.concerns(employee.id, box)) {
+        cell_of(employee, box, books.year, after)
+      } else {
+        current[i].cells[j]
+      }
+    }),
+  })
 }

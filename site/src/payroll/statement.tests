@@ -1,4 +1,3 @@
-import ./basis { Change }
 import ./fixtures { company, person, plain_basis, stub }
 
 fn ann() -> Employee {

@@ -1,9 +1,9 @@
 // Looks for checks that the draft counted wrongly.
-import ../payroll/basis { Change, Count }
-import ../payroll/books { Check, Employee }
+import ../payroll/basis { Basis, Change, Count }
+import ../payroll/books { Books, Check, Employee }
 import ../payroll/cause { Kind }
 import ../payroll/money { Usd }
-import ./worksheet { Working }
+import ./worksheet { Working, worksheet }
 
 data Recount { check: Check, count: Count }
 
@@ -51,6 +51,19 @@ fn outdoes(better: CheckClue, clue: CheckClue) -> Bool {
       or kind is :missing_check | :doubled_check)
 }
 
+// A boundary check and one other that are both miscounted, or nothing. There are so many pairs that
+// some will fit a box or two by chance, so this one has to explain the whole statement.
+pub fn miscounted_pair(books: Books, employee: Employee, basis: Basis) -> List<Miscount> {
+  for first in boundary_miscounts(employee, books.year, worksheet(books, employee, basis)) {
+    rest = worksheet(books, employee, basis.with_faults(first.changes(employee.id)))
+    clues = check_clues(employee, books.year, rest)
+    second = clues.first() else continue
+    if second.closes.size == rest.count(box => box.is_open()) { return [first, second.miscount] }
+  }
+
+  []
+}
+
 fn extra_in(box: Working, miscount: Miscount, year: Int) -> Usd {
   miscount.recounts.sum(recount => {
     extra_times = recount.count.times - box.method.count(recount.check, year).times
@@ -59,7 +72,7 @@ fn extra_in(box: Working, miscount: Miscount, year: Int) -> Usd {
 }
 
 // The voided checks and those that cross the year's ends, each by itself and then all together.
-pub fn boundary_miscounts(employee: Employee, year: Int, sheet: [Working]) -> List<Miscount> {
+fn boundary_miscounts(employee: Employee, year: Int, sheet: [Working]) -> List<Miscount> {
   var miscounts = List<Miscount>(), voided = List<Recount>(), crossing = List<Recount>()
   for check in unquestioned(employee, sheet) {
     kind = boundary_kind(check, year) else continue

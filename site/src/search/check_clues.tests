@@ -1,5 +1,4 @@
 import ../payroll/fixtures { company, person, plain_basis, stub }
-import ./worksheet { worksheet }
 
 // Each clue as its kind and its checks, for a draft that has this figure in both boxes.
 fn clues_for(checks: List<Check>, drafted: Usd) -> List<(Kind, List<Int>)> {

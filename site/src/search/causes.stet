@@ -1,0 +1,137 @@
+// Gathers clues from every mismatched statement, joins them into causes, and keeps the best.
+import ../payroll/basis { Basis, Change, RuleChange }
+import ../payroll/books { Employee }
+import ../payroll/cause { Cause, Kind, for_everyone }
+import ./check_clues { Miscount }
+import ./code_clues { CodeClue }
+import ./figure_clues
+import ./finding { Finding, Inquiry, Place }
+import ./worksheet { worksheet }
+
+// What has been noticed about anyone, with the miscounted checks grouped by pay run.
+data Clues { codes: List<CodeClue> = [], pay_runs: Map<(Kind, Int), List<Change>> = Map() }
+
+// The causes that are worth a look, with the most useful first.
+pub fn find_causes(inquiry: Inquiry) -> List<Finding> {
+  open = inquiry.open_boxes()
+  var clues = Clues {}
+  for position in employees_of(open) { clues.gather(inquiry, position, inquiry.basis) }
+  caps = cap_findings(inquiry, open)
+
+  // One mistake can hide another, so whoever is still a puzzle gets a second look.
+  first_round = (caps + clues.findings(inquiry)).filter(finding => finding.is_clean())
+  covered = boxes_fixed_by(first_round)
+  for position in employees_of(open.filter(place => not covered.has(place))) {
+    clues.look_again(inquiry, position, first_round)
+  }
+
+  found = caps + clues.findings(inquiry)
+  clean = found.filter(finding => finding.is_clean())
+  costly = adding_to(clean, found.filter(finding => not finding.is_clean()))
+  personal = adding_to(clean, personal_causes(inquiry, clean).map(it => inquiry.try_out(it)))
+  (clean + personal + costly).sorted_by(finding => finding.rank())
+}
+
+fn employees_of(places: [Place]) -> Set<Int> { Set.of(places.map(place => place.employee)) }
+
+fn boxes_fixed_by(findings: [Finding]) -> Set<Place> {
+  Set.of(findings.flat_map(finding => finding.fixed_boxes()))
+}
+
+// The candidates that fix a box which nothing better does.
+fn adding_to(better: [Finding], candidates: [Finding]) -> List<Finding> {
+  var covered = boxes_fixed_by(better), kept = List<Finding>()
+  for candidate in candidates.sorted_by(finding => finding.rank()) {
+    fixed = candidate.fixed_boxes()
+    if fixed.all(place => covered.has(place)) { continue }
+    for place in fixed { covered.add(place) }
+    kept.push(candidate)
+  }
+
+  kept
+}
+
+fn Clues.gather(edit self, inquiry: Inquiry, position: Int, basis: Basis) {
+  employee = inquiry.books.employees[position]
+  sheet = worksheet(inquiry.books, employee, basis)
+  @codes.extend(code_clues.code_clues(inquiry.books, employee, sheet))
+  for clue in check_clues.check_clues(employee, inquiry.books.year, sheet) {
+    @add_miscount(employee, clue.miscount)
+  }
+}
+
+fn Clues.add_miscount(edit self, employee: Employee, miscount: Miscount) {
+  edit changes = @pay_runs.get_or_insert(miscount.pay_run(), [])
+  for change in miscount.changes(employee.id) {
+    if not changes.has(change) { changes.push(change) }
+  }
+}
+
+// Supposes that each known cause is true in turn, and looks for another that explains the rest.
+fn Clues.look_again(edit self, inquiry: Inquiry, position: Int, known: [Finding]) {
+  for finding in known {
+    if finding.impacts.any(impact => impact.employee == position) {
+      @gather(inquiry, position, inquiry.basis.with_faults(finding.cause.changes))
+    }
+  }
+
+  employee = inquiry.books.employees[position]
+  for miscount in check_clues.miscounted_pair(inquiry.books, employee, inquiry.basis) {
+    @add_miscount(employee, miscount)
+  }
+}
+
+fn Clues.findings(self, inquiry: Inquiry) -> List<Finding> {
+  by_code = @codes.group_by(clue => clue.code).values()
+  by_code.flat_map(clues => code_findings(inquiry, clues))
+    + @pay_runs.map((run, changes) => inquiry.try_out(Cause { kind: run.0, changes }))
+}
+
+// A misclassified code is usually wrong in several boxes, which make one cause. The boxes in which
+// the change breaks something are kept apart, so that a coincidence can't taint a good cause.
+fn code_findings(inquiry: Inquiry, clues: [CodeClue]) -> List<Finding> {
+  changes = clues.group_by(clue => clue.box).values().map(same_box => commonest_change(same_box))
+  by_cost =
+    changes.group_by(change => inquiry.try_out(for_everyone(:pay_code, [change])).is_clean())
+  by_cost.values().map(group => inquiry.try_out(for_everyone(:pay_code, group)))
+}
+
+fn commonest_change(clues: [CodeClue]) -> RuleChange {
+  by_feed = clues.group_by(clue => clue.feed).values()
+  commonest = by_feed.max_by(group => group.size) else panic("a group is never empty")
+  commonest[0].change()
+}
+
+// The best other cap for each mismatched box, if there's one that fixes anything.
+fn cap_findings(inquiry: Inquiry, open: [Place]) -> List<Finding> {
+  var findings = List<Finding>()
+  for position in Set.of(open.map(place => place.box)) {
+    box = inquiry.books.boxes[position].id
+    caps = figure_clues.likely_caps(inquiry.books, box)
+    tried = caps.map(cap => inquiry.try_out(for_everyone(:cap, [:cap(box, cap)])))
+    best = tried.min_by(finding => finding.rank()) else continue
+    if not best.fixed_boxes().is_empty() { findings.push(best) }
+  }
+
+  findings
+}
+
+// Where nothing general fits, a code may be set up wrongly for just a few people, or a figure may
+// have been mistyped.
+fn personal_causes(inquiry: Inquiry, clean: [Finding]) -> List<Cause> {
+  covered = boxes_fixed_by(clean)
+  var setups = Map<Text, List<Change>>(), slips = List<Cause>()
+  for position in employees_of(inquiry.open_boxes().filter(place => not covered.has(place))) {
+    employee = inquiry.books.employees[position]
+    sheet = worksheet(inquiry.books, employee, inquiry.basis)
+    for clue in code_clues.code_clues(inquiry.books, employee, sheet) {
+      setups.get_or_insert(clue.code, []).push(:for_one(employee.id, clue.change()))
+    }
+
+    for slip in figure_clues.swapped_digits(employee, sheet) {
+      slips.push(Cause { kind: :swapped_digits, changes: [slip] })
+    }
+  }
+
+  setups.map((_, changes) => Cause { kind: :own_pay_code, changes }) + slips
+}

@@ -1,0 +1,114 @@
+import random
+import ../payroll/books { Books, Check }
+import ../payroll/effect { count_of }
+import ../payroll/fixtures { company, person, plain_basis, stub }
+import ../payroll/money { Usd }
+import ../payroll/statement { statements_of }
+import ../sample/larkspur { sample_books, sample_rules }
+
+fn causes_in(books: Books, basis: Basis) -> List<Finding> {
+  statements = statements_of(books, basis)
+  find_causes(Inquiry { books, basis, statements })
+}
+
+// Each cause's kind, and how many statements it fixes, partly fixes and breaks.
+fn tallies(findings: [Finding]) -> List<(Kind, Int, Int, Int)> {
+  findings.map(
+    it => (
+      it.cause.kind,
+      count_of(it.impacts, :fixed),
+      count_of(it.impacts, :improved),
+      count_of(it.impacts, :broken),
+    )
+  )
+}
+
+test "every mistake that's planted in the sample is found, and one tempting wrong answer" {
+  expect tallies(causes_in(sample_books(), Basis { rules: sample_rules() })) == [
+    (:paid_outside_year, 3, 0, 0),
+    (:pay_code, 1, 3, 0),
+    (:missing_check, 1, 0, 0),
+    (:voided, 0, 1, 0),
+    (:own_pay_code, 1, 0, 0),
+    (:cap, 0, 2, 0),
+    (:swapped_digits, 1, 0, 0),
+    (:pay_code, 1, 0, 3),
+  ]
+}
+
+test "a check is found behind a code that someone else's statement gives away" {
+  insured = stub(1, "2026-03-01", [("Pay", 100), ("Life", 7)])
+  voided = stub(2, "2026-04-01", [("Pay", 31)], is_void: true)
+  books = company([person("Ann", [insured], 100, 100), person("Bo", [insured, voided], 131, 131)])
+  expect causes_in(books, plain_basis()).map(finding => finding.cause.changes) == [
+    [:for_all(:feed("1", "Life", :ignore)), :for_all(:feed("3", "Life", :ignore))],
+    [:recount("Bo", 2, :once)],
+  ]
+}
+
+test "two checks that are wrong together are both found" {
+  checks = [
+    stub(1, "2026-03-01", [("Pay", 100)]),
+    stub(2, "2026-04-01", [("Pay", 31)], is_void: true),
+    stub(3, "2027-01-04", [("Pay", 17)], worked: "2026-12-31"),
+  ]
+
+  findings = causes_in(company([person("Ann", checks, 148, 148)]), plain_basis())
+  expect findings.map(finding => finding.cause.kind) == [:voided, :paid_outside_year]
+}
+
+test "a draft that caps each check by itself is found to have no yearly cap" {
+  checks = [stub(1, "2026-03-01", [("Pay", 3000.01)]), stub(2, "2026-04-01", [("Pay", 3000)])]
+  findings = causes_in(company([person("Ann", checks, 6000.01, 6000.01)]), plain_basis())
+  expect findings.map(finding => finding.cause.changes) == [[:for_all(:cap("3", none))]]
+}
+
+test "there's nothing to find in a draft that's right, or in no books at all" {
+  ann = person("Ann", [stub(1, "2026-03-01", [("Pay", 100)])], 100, 100)
+  expect causes_in(company([ann]), plain_basis()).is_empty()
+  expect causes_in(company([]), plain_basis()).is_empty()
+}
+
+// Check 0 is for last December, check 3 is voided, and check 7 is paid next January.
+fn random_checks(seed: u16) -> List<Check> {
+  var rng = random.new(seed)
+  List.filled_by(8, id => {
+    paid = if id == 7 { "2027-01-04" } else { "2026-0{id + 1}-04" }
+    worked = if id == 0 { "2025-12-31" } else if id == 7 { "2026-12-31" } else { paid }
+    lines: List<(Text, Usd)> = [
+      ("Pay", Usd.units(50_000 + rng.below(50_000))),
+      ("Life", Usd.units(1 + rng.below(900))),
+      ("401k", Usd.units(1000 + rng.below(9000))),
+    ]
+
+    stub(id, paid, lines, worked: worked, is_void: id == 3)
+  })
+}
+
+test "any one planted fault is explained by a cause that breaks nothing" (seed: u16, pick: u8) {
+  faults: List<Change> = [
+    :recount("Ann", 0, :left_out),
+    :recount("Ann", 3, :once),
+    :recount("Ann", 7, :once),
+    :recount("Ann", 5, :left_out),
+    :recount("Ann", 2, :twice),
+    :for_all(:feed("1", "Life", :ignore)),
+    :for_all(:feed("1", "401k", :add)),
+    :for_one("Ann", :feed("1", "401k", :ignore)),
+  ]
+
+  planted = plain_basis().with_faults([faults[pick % faults.size]])
+  var books = company([
+    person("Ann", random_checks(seed), 0, 0),
+    person("Bo", random_checks(seed +% 1), 0, 0),
+  ])
+
+  for i, statement in statements_of(books, planted) {
+    books.employees[i].draft["1"] = statement.cells[0].expected
+    books.employees[i].draft["3"] = statement.cells[1].expected
+  }
+
+  best = causes_in(books, plain_basis())[0]
+  after = statements_of(books, plain_basis().with_faults(best.cause.changes))
+  expect best.is_clean() and after.all(statement => statement.status() != :open)
+}
