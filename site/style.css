@@ -9,7 +9,8 @@
 }
 
 body { background: var(--paper) }
-main.flow { max-width: 92rem }
+main.flow { max-width: 92rem; padding-top: 1.5rem }
+.shell > header { padding-inline: max(2.5rem, (100vw - 92rem) / 2 + 2.5rem) }
 h1 { font-size: clamp(1.5rem, 2.6vw, 2.1rem); letter-spacing: -0.01em }
 h2 { font-size: 1.2rem }
 
@@ -22,3 +23,28 @@ h2 { font-size: 1.2rem }
   --mark: light-dark(#4b8bb5, #6fb0da);
   --tint: light-dark(#e4f0f8, #1c2f3c);
 }
+
+.would-be-fixed, .would-be-improved {
+  --ink: var(--success);
+  --mark: var(--success-mark);
+  --tint: var(--success-soft);
+}
+
+.would-be-shifted { --ink: var(--warning); --mark: var(--warning-mark); --tint: var(--warning-soft) }
+.would-be-broken { --ink: var(--destructive); --mark: var(--destructive); --tint: var(--destructive-soft) }
+
+.eyebrow {
+  color: var(--muted-foreground);
+  font-size: 0.7rem;
+  font-weight: 600;
+  letter-spacing: 0.06em;
+  text-transform: uppercase;
+}
+
+/* A table that lies on the page as a sheet of paper. */
+.sheet { border: 1px solid var(--border); border-radius: var(--radius); background: var(--card) }
+.sheet tr { --row-background: var(--card) }
+.sheet th { background: var(--card) }
+.sheet td { padding-block: 0.35rem }
+.sheet :is(th, td):first-child { padding-inline-start: 0.9rem }
+.sheet :is(th, td):last-child { padding-inline-end: 0.9rem }

@@ -13,3 +13,31 @@ test "an address that leads nowhere has a way back" {
   tab.click("Back to the statements")
   expect tab.is_visible("Draft minus stubs")
 }
+
+test "each cause says who it would fix and who it would break" {
+  tab = open_tab("/")
+  expect tab.texts(css(".cause h3")) == [
+    "Pay dated Jan 5, 2027 was counted in 2026",
+    "Group life is ignored in boxes 1, 3 and 5",
+    "Check 10771 was left out",
+    "Voided check 10524 was counted",
+    "Transit pass is ignored in boxes 1, 3 and 5, for Grace Lindqvist only",
+    "Box 3 is capped at $184,500.00",
+    "Two digits are swapped in Maeve Donnelly’s box 2",
+    "Transit pass is ignored in boxes 1, 3 and 5",
+  ]
+
+  expect tab.texts(css(".causes li:first-child dt")) == ["Fixes 3", "Breaks 0"]
+  expect tab.texts(css(".costly dt")) == ["Fixes 1", "Only moves 1", "Breaks 3"]
+  expect tab.texts(css(".costly dd"))
+    == ["Grace Lindqvist", "Ines Moreau", "Carmen Ruiz, Noor Siddiqui and Otis Freeman"]
+}
+
+test "pointing at a cause lights up the boxes that it would fix and break" {
+  tab = open_tab("/")
+  tab.hover(css(".costly"))
+  expect tab.texts(css("td .would-be-fixed")) == ["+1,500.00", "+1,500.00", "+1,500.00"]
+  expect tab.count(css("td .would-be-broken")) == 9
+  tab.hover(css("h1"))
+  expect tab.count(css("td .would-be-broken")) == 0
+}

@@ -5,6 +5,8 @@ import ./payroll/books { Books }
 import ./payroll/review { Review }
 import ./payroll/statement { statements_of }
 import ./sample/larkspur
+import ./search/causes
+import ./search/finding { Inquiry }
 
 pub data Year is Json { books: Books, review: Review }
 
@@ -14,6 +16,9 @@ pub live books = @store.value.books
 pub live review = @store.value.review
 pub live basis = @review.basis()
 pub live statements = statements_of(@books, @basis)
+
+pub live findings =
+  causes.find_causes(Inquiry { books: @books, basis: @basis, statements: @statements })
 
 fn sample_year() -> Year {
   Year {

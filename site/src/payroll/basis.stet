@@ -31,6 +31,14 @@ pub fn RuleChange.box(self) -> Str {
   }
 }
 
+// The setting that this change is about, as the rules have it now.
+pub fn RuleChange.as_in(self, rules: Rules) -> RuleChange {
+  match self {
+    :feed(box, code, _) => :feed(box, code, rules.for_box(box).feed(code))
+    :cap(box, _) => :cap(box, rules.for_box(box).cap)
+  }
+}
+
 fn RuleChange.apply_to(self, edit rule: Rule) {
   match self {
     :feed(_, code, feed) => rule.feeds[code] = feed

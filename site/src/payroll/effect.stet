@@ -6,7 +6,7 @@ pub table Outcome | label: Str {
   broken          | "Breaks"
   fixed           | "Fixes"
   improved        | "Partly fixes"
-  shifted         | "Moves, without fixing"
+  shifted         | "Only moves"
   unchanged       | "No change"
 }
 

@@ -4,6 +4,8 @@ import icons { Icon }
 import extra/data_table { Column }
 import ../desk
 import ../payroll/books { Box }
+import ../payroll/effect { Outcome }
+import ../search/finding { Finding, Place }
 import ../payroll/money
 import ../payroll/statement { Cell }
 
@@ -17,7 +19,7 @@ pub fn box_columns(boxes: [Box]) -> List<Column> {
   })
 }
 
-pub view Grid() {
+pub view Grid(spotlight: Finding?) {
   live rows = List.filled_by(desk.statements.size, position => {
     employee = desk.books.employees[position]
     status = desk.statements[position].status().label
@@ -31,17 +33,21 @@ pub view Grid() {
 
   live table = data_table.table(@rows, row => row.id, @columns)
 
-  <section class="statements" aria-labelledby="statements">
+  <section class="statements" class.spotlit={spotlight is not none} aria-labelledby="statements">
     <header>
-      <h2 id="statements">"Draft minus stubs"</h2>
+      <div>
+        <h2 id="statements">"Draft minus stubs"</h2>
+        <p class="muted">"A plus means that the draft is too high."</p>
+      </div>
       <data_table.Search table={@table} label="Find an employee"/>
     </header>
-    <data_table.Table table={@table} label="Statements" cards={false} class="pin-first">
+    <data_table.Table table={@table} label="Statements" cards={false} class="sheet pin-first">
       view cell(row, field) {
         statement = desk.statements.get(row.position) else return
         if field.to_int() is some(box) {
           figures = statement.cells.get(box) else return
-          <Difference cell={figures}/>
+          outcome = spotlight?.outcome_at(Place { employee: row.position, box }) else :unchanged
+          <Difference cell={figures} outcome={outcome}/>
         } else {
           <span class="who is-{statement.status().name}">{row.name}</span>
         }
@@ -52,8 +58,8 @@ pub view Grid() {
 }
 
 // An open box shows what's left to explain, and an explained one shows what's to be corrected.
-view Difference(cell: Cell) {
-  <span class="difference is-{cell.status().name}">
+view Difference(cell: Cell, outcome: Outcome) {
+  <span class="difference is-{cell.status().name} would-be-{outcome.name}">
     match cell.status() {
       :matches => {
         <Icon name={icons.check}/>

@@ -17,3 +17,9 @@
 
 .bar { display: flex; height: 0.6rem; border-radius: 1rem; overflow: hidden }
 .bar span { background: var(--mark); transition: flex-grow 0.5s }
+
+.workbench { display: grid; gap: 2rem; grid-template-columns: minmax(0, 1fr); align-items: start }
+
+@media (min-width: 1100px) {
+  .workbench { grid-template-columns: 23rem minmax(0, 1fr) }
+}

@@ -1,13 +1,22 @@
 // The first screen: how far the draft is from the stubs.
 import ../desk
 import ../payroll/statement { Status }
+import ../payroll/cause { Cause }
+import ./cause_list { CauseList }
 import ./frame { Frame }
 import ./grid { Grid }
 
 pub view Overview() at "/" in Frame {
+  // The cause that the pointer or the focus is on, whose effect the grid shows.
+  var pointed_at: Cause? = none
+  live spotlight = desk.findings.first_where(finding => finding.cause == @pointed_at)
+
   <title>"Pay Stubs and Year End"</title>
   <Headline/>
-  <Grid/>
+  <div class="workbench">
+    <CauseList on.point={@pointed_at = value}/>
+    <Grid spotlight={@spotlight}/>
+  </div>
 }
 
 view Headline() {

@@ -1,0 +1,134 @@
+// Causes and rule changes, in a payroll specialist's words.
+import time { Date }
+import ./basis { RuleChange }
+import ./books { Books, Check, Employee }
+import ./cause { Cause }
+import ./money
+import ./rules { Feed, Rules }
+
+const months: List<Text> = [
+  "Jan", "Feb", "Mar", "Apr", "May", "Jun", "Jul", "Aug", "Sep", "Oct", "Nov", "Dec",
+]
+
+const most_names = 4
+
+table feed_phrase(feed: Feed) -> Str {
+  :ignore   => "ignored in"
+  :add      => "added to"
+  :subtract => "subtracted from"
+}
+
+pub fn month_name(month: Int) -> Str { months[month - 1] }
+
+pub fn date(day: Date) -> Text { "{month_name(day.month)} {day.day}, {day.year}" }
+
+// Joins items as "a, b and c".
+pub fn listed(items: [Text]) -> Text {
+  last = items.last() else return ""
+  if items.size == 1 { last } else { "{items[..items.size - 1].join(", ")} and {last}" }
+}
+
+// Lists the first few names, and counts the rest.
+pub fn some_of(names: [Text]) -> Text {
+  if names.size <= most_names { return listed(names) }
+  listed(names[..most_names - 1].list() + ["{names.size - most_names + 1} others"])
+}
+
+pub fn boxes_named(ids: [Text]) -> Text {
+  "{if ids.size == 1 { "box" } else { "boxes" }} {listed(ids)}"
+}
+
+// A sentence for each cap, and one for each code and the boxes that it now feeds in the same way.
+pub fn rule_sentences(books: Books, changes: [RuleChange]) -> List<Text> {
+  var boxes_by_feed = Map<(Text, Feed), List<Text>>(), caps = List<Text>()
+  for change in changes.sorted_by(it => books.boxes.find_where(box => box.id == it.box()) else 0) {
+    match change {
+      :feed(box, code, feed) => {
+        edit boxes = boxes_by_feed.get_or_insert((code, feed), [])
+        if not boxes.has(box) { boxes.push(box) }
+      }
+      :cap(box, some(cap)) => caps.push("Box {box} is capped at {money.dollars(cap)}")
+      :cap(box, none) => caps.push("Box {box} has no yearly cap")
+    }
+  }
+
+  boxes_by_feed.map((way, boxes) => "{way.0} is {feed_phrase(way.1)} {boxes_named(boxes)}") + caps
+}
+
+// What the draft did, in one line.
+pub fn title(books: Books, cause: Cause) -> Text {
+  checks = recounted_checks(books, cause)
+  match cause.kind {
+    :voided => "{checks_were(checks, "Voided check", "voided checks")} counted"
+    :paid_outside_year => "Pay dated {date(checks[0].paid_on)} was counted in {books.year}"
+    :worked_outside_year => "Pay dated {date(checks[0].paid_on)} was left out of {books.year}"
+    :by_work_date => "Checks were counted by the date of the work"
+    :missing_check => "{checks_were(checks, "Check", "checks")} left out"
+    :doubled_check => "{checks_were(checks, "Check", "checks")} counted twice"
+    :pay_code | :cap | :proposed => rule_sentences(books, rule_changes(cause)).join("; ")
+    :own_pay_code => {
+      sentences = rule_sentences(books, rule_changes(cause)).join("; ")
+      "{sentences}, for {some_of(names_in(books, cause))} only"
+    }
+    :swapped_digits => "Two digits are swapped in {slipped_box(books, cause)}"
+    :by_hand => "The figure in {slipped_box(books, cause)} is wrong"
+  }
+}
+
+// Why that's a mistake, or what else to bear in mind.
+pub fn detail(books: Books, rules: Rules, cause: Cause) -> Text {
+  checks = recounted_checks(books, cause)
+  match cause.kind {
+    :voided => "A voided check paid nothing, so it belongs in no box."
+    :paid_outside_year | :worked_outside_year => {
+      work = "It’s for work through {date(checks[0].worked_through)}"
+      "{work}, but wages belong to the year in which they’re paid."
+    }
+    :by_work_date => "Wages belong to the year in which they’re paid, whenever the work was done."
+    :missing_check | :doubled_check => {
+      "The pay date is {date(checks[0].paid_on)}. Another check for the same amounts would fit too."
+    }
+    :pay_code | :cap | :own_pay_code => {
+      in_force = rule_changes(cause).map(change => change.as_in(rules))
+      "Your rules say: {rule_sentences(books, in_force).join("; ")}."
+    }
+    :swapped_digits => "With those two put back, the figure agrees with the stubs."
+    :proposed => "You proposed this on the Rules screen."
+    :by_hand => "No cause is given. The draft’s figure is replaced by the one from the stubs."
+  }
+}
+
+fn checks_were(checks: [Check], singular: Str, plural: Str) -> Text {
+  if checks.size > 1 { return "{checks.size} {plural} were" }
+  check = checks[0]
+  "{singular} {if check.number.is_empty() { "of {date(check.paid_on)}" } else { check.number }} was"
+}
+
+fn employee_with(books: Books, id: Str) -> read Employee {
+  books.employees.first_where(employee => employee.id == id) else panic("no employee has this id")
+}
+
+fn recounted_checks(books: Books, cause: Cause) -> List<Check> {
+  cause.changes.filter_map(change => {
+    :recount(employee, id, _) = change else return none
+    employee_with(books, employee).checks.first_where(check => check.id == id)
+  })
+}
+
+fn rule_changes(cause: Cause) -> List<RuleChange> {
+  cause.changes.filter_map(change => match change {
+    :for_all(rule_change) | :for_one(_, rule_change) => some(rule_change)
+    else => none
+  })
+}
+
+fn names_in(books: Books, cause: Cause) -> List<Text> {
+  books.employees
+    .filter(employee => cause.changes.any(it => it is :for_one(id, _) and id == employee.id))
+    .map(employee => employee.name)
+}
+
+fn slipped_box(books: Books, cause: Cause) -> Text {
+  [:slip(employee, box, _)] = cause.changes else panic("a slip is in one box")
+  "{employee_with(books, employee).name}’s box {box}"
+}

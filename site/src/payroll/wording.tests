@@ -1,0 +1,41 @@
+import ./cause { Kind }
+import ./fixtures { company, person, plain_basis, stub }
+import ./basis { Change }
+
+fn told(kind: Kind, changes: List<Change>) -> (Text, Text) {
+  checks = [
+    stub(7, "2026-01-02", [], worked: "2025-12-27"),
+    Check { ..stub(8, "2026-05-01", []), number: "" },
+  ]
+
+  books = company([person("Ann", checks, 0, 0), person("Bo", checks, 0, 0)])
+  cause = Cause { kind, changes }
+  (title(books, cause), detail(books, plain_basis().rules, cause))
+}
+
+test "a change to the rules is told beside what the rules say now" {
+  expect told(:pay_code, [
+    :for_all(:feed("3", "Life", :ignore)), :for_all(:feed("1", "Life", :ignore)),
+  ]) == ("Life is ignored in boxes 1 and 3", "Your rules say: Life is added to boxes 1 and 3.")
+  expect told(:cap, [:for_all(:cap("3", none))])
+    == ("Box 3 has no yearly cap", "Your rules say: Box 3 is capped at $5,000.00.")
+}
+
+test "checks are named by number, by date or by how many there are" {
+  expect told(:missing_check, [:recount("Ann", 7, :left_out)]).0 == "Check 7 was left out"
+  expect told(:doubled_check, [:recount("Ann", 8, :twice)]).0
+    == "Check of May 1, 2026 was counted twice"
+  expect told(:voided, [:recount("Ann", 7, :once), :recount("Bo", 7, :once)]).0
+    == "2 voided checks were counted"
+  expect told(:worked_outside_year, [:recount("Bo", 7, :left_out)])
+    == (
+      "Pay dated Jan 2, 2026 was left out of 2026",
+      "It’s for work through Dec 27, 2025, but wages belong to the year in which they’re paid.",
+    )
+}
+
+test "a long list of names is cut short" {
+  expect some_of([]) == "" and some_of(["A"]) == "A"
+  expect some_of(["A", "B", "C", "D"]) == "A, B, C and D"
+  expect some_of(["A", "B", "C", "D", "E"]) == "A, B, C and 2 others"
+}

@@ -1,0 +1,18 @@
+.causes { display: grid; gap: 0.75rem; align-content: start }
+.causes > header { display: grid; align-content: center; min-height: 2.6rem }
+.causes > header p { margin: 0; font-size: 0.82rem }
+.causes ul { display: grid; gap: 0.6rem; margin: 0; padding: 0; list-style: none; outline: none }
+
+.cause {
+  display: grid;
+  gap: 0.3rem;
+  padding: 0.7rem 0.9rem 0.8rem;
+  border: 1px solid var(--border);
+  border-radius: var(--radius);
+  background: var(--card);
+  transition: border-color 0.15s, box-shadow 0.15s;
+}
+
+.cause:hover, .cause:focus-within { border-color: var(--ring); box-shadow: 0 2px 10px #0001 }
+.cause.costly { border-style: dashed; border-color: var(--destructive) }
+.cause h3 { margin: 0; font-size: 0.95rem; line-height: 1.3; overflow-wrap: anywhere }
