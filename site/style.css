@@ -42,7 +42,7 @@ h2 { font-size: 1.2rem }
 }
 
 /* A table that lies on the page as a sheet of paper. */
-.sheet { border: 1px solid var(--border); border-radius: var(--radius); background: var(--card) }
+.sheet { margin: 0; padding: 0; border: 1px solid var(--border); border-radius: var(--radius); background: var(--card) }
 .sheet tr { --row-background: var(--card) }
 .sheet th { background: var(--card) }
 .sheet td { padding-block: 0.35rem }

@@ -2,7 +2,8 @@
 import json { Json }
 import storage
 import ./payroll/books { Books }
-import ./payroll/review { Review }
+import ./payroll/cause { Cause }
+import ./payroll/review { Proposal, Review }
 import ./payroll/statement { statements_of }
 import ./sample/larkspur
 import ./search/causes
@@ -10,7 +11,11 @@ import ./search/finding { Inquiry }
 
 pub data Year is Json { books: Books, review: Review }
 
-live store = storage.slot("year-end", sample_year())
+// What the review dialog is open on.
+pub var under_review: Cause? = none
+
+// What she was weighing may make no sense after another tab's change, so the dialog closes.
+live store = storage.slot("year-end", sample_year(), on.outside_change: @under_review = none)
 
 pub live books = @store.value.books
 pub live review = @store.value.review
@@ -19,6 +24,15 @@ pub live statements = statements_of(@books, @basis)
 
 pub live findings =
   causes.find_causes(Inquiry { books: @books, basis: @basis, statements: @statements })
+
+pub fn open_review(cause: Cause) { @under_review = cause }
+
+pub fn close_review() { @under_review = none }
+
+pub fn carry_out(proposal: Proposal) {
+  @store.change(year => year.review.carry_out(proposal))
+  close_review()
+}
 
 fn sample_year() -> Year {
   Year {

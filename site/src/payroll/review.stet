@@ -30,19 +30,22 @@ pub fn Review.basis(self) -> Basis {
   }
 }
 
+pub fn Review.carry_out(edit self, proposal: Proposal) {
+  claim identical(@supplied_rules, old @supplied_rules)
+  claim if proposal is :accept(entry) { @entries == old @entries + [entry] }
+  claim if proposal is :withdraw(position) { @entries == (old @entries).without(position) }
+
+  match proposal {
+    :accept(entry) => @entries.push(entry)
+    :withdraw(position) => _ = @entries.remove(position)
+  }
+}
+
 // The review as it would be if the proposal were carried out.
 pub fn Review.after(self, proposal: Proposal) -> Review {
-  claim identical(result.supplied_rules, @supplied_rules)
-  claim if proposal is :accept(entry) { result.entries == @entries + [entry] }
-  claim if proposal is :withdraw(position) { result.entries == @entries.without(position) }
-
-  var entries = @entries
-  match proposal {
-    :accept(entry) => entries.push(entry)
-    :withdraw(position) => _ = entries.remove(position)
-  }
-
-  Review { ..self, entries }
+  var review = copy self
+  review.carry_out(proposal)
+  review
 }
 
 // What the proposal would do to every employee.

@@ -90,7 +90,13 @@ pub fn detail(books: Books, rules: Rules, cause: Cause) -> Text {
     }
     :pay_code | :cap | :own_pay_code => {
       in_force = rule_changes(cause).map(change => change.as_in(rules))
-      "Your rules say: {rule_sentences(books, in_force).join("; ")}."
+      advice = if cause.kind == :cap {
+        " Limits often change, so look up {books.year}’s."
+      } else {
+        ""
+      }
+
+      "Your rules say: {rule_sentences(books, in_force).join("; ")}.{advice}"
     }
     :swapped_digits => "With those two put back, the figure agrees with the stubs."
     :proposed => "You proposed this on the Rules screen."

@@ -18,7 +18,10 @@ test "a change to the rules is told beside what the rules say now" {
     :for_all(:feed("3", "Life", :ignore)), :for_all(:feed("1", "Life", :ignore)),
   ]) == ("Life is ignored in boxes 1 and 3", "Your rules say: Life is added to boxes 1 and 3.")
   expect told(:cap, [:for_all(:cap("3", none))])
-    == ("Box 3 has no yearly cap", "Your rules say: Box 3 is capped at $5,000.00.")
+    == (
+      "Box 3 has no yearly cap",
+      "Your rules say: Box 3 is capped at $5,000.00. Limits often change, so look up 2026’s.",
+    )
 }
 
 test "checks are named by number, by date or by how many there are" {

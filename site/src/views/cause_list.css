@@ -5,7 +5,9 @@
 
 .cause {
   display: grid;
-  gap: 0.3rem;
+  grid-template-columns: 1fr auto;
+  gap: 0.25rem;
+  align-items: center;
   padding: 0.7rem 0.9rem 0.8rem;
   border: 1px solid var(--border);
   border-radius: var(--radius);
@@ -15,4 +17,6 @@
 
 .cause:hover, .cause:focus-within { border-color: var(--ring); box-shadow: 0 2px 10px #0001 }
 .cause.costly { border-style: dashed; border-color: var(--destructive) }
-.cause h3 { margin: 0; font-size: 0.95rem; line-height: 1.3; overflow-wrap: anywhere }
+.cause > :global(*) { margin: 0 }
+.cause h3, .cause > :global(.tally) { grid-column: 1 / -1 }
+.cause h3 { font-size: 0.95rem; line-height: 1.3; text-wrap: wrap; overflow-wrap: anywhere }

@@ -10,11 +10,11 @@ pub view CauseList(on.point: Cause?) {
     <header>
       <h2 id="causes">"Likely causes"</h2>
       if not desk.findings.is_empty() {
-        <p class="muted wide-only">"Point at one to see the boxes that it touches."</p>
+        <p class="muted wide-only">"What the draft seems to have done. Point at one to try it."</p>
       }
     </header>
     <ul tabindex="-1">
-      for i, finding in desk.findings key i {
+      for finding in desk.findings key finding.cause {
         <li
           on.pointerenter={on.point(finding.cause)}
           on.pointerleave={on.point(none)}
@@ -33,6 +33,9 @@ pub view CauseCard(finding: Finding) {
 
   <article class="cause" class.costly={not finding.is_clean()}>
     <small class="eyebrow">{finding.cause.kind.label}</small>
+    <button class="small" aria-label="Review: {@title}" on.click={desk.open_review(finding.cause)}>
+      "Review"
+    </button>
     <h3>{@title}</h3>
     <Tally books={desk.books} impacts={finding.impacts}/>
   </article>

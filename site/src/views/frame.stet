@@ -1,7 +1,9 @@
 // The bar that's above every screen.
 import icons { Icon }
 import router
+import widgets/toasts
 import ../desk
+import ./review_dialog { CauseDialog }
 
 pub view Frame(children: view()) {
   live section = router.segments().first() else "employees"
@@ -19,4 +21,6 @@ pub view Frame(children: view()) {
     </header>
     <main class="flow">children()</main>
   </div>
+  if desk.under_review is some(cause) { <CauseDialog cause={cause}/> }
+  <toasts.ToastList/>
 }

@@ -1,23 +1,12 @@
 // Every box of every statement, with how far the draft is off.
 import fields
-import icons { Icon }
-import extra/data_table { Column }
+import extra/data_table
 import ../desk
-import ../payroll/books { Box }
-import ../payroll/effect { Outcome }
 import ../search/finding { Finding, Place }
-import ../payroll/money
-import ../payroll/statement { Cell }
+import ./difference { Difference, box_column }
 
 data Row { position: Int, id: Text, name: Text, status: Text }
 Row is fields.Fields
-
-// A box's column is named by the box's position.
-pub fn box_columns(boxes: [Box]) -> List<Column> {
-  List.filled_by(boxes.size, i => {
-    data_table.column("{i}", "Box {boxes[i].id}", numeric: true, cell_class: "box", has_data: false)
-  })
-}
 
 pub view Grid(spotlight: Finding?) {
   live rows = List.filled_by(desk.statements.size, position => {
@@ -29,7 +18,7 @@ pub view Grid(spotlight: Finding?) {
   live columns = [
     data_table.column("name", "Employee", also_shows: ["id"]),
     data_table.column("status", "Status", filter: true, hidden: true),
-  ] + box_columns(desk.books.boxes)
+  ] + List.filled_by(desk.books.boxes.size, i => box_column(i, desk.books.boxes[i]))
 
   live table = data_table.table(@rows, row => row.id, @columns)
 
@@ -55,21 +44,4 @@ pub view Grid(spotlight: Finding?) {
     </data_table.Table>
     if @table.page_count > 1 { <data_table.Footer table={@table}/> }
   </section>
-}
-
-// An open box shows what's left to explain, and an explained one shows what's to be corrected.
-view Difference(cell: Cell, outcome: Outcome) {
-  <span class="difference is-{cell.status().name} would-be-{outcome.name}">
-    match cell.status() {
-      :matches => {
-        <Icon name={icons.check}/>
-        <span class="sr-only">"Matches"</span>
-      }
-      :explained => {
-        <span class="sr-only">"Explained: "</span>
-        {money.signed(cell.draft - cell.rebuilt)}
-      }
-      :open => "{money.signed(cell.gap())}"
-    }
-  </span>
 }
