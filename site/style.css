@@ -48,3 +48,6 @@ h2 { font-size: 1.2rem }
 .sheet td { padding-block: 0.35rem }
 .sheet :is(th, td):first-child { padding-inline-start: 0.9rem }
 .sheet :is(th, td):last-child { padding-inline-end: 0.9rem }
+
+/* In their usual corner, toasts would cover the buttons of the next review. */
+.toasts { --toasts-inset: auto auto 1rem 1rem }

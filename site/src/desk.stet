@@ -11,8 +11,10 @@ import ./search/finding { Inquiry }
 
 pub data Year is Json { books: Books, review: Review }
 
-// What the review dialog is open on.
-pub var under_review: Cause? = none
+// What the review dialog can be open on.
+pub type Subject = cause(Cause) | withdrawal(position: Int)
+
+pub var under_review: Subject? = none
 
 // What she was weighing may make no sense after another tab's change, so the dialog closes.
 live store = storage.slot("year-end", sample_year(), on.outside_change: @under_review = none)
@@ -25,7 +27,7 @@ pub live statements = statements_of(@books, @basis)
 pub live findings =
   causes.find_causes(Inquiry { books: @books, basis: @basis, statements: @statements })
 
-pub fn open_review(cause: Cause) { @under_review = cause }
+pub fn open_review(subject: Subject) { @under_review = subject }
 
 pub fn close_review() { @under_review = none }
 

@@ -1,5 +1,5 @@
 // Steps and questions that the page tests share.
-import test_tabs { BrowserTab, css }
+import test_tabs { BrowserTab, css, wait }
 
 pub const january = "Pay dated Jan 5, 2027 was counted in 2026"
 pub const group_life = "Group life is ignored in boxes 1, 3 and 5"
@@ -12,6 +12,7 @@ pub fn accept(tab: BrowserTab, cause: Str, blame: Str? = none) {
   tab.click("Review: {cause}")
   if blame is some(choice) { tab.click(choice) }
   tab.click("Accept")
+  wait(4s)  // A person takes longer over the next cause than the toast stays.
 }
 
 pub fn accept_every_true_cause(tab: BrowserTab) {

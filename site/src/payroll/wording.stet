@@ -4,6 +4,7 @@ import ./basis { RuleChange }
 import ./books { Books, Check, Employee }
 import ./cause { Cause }
 import ./money
+import ./review { Entry }
 import ./rules { Feed, Rules }
 
 const months: List<Text> = [
@@ -53,6 +54,13 @@ pub fn rule_sentences(books: Books, changes: [RuleChange]) -> List<Text> {
   }
 
   boxes_by_feed.map((way, boxes) => "{way.0} is {feed_phrase(way.1)} {boxes_named(boxes)}") + caps
+}
+
+pub fn entry_title(books: Books, entry: Entry) -> Text {
+  match entry {
+    :fault(cause) => title(books, cause)
+    :new_rules(changes) => rule_sentences(books, changes).join("; ")
+  }
 }
 
 // What the draft did, in one line.

@@ -20,3 +20,18 @@
 .cause > :global(*) { margin: 0 }
 .cause h3, .cause > :global(.tally) { grid-column: 1 / -1 }
 .cause h3 { font-size: 0.95rem; line-height: 1.3; text-wrap: wrap; overflow-wrap: anywhere }
+
+.none-left {
+  display: grid;
+  gap: 0.6rem;
+  justify-items: center;
+  padding: 2.5rem 1.5rem;
+  border: 1px solid var(--border);
+  border-radius: var(--radius);
+  background: var(--card);
+  text-align: center;
+}
+
+.none-left > * { margin: 0 }
+.none-left p { color: var(--muted-foreground) }
+.none-left > :global(svg) { width: 2.5rem; height: 2.5rem; color: var(--primary-text) }

@@ -1,4 +1,5 @@
 // The causes that the search has found.
+import icons { Icon }
 import ../desk
 import ../payroll/cause { Cause }
 import ../payroll/wording
@@ -13,6 +14,7 @@ pub view CauseList(on.point: Cause?) {
         <p class="muted wide-only">"What the draft seems to have done. Point at one to try it."</p>
       }
     </header>
+    if desk.findings.is_empty() { <NoCauses/> }
     <ul tabindex="-1">
       for finding in desk.findings key finding.cause {
         <li
@@ -28,12 +30,37 @@ pub view CauseList(on.point: Cause?) {
   </section>
 }
 
+view NoCauses() {
+  <div class="none-left">
+    if desk.statements.any(statement => statement.status() == :open) {
+      <Icon name={icons.search_x}/>
+      <h3>"Nothing fits what’s left"</h3>
+      <p>
+        "Open a box to see how it adds up and correct it by hand, or try a change to the rules."
+      </p>
+    } else if desk.review.entries.is_empty() {
+      <Icon name={icons.circle_check_big}/>
+      <h3>"Nothing to explain"</h3>
+      <p>"The draft agrees with the stubs in every box."</p>
+    } else {
+      <Icon name={icons.circle_check_big}/>
+      <h3>"Every cent is accounted for"</h3>
+      <p>"The correction list has what to change before the statements go out."</p>
+      <a class="button primary" href="/corrections">"See the correction list"</a>
+    }
+  </div>
+}
+
 pub view CauseCard(finding: Finding) {
   live title = wording.title(desk.books, finding.cause)
 
   <article class="cause" class.costly={not finding.is_clean()}>
     <small class="eyebrow">{finding.cause.kind.label}</small>
-    <button class="small" aria-label="Review: {@title}" on.click={desk.open_review(finding.cause)}>
+    <button
+      class="small"
+      aria-label="Review: {@title}"
+      on.click={desk.open_review(:cause(finding.cause))}
+    >
       "Review"
     </button>
     <h3>{@title}</h3>

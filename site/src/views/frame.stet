@@ -3,7 +3,7 @@ import icons { Icon }
 import router
 import widgets/toasts
 import ../desk
-import ./review_dialog { CauseDialog }
+import ./review_dialog { ReviewDialog }
 
 pub view Frame(children: view()) {
   live section = router.segments().first() else "employees"
@@ -16,11 +16,22 @@ pub view Frame(children: view()) {
           <Icon name={icons.table_2}/>
           "Statements"
         </a>
+        <a
+          href="/corrections"
+          aria-label="Corrections"
+          aria-current={if @section == "corrections" { "page" }}
+        >
+          <Icon name={icons.list_checks}/>
+          "Corrections"
+          if not desk.review.entries.is_empty() {
+            <span class="badge primary">"{desk.review.entries.size}"</span>
+          }
+        </a>
       </nav>
       <div class="muted wide-only">"{desk.books.company} · {desk.books.year}"</div>
     </header>
     <main class="flow">children()</main>
   </div>
-  if desk.under_review is some(cause) { <CauseDialog cause={cause}/> }
+  <ReviewDialog/>
   <toasts.ToastList/>
 }

@@ -10,7 +10,30 @@ import ./effect_table { EffectTable }
 
 type Blame = draft | rules
 
-pub view CauseDialog(cause: Cause) {
+pub view ReviewDialog() {
+  subject = desk.under_review else return
+
+  match subject {
+    :cause(cause) => <CauseDialog cause={cause}/>
+    :withdrawal(position) => <WithdrawalDialog position={position}/>
+  }
+}
+
+view WithdrawalDialog(position: Int) {
+  entry = desk.review.entries.get(position) else return
+
+  <ProposalDialog
+    proposal={:withdraw(position)}
+    eyebrow="Withdraw entry {position + 1}"
+    title={wording.entry_title(desk.books, entry)}
+    verb="Withdraw"
+    done="Taken off the correction list."
+  >
+    <p>"This is what would happen without it."</p>
+  </ProposalDialog>
+}
+
+view CauseDialog(cause: Cause) {
   // The figures can't say whether the draft or the rules are wrong, so neither is chosen for her.
   var blame: Blame? = if cause.as_rule_changes() is none { Blame.draft } else { none }
 
@@ -69,7 +92,7 @@ view ProposalDialog(
   live broken = count_of(@impacts, :broken)
 
   fn confirm() {
-    toasts.show(done, kind: :success)
+    toasts.show(done, kind: :success, duration: 3s)
     desk.carry_out(proposal)
   }
 

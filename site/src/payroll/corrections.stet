@@ -1,0 +1,48 @@
+// The figures that have to change before the statements go out.
+import ./basis { Basis }
+import ./books { Books }
+import ./money { Usd }
+import ./review { Review }
+import ./statement { Cell, Statement, cell_of }
+
+// `employee` and `box` are positions in the books, and `reasons` are positions in the list of
+// accepted entries.
+pub data Correction { employee: Int, box: Int, cell: Cell, reasons: List<Int> = [] }
+
+// What the box says once the corrections are made.
+pub fn corrected(cell: Cell) -> Usd {
+  // A figure is only ever replaced by the rebuilt one, and only when the difference is understood.
+  claim result == if cell.is_open() { cell.draft } else { cell.rebuilt }
+
+  if cell.status() == :explained { cell.rebuilt } else { cell.draft }
+}
+
+// A correction for each box whose whole difference is explained.
+pub fn corrections(books: Books, review: Review, statements: [Statement]) -> List<Correction> {
+  var found = List<Correction>()
+  for employee, statement in statements {
+    for box, cell in statement.cells {
+      if cell.status() == :explained { found.push(Correction { employee, box, cell }) }
+    }
+  }
+
+  for position in 0..review.entries.size { credit(edit found, books, review, position) }
+  found
+}
+
+// An entry is a reason for a correction if the figure moves without it. Two entries can each take a
+// box to its cap, so that neither is missed, and so one also counts if it moves the figure alone.
+fn credit(edit corrections: List<Correction>, books: Books, review: Review, position: Int) {
+  :fault(cause) = review.entries[position] else return
+  without = review.after(:withdraw(position)).basis()
+  alone = Basis { rules: without.rules, faults: cause.changes }
+  for edit correction in corrections {
+    employee = books.employees[correction.employee]
+    box = books.boxes[correction.box].id
+    if not cause.changes.any(change => change.concerns(employee.id, box)) { continue }
+    if cell_of(employee, box, books.year, alone).expected != correction.cell.rebuilt
+        or cell_of(employee, box, books.year, without).expected != correction.cell.expected {
+      correction.reasons.push(position)
+    }
+  }
+}

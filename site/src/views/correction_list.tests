@@ -1,0 +1,68 @@
+import test_tabs { css, open_tab }
+import ../steps { accept, accept_every_true_cause, group_life, new_cap, progress, rows, voided }
+
+with test_tabs
+
+test "the list starts empty, and says how many boxes are still unexplained" {
+  tab = open_tab("/corrections")
+  expect tab.has_text(css(".empty"), "Nothing has been accepted yet.")
+  expect tab.texts(css(".alert"))
+    == ["48 boxes are still unexplained, and not corrected here. See the likely causes"]
+}
+
+// Ines has 24 checks of 4,791.67, with 12.65 of life, 86.45 of health, 45.00 of transit and 335.42
+// of 401(k) on each.
+test "a figure is listed with its draft, its correct amount and its reason" {
+  tab = open_tab("/")
+  accept(tab, group_life, blame: "The draft")
+  tab.click("Corrections")
+  expect rows(tab, "Figures to change").filter(row => row[0] == "Ines Moreau") == [
+    ["Ines Moreau", "1", "103,795.20", "104,098.80", "+303.60", "1"],
+    ["Ines Moreau", "3", "111,845.28", "112,148.88", "+303.60", "1"],
+    ["Ines Moreau", "5", "111,845.28", "112,148.88", "+303.60", "1"],
+  ]
+
+  expect tab.has_text(css("hgroup"), "9 figures to change on 4 statements")
+  expect tab.texts(css(".entries small")) == ["Pay code · behind 9 figures"]
+}
+
+test "a box with two causes waits for both, and then names both" {
+  tab = open_tab("/")
+  accept(tab, voided)
+  tab.click("Corrections")
+  expect rows(tab, "Figures to change").map(row => row[1]) == ["2", "4", "6", "12D"]
+  tab.click("Statements")
+  accept(tab, group_life, blame: "The draft")
+  tab.click("Corrections")
+  box_1 = rows(tab, "Figures to change").first_where(row => row[0] == "Dev Raman")
+  expect box_1 == ["Dev Raman", "1", "97,110.50", "93,085.92", "−4,024.58", "1 2"]
+}
+
+test "withdrawing an entry shows what it would break first" {
+  tab = open_tab("/")
+  accept(tab, voided)
+  accept(tab, new_cap, blame: "My rules")
+  tab.click("Corrections")
+  tab.click("Withdraw: {new_cap}")
+  expect tab.texts(css("dialog .would-be-broken dd")) == ["Amara Okafor and Farid Haddad"]
+  tab.click("Withdraw, and break 2 statements")
+  expect tab.texts(css(".entries h2")) == [voided]
+  tab.click("Statements")
+  expect tab.is_visible(new_cap) and progress(tab) == ["5", "0", "11"]
+}
+
+test "the downloads have the corrections and the corrected statements" {
+  tab = open_tab("/")
+  accept_every_true_cause(tab)
+  tab.click("See the correction list")
+  expect tab.count(css(".alert")) == 0
+  tab.click("Download the list")
+  tab.click("Corrected statements")
+  texts = tab.downloads().map(file => file.text())
+  (list, statements) = (texts[0].lines(), texts[1].lines())
+  expect list.size == 1 + 46 + 1
+  expect list.has("E109,Ines Moreau,1,103795.20,104098.80,303.60,\"{group_life}\"")
+  expect list.last() == ",,,,,,\"Rule changed: {new_cap}\""
+  expect statements[9]
+    == "E109,Ines Moreau,104098.80,11711.04,112148.88,6953.28,112148.88,1626.24,8050.08"
+}
