@@ -1,6 +1,7 @@
 // Checks a draft of the annual wage statements against the year's pay stubs.
 import calls { CallError }
 import ./views/correction_list
+import ./views/employee/screen
 import ./views/frame { Frame }
 import ./views/overview
 

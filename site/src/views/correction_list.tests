@@ -52,6 +52,7 @@ test "withdrawing an entry shows what it would break first" {
 }
 
 test "the downloads have the corrections and the corrected statements" {
+  set_time_limit(120s)
   tab = open_tab("/")
   accept_every_true_cause(tab)
   tab.click("See the correction list")

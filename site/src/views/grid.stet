@@ -26,7 +26,7 @@ pub view Grid(spotlight: Finding?) {
     <header>
       <div>
         <h2 id="statements">"Draft minus stubs"</h2>
-        <p class="muted">"A plus means that the draft is too high."</p>
+        <p class="muted">"A plus means that the draft is too high. Open a box to see it add up."</p>
       </div>
       <data_table.Search table={@table} label="Find an employee"/>
     </header>
@@ -36,9 +36,14 @@ pub view Grid(spotlight: Finding?) {
         if field.to_int() is some(box) {
           figures = statement.cells.get(box) else return
           outcome = spotlight?.outcome_at(Place { employee: row.position, box }) else :unchanged
-          <Difference cell={figures} outcome={outcome}/>
+          id = desk.books.boxes.get(box)?.id else return
+          // The name is the row's one stop for the Tab key, and a box is a shortcut for the
+          // pointer.
+          <a href="/employees/{row.id}?box={id}" tabindex="-1">
+            <Difference cell={figures} outcome={outcome}/>
+          </a>
         } else {
-          <span class="who is-{statement.status().name}">{row.name}</span>
+          <a class="who is-{statement.status().name}" href="/employees/{row.id}">{row.name}</a>
         }
       }
     </data_table.Table>

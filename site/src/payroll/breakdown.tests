@@ -1,0 +1,22 @@
+import ./fixtures { stub, wages_rule }
+
+fn unsorted_checks() -> List<Check> {
+  [
+    stub(1, "2026-09-01", [("Pay", 700), ("401k", 70)]),
+    stub(2, "2027-01-04", [("Pay", 1), ("Life", 5)]),
+    stub(3, "2026-02-01", [("Pay", 600), ("Tax", 90)]),
+    stub(4, "2026-03-01", [("Pay", 20)], is_void: true),
+  ]
+}
+
+test "only the year's checks are in a code's total" {
+  totals = by_code(wages_rule(), ["Pay", "Life", "401k", "Tax"], unsorted_checks(), 2026)
+  expect totals
+    == [CodeTotal { code: "Pay", amount: 1300 }, CodeTotal { code: "401k", amount: -70 }]
+}
+
+test "the running total follows the pay dates, skips stray checks and stops at the cap" {
+  postings = by_check(Rule { ..wages_rule(), cap: 1000 }, unsorted_checks(), 2026)
+  expect postings.map(it => (it.check.id, it.share, it.so_far))
+    == [(3, 600, 600), (4, 20, 600), (1, 630, 1000), (2, 6, 1000)]
+}
