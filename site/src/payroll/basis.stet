@@ -77,6 +77,11 @@ pub fn Basis.method(self, employee: Str, box: Str) -> Method {
   method_of(@rules.for_box(box), @faults.filter(fault => fault.concerns(employee, box)))
 }
 
+// The slip that puts `gap` more in a box, on top of any slip that's already known.
+pub fn Basis.slip(self, employee: Str, box: Str, gap: Usd) -> Change {
+  :slip(employee, box, @method(employee, box).excess + gap)
+}
+
 fn method_of(take rule: Rule, faults: [Change]) -> Method {
   var method = Method { rule }
   for fault in faults {

@@ -6,9 +6,11 @@ import /site/src/payroll/books { Box }
 import /site/src/payroll/breakdown
 import /site/src/payroll/money
 import /site/src/payroll/statement { Cell, Statement }
+import /site/src/search/finding { Place }
 import ../difference { Difference }
 import ../frame { Frame }
 import ./check_table { CheckTable }
+import ./reasons { Reasons }
 import ./sum { Sum }
 
 // `box` is a box's id. Without one, the first box that's unexplained is opened.
@@ -78,6 +80,7 @@ view OpenBox(position: Int, box: Int) {
         totals={breakdown.by_code(rule, desk.books.codes, employee.checks, desk.books.year)}
         cell={cell}
       />
+      if cell.is_open() { <Reasons place={Place { employee: position, box }} cell={cell}/> }
     </div>
     <div class="stack">
       <h2>"Check by check"</h2>
