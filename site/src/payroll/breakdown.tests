@@ -19,4 +19,5 @@ test "the running total follows the pay dates, skips stray checks and stops at t
   postings = by_check(Rule { ..wages_rule(), cap: 1000 }, unsorted_checks(), 2026)
   expect postings.map(it => (it.check.id, it.share, it.so_far))
     == [(3, 600, 600), (4, 20, 600), (1, 630, 1000), (2, 6, 1000)]
+  expect postings.map(it => it.before_cap) == [0, 600, 600, 1230]
 }

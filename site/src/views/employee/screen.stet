@@ -9,6 +9,7 @@ import /site/src/payroll/statement { Cell, Statement }
 import /site/src/search/finding { Place }
 import ../difference { Difference }
 import ../frame { Frame }
+import ./chart { Chart }
 import ./check_table { CheckTable }
 import ./reasons { Reasons }
 import ./sum { Sum }
@@ -84,6 +85,7 @@ view OpenBox(position: Int, box: Int) {
     </div>
     <div class="stack">
       <h2>"Check by check"</h2>
+      <Chart postings={postings} cell={cell} cap={rule.cap} year={desk.books.year}/>
       <CheckTable postings={postings} year={desk.books.year}/>
     </div>
   </div>
