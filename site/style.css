@@ -12,6 +12,7 @@ body { background: var(--paper) }
 main.flow { max-width: 92rem; padding-top: 1.5rem }
 .shell > header { padding-inline: max(2.5rem, (100vw - 92rem) / 2 + 2.5rem) }
 h1 { font-size: clamp(1.5rem, 2.6vw, 2.1rem); letter-spacing: -0.01em }
+main > hgroup p, main > header hgroup p { max-width: none }
 h2 { font-size: 1.2rem }
 
 /* A state's class sets the three colors that whatever shows it is drawn in. */

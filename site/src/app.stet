@@ -4,6 +4,7 @@ import ./views/correction_list
 import ./views/employee/screen
 import ./views/frame { Frame }
 import ./views/overview
+import ./views/rule_editor
 
 view NotFound(error: CallError) at else in Frame {
   <title>"Not found"</title>

@@ -1,6 +1,7 @@
 // The year that's open, and everything that follows from it. It's saved in this browser.
 import json { Json }
 import storage
+import ./payroll/basis { RuleChange, differing }
 import ./payroll/books { Books }
 import ./payroll/cause { Cause }
 import ./payroll/review { Proposal, Review }
@@ -16,8 +17,11 @@ pub type Subject = cause(Cause) | withdrawal(position: Int)
 
 pub var under_review: Subject? = none
 
-// What she was weighing may make no sense after another tab's change, so the dialog closes.
-live store = storage.slot("year-end", sample_year(), on.outside_change: @under_review = none)
+// Changes to the rules that she's trying out, and hasn't accepted.
+pub var rule_edits = List<RuleChange>()
+
+// What she was weighing may make no sense after another tab's change.
+live store = storage.slot("year-end", sample_year(), on.outside_change: forget_proposals())
 
 pub live books = @store.value.books
 pub live review = @store.value.review
@@ -33,6 +37,21 @@ pub fn close_review() { @under_review = none }
 
 pub fn carry_out(proposal: Proposal) {
   @store.change(year => year.review.carry_out(proposal))
+  if @under_review is some(:cause(cause)) and cause.kind == :proposed { discard_rule_edits() }
+  @rule_edits = differing(@rule_edits, @basis.rules)
+  close_review()
+}
+
+pub fn edit_rule(change: RuleChange) {
+  rules = @basis.rules
+  @rule_edits.retain(earlier => earlier.as_in(rules) != change.as_in(rules))
+  @rule_edits.extend(differing([change], rules))
+}
+
+pub fn discard_rule_edits() { @rule_edits.clear() }
+
+fn forget_proposals() {
+  discard_rule_edits()
   close_review()
 }
 

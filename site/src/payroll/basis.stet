@@ -39,6 +39,11 @@ pub fn RuleChange.as_in(self, rules: Rules) -> RuleChange {
   }
 }
 
+// Leaves out the changes that the rules already agree with.
+pub fn differing(changes: [RuleChange], rules: Rules) -> List<RuleChange> {
+  changes.filter(change => change != change.as_in(rules))
+}
+
 fn RuleChange.apply_to(self, edit rule: Rule) {
   match self {
     :feed(_, code, feed) => rule.feeds[code] = feed

@@ -96,7 +96,7 @@ pub fn detail(books: Books, rules: Rules, cause: Cause) -> Text {
     :missing_check | :doubled_check => {
       "The pay date is {date(checks[0].paid_on)}. Another check for the same amounts would fit too."
     }
-    :pay_code | :cap | :own_pay_code => {
+    :pay_code | :cap | :own_pay_code | :proposed => {
       in_force = rule_changes(cause).map(change => change.as_in(rules))
       advice = if cause.kind == :cap {
         " Limits often change, so look up {books.year}’s."
@@ -107,7 +107,6 @@ pub fn detail(books: Books, rules: Rules, cause: Cause) -> Text {
       "Your rules say: {rule_sentences(books, in_force).join("; ")}.{advice}"
     }
     :swapped_digits => "With those two put back, the figure agrees with the stubs."
-    :proposed => "You proposed this on the Rules screen."
     :by_hand => "No cause is given. The draft’s figure is replaced by the one from the stubs."
   }
 }

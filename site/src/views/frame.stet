@@ -16,6 +16,10 @@ pub view Frame(children: view()) {
           <Icon name={icons.table_2}/>
           "Statements"
         </a>
+        <a href="/rules" aria-current={if @section == "rules" { "page" }}>
+          <Icon name={icons.sliders_horizontal}/>
+          "Rules"
+        </a>
         <a
           href="/corrections"
           aria-label="Corrections"

@@ -33,9 +33,14 @@ view WithdrawalDialog(position: Int) {
   </ProposalDialog>
 }
 
+// The figures can't say whether the draft or the rules are wrong, so that isn't chosen for her.
+fn first_blame(cause: Cause) -> Blame? {
+  if cause.kind == :proposed { return Blame.rules }
+  if cause.as_rule_changes() is none { Blame.draft } else { none }
+}
+
 view CauseDialog(cause: Cause) {
-  // The figures can't say whether the draft or the rules are wrong, so neither is chosen for her.
-  var blame: Blame? = if cause.as_rule_changes() is none { Blame.draft } else { none }
+  var blame = first_blame(cause)
 
   live proposal: Proposal = match (@blame, cause.as_rule_changes()) {
     (some(:rules), some(changes)) => :accept(:new_rules(changes))
@@ -44,7 +49,7 @@ view CauseDialog(cause: Cause) {
 
   <ProposalDialog
     proposal={@proposal}
-    eyebrow="{cause.kind.label} · in the draft"
+    eyebrow="{cause.kind.label}{if cause.kind == :proposed { "" } else { " · in the draft" }}"
     title={wording.title(desk.books, cause)}
     verb="Accept"
     is_ready={@blame is not none}

@@ -1,0 +1,77 @@
+import test_tabs { BrowserTab, css, open_tab }
+import ../steps { accept, new_cap, progress }
+
+with test_tabs
+
+fn set_cap(tab: BrowserTab, box: Str, typed: Str) {
+  tab.type("Yearly cap on box {box}", typed)
+  tab.press("enter")
+}
+
+test "the table shows the rules in force" {
+  tab = open_tab("/")
+  accept(tab, new_cap, blame: "My rules")
+  tab.click("Rules")
+  expect tab.value("401(k) in box 1") == "subtract" and tab.value("401(k) in box 3") == "ignore"
+  expect tab.value("401(k) in box 12D") == "add"
+  expect tab.value("Yearly cap on box 3") == "184,500.00" and tab.value("Yearly cap on box 5") == ""
+}
+
+test "an edit shows who it would fix and break, and changes nothing yet" {
+  tab = open_tab("/rules")
+  tab.type("Transit pass in box 1", "ignore")
+  expect tab.texts(css("aside li")) == ["Transit pass is ignored in box 1"]
+  expect tab.texts(css("aside dt")) == ["Fixes 0", "Partly fixes 1", "Only moves 1", "Breaks 3"]
+  tab.click("Statements")
+  expect progress(tab) == ["5", "0", "11"]
+  tab.click("Rules")
+  expect tab.value("Transit pass in box 1") == "ignore"
+  tab.click("Discard")
+  expect tab.value("Transit pass in box 1") == "subtract" and tab.is_visible("Try a change")
+}
+
+test "an edit that's put back is no proposal" {
+  tab = open_tab("/rules")
+  tab.type("Bonus in box 1", "ignore")
+  tab.type("Bonus in box 1", "subtract")
+  expect tab.texts(css("aside li")) == ["Bonus is subtracted from box 1"]
+  tab.type("Bonus in box 1", "add")
+  expect tab.is_visible("Try a change")
+}
+
+test "an accepted proposal becomes the rule, and goes on the correction list" {
+  tab = open_tab("/rules")
+  set_cap(tab, "3", "$184,500")
+  tab.click("Review")
+  tab.click("Accept")
+  expect tab.is_visible("Try a change") and tab.value("Yearly cap on box 3") == "184,500.00"
+  tab.click("Corrections")
+  expect tab.texts(css(".entries h2, .entries small")) == [new_cap, "A change to your rules"]
+}
+
+test "a proposal can be blamed on the draft instead, which leaves the rules alone" {
+  tab = open_tab("/rules")
+  tab.type("Group life in box 5", "ignore")
+  tab.click("Review")
+  tab.click("The draft")
+  tab.click("Accept")
+  expect tab.is_visible("Try a change") and tab.value("Group life in box 5") == "add"
+}
+
+test "a cap that isn't an amount is turned down, and a blank one is no cap" {
+  tab = open_tab("/rules")
+  set_cap(tab, "3", "-5")
+  expect tab.has_text(css(".toast"), "“-5” isn’t a cap.")
+  expect tab.is_visible("Try a change") and tab.value("Yearly cap on box 3") == "176,100.00"
+  set_cap(tab, "3", "")
+  expect tab.texts(css("aside li")) == ["Box 3 has no yearly cap"]
+}
+
+test "an edit is dropped once the same change is accepted from a cause" {
+  tab = open_tab("/rules")
+  set_cap(tab, "3", "184500")
+  tab.click("Statements")
+  accept(tab, new_cap, blame: "My rules")
+  tab.click("Rules")
+  expect tab.is_visible("Try a change")
+}
