@@ -63,7 +63,7 @@ view Downloads() {
   }
 
   fn download_statements() {
-    text = writing.statements_csv(desk.books, desk.statements)
+    text = writing.statements_csv(desk.books, desk.statements, corrections.corrected)
     Files.download(File([text], "corrected-statements-{desk.books.year}.csv"))
   }
 

@@ -1,0 +1,73 @@
+// Puts stubs and a draft together as books, and says where the files don't fit each other.
+import ../payroll/books { Books, Employee }
+import ../payroll/rules { Rules }
+import ../payroll/wording
+import ./reading { Draft, Stubs }
+
+// Someone who's in only one of the files is kept, since that's a difference to explain too.
+pub fn join(company: Str, year: Int, stubs: Stubs, draft: Draft) -> Books {
+  var employees = Map.of(draft.employees, employee => (employee.id, employee))
+  for paid in stubs.employees {
+    edit employee = employees.get_or_insert(paid.id, Employee { ..paid, checks: [] })
+    employee.checks = paid.checks
+    if employee.name == employee.id { employee.name = paid.name }
+  }
+
+  Books { company, year, codes: stubs.codes, boxes: draft.boxes, employees: employees.values() }
+}
+
+pub fn stubs_of(books: Books) -> Stubs {
+  paid = books.employees.filter(employee => not employee.checks.is_empty())
+  Stubs { codes: books.codes, employees: paid.map(it => Employee { ..it, draft: Map() }) }
+}
+
+pub fn draft_of(books: Books) -> Draft {
+  drafted = books.employees.filter(employee => not employee.draft.is_empty())
+  Draft { boxes: books.boxes, employees: drafted.map(it => Employee { ..it, checks: [] }) }
+}
+
+// The year in which most of the checks were paid.
+pub fn busiest_year(stubs: Stubs) -> Int? {
+  var counts = Map<Int, Int>()
+  for employee in stubs.employees {
+    for check in employee.checks { counts.increment(check.paid_on.year) }
+  }
+
+  counts.keys().max_by(year => counts[year])
+}
+
+// None of these stops a year from being opened, but each is likely to be a mistake in a file.
+pub fn warnings(books: Books, rules: Rules) -> List<Text> {
+  boxes = books.boxes.map(box => box.id)
+  ruled_codes = Set.of(rules.boxes.values().flat_map(rule => rule.feeds.keys()))
+  oddities: List<(Text, List<Text>)> = [
+    ("Paid, but not in the draft", names_where(books, it => it.draft.is_empty())),
+    (
+      "In the draft, but not paid in {books.year}",
+      names_where(books, it => {
+        not it.draft.is_empty() and not it.checks.any(check => check.belongs_in(books.year))
+      }),
+    ),
+    ("Boxes that have no rule", boxes.filter(box => rules.for_box(box).feeds.is_empty())),
+    (
+      "Boxes in the rules, but not in the draft",
+      rules.boxes.keys().filter(box => not boxes.has(box)),
+    ),
+    (
+      "Codes in the rules, but not on the stubs",
+      ruled_codes.keys().filter(code => not books.codes.has(code)),
+    ),
+  ]
+
+  oddities
+    .filter(((_, names)) => not names.is_empty())
+    .map(((what, names)) => "{what}: {wording.some_of(names)}.")
+}
+
+fn names_where(books: Books, is_wanted: fn(Employee) -> Bool) -> List<Text> {
+  books.employees.filter_map(employee => if is_wanted(employee) {
+    some(employee.name)
+  } else {
+    none
+  })
+}

@@ -1,0 +1,30 @@
+import ./reading { read_draft, read_rules, read_stubs }
+
+const stubs_text =
+  "Employee ID,Name,Paid on,Pay\n1,Ann,2026-05-01,10\n2,Bo,2026-06-01,20\n2,Bo,2027-01-02,5"
+
+fn lopsided_books() -> Books {
+  join("Tiny Co", 2026, read_stubs(stubs_text), read_draft("Employee ID,1,2\n1,10,0\n3,30,0"))
+}
+
+test "everyone in either file is in the books" {
+  expect lopsided_books().employees.map(it => (it.name, it.checks.size, it.drafted("1")))
+    == [("Ann", 1, 10), ("3", 0, 30), ("Bo", 2, 0)]
+}
+
+test "books come apart and go back together" {
+  books = lopsided_books()
+  expect join("Tiny Co", 2026, stubs_of(books), draft_of(books)) == books
+}
+
+test "the year is the one with most checks" { expect busiest_year(read_stubs(stubs_text)) == 2026 }
+
+test "files that don't fit each other are warned of" {
+  expect warnings(lopsided_books(), read_rules("Pay code,1,9\nPay,+,+\nTips,+,")) == [
+    "Paid, but not in the draft: Bo.",
+    "In the draft, but not paid in 2026: 3.",
+    "Boxes that have no rule: 2.",
+    "Boxes in the rules, but not in the draft: 9.",
+    "Codes in the rules, but not on the stubs: Tips.",
+  ]
+}
