@@ -1,7 +1,8 @@
 // Checks a draft of the annual wage statements against the year's pay stubs.
 import calls { CallError }
 import ./views/correction_list
-import ./views/employee/screen
+import ./views/employee/employee_screen
+import ./views/files/files_screen
 import ./views/frame { Frame }
 import ./views/overview
 import ./views/rule_editor

@@ -55,7 +55,14 @@ fn forget_proposals() {
   close_review()
 }
 
-fn sample_year() -> Year {
+pub fn open_year(year: Year) {
+  forget_proposals()
+  @store.set(year)
+}
+
+pub fn rename_company(name: Text) { @store.change(year => year.books.company = copy name) }
+
+pub fn sample_year() -> Year {
   Year {
     books: larkspur.sample_books(),
     review: Review { supplied_rules: larkspur.sample_rules() },

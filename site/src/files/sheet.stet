@@ -12,7 +12,10 @@ pub data Row { line: Int, cells: List<Text> }
 pub type Sheet { pub readonly headings: List<Text>, pub readonly rows: List<Row> }
 
 pub fn read(text: Str) -> Sheet {
-  var rows = read_rows(text) catch error { fail Problem { message: "That isn’t a CSV file: {error}." } }
+  var rows = read_rows(text) catch error {
+    fail Problem { message: "That isn’t a CSV file: {error}." }
+  }
+
   if rows.is_empty() { fail Problem { message: "The file is empty." } }
   headings = rows.remove(0).cells
   for i, heading in headings {
@@ -76,7 +79,8 @@ pub fn Row.amount(self, column: Int) -> Usd {
 
 pub fn Row.date(self, column: Int) -> Date {
   cell = @text(column)
-  Date.parse(cell) else american_date(cell)
+  Date.parse(cell)
+    else american_date(cell)
     else fail @problem("“{cell}” isn’t a date such as 2026-12-31 or 12/31/2026")
 }
 

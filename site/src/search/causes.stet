@@ -26,7 +26,7 @@ pub fn find_causes(inquiry: Inquiry) -> List<Finding> {
   }
 
   found = caps + clues.findings(inquiry)
-  clean = found.filter(finding => finding.is_clean())
+  clean = without_coincidences(found.filter(finding => finding.is_clean()))
   costly = adding_to(clean, found.filter(finding => not finding.is_clean()))
   personal = adding_to(clean, personal_causes(inquiry, clean).map(it => inquiry.try_out(it)))
   (clean + personal + costly).sorted_by(finding => finding.rank())
@@ -36,6 +36,18 @@ fn employees_of(places: [Place]) -> Set<Int> { Set.of(places.map(place => place.
 
 fn boxes_fixed_by(findings: [Finding]) -> Set<Place> {
   Set.of(findings.flat_map(finding => finding.fixed_boxes()))
+}
+
+// A change for everyone is taken for a coincidence if one other cause fixes all that it does, and
+// more.
+fn without_coincidences(findings: [Finding]) -> List<Finding> {
+  rivals = findings.map(finding => Set.of(finding.fixed_boxes()))
+  findings.filter(finding => {
+    fixed = finding.fixed_boxes()
+    is_outdone =
+      rivals.any(rival => rival.size > fixed.size and fixed.all(place => rival.has(place)))
+    fixed.is_empty() or not is_outdone or finding.cause.as_rule_changes() is none
+  })
 }
 
 // The candidates that fix a box which nothing better does.

@@ -12,7 +12,8 @@ pub fn explain(inquiry: Inquiry, findings: [Finding], place: Place) -> Explanati
   // A cause can do nothing by itself, as when a cap that's too low hides it, and still be needed.
   employee = inquiry.books.employees[place.employee]
   box = inquiry.books.boxes[place.box].id
-  relevant = findings.filter(it => it.cause.changes.any(change => change.concerns(employee.id, box)))
+  relevant =
+    findings.filter(it => it.cause.changes.any(change => change.concerns(employee.id, box)))
   for i, first in relevant {
     for second in relevant[i + 1..] {
       both = inquiry.basis.with_faults(first.cause.changes + second.cause.changes)

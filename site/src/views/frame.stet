@@ -1,6 +1,7 @@
 // The bar that's above every screen.
 import icons { Icon }
 import router
+import widgets/dialog
 import widgets/toasts
 import ../desk
 import ./review_dialog { ReviewDialog }
@@ -31,11 +32,16 @@ pub view Frame(children: view()) {
             <span class="badge primary">"{desk.review.entries.size}"</span>
           }
         </a>
+        <a href="/files" aria-current={if @section == "files" { "page" }}>
+          <Icon name={icons.folder_open}/>
+          "Files"
+        </a>
       </nav>
       <div class="muted wide-only">"{desk.books.company} · {desk.books.year}"</div>
     </header>
     <main class="flow">children()</main>
   </div>
   <ReviewDialog/>
+  <dialog.ConfirmDialog/>
   <toasts.ToastList/>
 }

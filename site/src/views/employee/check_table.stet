@@ -49,7 +49,8 @@ pub view CheckTable(postings: List<Posting>, year: Int) {
   })
 
   var query = data_table.Query { page_size: 100 }
-  live table = data_table.table(@rows, row => "{row.id}", @columns, @query, on.query: @query = value)
+  live table =
+    data_table.table(@rows, row => "{row.id}", @columns, @query, on.query: @query = value)
 
   <data_table.Table
     table={@table}

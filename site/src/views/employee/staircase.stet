@@ -21,7 +21,14 @@ pub fn Staircase.new(postings: [Posting], levels: [Usd]) -> Staircase {
   slot = width / F64(max(postings.size, 1))
   for i, posting in postings {
     ends = (staircase.y(posting.before_cap), staircase.y(posting.before_cap + posting.share))
-    step = Step { posting, x: slot * F64(i), width: slot, from: max(ends.0, ends.1), to: min(ends.0, ends.1) }
+    step = Step {
+      posting,
+      x: slot * F64(i),
+      width: slot,
+      from: max(ends.0, ends.1),
+      to: min(ends.0, ends.1),
+    }
+
     staircase.steps.push(step)
   }
 

@@ -81,7 +81,9 @@ view OpenBox(position: Int, box: Int) {
         totals={breakdown.by_code(rule, desk.books.codes, employee.checks, desk.books.year)}
         cell={cell}
       />
-      if cell.is_open() { <Reasons place={Place { employee: position, box }} cell={cell}/> }
+      if cell.is_open() {
+        <Reasons place={Place { employee: position, box }} cell={cell}/>
+      }
     </div>
     <div class="stack">
       <h2>"Check by check"</h2>

@@ -1,0 +1,80 @@
+// The files that have been chosen, and the year that they'd make with whatever they don't replace.
+import /site/src/desk
+import /site/src/files/joining
+import /site/src/files/reading { Draft, Stubs }
+import /site/src/files/sheet { Problem }
+import /site/src/payroll/rules { Rules }
+
+pub type Part = stubs | draft | rules
+
+// What became of the last file that was chosen for a part.
+pub type Choice = read(name: Text) | refused(name: Text, why: Text)
+
+pub type TaxYear = Int where 1900 <= it <= 2200, "Give a year such as 2026."
+
+pub var choices = Map<Part, Choice>()
+
+// Each of these is none until it's given, and the open year's stands in for it.
+var stubs: Stubs? = none
+var draft: Draft? = none
+pub var new_rules: Rules? = none
+var company: Text? = none
+var year: Int? = none
+
+pub live books = joining.join(
+  @company else desk.books.company,
+  @year else desk.books.year,
+  @stubs else joining.stubs_of(desk.books),
+  @draft else joining.draft_of(desk.books),
+)
+
+pub live rules_to_use = @new_rules else desk.basis.rules
+pub live has_refusal = @choices.any((_, choice) => choice is :refused(_, _))
+
+// A correction list is about one set of figures, so it only outlasts a change of the company's
+// name.
+pub live starts_afresh = not @choices.is_empty() or @books.year != desk.books.year
+
+pub fn set_company(name: Str) {
+  if not name.is_blank() { @company = name.trim() }
+}
+
+pub fn set_year(chosen: TaxYear) { @year = chosen }
+
+pub action choose(part: Part, file: File) {
+  queue if running
+
+  name = Files.name(file)
+  text = await Files.read_text(file)
+  forget(part)
+  @choices[part] = :read(name)
+  read_part(part, text) catch problem { @choices[part] = :refused(name, problem.message) }
+}
+
+fn read_part(part: Part, found: Text?) {
+  text = found
+    else fail Problem { message: "That isn’t text. Save it as “CSV UTF-8”, and try again." }
+  match part {
+    :stubs => {
+      read = reading.read_stubs(text)
+      @year = joining.busiest_year(read)
+      @stubs = read
+    }
+    :draft => @draft = reading.read_draft(text)
+    :rules => @new_rules = reading.read_rules(text)
+  }
+}
+
+pub fn forget(part: Part) {
+  @choices.swap_remove(part)
+  match part {
+    :stubs => (@stubs, @year) = (none, none)
+    :draft => @draft = none
+    :rules => @new_rules = none
+  }
+}
+
+pub fn forget_all() {
+  for part in Part.all { forget(part) }
+  @company = none
+}

@@ -1,0 +1,114 @@
+// Where she opens her own files in place of the sample.
+import router
+import widgets/dialog
+import /site/src/desk
+import /site/src/files/joining
+import /site/src/payroll/basis { Basis }
+import /site/src/payroll/effect
+import /site/src/payroll/review { Review }
+import /site/src/payroll/statement { statements_of }
+import ../effect_table { EffectTable }
+import ../frame { Frame }
+import ./chosen { Part, TaxYear }
+import ./file_card { FileCard }
+
+pub view FilesScreen() at "/files" in Frame {
+  <title>"Files"</title>
+  <header>
+    <hgroup>
+      <h1>"Check your own year"</h1>
+      <p>
+        "Drop in CSV files, or download these to see how they’re laid out. Nothing leaves this browser."
+      </p>
+    </hgroup>
+    <button class="ghost" on.click={await start_over()}>"Start over with the sample"</button>
+  </header>
+  <div class="columns">
+    for part in Part.all { <FileCard part={part}/> }
+  </div>
+  <div class="row">
+    <label>
+      "Company" <input value={chosen.books.company} on.change={chosen.set_company(value)}/>
+    </label>
+    <label>
+      "Tax year"
+      <input
+        inputmode="numeric"
+        size="6"
+        value={TaxYear.of(chosen.books.year)}
+        on.change={if value is some(year) { chosen.set_year(year) }}
+      />
+    </label>
+  </div>
+  if chosen.starts_afresh { <Warnings/> }
+  if chosen.new_rules is not none { <NewRules/> }
+  <div class="row">
+    <button class="primary" disabled={chosen.has_refusal} on.click={await open_chosen()}>
+      "Check this year"
+    </button>
+    if chosen.has_refusal {
+      <span class="muted">"First replace or remove the file that wasn’t read."</span>
+    }
+  </div>
+}
+
+view Warnings() {
+  for warning in joining.warnings(chosen.books, chosen.rules_to_use) {
+    <p class="alert warning">{warning}</p>
+  }
+}
+
+// A file of rules is a rule change like any other, so it shows what it would fix and break.
+view NewRules() {
+  live impacts = effect.effect(
+    statements_of(chosen.books, Basis { rules: desk.basis.rules }),
+    statements_of(chosen.books, Basis { rules: chosen.rules_to_use }),
+  )
+
+  <div>
+    <h2>"With these rules in place of the current ones"</h2>
+    <EffectTable books={chosen.books} impacts={@impacts}/>
+  </div>
+}
+
+fn open_chosen() {
+  if not chosen.starts_afresh {
+    desk.rename_company(chosen.books.company)
+  } else {
+    count = desk.review.entries.size
+    detail = "The {count.with_noun("entry", "entries")} on it will be cleared. Changes to your rules are kept, unless you chose a file of rules."
+    if count > 0
+        and not await dialog.confirm(
+          "Start a new correction list?",
+          detail: detail,
+          accept: "Start a new list",
+        ) {
+      return
+    }
+
+    desk.open_year(desk.Year {
+      books: chosen.books,
+      review: Review { supplied_rules: chosen.rules_to_use },
+    })
+  }
+
+  show_statements()
+}
+
+fn start_over() {
+  detail = "The open year, its rules and its correction list will be replaced."
+  if await dialog.confirm(
+    "Start over with the sample?",
+    detail: detail,
+    accept: "Start over",
+    is_destructive: true,
+  ) {
+    desk.open_year(desk.sample_year())
+    show_statements()
+  }
+}
+
+fn show_statements() {
+  chosen.forget_all()
+  router.push("/")
+}

@@ -1,0 +1,113 @@
+import test_tabs { BrowserTab, css, open_tab }
+import /site/src/steps { accept, accept_every_true_cause, january, new_cap, progress, rows }
+
+with test_tabs
+
+// The draft counts Ann's voided check, and leaves Bo's tips out. Cy was paid and has no statement.
+const stubs = """
+  Employee ID,Name,Check,Work through,Paid on,Status,Pay,Tips,401k
+  a/1,Ann,1,2025-03-01,2025-03-05,Paid,700.10,,70
+  a/1,Ann,2,2025-04-01,2025-04-05,Void,55.55,,
+  a/1,Ann,3,2025-12-31,2026-01-05,Paid,9,,
+  b 2,Bo,4,2025-03-01,2025-03-05,Paid,900,0.01,
+  c,Cy,5,2025-06-01,2025-06-05,Paid,40,,
+  """
+
+const draft = "Employee ID,Box 1 Wages,Box 3 Capped\na/1,685.65,755.65\nb 2,900,800"
+const rules = "Pay code,1,3\nPay,Add,Add\nTips,Add,Add\n401k,Subtract,\nYearly cap,,800"
+
+fn give(tab: BrowserTab, part: Str, text: Str) {
+  tab.add_file("{part}.csv", "text/csv", text.bytes)
+  tab.drop_files(css("[data-part={part}]"), ["{part}.csv"])
+}
+
+fn said_of(tab: BrowserTab, part: Str) -> Text {
+  tab.texts(css("[data-part={part}] [role=status]")).join("")
+}
+
+test "her own three files are checked in place of the sample" {
+  tab = open_tab("/files")
+  give(tab, "stubs", stubs)
+  give(tab, "draft", draft)
+  give(tab, "rules", rules)
+  tab.type("Company", "Tiny Co")
+  expect said_of(tab, "stubs") == "stubs.csv: 5 checks, 3 pay codes"
+  expect tab.value("Tax year") == "2025"
+  expect tab.texts(css(".alert")) == ["Paid, but not in the draft: Cy."]
+  tab.click("Check this year")
+  tab.reload()
+  expect tab.has_text(css("hgroup"), "Tiny Co’s 2025 draft is rebuilt from 5 pay stubs")
+  expect rows(tab, "Statements")
+    == [["Ann", "+55.55", "+55.55"], ["Bo", "−0.01", "Matches"], ["Cy", "−40.00", "−40.00"]]
+
+  // Bo's round 900.00 is the highest in its box, so a cap would explain it as well as his tips do.
+  expect tab.texts(css(".cause h3")) == [
+    "Voided check 2 was counted",
+    "Check 5 was left out",
+    "Tips is ignored in box 1",
+    "Box 1 is capped at $900.00",
+  ]
+
+  tab.click("Ann")
+  expect tab.has_text(css("hgroup"), "a/1 · 3 pay stubs")
+}
+
+test "a file that can't be read says why, and holds things up until it's removed" {
+  tab = open_tab("/files")
+  give(tab, "draft", draft)
+  give(tab, "draft", "Employee ID,1\na,lots")
+  expect said_of(tab, "draft")
+    == "draft.csv wasn’t read. On line 2, “lots” isn’t an amount in dollars and cents."
+  expect tab.is_disabled("Check this year")
+  tab.click("Remove the file of draft")
+  expect said_of(tab, "draft") == "Now open: 16 statements, 7 boxes"
+  tab.click("Check this year")
+  expect progress(tab) == ["5", "0", "11"]
+}
+
+test "a file of rules shows what it would fix and break before it's used" {
+  tab = open_tab("/files")
+  tab.click("Download the rules")
+  give(tab, "rules", tab.downloads()[0].text().replace("Transit pass,Subtract", "Transit pass,"))
+  expect tab.texts(css(".tally dt")) == ["Fixes 0", "Partly fixes 1", "Only moves 1", "Breaks 3"]
+  tab.click("Check this year")
+  expect progress(tab) == ["2", "0", "14"]
+}
+
+test "the corrected statements, opened as a new draft, all match" {
+  set_time_limit(120s)
+  tab = open_tab("/")
+  accept_every_true_cause(tab)
+  tab.click("Corrections")
+  tab.click("Corrected statements")
+  tab.click("Files")
+  give(tab, "draft", tab.downloads()[0].text())
+  tab.click("Check this year")
+  tab.click("Start a new list")
+  expect tab.texts(css("h1")) == ["Every statement matches the stubs"]
+  expect progress(tab) == ["16", "0", "0"]
+}
+
+test "the correction list is only cleared once she agrees, and never for a new name" {
+  tab = open_tab("/")
+  accept(tab, january)
+  tab.click("Files")
+  tab.type("Company", "Larkspur Inc")
+  tab.click("Check this year")
+  expect tab.has_text(css("hgroup"), "Larkspur Inc") and progress(tab) == ["5", "3", "8"]
+  tab.click("Files")
+  tab.type("Tax year", "2027")
+  tab.click("Check this year")
+  tab.click("Cancel")
+  tab.click("Statements")
+  expect progress(tab) == ["5", "3", "8"]
+}
+
+test "starting over brings back the sample and its rules" {
+  tab = open_tab("/")
+  accept(tab, new_cap, blame: "My rules")
+  tab.click("Files")
+  tab.click("Start over with the sample")
+  tab.click("Start over")
+  expect tab.is_visible(new_cap)
+}
