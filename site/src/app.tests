@@ -1,4 +1,5 @@
 import test_tabs { css, open_tab }
+import ./steps { accept, give, multiplied, progress }
 
 with test_tabs
 
@@ -40,4 +41,41 @@ test "pointing at a cause lights up the boxes that it would fix and break" {
   expect tab.count(css("td .would-be-broken")) == 9
   tab.hover(css("h1"))
   expect tab.count(css("td .would-be-broken")) == 0
+}
+
+test "when nothing can be saved, she's told so and can go on" {
+  tab = open_tab("/")
+  tab.set_storage_full(true)
+  accept(tab, steps.january)
+  accept(tab, "Check 10771 was left out")
+  expect tab.has_text(css(".alert"), "no room to save") and progress(tab) == ["5", "4", "7"]
+}
+
+test "a saved year that's damaged isn't mistaken for hers" {
+  tab = open_tab("/")
+  tab.store(:local, "year-end", `{"books": 7}`)
+  tab.reload()
+  expect tab.has_text(css(".alert"), "couldn’t be read, so this is the sample")
+}
+
+test "a company of 480 is checked, and its review still reaches everyone" {
+  set_time_limit(120s)
+  tab = open_tab("/files")
+  tab.click("Download the stubs")
+  tab.click("Download the draft")
+  give(tab, "stubs", multiplied(tab.downloads()[0].text(), 30))
+  give(tab, "draft", multiplied(tab.downloads()[1].text(), 30))
+  tab.click("Check this year")
+  expect progress(tab) == ["150", "0", "330"]
+  tab.click("Review: {steps.january}")
+  expect tab.texts(css("dialog dt")) == ["Fixes 90", "Breaks 0"]
+  expect tab.has_text(css("dialog"), "of 480")
+  tab.click("Accept")
+  tab.reload()
+  expect progress(tab) == ["150", "90", "240"]
+}
+
+test "no run of clicks and typing makes the page panic" {
+  set_time_limit(120s)
+  open_tab(each("/", "/rules", "/files", "/employees/E104")).run_random_steps(60)
 }

@@ -21,8 +21,15 @@ pub var under_review: Subject? = none
 pub var rule_edits = List<RuleChange>()
 
 // What she was weighing may make no sense after another tab's change.
-live store = storage.slot("year-end", sample_year(), on.outside_change: forget_proposals())
+live store = storage.slot(
+  "year-end",
+  sample_year(),
+  shows_notice: false,
+  on.outside_change: forget_proposals(),
+)
 
+pub live has_save_failed = @store.has_failed
+pub live is_save_unreadable = @store.is_unreadable
 pub live books = @store.value.books
 pub live review = @store.value.review
 pub live basis = @review.basis()

@@ -34,3 +34,19 @@ pub fn rows(tab: BrowserTab, label: Str) -> List<List<Text>> {
   width = tab.count(css("{table} thead th"))
   tab.texts(css("{table} tbody tr > *")).chunks(width).list().map(row => row.list())
 }
+
+pub fn give(tab: BrowserTab, part: Str, text: Str) {
+  tab.add_file("{part}.csv", "text/csv", text.bytes)
+  tab.drop_files(css("[data-part={part}]"), ["{part}.csv"])
+}
+
+// A downloaded file of the sample's, with each employee in it `times` times over.
+pub fn multiplied(file: Str, times: Int) -> Text {
+  lines = file.lines()
+  var text = "{lines[0]}\n"
+  for round in 0..times {
+    for line in lines[1..] { text.add("{round}-{line}\n") }
+  }
+
+  text
+}

@@ -39,9 +39,24 @@ pub view Frame(children: view()) {
       </nav>
       <div class="muted wide-only">"{desk.books.company} · {desk.books.year}"</div>
     </header>
-    <main class="flow">children()</main>
+    <main class="flow">
+      <StorageNotice/>
+      children()
+    </main>
   </div>
   <ReviewDialog/>
   <dialog.ConfirmDialog/>
   <toasts.ToastList/>
+}
+
+view StorageNotice() {
+  if desk.has_save_failed {
+    <p class="alert danger" role="alert">
+      "This browser has no room to save the year. You can go on working, but download the correction list before you close the page."
+    </p>
+  } else if desk.is_save_unreadable {
+    <p class="alert danger" role="alert">
+      "The year that was saved here couldn’t be read, so this is the sample."
+    </p>
+  }
 }
