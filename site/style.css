@@ -10,10 +10,14 @@
 
 body { background: var(--paper) }
 main.flow { max-width: 92rem; padding-top: 1.5rem }
-.shell > header { padding-inline: max(2.5rem, (100vw - 92rem) / 2 + 2.5rem) }
 h1 { font-size: clamp(1.5rem, 2.6vw, 2.1rem); letter-spacing: -0.01em }
 main > hgroup p, main > header hgroup p { max-width: none }
 h2 { font-size: 1.2rem }
+
+/* The bar lines up with the screens, which are wider than the look's own. */
+@media (min-width: 1000px) {
+  .shell > header { padding-inline: max(2.5rem, (100vw - 92rem) / 2 + 2.5rem) }
+}
 
 /* A state's class sets the three colors that whatever shows it is drawn in. */
 .is-matches { --ink: var(--success); --mark: var(--success-mark); --tint: var(--success-soft) }
@@ -49,6 +53,13 @@ h2 { font-size: 1.2rem }
 .sheet td { padding-block: 0.35rem }
 .sheet :is(th, td):first-child { padding-inline-start: 0.9rem }
 .sheet :is(th, td):last-child { padding-inline-end: 0.9rem }
+
+/* On a phone, such a table's rows become cards. */
+@media (max-width: 640px) {
+  .sheet.stacks { padding-inline: 0.9rem }
+  .sheet.stacks td { padding-block: 0.1rem }
+  .sheet.stacks td:first-child { padding-inline-start: 0 }
+}
 
 /* In their usual corner, toasts would cover the buttons of the next review. */
 .toasts { --toasts-inset: auto auto 1rem 1rem }

@@ -10,7 +10,7 @@ import ./sample/larkspur
 import ./search/causes
 import ./search/finding { Inquiry }
 
-pub data Year is Json { books: Books, review: Review }
+pub data Year is Json { books: Books, review: Review, is_sample: Bool = false }
 
 // What the review dialog can be open on.
 pub type Subject = cause(Cause) | withdrawal(position: Int)
@@ -30,6 +30,7 @@ live store = storage.slot(
 
 pub live has_save_failed = @store.has_failed
 pub live is_save_unreadable = @store.is_unreadable
+pub live is_sample = @store.value.is_sample
 pub live books = @store.value.books
 pub live review = @store.value.review
 pub live basis = @review.basis()
@@ -73,5 +74,6 @@ pub fn sample_year() -> Year {
   Year {
     books: larkspur.sample_books(),
     review: Review { supplied_rules: larkspur.sample_rules() },
+    is_sample: true,
   }
 }

@@ -1,5 +1,5 @@
 .causes { display: grid; gap: 0.75rem; align-content: start }
-.causes > header { display: grid; align-content: center; min-height: 2.6rem }
+.causes > header { display: block; margin: 0 }
 .causes > header p { margin: 0; font-size: 0.82rem }
 .causes ul { display: grid; gap: 0.6rem; margin: 0; padding: 0; list-style: none; outline: none }
 

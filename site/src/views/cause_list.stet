@@ -10,9 +10,12 @@ pub view CauseList(on.point: Cause?) {
   <section class="causes" aria-labelledby="causes">
     <header>
       <h2 id="causes">"Likely causes"</h2>
-      if not desk.findings.is_empty() {
-        <p class="muted wide-only">"What the draft seems to have done. Point at one to try it."</p>
-      }
+      <p class="muted">
+        "What the draft seems to have done."
+        if not desk.findings.is_empty() {
+          <span class="wide-only">" Point at one to try it."</span>
+        }
+      </p>
     </header>
     if desk.findings.is_empty() { <NoCauses/> }
     <ul tabindex="-1">

@@ -68,7 +68,9 @@ view Downloads() {
   }
 
   <div class="row no-print">
-    <button class="ghost" on.click={Window.print()}><Icon name={icons.printer}/>"Print"</button>
+    <button class="ghost wide-only" on.click={Window.print()}>
+      <Icon name={icons.printer}/>"Print"
+    </button>
     <button on.click={download_statements()}>
       <Icon name={icons.download}/>"Corrected statements"
     </button>
@@ -121,7 +123,7 @@ view Figures() {
     @rows,
     row => row.id,
     [
-      data_table.column("name", "Employee"),
+      data_table.column("name", "Employee", width: 200),
       data_table.column("box", "Box"),
       data_table.column("draft", "Draft"),
       data_table.column("correct", "Correct"),
@@ -135,8 +137,7 @@ view Figures() {
     table={@table}
     label="Figures to change"
     empty="No figure has to change yet."
-    cards={false}
-    class="sheet figures"
+    class="sheet stacks figures"
   >
     view cell(row, field) {
       match field {

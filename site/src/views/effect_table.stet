@@ -27,7 +27,7 @@ pub view EffectTable(books: Books, impacts: List<Impact>) {
 
   <section class="effect" aria-label="Effect on every employee">
     <Tally books={books} impacts={impacts}/>
-    <data_table.Table table={@table} label="Every employee" cards={false} class="sheet pin-first">
+    <data_table.Table table={@table} label="Every employee" class="sheet stacks pin-first">
       view cell(row, field) {
         if field.to_int() is some(box) {
           impact = impacts.get(row.position) else return
@@ -51,12 +51,14 @@ view Move(impact: Impact, box: Int) {
   if before == after { return }
   <span class="move">
     <Difference cell={before}/>
-    <Icon name={icons.arrow_right}/>
-    <span class="sr-only">" becomes "</span>
-    if before.is_open() and after.status() == :explained {
-      <span class="outcome is-explained">"Explained"</span>
-    } else {
-      <Difference cell={after} outcome={impact.outcome_at(box)}/>
-    }
+    <span class="after">
+      <Icon name={icons.arrow_right}/>
+      <span class="sr-only">" becomes "</span>
+      if before.is_open() and after.status() == :explained {
+        <span class="outcome is-explained">"Explained"</span>
+      } else {
+        <Difference cell={after} outcome={impact.outcome_at(box)}/>
+      }
+    </span>
   </span>
 }

@@ -1,14 +1,15 @@
 .statements { display: grid; gap: 0.75rem; grid-template-columns: minmax(0, 1fr) }
 
-.statements > header {
-  display: grid;
-  grid-template-columns: 1fr minmax(8rem, 15rem);
-  gap: 0.5rem 1rem;
-  align-items: center;
-  min-height: 2.6rem;
-}
+.statements > header { display: flex; flex-wrap: wrap; gap: 0.5rem; align-items: center; margin: 0 }
+.statements > header > :first-child { flex: 1 1 26rem }
+.statements > header > :global(:last-child) { flex: 0 1 13rem }
+.statements > header h2, .statements > header p { margin: 0 }
+.statements > header p { font-size: 0.82rem }
 
-.statements > header p { margin: 0; font-size: 0.82rem }
+.statements :global(td) { height: 2.1rem; padding-block: 0.15rem }
+.statements :global(th) { vertical-align: top; padding-block: 0.5rem }
+.box { color: var(--foreground); text-align: end }
+.box small { display: block; color: var(--muted-foreground); font-size: 0.7rem; line-height: 1.2; white-space: normal }
 
 .statements a { color: inherit; text-decoration: none }
 .statements a:hover > :global(.difference) { box-shadow: 0 0 0 1.5px var(--mark) }

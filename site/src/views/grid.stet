@@ -28,9 +28,18 @@ pub view Grid(spotlight: Finding?) {
         <h2 id="statements">"Draft minus stubs"</h2>
         <p class="muted">"A plus means that the draft is too high. Open a box to see it add up."</p>
       </div>
+      <data_table.Filter table={@table} field="status"/>
       <data_table.Search table={@table} label="Find an employee"/>
     </header>
     <data_table.Table table={@table} label="Statements" cards={false} class="sheet pin-first">
+      view header(index, column) {
+        if column.field.to_int() is some(position) {
+          box = desk.books.boxes.get(position) else return
+          <th class="box" scope="col">{column.label} " " <small>{box.title}</small></th>
+        } else {
+          <data_table.Header table={@table} index={index} column={column}/>
+        }
+      }
       view cell(row, field) {
         statement = desk.statements.get(row.position) else return
         if field.to_int() is some(box) {

@@ -1,6 +1,8 @@
 .headline { align-items: end; gap: 1rem 3rem }
 
-.progress { flex: 0 1 24rem; display: grid; gap: 0.5rem }
+.headline hgroup { flex: 1 1 32rem }
+
+.progress { flex: 0 1 20rem; display: grid; gap: 0.5rem }
 .progress ul { display: flex; gap: 1.1rem; margin: 0; padding: 0; list-style: none; font-size: 0.85rem }
 .progress li { color: var(--muted-foreground); white-space: nowrap }
 .progress b { color: var(--foreground) }

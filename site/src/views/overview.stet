@@ -38,6 +38,9 @@ view Headline() {
       <p>
         "Each box of {desk.books.company}’s {desk.books.year} draft is rebuilt from "
         "{@stub_count.with_noun("pay stub")}, to the cent."
+        if desk.is_sample {
+          " It’s a sample, so " <a href="/files">"try your own files"</a> " too."
+        }
       </p>
     </hgroup>
     <Progress statuses={@statuses}/>

@@ -43,6 +43,7 @@ test "her own three files are checked in place of the sample" {
     "Box 1 is capped at $900.00",
   ]
 
+  expect not tab.is_visible("try your own files")
   tab.click("Ann")
   expect tab.has_text(css("hgroup"), "a/1 · 3 pay stubs")
 }
