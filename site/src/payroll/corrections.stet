@@ -19,6 +19,20 @@ pub fn corrected(cell: Cell) -> Usd {
 
 // A correction for each box whose whole difference is explained.
 pub fn corrections(books: Books, review: Review, statements: [Statement]) -> List<Correction> {
+  var found = explained_boxes(statements)
+  for position in 0..review.entries.size { credit(edit found, books, review, position) }
+  found
+}
+
+fn explained_boxes(statements: [Statement]) -> List<Correction> {
+  // No box is corrected that shouldn't be, and none that should be is missed.
+  claim every listed in result { is_due(listed, statements) }
+  claim every employee, statement in statements {
+    every box, cell in statement.cells {
+      if cell.status() == :explained { result.has(Correction { employee, box, cell }) }
+    }
+  }
+
   var found = List<Correction>()
   for employee, statement in statements {
     for box, cell in statement.cells {
@@ -26,8 +40,12 @@ pub fn corrections(books: Books, review: Review, statements: [Statement]) -> Lis
     }
   }
 
-  for position in 0..review.entries.size { credit(edit found, books, review, position) }
   found
+}
+
+spec fn is_due(listed: Correction, statements: [Statement]) -> Bool {
+  statement = statements.get(listed.employee) else return false
+  statement.cells.get(listed.box) == listed.cell and listed.cell.status() == :explained
 }
 
 // An entry is a reason for a correction if the figure moves without it. Two entries can each take a

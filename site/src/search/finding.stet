@@ -3,7 +3,7 @@ import ../payroll/basis { Basis }
 import ../payroll/books { Books }
 import ../payroll/cause { Cause }
 import ../payroll/effect { Impact, Outcome }
-import ../payroll/statement { Statement }
+import ../payroll/statement { Statement, statements_of }
 
 // Where a box is, as the positions of its employee and of its column.
 pub data Place { employee: Int, box: Int }
@@ -15,6 +15,14 @@ pub data Finding { cause: Cause, impacts: List<Impact> }
 pub data Inquiry { books: read Books, basis: read Basis, statements: [Statement] }
 
 pub fn Inquiry.try_out(self, cause: Cause) -> Finding {
+  // Whatever the search thinks of, a card is given every statement that its cause would touch, just
+  // as a full rebuild would find them.
+  claim if @statements == statements_of(@books, @basis) {
+    result.impacts
+      == effect.effect(@statements, statements_of(@books, @basis.with_faults(cause.changes)))
+        .filter(impact => impact.outcome != :unchanged)
+  }
+
   after = statement.restated(@books, @basis, @statements, cause.changes)
   impacts = effect.effect(@statements, after)
   Finding { cause, impacts: impacts.filter(impact => impact.outcome != :unchanged) }
