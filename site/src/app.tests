@@ -7,6 +7,7 @@ test "the page opens on the sample, with its mismatches counted" {
   tab = open_tab("/")
   expect tab.texts(css("h1")) == ["11 of 16 statements have something to explain"]
   expect tab.texts(css(".progress li")) == ["Matches 5", "Explained 0", "Unexplained 11"]
+  expect tab.attribute(css(".bar .is-open"), "style")?.contains("flex-grow: 11") == true
 }
 
 test "an address that leads nowhere has a way back" {

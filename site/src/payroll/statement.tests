@@ -41,3 +41,9 @@ test "a statement is explained only when every box is, to the cent" {
   expect statement_of(books, ann(), voided).status() == :explained
   expect statement_of(books, ann(), voided.with_faults([:slip("Ann", "3", 0.01)])).status() == :open
 }
+
+test "a second slip in a box closes what the first left open" {
+  first = plain_basis().with_faults([:slip("Ann", "1", 100)])
+  second = first.with_faults([first.slip("Ann", "1", cell_of(ann(), "1", 2026, first).gap())])
+  expect cell_of(ann(), "1", 2026, second).status() == :explained
+}

@@ -67,3 +67,14 @@ test "a review that's open in one tab closes when another tab changes the year" 
   expect first.count(css("dialog")) == 0
   expect progress(first) == ["5", "3", "8"]
 }
+
+test "the effect that's shown follows the choice of which is wrong" {
+  tab = open_tab("/")
+  tab.click("Review: {new_cap}")
+  tab.click("The draft")
+  expect rows(tab, "Every employee")[0]
+    == ["Amara Okafor", "Partly fixes", "+8,400.00 becomes Explained"]
+  tab.click("My rules")
+  expect rows(tab, "Every employee")[0]
+    == ["Amara Okafor", "Partly fixes", "+8,400.00 becomes Matches"]
+}

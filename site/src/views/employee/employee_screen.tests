@@ -54,3 +54,9 @@ test "an unknown employee or box is no trouble" {
   tab.visit("/employees/E113?box=99")
   expect tab.is_visible("How box 2 adds up")
 }
+
+test "each box of the statement has the draft's figure, and how far off it is" {
+  tab = open_tab("/employees/E109")
+  expect tab.texts(css(".drafted")).first_items(3) == ["103,795.20", "11,711.04", "111,845.28"]
+  expect tab.texts(css(".tile .difference")).first_items(3) == ["−303.60", "Matches", "−303.60"]
+}
