@@ -1,4 +1,4 @@
-// The bar that's above every screen.
+// What surrounds every screen: the bar, the notices and the dialogs.
 import icons { Icon }
 import router
 import widgets/dialog

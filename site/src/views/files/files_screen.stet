@@ -74,25 +74,24 @@ view NewRules() {
 fn open_chosen() {
   if not chosen.starts_afresh {
     desk.rename_company(chosen.books.company)
+  } else if desk.review.entries.is_empty() or await agrees_to_a_new_list() {
+    review = Review { supplied_rules: chosen.rules_to_use }
+    desk.open_year(desk.Year { books: chosen.books, review })
   } else {
-    count = desk.review.entries.size
-    detail = "The {count.with_noun("entry", "entries")} on it will be cleared. Changes to your rules are kept, unless you chose a file of rules."
-    if count > 0
-        and not await dialog.confirm(
-          "Start a new correction list?",
-          detail: detail,
-          accept: "Start a new list",
-        ) {
-      return
-    }
-
-    desk.open_year(desk.Year {
-      books: chosen.books,
-      review: Review { supplied_rules: chosen.rules_to_use },
-    })
+    return
   }
 
   show_statements()
+}
+
+fn agrees_to_a_new_list() -> Bool {
+  cleared = "The {desk.review.entries.size.with_noun("entry", "entries")} on it will be cleared."
+  kept = if chosen.new_rules is none { " Changes to your rules are kept." } else { "" }
+  await dialog.confirm(
+    "Start a new correction list?",
+    detail: cleared + kept,
+    accept: "Start a new list",
+  )
 }
 
 fn start_over() {
