@@ -37,6 +37,6 @@ aside ul { padding-inline-start: 1.1rem }
 aside:has(.row) { position: sticky; bottom: 4.5rem; z-index: 3; max-height: 45dvh; overflow: auto; box-shadow: 0 4px 20px #0002 }
 
 @media (min-width: 1100px) {
-  .editor { grid-template-columns: minmax(0, 1fr) 20rem }
+  .editor { grid-template-columns: minmax(0, 1fr) 17.5rem }
   aside:has(.row) { top: 4.5rem; bottom: auto; max-height: 80dvh }
 }
