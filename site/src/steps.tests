@@ -40,6 +40,10 @@ pub fn give(tab: BrowserTab, part: Str, text: Str) {
   tab.drop_files(css("[data-part={part}]"), ["{part}.csv"])
 }
 
+pub fn said_of(tab: BrowserTab, part: Str) -> Text {
+  tab.texts(css("[data-part={part}] [role=status]")).join("")
+}
+
 // A downloaded file of the sample's, with each employee in it `times` times over.
 pub fn multiplied(file: Str, times: Int) -> Text {
   lines = file.lines()

@@ -1,5 +1,5 @@
-import test_tabs { BrowserTab, css, open_tab }
-import /site/src/steps { accept, accept_every_true_cause, give, january, new_cap, progress, rows }
+import test_tabs { css, open_tab }
+import /site/src/steps { accept, accept_every_true_cause, give, january, new_cap, progress, rows, said_of }
 
 with test_tabs
 
@@ -15,10 +15,6 @@ const stubs = """
 
 const draft = "Employee ID,Box 1 Wages,Box 3 Capped\na/1,685.65,755.65\nb 2,900,800"
 const rules = "Pay code,1,3\nPay,Add,Add\nTips,Add,Add\n401k,Subtract,\nYearly cap,,800"
-
-fn said_of(tab: BrowserTab, part: Str) -> Text {
-  tab.texts(css("[data-part={part}] [role=status]")).join("")
-}
 
 test "her own three files are checked in place of the sample" {
   tab = open_tab("/files")

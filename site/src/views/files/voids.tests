@@ -1,0 +1,125 @@
+// Stubs with a reversing row, followed from the Files screen to the grid and the corrections.
+import test_tabs { BrowserTab, css, open_tab }
+import /site/src/steps { accept, give, progress, rows, said_of }
+
+with test_tabs
+
+const paid = "E1,Ann,102,2026-03-20,Paid,1500.00,180.00"
+const reversal = "E1,Ann,102,2026-03-24,Void,-1500.00,-180.00"
+const was_counted = "Voided check 102 was counted"
+
+// Ann's check 101 is on line 2, and these rows follow it.
+fn stubs_with(more: [Str]) -> Text {
+  "Employee ID,Name,Check,Paid on,Status,Pay,Tax\nE1,Ann,101,2026-03-06,Paid,2000.00,240.00\n"
+    + more.join("\n")
+}
+
+// `drafted` has Ann's boxes 1 and 2, and `cap` is box 1's.
+fn choose_files(stubs: Str, drafted: Str, cap: Str = "") -> BrowserTab {
+  tab = open_tab("/files")
+  give(tab, "stubs", stubs)
+  give(tab, "draft", "Employee ID,Name,1,2\nE1,Ann,{drafted}")
+  give(tab, "rules", "Pay code,1,2\nPay,Add,\nTax,,Add\nYearly cap,{cap},")
+  tab
+}
+
+fn check_year(stubs: Str, drafted: Str, cap: Str = "") -> BrowserTab {
+  tab = choose_files(stubs, drafted, cap: cap)
+  expect tab.value("Tax year") == "2026"
+  tab.click("Check this year")
+  tab
+}
+
+fn expect_a_match(tab: BrowserTab) {
+  expect rows(tab, "Statements") == [["Ann", "Matches", "Matches"]]
+  expect tab.count(css(".cause")) == 0
+}
+
+test "a check and its reversal are one voided check, which is downloaded as one" {
+  tab = check_year(stubs_with([paid, reversal]), "2000.00,240.00")
+  listed: List<List<Text>> = [
+    ["101", "Mar 6, 2026", "Mar 6, 2026", "", "2,000.00", "2,000.00"],
+    ["102", "Mar 20, 2026", "Mar 20, 2026", "Voided, so not counted", "1,500.00", "2,000.00"],
+  ]
+
+  expect_a_match(tab)
+  tab.click("Ann")
+  expect tab.has_text(css("hgroup"), "E1 · 2 pay stubs")
+  expect rows(tab, "Checks") == listed
+
+  tab.click("Files")
+  tab.click("Download the stubs")
+  give(tab, "stubs", tab.downloads()[0].text())
+  tab.click("Check this year")
+  expect_a_match(tab)
+  tab.click("Ann")
+  expect rows(tab, "Checks") == listed
+}
+
+test "a draft that counted a reversed check is corrected down, though the reversal comes first" {
+  stubs = stubs_with([paid]).replace("Tax\n", "Tax\n{reversal}\n")
+  tab = check_year(stubs, "3500.00,420.00")
+  expect rows(tab, "Statements") == [["Ann", "+1,500.00", "+180.00"]]
+  accept(tab, was_counted)
+  tab.click("Corrections")
+  expect rows(tab, "Figures to change") == [
+    ["Ann", "1", "3,500.00", "2,000.00", "−1,500.00", "1"],
+    ["Ann", "2", "420.00", "240.00", "−180.00", "1"],
+  ]
+}
+
+test "a December check that's reversed and paid again in January leaves the year" {
+  stubs = stubs_with([
+    "E1,Ann,102,2026-12-30,Paid,1500.00,180.00",
+    "E1,Ann,102,2027-01-04,Void,-1500.00,-180.00",
+    "E1,Ann,102,2027-01-05,Paid,1500.00,180.00",
+  ])
+
+  expect_a_match(check_year(stubs, "2000.00,240.00"))
+}
+
+test "two identical rows are read if one of them is reversed, and refused if not" {
+  tab = check_year(stubs_with([paid, reversal, paid]), "3500.00,420.00")
+  expect_a_match(tab)
+  tab.click("Files")
+  give(tab, "stubs", stubs_with([paid, paid]))
+  expect said_of(tab, "stubs")
+    == "stubs.csv wasn’t read. On line 4, check 102 is listed a second time."
+}
+
+test "a reversal cancels a row that's already Void, and not an earlier Paid one" {
+  stubs = stubs_with([
+    "E1,Ann,102,2026-03-20,Void,1500.00,180.00",
+    reversal,
+    "E1,Ann,102,2026-03-19,Paid,1500.00,180.00",
+  ])
+
+  expect_a_match(check_year(stubs, "3500.00,420.00"))
+}
+
+test "a reversal with other amounts, another employee or no number has the file refused" {
+  (right, wrong) = each(
+    ("-1500.00", "-1499.99"),
+    ("E1,Ann,102,2026-03-24", "E2,Bo,102,2026-03-24"),
+    (",102,", ",,"),
+  )
+  tab = choose_files(stubs_with([paid, reversal]).replace(right, wrong), "2000.00,240.00")
+  expect said_of(tab, "stubs").starts_with("stubs.csv wasn’t read. On line 4, ")
+  expect said_of(tab, "stubs").ends_with("Add the original check or remove the row.")
+  expect tab.is_disabled("Check this year")
+}
+
+test "a negative Paid row is an adjustment that counts" {
+  tab = check_year(stubs_with([paid, reversal.replace("Void", "Paid")]), "2000.00,240.00")
+  expect_a_match(tab)
+  tab.click("Ann")
+  expect tab.has_text(css("hgroup"), "E1 · 3 pay stubs")
+  expect rows(tab, "Checks").map(row => row[3]) == ["", "", ""]
+}
+
+test "a reversed check explains a box that it took up to its cap" {
+  tab = check_year(stubs_with([paid, reversal]), "3000.00,420.00", cap: "3000.00")
+  expect rows(tab, "Statements") == [["Ann", "+1,000.00", "+180.00"]]
+  accept(tab, was_counted)
+  expect progress(tab) == ["0", "1", "0"]
+}
