@@ -28,6 +28,22 @@ The search tries pay codes that feed a box differently (for everyone, or for a f
 different or missing cap, voided checks, checks across either end of the year, checks left out or
 counted twice, and swapped digits. A cause fits to the cent, but fitting doesn't make it true.
 
+## How a void may be written
+
+Either mark the check's own row Void, or leave it and add a reversal, which is a Void row whose
+amounts add up to less than zero.
+
+- A reversal cancels one other row, anywhere in the file, with the same employee, the same check
+  number (not blank) and exactly opposite amounts. Its own date doesn't matter. The two become one
+  voided check, with the cancelled row's dates and amounts, and are downloaded as one Void row.
+- If several rows fit, it cancels one that's already Void, or else the earliest paid, or else the
+  first in the file. No row is cancelled twice. Only then is a check refused for being listed twice.
+- A reversal that cancels nothing has the file refused, with its line.
+- A negative Paid row is an adjustment, which counts. A Void row and a Paid row with the same amounts
+  are a void and its reissue.
+- Reversals are matched as a file is read. A year that was saved with a reversal as a check of its
+  own keeps its figures until its stubs are opened again.
+
 ## The rules that it keeps
 
 **Totals are exact, and a cap applies once for each employee's year.** It's proved that a rebuilt
@@ -61,6 +77,8 @@ all that's drawn. The search can miss a cause, most likely when three mistakes m
 - An unexplained box shows what's left after the accepted causes, and isn't corrected until that's
   nothing. A change that breaks statements can still be accepted, by a button that says so.
 - A box can be negative. Someone who's in only one file is checked against zero.
+- A reversal still needs a date that can be read. Two identical rows that are both reversed are one
+  voided check listed twice, and are refused just as two identical Void rows are.
 - Opening a file or changing the tax year starts a new correction list, after asking. Accepted rule
   changes are kept, unless the file is one of rules.
 - The year is saved in the browser, unencrypted, where there's room for about 13,000 checks. A larger

@@ -1,6 +1,7 @@
 // Reads the three files that a year is checked from: its pay stubs, its draft and its rules.
 import ../payroll/books { Box, Check, Employee, Line }
 import ../payroll/rules { Cap, Feed, Rule, Rules }
+import ./reversals { apply_reversals }
 import ./sheet { Problem, Row, Sheet }
 
 pub const id_heading = "Employee ID"
@@ -20,7 +21,7 @@ pub data Draft { boxes: List<Box>, employees: List<Employee> }
 
 data StubColumns { id: Int, paid: Int, name: Int?, number: Int?, worked: Int?, status: Int? }
 
-// There's a row for each check. Any column that isn't one of the known ones is a pay code.
+// There's a row for each check or reversal. Any column that isn't a known one is a pay code.
 pub fn read_stubs(text: Str) -> Stubs {
   file = sheet.read(text)
   at = StubColumns {
@@ -42,15 +43,30 @@ pub fn read_stubs(text: Str) -> Stubs {
     named = employee_in(row, at.id, at.name)
     lines = code_columns.map(i => Line { code: file.headings[i], amount: row.amount(i) })
     check = check_in(row, at, lines.filter(line => line.amount != 0))
-    edit employee = employees.get_or_insert(named.id, named)
-    if employee.checks.any(earlier => is_repeat(earlier, check)) {
-      fail row.problem("check {check.number} is listed a second time")
-    }
-
-    employee.checks.push(check)
+    employees.get_or_insert(named.id, named).checks.push(check)
   }
 
-  Stubs { codes: code_columns.map(i => file.headings[i]), employees: employees.values() }
+  Stubs { codes: code_columns.map(i => file.headings[i]), employees: settled(employees.values()) }
+}
+
+// Reversals come first, since one may void either of two rows that would otherwise be repeats. A
+// check's id is its line in the file.
+fn settled(take employees: List<Employee>) -> List<Employee> {
+  for edit employee in employees {
+    employee.checks = apply_reversals(employee.checks) catch stray {
+      fail sheet.problem_on(
+        stray.reversal.id,
+        "this reversal has no check to cancel with the same employee, the same number and opposite amounts. Add the original check or remove the row",
+      )
+    }
+  }
+
+  repeats = employees.filter_map(employee => first_repeat(employee.checks))
+  if repeats.min_by(check => check.id) is some(repeat) {
+    fail sheet.problem_on(repeat.id, "check {repeat.number} is listed a second time")
+  }
+
+  employees
 }
 
 fn employee_in(row: Row, id_column: Int, name_column: Int?) -> Employee {
@@ -71,7 +87,15 @@ fn check_in(row: Row, at: StubColumns, take lines: List<Line>) -> Check {
   Check { id: row.line, number: row.text(at.number), worked_through, paid_on, is_void, lines }
 }
 
-// A number alone doesn't make a repeat, since a reissue or a reversal may keep the first check's.
+fn first_repeat(checks: [Check]) -> Check? {
+  for i, check in checks {
+    if checks[..i].any(earlier => is_repeat(earlier, check)) { return check }
+  }
+
+  none
+}
+
+// A number alone doesn't make a repeat, since a reissue or an adjustment may keep the first one's.
 fn is_repeat(earlier: Check, check: Check) -> Bool {
   check.number != ""
     and earlier.number == check.number

@@ -12,7 +12,7 @@ test "stubs are read as a spreadsheet saves them" {
   stubs = read_stubs(
     "\u{feff}employee id,Name,Check,Work through,Paid On,Status,Pay,401k,\r\n"
       + "7,\"Lee, Ann\",101,12/27/2025,1/2/2026,Paid,\"$1,200.50\",60,\r\n"
-      + "8,,,,2026-03-01,VOID,(5),,\r\n"
+      + "8,,,,2026-03-01,VOID,(5),5,\r\n"
       + "7,\"Lee, Ann\",102,,2026-02-01,,1,,\r\n,,,,,,,,\r\n"
   )
 
@@ -45,10 +45,15 @@ test "a stub that can't be trusted is refused, with its line" {
   expect stubs_problem("7,\"1").starts_with("That isn’t a CSV file")
 }
 
-test "a check that's listed twice is refused, but its reissue or reversal isn't" {
+test "a check that's listed twice is refused, but its reissue or adjustment isn't" {
   expect stubs_problem("7,1,2026-01-02,,5\n\n7,1,2026-01-02,,5")
     == "On line 4, check 1 is listed a second time."
   expect stubs_problem("7,1,2026-01-02,void,5\n7,1,2026-01-02,,5\n7,1,2026-01-02,,-5") == "none"
+}
+
+test "of several checks that are listed twice, the first in the file is named" {
+  expect stubs_problem("7,1,2026-01-02,,5\n8,2,2026-01-02,,5\n8,2,2026-01-02,,5\n7,1,2026-01-02,,5")
+    == "On line 4, check 2 is listed a second time."
 }
 
 test "a draft's boxes are known by their numbers" {

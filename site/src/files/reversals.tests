@@ -115,3 +115,52 @@ test "however its voids are written, a year has what was paid, and the same caus
     expect stubs_csv(reversed) == stubs_csv(plain)
   }
 }
+
+// Each check that's read, as its line and its status, or else the start of the refusal. The first
+// row is on line 2.
+fn outcome(rows: [Str]) -> Text {
+  text = "Employee ID,Check,Paid on,Status,Pay,Tax\n{rows.map(it => "7,{it}").join("\n")}"
+  stubs = read_stubs(text) catch problem { return "Refused: {problem.message.cut(',').0}" }
+  stubs.employees[0].checks
+    .map(it => "{it.id} {if it.is_void { "Void" } else { "Paid" }}")
+    .join(", ")
+}
+
+const paid_may_1 = "1,2026-05-01,Paid,50,5"
+const paid_may_2 = "1,2026-05-02,Paid,50,5"
+const void_may_3 = "1,2026-05-03,Void,50,5"
+const reversing = "1,2020-01-01,Void,(50.00),-5"
+
+test "a reversal cancels a Void row, or else the earliest paid, or else the first" {
+  expect outcome([paid_may_1, reversing, void_may_3]) == "2 Paid, 4 Void"
+  expect outcome([paid_may_2, reversing, paid_may_1]) == "2 Paid, 4 Void"
+  expect outcome([reversing, paid_may_1, paid_may_1]) == "3 Void, 4 Paid"
+}
+
+test "no row is cancelled twice" {
+  expect outcome([paid_may_1, paid_may_2, reversing, reversing]) == "2 Void, 3 Void"
+  expect outcome([paid_may_2, void_may_3, paid_may_1, reversing, reversing])
+    == "2 Paid, 3 Void, 4 Void"
+  expect outcome([each(paid_may_1, void_may_3), reversing, reversing]) == "Refused: On line 4"
+}
+
+test "a reversal has to have the check's number, and the opposite of each amount" {
+  other = each(
+    "2,2026-05-01,Paid,50,5",
+    "1,2026-05-01,Paid,5,50",
+    "1,2026-05-01,Paid,50,",
+    "1,2026-05-01,Paid,-50,-5",
+  )
+  expect outcome([other, reversing]) == "Refused: On line 3"
+}
+
+test "a Void row is only a reversal if its amounts add up to less than zero" {
+  expect outcome(["1,2026-05-01,Void,-5,5"]) == "2 Void"
+  expect outcome(["1,2026-05-01,Void,,"]) == "2 Void"
+  expect outcome(["1,2026-05-01,Void,5,-5.01"]) == "Refused: On line 2"
+}
+
+test "rows that are still alike after the reversals are refused" {
+  expect outcome([paid_may_1, paid_may_1, paid_may_1, reversing]) == "Refused: On line 4"
+  expect outcome([paid_may_1, paid_may_1, reversing, reversing]) == "Refused: On line 3"
+}
