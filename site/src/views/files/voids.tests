@@ -107,6 +107,7 @@ test "a reversal with other amounts, another employee or no number has the file 
   expect said_of(tab, "stubs").starts_with("stubs.csv wasn’t read. On line 4, ")
   expect said_of(tab, "stubs").ends_with("Add the original check or remove the row.")
   expect tab.is_disabled("Check this year")
+  expect tab.texts(css(".alert")) == []
 }
 
 test "a negative Paid row is an adjustment that counts" {
