@@ -1,5 +1,7 @@
 import test_tabs { css, open_tab }
-import /site/src/steps { accept, accept_every_true_cause, give, january, new_cap, progress, rows, said_of }
+import /site/src/steps {
+  accept, accept_every_true_cause, give, january, new_cap, progress, rows, said_of,
+}
 
 with test_tabs
 
@@ -55,6 +57,17 @@ test "a file that can't be read says why, and holds things up until it's removed
   expect said_of(tab, "draft") == "Now open: 16 statements, 7 boxes"
   tab.click("Check this year")
   expect progress(tab) == ["5", "0", "11"]
+}
+
+test "whichever file is refused, the warnings wait until it's replaced" {
+  files = [("stubs", stubs), ("draft", draft), ("rules", rules)]
+  (refused, replacement) = files[each(0..3)]
+  tab = open_tab("/files")
+  for (part, text) in files { give(tab, part, text) }
+  give(tab, refused, "Wrong heading")
+  expect tab.texts(css(".alert")) == []
+  give(tab, refused, replacement)
+  expect tab.texts(css(".alert")) == ["Paid, but not in the draft: Cy."]
 }
 
 test "a file of rules shows what it would fix and break before it's used" {
