@@ -23,6 +23,7 @@ It opens on a made-up company, whose year has seven mistakes to find.
 - **Corrections** lists what's accepted and the figures to change. Download the list or the
   corrected statements, or withdraw an entry.
 - **Files** opens your own stubs, draft and rules as CSV. Download the sample's to see the layout.
+  It warns where the files don't fit each other, but not while one of them is refused.
 
 The search tries pay codes that feed a box differently (for everyone, or for a few people), a
 different or missing cap, voided checks, checks across either end of the year, checks left out or
