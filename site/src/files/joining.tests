@@ -19,6 +19,11 @@ test "books come apart and go back together" {
 
 test "the year is the one with most checks" { expect busiest_year(read_stubs(stubs_text)) == 2026 }
 
+test "of two years with as many checks, it's the earlier, though the later is listed first" {
+  stubs = read_stubs("Employee ID,Paid on,Pay\n1,2027-01-05,5\n1,2026-12-30,10")
+  expect busiest_year(stubs) == 2026
+}
+
 test "files that don't fit each other are warned of" {
   expect warnings(lopsided_books(), read_rules("Pay code,1,9\nPay,+,+\nTips,+,")) == [
     "Paid, but not in the draft: Bo.",
