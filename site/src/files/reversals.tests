@@ -7,7 +7,7 @@ import ../payroll/wording
 import ../search/causes { find_causes }
 import ../search/finding { Inquiry }
 import ./joining
-import ./reading { read_draft, read_rules, read_stubs }
+import ./reading { Stubs, read_draft, read_rules, read_stubs }
 import ./writing { stubs_csv }
 
 // There are few of each, so that rows often look alike.
@@ -77,11 +77,14 @@ fn totals(payments: [Payment]) -> List<List<Usd>> {
   })
 }
 
+fn stubs_in(rows: [Text]) -> Stubs {
+  read_stubs("Employee ID,Check,Paid on,Status,Pay,Tax\n{rows.join("\n")}")
+}
+
 fn books_of(rows: [Text], drafted: [List<Usd>]) -> Books {
-  stubs = read_stubs("Employee ID,Check,Paid on,Status,Pay,Tax\n{rows.join("\n")}")
   figures = drafted.map(boxes => "{boxes[0]},{boxes[1]}")
   draft = read_draft("Employee ID,1,2\nann,{figures[0]}\nbo,{figures[1]}")
-  joining.join("Tiny Co", 2026, stubs, draft)
+  joining.join("Tiny Co", 2026, stubs_in(rows), draft)
 }
 
 fn pay_and_tax() -> Basis {
@@ -116,11 +119,43 @@ test "however its voids are written, a year has what was paid, and the same caus
   }
 }
 
+// A check's row, and perhaps a reversal. They all have one number, so several rows often fit.
+data Listing { person: Person, payday: Payday, is_taxed: Bool, is_void: Bool, reversed_on: Payday? }
+type Listings = List<Listing> where it.size <= 6
+
+// The boxes for the year that the page would pick, or none if the file is refused.
+fn boxes_from(rows: [Text]) -> List<List<Usd>>? {
+  stubs = stubs_in(rows) catch _ { return none }
+  draft = read_draft("Employee ID,1,2\nann,,\nbo,,")
+  rebuilt(joining.join("Tiny Co", try joining.busiest_year(stubs), stubs, draft))
+}
+
+test "the order of the rows changes no box, nor whether the file is read" (
+  listings: Listings,
+  seed: u8,
+) {
+  var rows = List<Text>(), rng = random.new(seed)
+  for it in listings {
+    amounts = if it.is_taxed { Amounts.usual } else { :untaxed }
+    rows.push(row(it.person, "1", it.payday, if it.is_void { "Void" } else { "Paid" }, amounts))
+    if it.reversed_on is some(day) {
+      rows.push(row(it.person, "1", day, "Void", amounts, sign: -1))
+    }
+  }
+
+  as_listed = boxes_from(rows)
+  expect boxes_from(rows.reversed()) == as_listed
+  rng.shuffle(edit rows)
+  expect boxes_from(rows) == as_listed
+}
+
 // Each check that's read, as its line and its status, or else the start of the refusal. The first
 // row is on line 2.
 fn outcome(rows: [Str]) -> Text {
-  text = "Employee ID,Check,Paid on,Status,Pay,Tax\n{rows.map(it => "7,{it}").join("\n")}"
-  stubs = read_stubs(text) catch problem { return "Refused: {problem.message.cut(',').0}" }
+  stubs = stubs_in(rows.map(it => "7,{it}")) catch problem {
+    return "Refused: {problem.message.cut(',').0}"
+  }
+
   stubs.employees[0].checks
     .map(it => "{it.id} {if it.is_void { "Void" } else { "Paid" }}")
     .join(", ")
