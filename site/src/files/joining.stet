@@ -26,14 +26,15 @@ pub fn draft_of(books: Books) -> Draft {
   Draft { boxes: books.boxes, employees: drafted.map(it => Employee { ..it, checks: [] }) }
 }
 
-// The year in which most of the checks were paid.
+// The year in which most of the checks were paid. A tie goes to the earlier year, so that the order
+// of the rows plays no part.
 pub fn busiest_year(stubs: Stubs) -> Int? {
   var counts = Map<Int, Int>()
   for employee in stubs.employees {
     for check in employee.checks { counts.increment(check.paid_on.year) }
   }
 
-  counts.keys().max_by(year => counts[year])
+  counts.keys().max_by(year => (counts[year], -year))
 }
 
 // None of these stops a year from being opened, but each is likely to be a mistake in a file.
