@@ -52,6 +52,13 @@ box is the exact total of the codes on that year's checks, cut to the cap once, 
 check or one paid in another year never changes it. It's proved that a box that's a cent out never
 counts as a match.
 
+**A voided check counts in no box, however it's written, and the order of the rows changes no box.**
+It's proved that when an employee's reversals are applied, every other row is kept with its dates
+and amounts, that each reversal leaves a row that fits it voided, and that a Paid row is only voided
+if a reversal fits it. The rest is only tested: which rows are reversals and which fit them, that
+each cancels just one and which, when a file is refused, that both ways of writing a void give the
+same figures and causes, and that the order plays no part.
+
 **A proposed change shows what it would break as well as what it would fix.** It's proved that a
 preview has every employee in it, that a statement in which any box stops agreeing is marked as
 broken, whatever else is fixed in it, and that one which comes to match is marked as fixed. It's

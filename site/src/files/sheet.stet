@@ -65,7 +65,9 @@ pub fn Sheet.other_columns(self, known: [Int?]) -> List<Int> {
   List.filled_by(@headings.size, i => i).filter(i => @headings[i] != "" and not known.has(i))
 }
 
-pub fn problem_on(line: Int, what: Str) -> Problem { Problem { message: "On line {line}, {what}." } }
+pub fn problem_on(line: Int, what: Str) -> Problem {
+  Problem { message: "On line {line}, {what}." }
+}
 
 pub fn Row.problem(self, what: Str) -> Problem { problem_on(@line, what) }
 
