@@ -124,3 +124,27 @@ test "a reversed check explains a box that it took up to its cap" {
   accept(tab, was_counted)
   expect progress(tab) == ["0", "1", "0"]
 }
+
+// Its reversal was saved as a voided check of its own, with negative amounts.
+const saved_with_a_reversal =
+  `{"books":{"company":"Tiny Co","year":2026,"codes":["Pay"],"boxes":[{"id":"1","title":""}],`
+    + `"employees":[{"id":"E1","name":"Ann","checks":[`
+    + `{"id":2,"number":"102","worked_through":"2026-03-20","paid_on":"2026-03-20",`
+    + `"is_void":false,"lines":[{"code":"Pay","amount":1500.00}]},`
+    + `{"id":3,"number":"102","worked_through":"2026-03-24","paid_on":"2026-03-24",`
+    + `"is_void":true,"lines":[{"code":"Pay","amount":-1500.00}]}],"draft":{"1":0.00}}]},`
+    + `"review":{"supplied_rules":{"boxes":{"1":{"feeds":{"Pay":"add"}}}},"entries":[]},`
+    + `"is_sample":false}`
+
+test "a year that's already saved keeps its figures, until its stubs are opened again" {
+  tab = open_tab("/")
+  tab.store(:local, "year-end", saved_with_a_reversal)
+  tab.reload()
+  expect tab.has_text(css("hgroup"), "from 2 pay stubs")
+  expect rows(tab, "Statements") == [["Ann", "−1,500.00"]]
+  tab.click("Files")
+  tab.click("Download the stubs")
+  give(tab, "stubs", tab.downloads()[0].text())
+  tab.click("Check this year")
+  expect rows(tab, "Statements") == [["Ann", "Matches"]]
+}
