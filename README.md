@@ -88,6 +88,7 @@ all that's drawn. The search can miss a cause, most likely when three mistakes m
 - A box can be negative. Someone who's in only one file is checked against zero.
 - A reversal still needs a date that can be read. Two identical rows that are both reversed are one
   voided check listed twice, and are refused just as two identical Void rows are.
+- While a file is refused, no year can be opened, so the preview of a file of rules waits too.
 - Opening a file or changing the tax year starts a new correction list, after asking. Accepted rule
   changes are kept, unless the file is one of rules.
 - The year is saved in the browser, unencrypted, where there's room for about 13,000 checks. A larger

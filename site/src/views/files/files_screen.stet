@@ -41,9 +41,11 @@ pub view FilesScreen() at "/files" in Frame {
     </label>
   </div>
 
-  // The open year stands in for a refused file, so the warnings would be about the wrong people.
-  if chosen.starts_afresh and not chosen.has_refusal { <Warnings/> }
-  if chosen.new_rules is not none { <NewRules/> }
+  // The open year stands in for a refused file, so these would be about the wrong people.
+  if not chosen.has_refusal {
+    if chosen.starts_afresh { <Warnings/> }
+    if chosen.new_rules is not none { <NewRules/> }
+  }
   <div class="row">
     <button class="primary" disabled={chosen.has_refusal} on.click={await open_chosen()}>
       "Check this year"

@@ -59,14 +59,16 @@ test "a file that can't be read says why, and holds things up until it's removed
   expect progress(tab) == ["5", "0", "11"]
 }
 
-test "whichever file is refused, the warnings wait until it's replaced" {
+test "whichever file is refused, the warnings and the rules' preview wait until it's replaced" {
   files = [("stubs", stubs), ("draft", draft), ("rules", rules)]
   (refused, replacement) = files[each(0..3)]
   tab = open_tab("/files")
   for (part, text) in files { give(tab, part, text) }
   give(tab, refused, "Wrong heading")
   expect tab.texts(css(".alert")) == []
+  expect tab.count(css(".tally")) == 0 and tab.is_disabled("Check this year")
   give(tab, refused, replacement)
+  expect tab.count(css(".tally")) == 1
   expect tab.texts(css(".alert")) == ["Paid, but not in the draft: Cy."]
 }
 
