@@ -22,6 +22,9 @@ pub data Cause { kind: Kind, changes: List<Change> }
 // If a cause is the same for everyone, it may be the rules that are wrong and not the draft. Then
 // these are the changes that would bring the rules into line.
 pub fn Cause.as_rule_changes(self) -> List<RuleChange>? {
+  claim (result is none) == any change in @changes { change is not :for_all(_) }
+  claim if result is some(found) { found.map(change => Change.for_all(change)) == @changes }
+
   var rule_changes = List<RuleChange>()
   for change in @changes {
     :for_all(rule_change) = change else return none
@@ -32,5 +35,8 @@ pub fn Cause.as_rule_changes(self) -> List<RuleChange>? {
 }
 
 pub fn for_everyone(kind: Kind, changes: [RuleChange]) -> Cause {
+  // An edit to the rules goes to its review as a cause, and comes out of it the same.
+  claim result.as_rule_changes() is some(found) and found == changes
+
   Cause { kind, changes: changes.map(change => :for_all(change)) }
 }

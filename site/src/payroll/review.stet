@@ -1,10 +1,10 @@
 // The specialist's rules, and the correction list that she builds up as she accepts causes.
 import json { Json }
-import ./basis { Basis, Change, RuleChange }
+import ./basis { Basis, Change, RuleChange, cap_after, feed_after, is_amended }
 import ./books { Books }
 import ./cause { Cause }
 import ./effect { Impact }
-import ./rules { Rules }
+import ./rules { Cap, Feed, Rules }
 import ./statement { statements_of }
 
 // An entry on the correction list. Either the draft was wrong, or the rules were.
@@ -24,10 +24,28 @@ fn Entry.rule_changes(self) -> List<RuleChange> {
 }
 
 pub fn Review.basis(self) -> Basis {
+  // Every entry on the list is in force, in the order that it was accepted, and nothing else is.
+  claim is_amended(result.rules, @supplied_rules, changes_to_rules(@entries))
+  claim result.faults == faults_in_draft(@entries)
+
   Basis {
     rules: basis.amended(@supplied_rules, @entries.flat_map(entry => entry.rule_changes())),
     faults: @entries.flat_map(entry => entry.faults()),
   }
+}
+
+spec fn changes_to_rules(entries: [Entry]) -> [RuleChange] {
+  entries.flat_map(entry => match entry {
+    :new_rules(changes) => changes
+    :fault(_) => []
+  })
+}
+
+spec fn faults_in_draft(entries: [Entry]) -> [Change] {
+  entries.flat_map(entry => match entry {
+    :fault(cause) => cause.changes
+    :new_rules(_) => []
+  })
 }
 
 pub fn Review.carry_out(edit self, proposal: Proposal) {
@@ -43,6 +61,10 @@ pub fn Review.carry_out(edit self, proposal: Proposal) {
 
 // The review as it would be if the proposal were carried out.
 pub fn Review.after(self, proposal: Proposal) -> Review {
+  claim identical(result.supplied_rules, @supplied_rules)
+  claim if proposal is :accept(entry) { result.entries == @entries + [entry] }
+  claim if proposal is :withdraw(position) { result.entries == @entries.without(position) }
+
   var review = copy self
   review.carry_out(proposal)
   review
@@ -64,9 +86,73 @@ pub fn Review.preview(self, books: Books, proposal: Proposal) -> List<Impact> {
   effect.effect(statements_of(books, @basis()), statements_of(books, @after(proposal).basis()))
 }
 
+// Blaming the rules makes just the changes that were accepted, on top of the rules in force.
+pub proof fn new_rules_are_applied(before: Review, after: Review, changes: List<RuleChange>) {
+  require identical(after.supplied_rules, before.supplied_rules)
+  require after.entries == before.entries + [Entry.new_rules(changes)]
+  claim is_amended(after.basis().rules, before.basis().rules, changes)
+  claim after.basis().faults == before.basis().faults
+
+  spec earlier = changes_to_rules(before.entries)
+  prove changes_to_rules(after.entries) == earlier + changes
+  prove every box: Text, first: Cap? {
+    cap_after(first, earlier + changes, box)
+      == cap_after(cap_after(first, earlier, box), changes, box)
+  }
+
+  prove every box: Text, code: Text, first: Feed {
+    feed_after(first, earlier + changes, box, code)
+      == feed_after(feed_after(first, earlier, box, code), changes, box, code)
+  }
+}
+
+// Withdrawing an entry disturbs no feed or cap but those that the entry itself set.
+pub proof fn withdrawal_leaves_other_rules(
+  before: Review,
+  after: Review,
+  position: Int,
+  box: Text,
+  code: Text,
+) {
+  require identical(after.supplied_rules, before.supplied_rules)
+  require 0 <= position < before.entries.size and after.entries == before.entries.without(position)
+
+  spec withdrawn = changes_to_rules([before.entries[position]])
+  spec was = before.basis().rules.for_box(box)
+  spec now = after.basis().rules.for_box(box)
+
+  claim now.feed(code) == was.feed(code) or withdrawn.any(it => it.sets_feed(box, code))
+  claim now.cap == was.cap or withdrawn.any(it => it.sets_cap(box))
+
+  spec earlier = changes_to_rules(before.entries[..position])
+  spec later = changes_to_rules(before.entries[position + 1..])
+  prove before.entries
+    == before.entries[..position] + [before.entries[position]] + before.entries[position + 1..]
+  prove changes_to_rules(before.entries) == earlier + withdrawn + later
+  prove changes_to_rules(after.entries) == earlier + later
+  prove if not withdrawn.any(it => it.sets_feed(box, code)) {
+    (earlier + withdrawn + later).filter(it => it.sets_feed(box, code))
+      == (earlier + later).filter(it => it.sets_feed(box, code))
+  }
+
+  prove if not withdrawn.any(it => it.sets_cap(box)) {
+    (earlier + withdrawn + later).filter(it => it.sets_cap(box))
+      == (earlier + later).filter(it => it.sets_cap(box))
+  }
+
+  spec supplied = before.supplied_rules.for_box(box)
+  prove was.cap == cap_after(supplied.cap, earlier + withdrawn + later, box)
+  prove now.cap == cap_after(supplied.cap, earlier + later, box)
+  prove was.feed(code) == feed_after(supplied.feed(code), earlier + withdrawn + later, box, code)
+  prove now.feed(code) == feed_after(supplied.feed(code), earlier + later, box, code)
+}
+
 // Blaming the draft never changes the rules, and so never changes what a box should say.
 pub proof fn faults_leave_the_rules_alone(before: Review, after: Review, cause: Cause) {
   require identical(after.supplied_rules, before.supplied_rules)
   require after.entries == before.entries + [Entry.fault(cause)]
   claim after.basis().rules == before.basis().rules
+
+  // It adds just that cause's faults, which are what its card was worked out from.
+  claim after.basis().faults == before.basis().faults + cause.changes
 }

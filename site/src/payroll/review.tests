@@ -1,5 +1,6 @@
 import ./cause { for_everyone }
-import ./fixtures { company, person, plain_basis, stub }
+import ./fixtures { company, person, plain_basis, stub, wages_rule }
+import ./rules { Rule }
 import ./statement { Cell }
 
 const life_left_out: List<RuleChange> = [:feed("1", "Life", :ignore)]
@@ -27,6 +28,16 @@ test "withdrawing an entry is previewed like any other change, and takes only th
   review = fresh_review().after(:accept(:new_rules(life_left_out))).after(:accept(new_cap))
   expect review.preview(books_of_ann(), :withdraw(0)).map(impact => impact.outcome) == [:broken]
   expect review.after(:withdraw(0)) == fresh_review().after(:accept(new_cap))
+}
+
+test "of two changes to one setting the later holds, and withdrawing it brings back the earlier" {
+  review = fresh_review()
+    .after(:accept(:new_rules([:cap("3", 9000), :feed("3", "Life", :subtract)])))
+    .after(:accept(:new_rules([:cap("3", none)])))
+  feeds: Map<Text, Feed> = Map.of_pairs([("Pay", :add), ("Life", :subtract)])
+  expect review.basis().rules.for_box("3") == Rule { feeds }
+  expect review.after(:withdraw(1)).basis().rules.for_box("3") == Rule { feeds, cap: 9000 }
+  expect review.basis().rules.for_box("1") == wages_rule()
 }
 
 test "only a cause that's the same for everyone can become a rule" {
