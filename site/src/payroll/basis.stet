@@ -111,18 +111,100 @@ pub data Method { rule: Rule, counts: Map<Int, Count> = Map(), excess: Usd = 0 }
 
 pub fn Basis.method(self, employee: Str, box: Str) -> Method {
   claim if @faults.is_empty() { identical(result, Method { rule: @rules.for_box(box) }) }
+  claim follows_faults(result, @rules.for_box(box), @faults, employee, box)
 
+  proof others_play_no_part(@faults, employee, box)
   method_of(@rules.for_box(box), @faults.filter(fault => fault.concerns(employee, box)))
+}
+
+// The method is the rule, but for what the faults say about this employee's box. Where two of them
+// disagree, the later holds.
+spec fn follows_faults(
+  method: Method,
+  rule: Rule,
+  faults: [Change],
+  employee: Str,
+  box: Str,
+) -> Bool {
+  changes = departures(faults, employee)
+  method.rule.cap == cap_after(rule.cap, changes, box)
+    and (every code: Text {
+      method.rule.feed(code) == feed_after(rule.feed(code), changes, box, code)
+    })
+    and (every check: Int {
+      method.counts.get(check) == recount_in(faults, employee, check)
+    })
+    and method.excess == slip_in(faults, employee, box)
+}
+
+// How the draft departed from the rules for this employee.
+pub spec fn departures(faults: [Change], employee: Str) -> [RuleChange] {
+  faults.flat_map(fault => match fault {
+    :for_all(change) => [change]
+    :for_one(id, change) if id == employee => [change]
+    else => []
+  })
+}
+
+pub spec fn recount_in(faults: [Change], employee: Str, check: Int) -> Count? {
+  recounts =
+    faults.filter(it => it is :recount(id, its_check, _) and id == employee and its_check == check)
+  if recounts.last() is some(:recount(_, _, count)) { count } else { none }
+}
+
+pub spec fn slip_in(faults: [Change], employee: Str, box: Str) -> Usd {
+  slips = faults.filter(it => it is :slip(id, its_box, _) and id == employee and its_box == box)
+  if slips.last() is some(:slip(_, _, excess)) { excess } else { 0 }
+}
+
+// `concerns` leaves out no fault that has a bearing on the box.
+proof fn others_play_no_part(faults: [Change], employee: Str, box: Str) {
+  spec own = faults.filter(fault => fault.concerns(employee, box))
+
+  claim departures(own, employee).filter(it => it.sets_cap(box))
+    == departures(faults, employee).filter(it => it.sets_cap(box))
+  claim every code: Text {
+    departures(own, employee).filter(it => it.sets_feed(box, code))
+      == departures(faults, employee).filter(it => it.sets_feed(box, code))
+  }
+
+  claim every check: Int {
+    recount_in(own, employee, check) == recount_in(faults, employee, check)
+  }
+
+  claim slip_in(own, employee, box) == slip_in(faults, employee, box)
+
+  if faults.size > 0 {
+    others_play_no_part(faults[..faults.size - 1], employee, box)
+  }
 }
 
 // The slip that puts `gap` more in a box, on top of any slip that's already known.
 pub fn Basis.slip(self, employee: Str, box: Str, gap: Usd) -> Change {
+  claim result is :slip(id, slipped, excess)
+    and id == employee
+    and slipped == box
+    and excess == slip_in(@faults, employee, box) + gap
+
   :slip(employee, box, @method(employee, box).excess + gap)
 }
 
 fn method_of(take rule: Rule, faults: [Change]) -> Method {
+  claim if faults.is_empty() { identical(result, Method { rule: old rule }) }
+  claim every employee: Text, box: Text {
+    if faults.all(fault => fault.concerns(employee, box)) {
+      follows_faults(result, old rule, faults, employee, box)
+    }
+  }
+
   var method = Method { rule }
-  for fault in faults {
+  for at, fault in faults {
+    invariant every employee: Text, box: Text {
+      if faults.all(it => it.concerns(employee, box)) {
+        follows_faults(method, old rule, faults[..at], employee, box)
+      }
+    }
+
     match fault {
       :for_all(change) | :for_one(_, change) => change.apply_to(edit method.rule)
       :recount(_, check, count) => method.counts[check] = count
@@ -139,10 +221,28 @@ pub fn Method.count(self, check: Check, year: Int) -> Count {
 
 // The total before the cap.
 pub fn Method.total(self, employee: Employee, year: Int) -> Usd {
+  claim result == employee.checks.sum(
+    check => @rule.fed_by(check) * times_counted(@counts.get(check.id), check, year)
+  )
+
   employee.checks.sum(check => @rule.share(check) * @count(check, year).times)
 }
 
-pub fn Method.figure(self, total: Usd) -> Usd { @rule.capped(total) + @excess }
+// Unless a fault says otherwise, a draft counts the year's paid checks once, and no others.
+pub spec fn times_counted(recount: Count?, check: Check, year: Int) -> Int {
+  match recount {
+    some(:left_out) => 0
+    some(:once) => 1
+    some(:twice) => 2
+    none => if check.is_void or check.paid_on.year != year { 0 } else { 1 }
+  }
+}
+
+pub fn Method.figure(self, total: Usd) -> Usd {
+  claim result - @excess == if @rule.cap is some(cap) and total > cap { cap } else { total }
+
+  @rule.capped(total) + @excess
+}
 
 // The year's total of each code that's on the employee's checks, as the draft counted them.
 pub fn Method.totals_by_code(self, employee: Employee, year: Int) -> Map<Text, Usd> {

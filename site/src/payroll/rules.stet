@@ -27,7 +27,7 @@ pub fn Rule.feed(self, code: Str) -> Feed { @feeds.get(code) else :ignore }
 
 // What one check puts toward the box. The cap plays no part here, since it's for the whole year.
 pub fn Rule.share(self, check: Check) -> Usd {
-  claim result == (total_fed(self, check.lines, :add) - total_fed(self, check.lines, :subtract))
+  claim result == @fed_by(check)
 
   var total: Usd = 0
   for line in check.lines { total += @feed(line.code).applied_to(line.amount) }
@@ -52,13 +52,17 @@ pub fn Rule.rebuild(self, checks: [Check], year: Int) -> Usd {
   @capped(checks.sum(check => if check.belongs_in(year) { @share(check) } else { 0 }))
 }
 
+pub spec fn Rule.fed_by(self, check: Check) -> Usd {
+  total_fed(self, check.lines, :add) - total_fed(self, check.lines, :subtract)
+}
+
 spec fn total_fed(rule: Rule, lines: [Line], feed: Feed) -> Usd {
   lines.sum(line => if rule.feeds.get(line.code) == feed { line.amount } else { 0 })
 }
 
 spec fn paid_in(rule: Rule, check: Check, year: Int) -> Usd {
   if check.is_void or check.paid_on.year != year { return 0 }
-  total_fed(rule, check.lines, :add) - total_fed(rule, check.lines, :subtract)
+  rule.fed_by(check)
 }
 
 // A voided check, or one that was paid in another year, makes no difference to any box.

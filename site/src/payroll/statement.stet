@@ -1,7 +1,10 @@
 // An employee's draft statement, set beside what the stubs say.
-import ./basis { Basis, Change }
-import ./books { Books, Employee }
+import ./basis {
+  Basis, Change, cap_after, departures, feed_after, recount_in, slip_in, times_counted,
+}
+import ./books { Books, Check, Employee }
 import ./money { Usd }
+import ./rules { Feed }
 
 // One box of one statement. `rebuilt` is what it should say, and `expected` is what the draft
 // would say if its known faults were the whole story.
@@ -40,18 +43,54 @@ pub fn Statement.status(self) -> Status {
 }
 
 pub fn cell_of(employee: Employee, box: Str, year: Int, basis: Basis) -> Cell {
+  spec counted = employee.checks.sum(check => as_drafted(basis, employee.id, box, check, year))
+  spec cap = cap_after(basis.rules.for_box(box).cap, departures(basis.faults, employee.id), box)
+  spec slip = slip_in(basis.faults, employee.id, box)
+
   claim result.draft == (employee.draft.get(box) else 0)
   claim result.rebuilt == basis.rules.for_box(box).rebuild(employee.checks, year)
+
+  // The draft's cap is applied once too, to all that it counted, and a slip comes on top of that.
+  claim result.expected
+    == slip + if cap is some(limit) and counted > limit { limit } else { counted }
+
+  // However many checks were miscounted, only a slip can explain a figure that's over the cap.
+  claim if cap is some(limit) and slip == 0 { result.expected <= limit }
 
   // A draft with no known faults is expected to be right.
   claim if basis.faults.is_empty() { result.expected == result.rebuilt }
 
   method = basis.method(employee.id, box)
+  prove every check in employee.checks {
+    method.rule.fed_by(check)
+      == drafted_total(basis, employee.id, box, check, :add)
+        - drafted_total(basis, employee.id, box, check, :subtract)
+  }
+
+  prove every check in employee.checks {
+    as_drafted(basis, employee.id, box, check, year)
+      == method.rule.fed_by(check) * times_counted(method.counts.get(check.id), check, year)
+  }
+
   Cell {
     draft: employee.drafted(box),
     rebuilt: basis.rules.for_box(box).rebuild(employee.checks, year),
     expected: method.figure(method.total(employee, year)),
   }
+}
+
+// What one check put toward the draft's box, if the known faults are the whole story.
+spec fn as_drafted(basis: Basis, employee: Str, box: Str, check: Check, year: Int) -> Usd {
+  added = drafted_total(basis, employee, box, check, :add)
+  subtracted = drafted_total(basis, employee, box, check, :subtract)
+  (added - subtracted) * times_counted(recount_in(basis.faults, employee, check.id), check, year)
+}
+
+spec fn drafted_total(basis: Basis, employee: Str, box: Str, check: Check, feed: Feed) -> Usd {
+  (rule, changes) = (basis.rules.for_box(box), departures(basis.faults, employee))
+  check.lines.sum(line => {
+    if feed_after(rule.feed(line.code), changes, box, line.code) == feed { line.amount } else { 0 }
+  })
 }
 
 pub fn statement_of(books: Books, employee: Employee, basis: Basis) -> Statement {
@@ -61,6 +100,7 @@ pub fn statement_of(books: Books, employee: Employee, basis: Basis) -> Statement
 // Everyone's statements, in the order of the books' employees.
 pub fn statements_of(books: Books, basis: Basis) -> List<Statement> {
   claim result.size == books.employees.size
+  claim every statement in result { statement.cells.size == books.boxes.size }
   claim every i, employee in books.employees {
     every j, box in books.boxes {
       result[i].cells[j] == cell_of(employee, box.id, books.year, basis)

@@ -29,6 +29,14 @@ test "a check that's counted by mistake is still under the one yearly cap" {
   expect expected_with([:recount("Ann", 1, :twice)]) == [5820, 5000]
 }
 
+test "a draft's own cap is for the year too, the later of two holds, and a slip comes after it" {
+  both_checks = Change.recount("Ann", 2, :once)
+  expect expected_with([both_checks, :for_one("Ann", :cap("3", 4000))]) == [5410, 4000]
+  expect expected_with([:for_one("Ann", :cap("3", 4000)), both_checks, :for_all(:cap("3", none))])
+    == [5410, 5510]
+  expect expected_with([:slip("Ann", "3", 0.09), both_checks]) == [5410, 5000.09]
+}
+
 test "someone else's faults make no difference" {
   expect expected_with([:recount("Bo", 2, :once), :slip("Bo", "1", 5)]) == [2910, 3010]
   expect expected_with([:for_one("Bo", :cap("1", 0))]) == [2910, 3010]
