@@ -19,14 +19,31 @@ pub fn corrected(cell: Cell) -> Usd {
 
 // A correction for each box whose whole difference is explained.
 pub fn corrections(books: Books, review: Review, statements: [Statement]) -> List<Correction> {
+  // No box is corrected that shouldn't be, none that should be is missed, and none is listed twice.
+  claim every listed in result { is_due(listed, statements) }
+  claim every employee, statement in statements {
+    every box, cell in statement.cells {
+      if cell.status() == :explained {
+        any listed in result { listed.employee == employee and listed.box == box }
+      }
+    }
+  }
+
+  claim result.all_distinct(listed => (listed.employee, listed.box))
+
+  // A correction is never put down to a rule change, or to a cause that's about another box.
+  claim every listed in result {
+    every reason in listed.reasons { bears_on(listed, books, review, reason) }
+  }
+
   var found = explained_boxes(statements)
   for position in 0..review.entries.size { credit(edit found, books, review, position) }
   found
 }
 
 fn explained_boxes(statements: [Statement]) -> List<Correction> {
-  // No box is corrected that shouldn't be, and none that should be is missed.
-  claim every listed in result { is_due(listed, statements) }
+  claim every listed in result { is_due(listed, statements) and listed.reasons.is_empty() }
+  claim result.all_distinct(listed => (listed.employee, listed.box))
   claim every employee, statement in statements {
     every box, cell in statement.cells {
       if cell.status() == :explained { result.has(Correction { employee, box, cell }) }
@@ -35,7 +52,11 @@ fn explained_boxes(statements: [Statement]) -> List<Correction> {
 
   var found = List<Correction>()
   for employee, statement in statements {
+    invariant every listed in found { listed.employee < employee }
+
     for box, cell in statement.cells {
+      invariant every listed in found { (listed.employee, listed.box) < (employee, box) }
+
       if cell.status() == :explained { found.push(Correction { employee, box, cell }) }
     }
   }
@@ -48,9 +69,27 @@ spec fn is_due(listed: Correction, statements: [Statement]) -> Bool {
   statement.cells.get(listed.box) == listed.cell and listed.cell.status() == :explained
 }
 
+spec fn bears_on(listed: Correction, books: Books, review: Review, position: Int) -> Bool {
+  some(:fault(cause)) = review.entries.get(position) else return false
+  employee = books.employees.get(listed.employee) else return false
+  box = books.boxes.get(listed.box) else return false
+  cause.changes.any(change => change.concerns(employee.id, box.id))
+}
+
 // An entry is a reason for a correction if the figure moves without it. Two entries can each take a
 // box to its cap, so that neither is missed, and so one also counts if it moves the figure alone.
 fn credit(edit corrections: List<Correction>, books: Books, review: Review, position: Int) {
+  claim corrections.size == (old corrections).size
+  claim every i, was in old corrections {
+    corrections[i] == Correction { ..was, reasons: corrections[i].reasons }
+  }
+
+  claim every i, was in old corrections {
+    corrections[i].reasons == was.reasons
+      or (corrections[i].reasons == was.reasons + [position]
+        and bears_on(was, books, review, position))
+  }
+
   :fault(cause) = review.entries[position] else return
   without = review.after(:withdraw(position)).basis()
   alone = Basis { rules: without.rules, faults: cause.changes }
