@@ -31,3 +31,17 @@ test "a correction names the entries that move its figure, even behind a cap, an
 test "a box that's only partly explained isn't corrected" {
   expect corrections_for(5400, 5000, [:recount("Ann", 2, :once)]) == [(1, 4900, [0])]
 }
+
+// Ann is over the cap without either code, and under it without both. So no entry moves box 3
+// alone, and each has a twin that covers for it.
+test "a correction has reasons even when no one entry makes the difference" {
+  checks = [stub(1, "2026-03-01", [("Pay", 5200), ("Life", 5100)])]
+  books = company([person("Ann", checks, 10300, 0)])
+  entries = ["Pay", "Life", "Pay", "Life"].map(code => {
+    review.Entry.fault(cause.for_everyone(:proposed, [:feed("3", code, :ignore)]))
+  })
+
+  accepted = Review { supplied_rules: plain_basis().rules, entries }
+  listed = corrections(books, accepted, statements_of(books, accepted.basis()))
+  expect listed.map(it => (it.box, it.reasons)) == [(1, [0, 1, 2, 3])]
+}
