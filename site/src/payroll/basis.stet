@@ -110,7 +110,10 @@ pub spec fn RuleChange.sets_cap(self, box: Str) -> Bool {
 pub data Method { rule: Rule, counts: Map<Int, Count> = Map(), excess: Usd = 0 }
 
 pub fn Basis.method(self, employee: Str, box: Str) -> Method {
-  claim if @faults.is_empty() { identical(result, Method { rule: @rules.for_box(box) }) }
+  claim if not @faults.any(fault => fault.concerns(employee, box)) {
+    identical(result, Method { rule: @rules.for_box(box) })
+  }
+
   claim follows_faults(result, @rules.for_box(box), @faults, employee, box)
 
   proof others_play_no_part(@faults, employee, box)

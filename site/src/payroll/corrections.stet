@@ -3,7 +3,7 @@ import ./basis { Basis }
 import ./books { Books }
 import ./money { Usd }
 import ./review { Review }
-import ./statement { Cell, Statement, cell_of }
+import ./statement { Cell, Statement, cell_of, statements_of }
 
 // `employee` and `box` are positions in the books, and `reasons` are positions in the list of
 // accepted entries.
@@ -36,9 +36,34 @@ pub fn corrections(books: Books, review: Review, statements: [Statement]) -> Lis
     every reason in listed.reasons { bears_on(listed, books, review, reason) }
   }
 
+  // Nobody's figure is changed without a reason being given (see `explained_by_an_entry`).
+  claim every listed in result {
+    if has_a_cause(listed, books, review) { not listed.reasons.is_empty() }
+  }
+
   var found = explained_boxes(statements)
   for position in 0..review.entries.size { credit(edit found, books, review, position) }
+
+  // Entries can cover for each other so well that none stands out, and then they share the blame.
+  for edit correction in found {
+    if correction.reasons.is_empty() {
+      correction.reasons = entries_about(correction, books, review)
+    }
+  }
+
   found
+}
+
+fn entries_about(listed: Correction, books: Books, review: Review) -> List<Int> {
+  claim every position in result { bears_on(listed, books, review, position) }
+  claim every position in 0..review.entries.size {
+    result.has(position) or not bears_on(listed, books, review, position)
+  }
+
+  (employee, box) = (books.employees[listed.employee].id, books.boxes[listed.box].id)
+  List.filled_by(review.entries.size, i => i).filter(i => {
+    review.entries[i] is :fault(cause) and cause.changes.any(it => it.concerns(employee, box))
+  })
 }
 
 fn explained_boxes(statements: [Statement]) -> List<Correction> {
@@ -74,6 +99,21 @@ spec fn bears_on(listed: Correction, books: Books, review: Review, position: Int
   employee = books.employees.get(listed.employee) else return false
   box = books.boxes.get(listed.box) else return false
   cause.changes.any(change => change.concerns(employee.id, box.id))
+}
+
+spec fn has_a_cause(listed: Correction, books: Books, review: Review) -> Bool {
+  any position in 0..review.entries.size { bears_on(listed, books, review, position) }
+}
+
+// A box is only ever explained if an entry on the list is about it.
+pub proof fn explained_by_an_entry(
+  listed: Correction,
+  books: Books,
+  review: Review,
+  statements: [Statement],
+) {
+  require is_due(listed, statements)
+  claim if statements == statements_of(books, review.basis()) { has_a_cause(listed, books, review) }
 }
 
 // An entry is a reason for a correction if the figure moves without it. Two entries can each take a

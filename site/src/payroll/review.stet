@@ -27,6 +27,9 @@ pub fn Review.basis(self) -> Basis {
   // Every entry on the list is in force, in the order that it was accepted, and nothing else is.
   claim is_amended(result.rules, @supplied_rules, changes_to_rules(@entries))
   claim result.faults == faults_in_draft(@entries)
+  claim every fault in result.faults {
+    any entry in @entries { entry is :fault(cause) and cause.changes.has(fault) }
+  }
 
   Basis {
     rules: basis.amended(@supplied_rules, @entries.flat_map(entry => entry.rule_changes())),

@@ -57,8 +57,10 @@ pub fn cell_of(employee: Employee, box: Str, year: Int, basis: Basis) -> Cell {
   // However many checks were miscounted, only a slip can explain a figure that's over the cap.
   claim if cap is some(limit) and slip == 0 { result.expected <= limit }
 
-  // A draft with no known faults is expected to be right.
+  // A box with no known faults is expected to be right.
   claim if basis.faults.is_empty() { result.expected == result.rebuilt }
+  claim result.expected == result.rebuilt
+    or any fault in basis.faults { fault.concerns(employee.id, box) }
 
   method = basis.method(employee.id, box)
   prove every check in employee.checks {
