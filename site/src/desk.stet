@@ -4,6 +4,7 @@ import storage
 import ./payroll/basis { RuleChange, differing }
 import ./payroll/books { Books }
 import ./payroll/cause { Cause }
+import ./payroll/opening { Opening }
 import ./payroll/review { Proposal, Review }
 import ./payroll/statement { statements_of }
 import ./sample/larkspur
@@ -63,7 +64,13 @@ fn forget_proposals() {
   close_review()
 }
 
-pub fn open_year(year: Year) {
+pub fn open_year(opening: Opening) {
+  replace_year(Year { books: opening.books, review: opening.review() })
+}
+
+pub fn open_sample() { replace_year(sample_year()) }
+
+fn replace_year(year: Year) {
   forget_proposals()
   @store.set(year)
 }

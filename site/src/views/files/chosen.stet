@@ -3,6 +3,7 @@ import /site/src/desk
 import /site/src/files/joining
 import /site/src/files/reading { Draft, Stubs }
 import /site/src/files/sheet { Problem }
+import /site/src/payroll/opening { Opening }
 import /site/src/payroll/rules { Rules }
 
 pub type Part = stubs | draft | rules
@@ -28,7 +29,8 @@ pub live books = joining.join(
   @draft else joining.draft_of(desk.books),
 )
 
-pub live rules_to_use = @new_rules else desk.basis.rules
+pub live opening = Opening { books: @books, in_force: desk.basis.rules, new_rules: @new_rules }
+pub live rules_to_use = @opening.rules()
 pub live has_refusal = @choices.any((_, choice) => choice is :refused(_, _))
 
 // A correction list is about one set of figures, so it only outlasts a change of the company's

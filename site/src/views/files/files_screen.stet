@@ -3,10 +3,6 @@ import router
 import widgets/dialog
 import /site/src/desk
 import /site/src/files/joining
-import /site/src/payroll/basis { Basis }
-import /site/src/payroll/effect
-import /site/src/payroll/review { Review }
-import /site/src/payroll/statement { statements_of }
 import ../effect_table { EffectTable }
 import ../frame { Frame }
 import ./chosen { Part, TaxYear }
@@ -44,7 +40,7 @@ pub view FilesScreen() at "/files" in Frame {
   // The open year stands in for a refused file, so these would be about the wrong people.
   if not chosen.has_refusal {
     if chosen.starts_afresh { <Warnings/> }
-    if chosen.new_rules is not none { <NewRules/> }
+    <NewRules/>
   }
   <div class="row">
     <button class="primary" disabled={chosen.has_refusal} on.click={await open_chosen()}>
@@ -64,14 +60,13 @@ view Warnings() {
 
 // A file of rules is a rule change like any other, so it shows what it would fix and break.
 view NewRules() {
-  live impacts = effect.effect(
-    statements_of(chosen.books, Basis { rules: desk.basis.rules }),
-    statements_of(chosen.books, Basis { rules: chosen.rules_to_use }),
-  )
+  live preview = chosen.opening.preview()
+
+  impacts = @preview else return
 
   <div>
     <h2>"With these rules in place of the current ones"</h2>
-    <EffectTable books={chosen.books} impacts={@impacts}/>
+    <EffectTable books={chosen.books} impacts={impacts}/>
   </div>
 }
 
@@ -79,8 +74,7 @@ fn open_chosen() {
   if not chosen.starts_afresh {
     desk.rename_company(chosen.books.company)
   } else if desk.review.entries.is_empty() or await agrees_to_a_new_list() {
-    review = Review { supplied_rules: chosen.rules_to_use }
-    desk.open_year(desk.Year { books: chosen.books, review })
+    desk.open_year(chosen.opening)
   } else {
     return
   }
@@ -106,7 +100,7 @@ fn start_over() {
     accept: "Start over",
     is_destructive: true,
   ) {
-    desk.open_year(desk.sample_year())
+    desk.open_sample()
     show_statements()
   }
 }

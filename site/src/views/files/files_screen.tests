@@ -81,6 +81,42 @@ test "a file of rules shows what it would fix and break before it's used" {
   expect progress(tab) == ["2", "0", "14"]
 }
 
+test "a file of rules is compared with the rules in force, and then opened as it was previewed" {
+  tab = open_tab("/files")
+  tab.click("Download the rules")
+  tab.click("Statements")
+  accept(tab, new_cap, blame: "My rules")
+  accept(tab, january)
+  tab.click("Files")
+  expect tab.count(css(".tally")) == 0
+
+  // The file has the old cap. January's cause is cleared with the list, and not by these rules.
+  give(tab, "rules", tab.downloads()[0].text())
+  expect tab.texts(css(".tally dt")) == ["Fixes 0", "Only moves 1", "Breaks 2"]
+  expect rows(tab, "Every employee")[..3] == [
+    ["Amara Okafor", "Breaks", "Matches becomes +8,400.00"],
+    ["Farid Haddad", "Breaks", "Matches becomes +8,400.00"],
+    ["Pia Novak", "Only moves", "−441.60 becomes +5,325.12"],
+  ]
+
+  tab.click("Check this year")
+  tab.click("Start a new list")
+  expect progress(tab) == ["5", "0", "11"]
+  expect rows(tab, "Statements")[0][3] == "+8,400.00"
+}
+
+test "with no file of rules, the new year keeps the rule changes and none of the causes" {
+  tab = open_tab("/")
+  accept(tab, new_cap, blame: "My rules")
+  accept(tab, january)
+  tab.click("Files")
+  tab.click("Download the draft")
+  give(tab, "draft", tab.downloads()[0].text())
+  tab.click("Check this year")
+  tab.click("Start a new list")
+  expect tab.is_visible(january) and rows(tab, "Statements")[0][3] == "Matches"
+}
+
 test "the corrected statements, opened as a new draft, all match" {
   set_time_limit(120s)
   tab = open_tab("/")
