@@ -20,15 +20,44 @@ pub fn apply_reversals(rows: [Check]) -> List<Check> {
   claim if succeeds {
     every reversal in rows {
       if is_reversal(reversal) {
-        any i, row in kept { fits(reversal, row) and result[i].is_void }
+        any i, row in kept { undoes(reversal, row) and result[i].is_void }
       }
     }
   }
 
   claim if succeeds {
     every i, row in kept {
-      result[i] == row or any reversal in rows { is_reversal(reversal) and fits(reversal, row) }
+      result[i] == row or any reversal in rows { is_reversal(reversal) and undoes(reversal, row) }
     }
+  }
+
+  // Each reversal takes one row, and no two take the same. Those that are Void already go first, so
+  // a reissue is only voided if it has a reversal of its own.
+  claim if succeeds {
+    every reversal in rows {
+      if is_reversal(reversal) {
+        voids_for(reversal, result) == max(copies(reversal, rows), voids_for(reversal, kept))
+      }
+    }
+  }
+
+  // Of the Paid rows that a reversal fits, it voids the earliest paid, or else the first.
+  claim if succeeds {
+    every i, voided in kept {
+      every j, spared in kept {
+        if result[i].is_void
+            and not voided.is_void
+            and not result[j].is_void
+            and are_alike(voided, spared) {
+          (voided.paid_on, i) < (spared.paid_on, j)
+        }
+      }
+    }
+  }
+
+  // The rows are refused just when some reversals outnumber the rows that they fit.
+  claim fails == any reversal in rows {
+    is_reversal(reversal) and copies(reversal, rows) > kept.count(row => undoes(reversal, row))
   }
 
   originals = rows.filter(row => not is_reversal(row))
@@ -36,34 +65,68 @@ pub fn apply_reversals(rows: [Check]) -> List<Check> {
   for at, row in rows {
     invariant every done in rows[..at] {
       if is_reversal(done) {
-        any i, original in originals { fits(done, original) and cancelled.has(i) }
+        any i, original in originals { undoes(done, original) and cancelled.has(i) }
       }
     }
 
     invariant every i, original in originals {
       if cancelled.has(i) {
-        any other in rows { is_reversal(other) and fits(other, original) }
+        any other in rows { is_reversal(other) and undoes(other, original) }
       }
     }
 
+    invariant every reversal in rows {
+      taken_by(reversal, originals, cancelled) == copies(reversal, rows[..at])
+    }
+
+    invariant are_taken_in_order(originals, cancelled)
+
     if not is_reversal(row) { continue }
-    position = row_to_cancel(row, originals, cancelled) else fail CancelsNothing { reversal: row }
+    position = row_to_cancel(row, originals, cancelled) else {
+      proof all_are_taken(row, originals, cancelled)
+      prove copies(row, rows) > copies(row, rows[..at])
+      fail CancelsNothing { reversal: row }
+    }
+
+    spec before = cancelled
     cancelled.add(position)
+    prove every reversal in rows {
+      taken_by(reversal, originals, cancelled)
+        == taken_by(reversal, originals, before) + Int(are_alike(row, reversal))
+    } by {
+      one_more_is_taken(reversal, row, originals, before, cancelled, position)
+    }
   }
 
-  List.filled_by(originals.size, i => Check {
+  checks = List.filled_by(originals.size, i => Check {
     ..originals[i],
     is_void: originals[i].is_void or cancelled.has(i),
   })
+
+  prove every reversal in rows {
+    voids_for(reversal, checks)
+        == max(taken_by(reversal, originals, cancelled), voids_for(reversal, originals))
+      and taken_by(reversal, originals, cancelled) <= originals.count(row => undoes(reversal, row))
+  } by {
+    voids_are_counted(reversal, originals, cancelled, checks)
+  }
+
+  checks
 }
 
 fn is_reversal(row: Check) -> Bool { row.is_void and row.lines.sum(line => line.amount) < 0 }
 
 // The position of the row that the reversal cancels, among those that aren't cancelled yet.
 fn row_to_cancel(reversal: Check, rows: [Check], cancelled: Set<Int>) -> Int? {
-  claim (result is none) == every i, row in rows { cancelled.has(i) or not fits(reversal, row) }
+  claim (result is none) == every i, row in rows { cancelled.has(i) or not undoes(reversal, row) }
   claim if result is some(at) {
-    0 <= at < rows.size and fits(reversal, rows[at]) and not cancelled.has(at)
+    0 <= at < rows.size and undoes(reversal, rows[at]) and not cancelled.has(at)
+  }
+
+  claim if result is some(at) {
+    every i, row in rows {
+      if undoes(reversal, row) and not cancelled.has(i) { i == at or goes_before(rows, at, i) }
+    }
   }
 
   List
@@ -74,7 +137,92 @@ fn row_to_cancel(reversal: Check, rows: [Check], cancelled: Set<Int>) -> Int? {
 
 // Every row has its lines in the order of the file's columns, with no zeros.
 fn fits(reversal: Check, row: Check) -> Bool {
+  claim result == undoes(reversal, row)
+
   row.number == reversal.number
     and row.number != ""
     and row.lines == reversal.lines.map(line => Line { ..line, amount: -line.amount })
+}
+
+// The two have the same number, which isn't blank, and cancel each other code by code.
+spec fn undoes(reversal: Check, row: Check) -> Bool {
+  row.number == reversal.number
+    and row.number != ""
+    and row.lines.size == reversal.lines.size
+    and every i, line in row.lines {
+      line.code == reversal.lines[i].code and line.amount + reversal.lines[i].amount == 0
+    }
+}
+
+spec fn are_alike(a: Check, b: Check) -> Bool { a.number == b.number and a.lines == b.lines }
+
+// How many of the rows are this reversal, or one just like it.
+spec fn copies(reversal: Check, rows: [Check]) -> Int {
+  rows.count(row => is_reversal(row) and are_alike(row, reversal))
+}
+
+// How many of the checks that the reversal fits are void.
+spec fn voids_for(reversal: Check, checks: [Check]) -> Int {
+  checks.count(check => undoes(reversal, check) and check.is_void)
+}
+
+// How many of the rows that the reversal fits are cancelled.
+spec fn taken_by(reversal: Check, rows: [Check], cancelled: Set<Int>) -> Int {
+  range_list(0, rows.size).count(i => undoes(reversal, rows[i]) and cancelled.has(i))
+}
+
+spec fn goes_before(rows: [Check], i: Int, j: Int) -> Bool {
+  require 0 <= i < rows.size and 0 <= j < rows.size
+
+  (not rows[i].is_void, rows[i].paid_on, i) < (not rows[j].is_void, rows[j].paid_on, j)
+}
+
+spec fn are_taken_in_order(rows: [Check], cancelled: Set<Int>) -> Bool {
+  every i, taken in rows {
+    every j, spared in rows {
+      if cancelled.has(i) and not cancelled.has(j) and are_alike(taken, spared) {
+        goes_before(rows, i, j)
+      }
+    }
+  }
+}
+
+proof fn all_are_taken(reversal: Check, rows: [Check], cancelled: Set<Int>) {
+  require every i, row in rows { cancelled.has(i) or not undoes(reversal, row) }
+  claim taken_by(reversal, rows, cancelled) == rows.count(row => undoes(reversal, row))
+}
+
+proof fn one_more_is_taken(
+  reversal: Check,
+  taker: Check,
+  rows: [Check],
+  before: Set<Int>,
+  after: Set<Int>,
+  at: Int,
+) {
+  require 0 <= at < rows.size and undoes(taker, rows[at]) and not before.has(at)
+  require every i in 0..rows.size { after.has(i) == (before.has(i) or i == at) }
+  claim taken_by(reversal, rows, after)
+    == taken_by(reversal, rows, before) + Int(are_alike(taker, reversal))
+
+  prove undoes(reversal, rows[at]) == are_alike(taker, reversal)
+
+  count_differs_at(
+    range_list(0, rows.size),
+    at,
+    i => undoes(reversal, rows[i]) and after.has(i),
+    i => undoes(reversal, rows[i]) and before.has(i),
+  )
+}
+
+// Void rows are taken first, so either they're all taken or no Paid row is.
+proof fn voids_are_counted(reversal: Check, rows: [Check], cancelled: Set<Int>, checks: [Check]) {
+  require are_taken_in_order(rows, cancelled) and checks.size == rows.size
+  require every i, row in rows {
+    checks[i] == Check { ..row, is_void: row.is_void or cancelled.has(i) }
+  }
+
+  claim voids_for(reversal, checks)
+    == max(taken_by(reversal, rows, cancelled), voids_for(reversal, rows))
+  claim taken_by(reversal, rows, cancelled) <= rows.count(row => undoes(reversal, row))
 }
