@@ -27,3 +27,29 @@ test "what's written reads back" (cents: i32) {
   amount = Usd.units(cents)
   expect read(dollars(amount).replace("−", "-")) == amount
 }
+
+type Cents = Int where 0 <= it < 100_000_000_000
+
+test "an amount is read however a report dresses it" (
+  cents: Cents,
+  has_commas: Bool,
+  has_symbol: Bool,
+) {
+  amount = Usd.units(cents)
+  number = if has_commas { "{amount}".with_commas() } else { "{amount}" }
+  for digits in [number, "{number}00", number.without_trailing_zeros()] {
+    unsigned = if has_symbol { "${digits}" } else { digits }
+    expect read(unsigned) == amount
+    expect read("-{unsigned}") == -amount and read(" ({unsigned}) ") == -amount
+  }
+}
+
+test "commas are only read between the thousands" {
+  places = each(1..256)  // Bit n puts a comma before the last n + 1 digits.
+  var text = "1"
+  for n in reverse 0..8 {
+    text.add(if (places >> n) & 1 == 1 { ",0" } else { "0" })
+  }
+
+  expect read(text) == if text == "100,000,000" { some(Usd(100_000_000)) } else { none }
+}
