@@ -54,10 +54,12 @@ fn read_unsigned(text: Str) -> Usd? {
   Usd.units(cents)
 }
 
-// In much of the world 12,50 is twelve and a half, so it mustn't be taken for 1,250.
+// In much of the world 12,50 is twelve and a half, so it mustn't be taken for 1,250. Nor is
+// 0,500 ever five hundred.
 fn has_commas_in_place(whole: Str) -> Bool {
   groups = whole.split(',').list()
-  groups.size == 1 or (1 <= groups[0].size <= 3 and groups[1..].all(group => group.size == 3))
+  if groups.size == 1 { return true }
+  1 <= groups[0].size <= 3 and groups[0][0] != '0' and groups[1..].all(group => group.size == 3)
 }
 
 // Writes 1,234.50 or −1,234.50, for a column of figures.

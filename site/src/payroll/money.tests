@@ -16,6 +16,11 @@ test "an amount that would have to be rounded or guessed at is refused" {
   expect read("1000000000") is none
 }
 
+test "half a dollar with a decimal comma isn't taken for five hundred" {
+  expect read(each("0,500", "-0,500", "00,500")) is none
+  expect read("10,500") == 10500 and read("0500") == 500
+}
+
 test "amounts are written with every cent" {
   expect figure(-0.05) == "−0.05"
   expect dollars(-1234.50) == "−$1,234.50"
