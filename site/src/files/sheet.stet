@@ -62,6 +62,8 @@ pub fn Sheet.required_column(self, heading: Str) -> Int {
 
 // The columns that have a heading, apart from these.
 pub fn Sheet.other_columns(self, known: [Int?]) -> List<Int> {
+  claim result == range_list(0, @headings.size).filter(i => @headings[i] != "" and not known.has(i))
+
   List.filled_by(@headings.size, i => i).filter(i => @headings[i] != "" and not known.has(i))
 }
 
@@ -76,9 +78,18 @@ pub fn Row.text(self, column: Int?) -> Str { @cells[column else return ""] }
 
 // A blank cell is zero.
 pub fn Row.amount(self, column: Int) -> Usd {
+  claim if succeeds { @holds(column, result) }
+
   cell = @text(column)
   if cell == "" { return 0 }
   money.read(cell) else fail @problem("“{cell}” isn’t an amount in dollars and cents")
+}
+
+// The cell has just this amount, to the cent.
+pub spec fn Row.holds(self, column: Int, amount: Usd) -> Bool {
+  opaque
+  cell = @cells.get(column) else return false
+  if cell == "" { amount == 0 } else { money.is_written_as(amount, cell) }
 }
 
 pub fn Row.date(self, column: Int) -> Date {
