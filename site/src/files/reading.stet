@@ -21,6 +21,9 @@ pub data Draft { boxes: List<Box>, employees: List<Employee> }
 
 data StubColumns { id: Int, paid: Int, name: Int?, number: Int?, worked: Int?, status: Int? }
 
+// One row of the stubs. `id` and `name` are the employee's.
+data Listing { id: Text, name: Text, check: Check }
+
 // There's a row for each check or reversal. Any column that isn't a known one is a pay code.
 pub fn read_stubs(text: Str) -> Stubs {
   file = sheet.read(text)
@@ -38,21 +41,112 @@ pub fn read_stubs(text: Str) -> Stubs {
     fail Problem { message: "There has to be at least one check, and a column for each pay code." }
   }
 
-  var employees = Map<Text, Employee>()
-  for row in file.rows {
-    named = employee_in(row, at.id, at.name)
-    lines = code_columns.map(i => Line { code: file.headings[i], amount: row.amount(i) })
-    check = check_in(row, at, lines.filter(line => line.amount != 0))
-    employees.get_or_insert(named.id, named).checks.push(check)
+  listings = file.rows.map(row => listing_in(row, file, at, code_columns))
+  Stubs {
+    codes: code_columns.map(i => file.headings[i]),
+    employees: settled(by_employee(listings)),
+  }
+}
+
+fn listing_in(row: Row, file: Sheet, at: StubColumns, code_columns: [Int]) -> Listing {
+  claim if succeeds {
+    result.id == row.text(at.id) and is_headed_by(result.check, row, at)
   }
 
-  Stubs { codes: code_columns.map(i => file.headings[i]), employees: settled(employees.values()) }
+  claim if succeeds { are_lines_of(result.check.lines, row, file, code_columns) }
+
+  named = employee_in(row, at.id, at.name)
+  Listing {
+    id: named.id,
+    name: named.name,
+    check: check_in(row, at, lines_in(row, file, code_columns)),
+  }
+}
+
+fn by_employee(take listings: List<Listing>) -> List<Employee> {
+  // Nobody is left out or there twice, and each has all their own checks, and no others.
+  claim result.all_distinct(employee => employee.id)
+  claim every listing in old listings {
+    any employee in result { employee.id == listing.id }
+  }
+
+  claim every employee in result {
+    employee.checks == checks_for(employee.id, old listings) and employee.draft.is_empty()
+  }
+
+  var employees = Map<Text, Employee>()
+  for at, listing in take listings {
+    invariant every done in (old listings)[..at] { employees.has(done.id) }
+    invariant every id, it in employees {
+      it.id == id and it.draft.is_empty() and it.checks == checks_for(id, (old listings)[..at])
+    }
+
+    Listing { id, name, check } = take listing
+    employees.get_or_insert(id, Employee { id, name, checks: [], draft: Map() }).checks.push(check)
+  }
+
+  employees.values()
+}
+
+spec fn checks_for(id: Str, listings: [Listing]) -> [Check] {
+  listings.filter(listing => listing.id == id).map(listing => listing.check)
+}
+
+// The check has the row's line, number, status and pay date.
+spec fn is_headed_by(check: Check, row: Row, at: StubColumns) -> Bool {
+  opaque
+  status = row.text(at.status).bytes.lower_ascii()
+  check.id == row.line
+    and check.number == row.text(at.number)
+    and check.is_void == (status == "void" or status == "voided")
+    and row.date(at.paid) returns paid_on
+    and check.paid_on == paid_on
+}
+
+// There's a line for each code whose cell isn't zero, with just the amount in that cell.
+spec fn are_lines_of(lines: [Line], row: Row, file: Sheet, code_columns: [Int]) -> Bool {
+  opaque
+  paid = code_columns.filter(column => not row.holds(column, 0))
+  lines.size == paid.size and every i, column in paid {
+    file.headings.get(column) == lines[i].code and row.holds(column, lines[i].amount)
+  }
+}
+
+fn lines_in(row: Row, file: Sheet, code_columns: [Int]) -> List<Line> {
+  claim if succeeds { are_lines_of(result, row, file, code_columns) }
+
+  var lines = List<Line>()
+  for done, column in code_columns {
+    invariant are_lines_of(lines, row, file, code_columns[..done])
+
+    amount = row.amount(column)
+    if amount != 0 { lines.push(Line { code: file.headings[column], amount }) }
+  }
+
+  lines
 }
 
 // Reversals come first, since one may void either of two rows that would otherwise be repeats. A
 // check's id is its line in the file.
 fn settled(take employees: List<Employee>) -> List<Employee> {
-  for edit employee in employees {
+  claim if succeeds { result.size == (old employees).size }
+  claim if succeeds {
+    every i, listed in old employees {
+      apply_reversals(listed.checks) returns checks and result[i] == Employee { ..listed, checks }
+    }
+  }
+
+  for done, edit employee in employees {
+    invariant employees.size == (old employees).size
+    invariant every i, listed in old employees {
+      if i < done {
+        apply_reversals(listed.checks) returns checks
+          and employees[i] == Employee { ..listed, checks }
+      } else {
+        identical(employees[i], listed)
+      }
+    }
+
     employee.checks = apply_reversals(employee.checks) catch stray {
       fail sheet.problem_on(
         stray.reversal.id,
@@ -70,12 +164,18 @@ fn settled(take employees: List<Employee>) -> List<Employee> {
 }
 
 fn employee_in(row: Row, id_column: Int, name_column: Int?) -> Employee {
+  claim if succeeds {
+    result.id == row.text(id_column) and result.checks.is_empty() and result.draft.is_empty()
+  }
+
   (id, name) = (row.text(id_column), row.text(name_column))
   if id == "" { fail row.problem("the employee’s ID is blank") }
   Employee { id, name: if name == "" { id } else { name }, checks: [], draft: Map() }
 }
 
 fn check_in(row: Row, at: StubColumns, take lines: List<Line>) -> Check {
+  claim if succeeds { is_headed_by(result, row, at) and result.lines == old lines }
+
   paid_on = row.date(at.paid)
   worked_through = if at.worked is some(i) and row.text(i) != "" { row.date(i) } else { paid_on }
   is_void = match row.text(at.status).lower_ascii() {

@@ -78,7 +78,9 @@ pub fn Row.text(self, column: Int?) -> Str { @cells[column else return ""] }
 
 // A blank cell is zero.
 pub fn Row.amount(self, column: Int) -> Usd {
-  claim if succeeds { @holds(column, result) }
+  claim if succeeds {
+    @holds(column, result) and @holds(column, 0) == (result == 0)
+  }
 
   cell = @text(column)
   if cell == "" { return 0 }
