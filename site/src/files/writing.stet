@@ -1,6 +1,6 @@
 // The CSV files that can be downloaded.
 import csv
-import ../payroll/books { Books }
+import ../payroll/books { Books, Employee }
 import ../payroll/corrections { Correction }
 import ../payroll/money { Usd }
 import ../payroll/review { Review }
@@ -22,18 +22,12 @@ fn box_headings(books: Books) -> List<Text> {
   books.boxes.map(box => "Box {box.id} {box.title}".trim())
 }
 
-// The rule changes come last, and are about no one employee.
 pub fn corrections_csv(books: Books, review: Review, listed: [Correction]) -> Text {
   titles = review.entries.map(entry => wording.entry_title(books, entry))
   var rows: List<List<Text>> = [["Employee ID", "Name", "Box", "Draft", "Correct", "Change", "Why"]]
-  for correction in listed {
-    employee = books.employees[correction.employee]
-    (draft, correct) = (correction.cell.draft, corrections.corrected(correction.cell))
-    why = correction.reasons.map(reason => titles[reason]).join("; ")
-    box = books.boxes[correction.box].id
-    rows.push([employee.id, employee.name, box, "{draft}", "{correct}", "{correct - draft}", why])
-  }
+  rows.append(correction_rows(books, listed, titles))
 
+  // The rule changes come last, and are about no one employee.
   for i, entry in review.entries {
     if entry is :new_rules(_) {
       rows.push(["", "", "", "", "", "", "Rule changed: {titles[i]}"])
@@ -43,18 +37,90 @@ pub fn corrections_csv(books: Books, review: Review, listed: [Correction]) -> Te
   csv_of(rows)
 }
 
-// Writes a draft file, with the figure that `figure_in` picks from each box.
-pub fn statements_csv(books: Books, statements: [Statement], figure_in: fn(Cell) -> Usd) -> Text {
-  var rows = [row_of([reading.id_heading, reading.name_heading], box_headings(books))].list()
-  for i, employee in books.employees {
-    figures = statements[i].cells.map(cell => figure_in(cell))
-
-    // Someone who isn't in the draft only gets a statement once there's something to put on it.
-    if employee.draft.is_empty() and figures.all(figure => figure == 0) { continue }
-    rows.push(row_of([employee.id, employee.name], figures.map(figure => "{figure}")))
+fn correction_rows(books: Books, listed: [Correction], titles: [Text]) -> List<List<Text>> {
+  // Each correction has a row, with its own employee and box, and every cent of its figures.
+  claim result.size == listed.size
+  claim every i, correction in listed {
+    if not correction.cell.is_open() { is_row_for(result[i], correction, books) }
   }
 
+  listed.map(correction => {
+    employee = books.employees[correction.employee]
+    (draft, correct) = (correction.cell.draft, corrections.corrected(correction.cell))
+    why = correction.reasons.map(reason => titles[reason]).join("; ")
+    box = books.boxes[correction.box].id
+    [employee.id, employee.name, box, "{draft}", "{correct}", "{correct - draft}", why]
+  })
+}
+
+spec fn is_row_for(row: [Text], correction: Correction, books: Books) -> Bool {
+  [id, name, box, draft, correct, change, _] = row else return false
+  employee = books.employees.get(correction.employee) else return false
+  cell = correction.cell
+  id == employee.id
+    and name == employee.name
+    and books.boxes.get(correction.box)?.id == box
+    and draft == fixed_point_text(cell.draft.units, 2)
+    and correct == fixed_point_text(cell.rebuilt.units, 2)
+    and change == fixed_point_text(cell.rebuilt.units - cell.draft.units, 2)
+}
+
+// Writes a draft file, with the figure that `figure_in` picks from each box.
+pub fn statements_csv(books: Books, statements: [Statement], figure_in: fn(Cell) -> Usd) -> Text {
+  figures = statements.map(statement => statement.cells.map(cell => figure_in(cell)))
+  var rows = [row_of([reading.id_heading, reading.name_heading], box_headings(books))].list()
+  rows.append(statement_rows(books.employees, figures))
   csv_of(rows)
+}
+
+fn statement_rows(employees: [Employee], figures: [List<Usd>]) -> List<List<Text>> {
+  require figures.size == employees.size
+
+  // Everyone who's due a statement has just one row, with every cent of their own figures.
+  claim are_rows_for(result, employees, figures, employees.size)
+
+  var rows = List<List<Text>>()
+  for i, employee in employees {
+    invariant are_rows_for(rows, employees, figures, i)
+
+    // Someone who isn't in the draft only gets a statement once there's something to put on it.
+    if employee.draft.is_empty() and figures[i].all(figure => figure == 0) { continue }
+    rows.push(statement_row(employee, figures[i]))
+  }
+
+  rows
+}
+
+fn statement_row(employee: Employee, figures: [Usd]) -> List<Text> {
+  claim is_statement_of(result, employee, figures)
+
+  row_of([employee.id, employee.name], figures.map(figure => "{figure}"))
+}
+
+// These are the rows of the first `count` employees.
+spec fn are_rows_for(
+  rows: [List<Text>],
+  employees: [Employee],
+  figures: [List<Usd>],
+  count: Int,
+) -> Bool {
+  require 0 <= count <= employees.size and figures.size == employees.size
+
+  due = range_list(0, count).filter(i => is_due_a_statement(employees[i], figures[i]))
+  rows.size == due.size
+    and every at, i in due { is_statement_of(rows[at], employees[i], figures[i]) }
+}
+
+spec fn is_due_a_statement(employee: Employee, figures: [Usd]) -> Bool {
+  employee.draft.size > 0 or any figure in figures { figure != 0 }
+}
+
+spec fn is_statement_of(row: [Text], employee: Employee, figures: [Usd]) -> Bool {
+  opaque
+  row.size == 2 + figures.size
+    and row[0] == employee.id
+    and row[1] == employee.name
+    and every box, figure in figures { row[2 + box] == fixed_point_text(figure.units, 2) }
 }
 
 pub fn stubs_csv(books: Books) -> Text {

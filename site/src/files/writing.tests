@@ -1,4 +1,7 @@
 import ../payroll/basis { Basis }
+import ../payroll/books { Check }
+import ../payroll/fixtures { company, person, stub }
+import ../payroll/rules { Cap, Rule }
 import ../payroll/statement { statements_of }
 import ../sample/larkspur { sample_books, sample_rules }
 import ./joining
@@ -27,4 +30,40 @@ test "a name that a spreadsheet would run is marked, and it and a negative figur
   books.employees[0].draft["1"] = -12.34
   expect stubs_csv(books).contains("'=HYPERLINK")
   expect read_back(books, sample_rules()) == books
+}
+
+test "someone who isn't in the draft gets a statement only if there's something on it" {
+  stubs = reading.read_stubs("Employee ID,Paid on,Pay\nbo,2026-05-01,0.01\ncy,2027-01-05,5")
+  books = joining.join("Tiny Co", 2026, stubs, reading.read_draft("Employee ID,1\nann,"))
+  statements = statements_of(books, Basis { rules: reading.read_rules("Pay code,1\nPay,Add") })
+  expect statements_csv(books, statements, cell => cell.rebuilt).lines()[1..]
+    == ["ann,ann,0.00", "bo,bo,0.01"]
+}
+
+// What might upset a CSV file or a spreadsheet.
+table Piece  | text: Str {
+  letter     | "é"
+  digit      | "7"
+  comma      | ","
+  semicolon  | ";"
+  quote      | "\""
+  apostrophe | "'"
+  equals     | "="
+  minus      | "-"
+  line_break | "a\nb"
+}
+
+type Pieces = List<Piece> where 1 <= it.size <= 5
+type Cents = Int where -100_000_000_000 < it < 100_000_000_000
+
+test "no name, id or code moves a cent to another cell" (pieces: Pieces, cents: Cents) {
+  (odd, amount) = (pieces.map(piece => piece.text).join(""), Usd.units(cents))
+  check = Check { ..stub(0, "2026-05-01", [(odd, amount), ("Pay", 1)]), number: odd }
+  var books = company([person(odd, [check], amount, -amount)])
+  books.codes = [odd, "Pay"]
+  books.employees[0].checks[0].lines.retain(line => line.amount != 0)
+  rule = Rule { feeds: Map.of_pairs([(odd, :subtract)]), cap: Cap.of(amount) }
+  rules = Rules { boxes: Map.of_pairs([("3", rule)]) }
+  expect read_back(books, rules) == books
+  expect reading.read_rules(rules_csv(books, rules)) == rules
 }
