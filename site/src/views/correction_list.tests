@@ -1,5 +1,7 @@
 import test_tabs { css, open_tab }
-import ../steps { accept, accept_every_true_cause, group_life, new_cap, progress, rows, voided }
+import ../steps {
+  accept, accept_every_true_cause, give, group_life, new_cap, progress, rows, voided,
+}
 
 with test_tabs
 
@@ -49,6 +51,30 @@ test "withdrawing an entry shows what it would break first" {
   expect tab.texts(css(".entries h2")) == [voided]
   tab.click("Statements")
   expect tab.is_visible(new_cap) and progress(tab) == ["5", "0", "11"]
+}
+
+// The other tests of the arithmetic run as native code, and not as the page's JavaScript. Eleven of
+// Ann's checks come to over ten billion dollars, before eleven more take nearly all back.
+test "the largest amounts and the smallest stay exact in the browser, and after a reload" {
+  tab = open_tab("/files")
+  (most, most_back) = ("ann,2026-05-01,999999999.99,\n", "ann,2026-06-01,-999999999.98,\n")
+  dimes = "bo,2026-05-01,0.10,0.03\nbo,2026-05-01,0.20,\n"
+  give(tab, "stubs", "Employee ID,Paid on,Pay,401k\n{most.repeat(11)}{most_back.repeat(11)}{dimes}")
+  give(tab, "draft", "Employee ID,1\nann,-999999999.88\nbo,0.27")
+  give(tab, "rules", "Pay code,1\nPay,Add\n401k,Subtract")
+  tab.click("Check this year")
+  expect rows(tab, "Statements") == [["ann", "−999,999,999.99"], ["bo", "Matches"]]
+  tab.click("ann")
+  tab.click("Correct it by hand")
+  tab.click("Accept")
+  tab.reload()
+  tab.click("Corrections")
+  tab.click("Download the list")
+  tab.click("Corrected statements")
+  texts = tab.downloads().map(file => file.text().replace("\"", ""))
+  expect texts[0].lines()[1..]
+    == ["ann,ann,1,-999999999.88,0.11,999999999.99,The figure in ann’s box 1 is wrong"]
+  expect texts[1].lines()[1..] == ["ann,ann,0.11", "bo,bo,0.27"]
 }
 
 test "the downloads have the corrections and the corrected statements" {
