@@ -41,7 +41,16 @@ pub fn RuleChange.as_in(self, rules: Rules) -> RuleChange {
 
 // Leaves out the changes that the rules already agree with.
 pub fn differing(changes: [RuleChange], rules: Rules) -> List<RuleChange> {
+  claim result == changes.filter(change => not is_in_force(change, rules))
+
   changes.filter(change => change != change.as_in(rules))
+}
+
+spec fn is_in_force(change: RuleChange, rules: Rules) -> Bool {
+  match change {
+    :feed(box, code, feed) => rules.for_box(box).feed(code) == feed
+    :cap(box, cap) => rules.for_box(box).cap == cap
+  }
 }
 
 fn RuleChange.apply_to(self, edit rule: Rule) {

@@ -25,6 +25,12 @@ pub fn by_code(rule: Rule, codes: [Text], checks: [Check], year: Int) -> List<Co
 
 // Every check in the order that it was paid, including those that don't count.
 pub fn by_check(rule: Rule, checks: [Check], year: Int) -> List<Posting> {
+  // No check is missing, and the running total ends at the figure that's in the box.
+  claim is_permutation(result.map(posting => posting.check), checks)
+  claim if result.last() is some(last) {
+    if rule.rebuild(checks, year) returns figure { last.so_far == figure }
+  }
+
   uncapped = Rule { ..rule, cap: none }
   in_order = checks.sorted_by(check => check.paid_on)
   List.filled_by(in_order.size, i => Posting {

@@ -21,3 +21,24 @@ test "the running total follows the pay dates, skips stray checks and stops at t
     == [(3, 600, 600), (4, 20, 600), (1, 630, 1000), (2, 6, 1000)]
   expect postings.map(it => it.before_cap) == [0, 600, 600, 1230]
 }
+
+data Pay { month: Int, is_void: Bool, pay: i32, life: i32, deferral: i32, tax: i32 }
+  where 0 <= month <= 13
+
+// The page calls whatever is between the codes' total and the box "Over the yearly cap".
+test "the codes add up to the box, but for what's over its cap" (pays: List<Pay>) {
+  codes: List<Text> = ["Pay", "Life", "401k", "Tax"]
+  checks = pays.map(it => {
+    paid = match it.month {
+      0 => "2025-12-31"
+      13 => "2027-01-01"
+      else => "2026-{it.month.zero_pad(2)}-01"
+    }
+
+    cents = [it.pay, it.life, it.deferral, it.tax]
+    stub(0, paid, List.filled_by(4, i => (codes[i], Usd.units(cents[i]))), is_void: it.is_void)
+  })
+
+  totals = by_code(wages_rule(), codes, checks, 2026)
+  expect totals.sum(total => total.amount) == wages_rule().rebuild(checks, 2026)
+}

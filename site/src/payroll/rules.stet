@@ -71,3 +71,8 @@ pub proof fn stray_checks_never_count(rule: Rule, checks: [Check], stray: Check,
   require checks.size < Size.max_items()
   claim rule.rebuild(checks + [stray], year) == rule.rebuild(checks, year)
 }
+
+pub proof fn order_never_counts(rule: Rule, checks: [Check], reordered: [Check], year: Int) {
+  require is_permutation(checks, reordered)
+  claim rule.rebuild(reordered, year) == rule.rebuild(checks, year)
+}

@@ -39,6 +39,23 @@ test "an edit that's put back is no proposal" {
   expect tab.is_visible("Try a change")
 }
 
+test "a proposal of several edits keeps each, and changes no other cell" {
+  tab = open_tab("/rules")
+  tab.type("Bonus in box 1", "ignore")
+  tab.type("Bonus in box 3", "subtract")
+  tab.type("Overtime in box 1", "subtract")
+  set_cap(tab, "1", "90,000.01")
+  tab.type("Overtime in box 1", "add")
+  tab.click("Review")
+  tab.click(css("dialog footer button.danger"))
+  tab.reload()
+  expect ["1", "3", "5"].map(box => tab.value("Bonus in box {box}"))
+    == ["ignore", "subtract", "add"]
+  expect ["1", "3", "5"].map(box => tab.value("Yearly cap on box {box}"))
+    == ["90,000.01", "176,100.00", ""]
+  expect tab.value("Overtime in box 1") == "add"
+}
+
 test "an accepted proposal becomes the rule, and goes on the correction list" {
   tab = open_tab("/rules")
   set_cap(tab, "3", "$184,500")
