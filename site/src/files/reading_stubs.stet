@@ -97,9 +97,7 @@ fn lines_in(row: Row, file: Sheet, code_columns: [Int]) -> List<Line> {
   claim if succeeds { are_lines_of(result, row, file, code_columns) }
 
   var lines = List<Line>()
-  for done, column in code_columns {
-    invariant are_lines_of(lines, row, file, code_columns[..done])
-
+  for column in code_columns {
     amount = row.amount(column)
     if amount != 0 { lines.push(Line { code: file.headings[column], amount }) }
   }
@@ -117,17 +115,7 @@ fn settled(take employees: List<Employee>) -> List<Employee> {
     }
   }
 
-  for done, edit employee in employees {
-    invariant employees.size == (old employees).size
-    invariant every i, listed in old employees {
-      if i < done {
-        apply_reversals(listed.checks) returns checks
-          and employees[i] == Employee { ..listed, checks }
-      } else {
-        identical(employees[i], listed)
-      }
-    }
-
+  for edit employee in employees {
     employee.checks = apply_reversals(employee.checks) catch stray {
       fail sheet.problem_on(
         stray.reversal.id,

@@ -205,6 +205,7 @@ proof fn one_more_is_taken(
   claim taken_by(reversal, rows, after)
     == taken_by(reversal, rows, before) + Int(are_alike(taker, reversal))
 
+  // Only reversals that are alike can want the same row.
   prove undoes(reversal, rows[at]) == are_alike(taker, reversal)
 
   count_differs_at(

@@ -81,8 +81,6 @@ fn statement_rows(employees: [Employee], figures: [List<Usd>]) -> List<List<Text
 
   var rows = List<List<Text>>()
   for i, employee in employees {
-    invariant are_rows_for(rows, employees, figures, i)
-
     // Someone who isn't in the draft only gets a statement once there's something to put on it.
     if employee.draft.is_empty() and figures[i].all(figure => figure == 0) { continue }
     rows.push(statement_row(employee, figures[i]))

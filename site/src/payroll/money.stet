@@ -14,7 +14,10 @@ pub fn read(written: Str) -> Usd? {
 
   text = written.trim()
   if text.strip_prefix("(") is some(rest) {
-    return -(try read_unsigned(try rest.strip_suffix(")")))
+    inside = try rest.strip_suffix(")")
+    prove text == "(" + inside + ")"
+    proof brackets_are_no_digits(inside)
+    return -(try read_unsigned(inside))
   }
 
   if text.strip_prefix("-") is some(rest) { return -(try read_unsigned(rest)) }
@@ -110,6 +113,12 @@ spec fn are_digits_of(text: [u8], cents: Int) -> Bool {
 
 spec fn digits_in(text: [u8]) -> [u8] { text.filter(byte => '0' <= byte <= '9') }
 
+proof fn brackets_are_no_digits(inside: [u8]) {
+  claim every cents: Int {
+    are_digits_of("(".bytes + inside + ")", cents) == are_digits_of(inside, cents)
+  }
+}
+
 proof fn has_few_digits(digits: [u8], most: Int) {
   require digits.size <= most
   claim if every digit in digits { '0' <= digit <= '9' } {
@@ -129,7 +138,6 @@ pub proof fn reads_back(amount: Usd, text: Str) {
   plain_text_spells(cents)
   prove unsigned == fixed_point_text(cents, 2)
   prove text.trim() == text
-  prove read_unsigned(unsigned) is some(found) and found.units == cents
 }
 
 // Up to nine digits, a point and two more.

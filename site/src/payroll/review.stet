@@ -129,8 +129,6 @@ pub proof fn withdrawal_leaves_other_rules(
 
   spec earlier = changes_to_rules(before.entries[..position])
   spec later = changes_to_rules(before.entries[position + 1..])
-  prove before.entries
-    == before.entries[..position] + [before.entries[position]] + before.entries[position + 1..]
   prove changes_to_rules(before.entries) == earlier + withdrawn + later
   prove changes_to_rules(after.entries) == earlier + later
   prove if not withdrawn.any(it => it.sets_feed(box, code)) {
@@ -142,12 +140,6 @@ pub proof fn withdrawal_leaves_other_rules(
     (earlier + withdrawn + later).filter(it => it.sets_cap(box))
       == (earlier + later).filter(it => it.sets_cap(box))
   }
-
-  spec supplied = before.supplied_rules.for_box(box)
-  prove was.cap == cap_after(supplied.cap, earlier + withdrawn + later, box)
-  prove now.cap == cap_after(supplied.cap, earlier + later, box)
-  prove was.feed(code) == feed_after(supplied.feed(code), earlier + withdrawn + later, box, code)
-  prove now.feed(code) == feed_after(supplied.feed(code), earlier + later, box, code)
 }
 
 // Blaming the draft never changes the rules, and so never changes what a box should say.

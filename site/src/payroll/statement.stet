@@ -69,11 +69,6 @@ pub fn cell_of(employee: Employee, box: Str, year: Int, basis: Basis) -> Cell {
         - drafted_total(basis, employee.id, box, check, :subtract)
   }
 
-  prove every check in employee.checks {
-    as_drafted(basis, employee.id, box, check, year)
-      == method.rule.fed_by(check) * times_counted(method.counts.get(check.id), check, year)
-  }
-
   Cell {
     draft: employee.drafted(box),
     rebuilt: basis.rules.for_box(box).rebuild(employee.checks, year),
