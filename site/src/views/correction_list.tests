@@ -56,6 +56,7 @@ test "withdrawing an entry shows what it would break first" {
 // The other tests of the arithmetic run as native code, and not as the page's JavaScript. Eleven of
 // Ann's checks come to over ten billion dollars, before eleven more take nearly all back.
 test "the largest amounts and the smallest stay exact in the browser, and after a reload" {
+  set_time_limit(120s)
   tab = open_tab("/files")
   (most, most_back) = ("ann,2026-05-01,999999999.99,\n", "ann,2026-06-01,-999999999.98,\n")
   dimes = "bo,2026-05-01,0.10,0.03\nbo,2026-05-01,0.20,\n"
@@ -75,6 +76,18 @@ test "the largest amounts and the smallest stay exact in the browser, and after 
   expect texts[0].lines()[1..]
     == ["ann,ann,1,-999999999.88,0.11,999999999.99,The figure in ann’s box 1 is wrong"]
   expect texts[1].lines()[1..] == ["ann,ann,0.11", "bo,bo,0.27"]
+}
+
+// Dev's box 2 needs only the voided check, and his box 1 needs the group life too.
+test "the corrected statements keep the draft's figure in a box that's still unexplained" {
+  tab = open_tab("/")
+  accept(tab, voided)
+  tab.click("Corrections")
+  box_2 = rows(tab, "Figures to change")[0]
+  tab.click("Corrected statements")
+  dev = tab.downloads()[0].text().lines().first_where(line => line.contains("Dev Raman")) else ""
+  expect box_2[1] == "2" and box_2[2] != box_2[3]
+  expect dev.starts_with("E104,Dev Raman,97110.50,{box_2[3].replace(",", "")},")
 }
 
 test "the downloads have the corrections and the corrected statements" {

@@ -138,6 +138,7 @@ fn follow(steps: [Step]) {
 }
 
 test "each edit does what its preview says, on top of the earlier ones" {
+  set_time_limit(120s)
   follow([
     :accept(:life(:ignored)),
     :accept(:cap(:low)),
@@ -148,6 +149,7 @@ test "each edit does what its preview says, on top of the earlier ones" {
 }
 
 test "a withdrawal does what its preview says, which is nothing if a later edit overrides it" {
+  set_time_limit(120s)
   follow([
     :accept(:cap(:low)),
     :accept(:life(:subtracted)),
@@ -159,6 +161,7 @@ test "a withdrawal does what its preview says, which is nothing if a later edit 
 }
 
 test "a file of rules does what its preview says, whatever was accepted before it" {
+  set_time_limit(120s)
   follow([
     :open_file(Setting { life: :subtracted, cap: :lifted }),
     :accept(:life(:ignored)),

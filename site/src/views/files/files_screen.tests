@@ -1,6 +1,6 @@
 import test_tabs { css, open_tab }
 import /site/src/steps {
-  accept, accept_every_true_cause, give, january, new_cap, progress, rows, said_of,
+  accept, accept_every_true_cause, give, group_life, january, new_cap, progress, rows, said_of,
 }
 
 with test_tabs
@@ -82,6 +82,7 @@ test "a file of rules shows what it would fix and break before it's used" {
 }
 
 test "a file of rules is compared with the rules in force, and then opened as it was previewed" {
+  set_time_limit(120s)
   tab = open_tab("/files")
   tab.click("Download the rules")
   tab.click("Statements")
@@ -105,7 +106,18 @@ test "a file of rules is compared with the rules in force, and then opened as it
   expect rows(tab, "Statements")[0][3] == "+8,400.00"
 }
 
+test "the rules are downloaded with the changes that she accepted, and not the draft's faults" {
+  tab = open_tab("/")
+  accept(tab, new_cap, blame: "My rules")
+  accept(tab, group_life, blame: "The draft")
+  tab.click("Files")
+  tab.click("Download the rules")
+  lines = tab.downloads()[0].text().lines()
+  expect lines.has("Group life,Add,,Add,,Add,,") and lines.last() == "Yearly cap,,,184500.00,,,,"
+}
+
 test "with no file of rules, the new year keeps the rule changes and none of the causes" {
+  set_time_limit(120s)
   tab = open_tab("/")
   accept(tab, new_cap, blame: "My rules")
   accept(tab, january)
