@@ -65,6 +65,10 @@ fn forget_proposals() {
 }
 
 pub fn open_year(opening: Opening) {
+  claim before replace_year(year) {
+    year.books == opening.books and year.review == opening.review()
+  }
+
   replace_year(Year { books: opening.books, review: opening.review() })
 }
 

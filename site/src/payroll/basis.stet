@@ -62,6 +62,14 @@ fn RuleChange.apply_to(self, edit rule: Rule) {
 
 // Whether the change has any bearing on this employee's box.
 pub fn Change.concerns(self, employee: Str, box: Str) -> Bool {
+  // It's never so of someone else's fault, or of one that's in another box.
+  claim if self is :for_one(id, _) | :recount(id, _, _) | :slip(id, _, _) and id != employee {
+    not result
+  }
+
+  claim if self is :for_all(change) | :for_one(_, change) and change.box() != box { not result }
+  claim if self is :slip(_, slipped, _) and slipped != box { not result }
+
   match self {
     :for_all(change) => change.box() == box
     :for_one(id, change) => id == employee and change.box() == box
