@@ -47,34 +47,73 @@ amounts add up to less than zero.
 
 ## The rules that it keeps
 
-**Totals are exact, and a cap applies once for each employee's year.** It's proved that a rebuilt
-box is the exact total of the codes on that year's checks, cut to the cap once, and that a voided
-check or one paid in another year never changes it. It's proved that a box that's a cent out never
-counts as a match.
+**Totals are exact, and a cap applies once for each employee's year.** It's proved that:
+
+- A rebuilt box is the exact total of the codes on that year's checks, cut to the cap once. A voided
+  check, one paid in another year, and the order of the checks never change it.
+- What counts as explained is worked out in the same way, from the accepted causes that are about
+  that employee's box: the checks as the draft counted them, the draft's cap once, and then any
+  slip. Where two causes set the same thing, the later holds.
+- A box that's a cent out never counts as a match, or as explained.
+
+**No cent is lost between the files and the downloads.** Each of these steps is proved:
+
+- An amount that's read is just what its digits and sign say, with nothing rounded, and is under a
+  billion dollars. Any such amount that's written as a download writes it is read back the same.
+- A row of the stubs becomes a check with the amounts in its own cells, and each employee gets their
+  own checks and no others. Each cell of the draft and of the rules goes in its own box. Joining the
+  stubs to the draft keeps everyone's checks and figures.
+- The rows of the correction list and of the corrected statements have every cent of the figures
+  that they're given, beside the right name. `money.figure`, which formats a figure for the screen,
+  keeps its sign and every cent.
+
+The few lines that pass one step's answer to the next are only tested, against a plain model from
+the files to the downloads. So are splitting a CSV file into cells and writing one, which column is
+which, dates, which other spellings of an amount are accepted, that a good file isn't refused, and
+downloading the stubs and rules.
 
 **A voided check counts in no box, however it's written, and the order of the rows changes no box.**
-It's proved that when an employee's reversals are applied, every other row is kept with its dates
-and amounts, that each reversal leaves a row that fits it voided, and that a Paid row is only voided
-if a reversal fits it. The rest is only tested: which rows are reversals and which fit them, that
-each cancels just one and which, when a file is refused, that both ways of writing a void give the
-same figures and causes, and that the order plays no part.
+It's proved that when an employee's reversals are applied:
 
-**A proposed change shows what it would break as well as what it would fix.** It's proved that a
-preview has every employee in it, that a statement in which any box stops agreeing is marked as
-broken, whatever else is fixed in it, and that one which comes to match is marked as fixed. It's
-proved that a cause's card is given the same effects as a full rebuild would find. That the page
-draws them, for a cause, an edit, a withdrawal and a file of rules, is only tested.
+- Every other row is kept with its dates and amounts, and a Paid row is only voided by a reversal
+  with the same number and opposite amounts.
+- Each reversal takes one row, and no two take the same. Rows that are Void already go first, so a
+  reissue is only voided if it has a reversal of its own. Then it's the earliest paid, or the first.
+- They're refused just when some reversals outnumber the rows that they fit.
 
-**Accepting a cause adds it to the correction list.** It's proved that accepting or withdrawing
-changes just that entry, and that blaming the draft never changes the rules. It's proved that just
-the fully explained boxes are picked for correction, and that a corrected figure is the rebuilt one.
+It's only tested which rows are reversals, that a check listed twice is refused, that both ways of
+writing a void give the same figures and causes, and that the order of a file's rows plays no part.
 
-The proofs are about calls that return: a total too large for 64 bits would stop with an error. No
-amount of a billion dollars or more is read, which keeps real files far from that.
+**A proposed change shows what it would break as well as what it would fix.** It's proved that:
 
-These are only tested: reading and writing files, how each kind of cause or rule change alters a
-box, the search for causes, the reasons given for a correction, the breakdown of a box, saving, and
-all that's drawn. The search can miss a cause, most likely when three mistakes meet in one box.
+- A preview has every employee in it. A statement in which any box stops agreeing is marked as
+  broken, whatever else is fixed in it, and one which comes to match is marked as fixed.
+- A cause's card is given the same effects as a full rebuild would find.
+- A preview is of the list as it would be after the change. Accepting a rule change applies just
+  that change, and every other feed and cap stays as it was. Withdrawing an entry disturbs no feed
+  or cap but its own.
+- A file of rules has a preview, and that's of the very rules and books that are opened.
+- No handler accepts or withdraws an entry outside the dialog that previews it. None opens a year
+  but the one that the Files screen has ready, or else the sample once she agrees. These two rest on
+  Stet's experimental model of a page, and take desk.stet's own functions as the only ways to save.
+
+It's only tested that the page draws these previews, that the dialog carries out the change that it
+shows, and that the rule editor gathers her edits into one proposal.
+
+**Accepting a cause adds it to the correction list.** It's proved that:
+
+- Accepting or withdrawing changes just that entry, and blaming the draft never changes the rules.
+- The list that the page is given has each fully explained box once, and no other box. A corrected
+  figure is the rebuilt one.
+- Every correction has a reason, and each reason is an accepted cause that's about that employee's
+  box. Which of those causes are named is only tested.
+
+The proofs are about calls that return: a total too large for 64 bits would stop with an error,
+which is checked as the page runs. The limit of a billion dollars keeps real files far from that.
+
+These are only tested too: the search for causes, the wording, saving, and all that's drawn. Of a
+box's breakdown, it's only proved that every check is listed and that the running total ends at the
+box's figure. The search can miss a cause, most likely when three mistakes meet in one box.
 
 ## What was decided where the brief is silent
 
@@ -88,6 +127,11 @@ all that's drawn. The search can miss a cause, most likely when three mistakes m
 - A box can be negative. Someone who's in only one file is checked against zero.
 - A reversal still needs a date that can be read. Two identical rows that are both reversed are one
   voided check listed twice, and are refused just as two identical Void rows are.
+- Commas in an amount have to be between the thousands, so 12,50 and 0,500 are refused.
+- A correction names the causes that move its figure, alone or by being left out. If they cover for
+  each other so that none does, it names every cause that's about that box.
+- Opening a file of rules clears the correction list, so its preview compares the old rules with the
+  new with no cause accepted. A box that only loses its explanation isn't shown there as broken.
 - While a file is refused, no year can be opened, so the preview of a file of rules waits too.
 - Opening a file or changing the tax year starts a new correction list, after asking. Accepted rule
   changes are kept, unless the file is one of rules.
