@@ -106,6 +106,22 @@ test "a file of rules is compared with the rules in force, and then opened as it
   expect rows(tab, "Statements")[0][3] == "+8,400.00"
 }
 
+test "a file of rules shows the explained statements that it would leave unexplained" {
+  set_time_limit(120s)
+  tab = open_tab("/")
+  accept(tab, january)
+  expect progress(tab) == ["5", "3", "8"]
+  tab.click("Files")
+  tab.click("Download the rules")
+  give(tab, "rules", tab.downloads()[0].text())
+  expect tab.texts(css(".tally dt")) == ["Fixes 0", "Breaks 3"]
+  expect rows(tab, "Every employee")[0][..3]
+    == ["Ben Castellano", "Breaks", "Explained: +2,084.10 becomes +2,084.10"]
+  tab.click("Check this year")
+  tab.click("Start a new list")
+  expect progress(tab) == ["5", "0", "11"]
+}
+
 test "the rules are downloaded with the changes that she accepted, and not the draft's faults" {
   tab = open_tab("/")
   accept(tab, new_cap, blame: "My rules")
