@@ -2,8 +2,10 @@
 // covers what lies between the proofs: the CSV itself, which column is which, and how they join up.
 import csv
 import random
+import ../payroll/basis { Basis }
 import ../payroll/cause { Cause }
 import ../payroll/corrections { corrected, corrections }
+import ../payroll/fixtures { company }
 import ../payroll/opening { Opening }
 import ../payroll/statement { statements_of }
 import ./joining
@@ -131,14 +133,12 @@ fn opening_of(model: Model, layout: Layout) -> Opening {
     [second.pay.word, codes[0], first.pay.word],
   ]
 
+  books =
+    joining.join("Tiny Co", 2026, read_stubs(layout.file(stubs)), read_draft(layout.file(draft)))
   Opening {
-    books: joining.join(
-      "Tiny Co",
-      2026,
-      read_stubs(layout.file(stubs)),
-      read_draft(layout.file(draft)),
-    ),
-    in_force: read_rules("Pay code,1\nPay,Add"),
+    books,
+    open_books: company([]),
+    in_force: Basis { rules: read_rules("Pay code,1\nPay,Add") },
     new_rules: read_rules(layout.file(rules)),
   }
 }

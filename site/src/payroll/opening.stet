@@ -6,16 +6,24 @@ import ./review { Review }
 import ./rules { Rules }
 import ./statement { statements_of }
 
-// `in_force` has the open year's rules, and `new_rules` has a file's, if one was chosen.
-pub data Opening { books: Books, in_force: Rules, new_rules: Rules? }
+// `open_books` and `in_force` are those of the year that's open now. `new_rules` has a file's
+// rules, if one was chosen.
+pub data Opening { books: Books, open_books: Books, in_force: Basis, new_rules: Rules? }
 
-pub fn Opening.rules(self) -> Rules { @new_rules else @in_force }
+pub fn Opening.rules(self) -> Rules { @new_rules else @in_force.rules }
+
+// Whether it has the same checks and draft as the open year, for the same tax year.
+pub fn Opening.keeps_figures(self) -> Bool {
+  @books.year == @open_books.year
+    and @books.boxes == @open_books.boxes
+    and @books.employees == @open_books.employees
+}
 
 // The review that the year starts with.
 pub fn Opening.review(self) -> Review {
   claim result.entries.is_empty() and result.basis().faults.is_empty()
   claim if @new_rules is some(rules) { identical(result.basis().rules, rules) }
-  claim if @new_rules is none { identical(result.basis().rules, @in_force) }
+  claim if @new_rules is none { identical(result.basis().rules, @in_force.rules) }
 
   Review { supplied_rules: @rules() }
 }
@@ -23,16 +31,26 @@ pub fn Opening.review(self) -> Review {
 // What a file of rules would do to every employee. The correction list is cleared whatever the file
 // says, so no cause is accepted on either side.
 pub fn Opening.preview(self) -> List<Impact>? {
-  spec before = statements_of(@books, Basis { rules: @in_force })
+  spec on_screen = statements_of(@open_books, @in_force)
+  spec by_old_rules = statements_of(@books, Basis { rules: @in_force.rules })
   spec opened = statements_of(@books, @review().basis())
 
   // The rules never change without a preview, and it's of the very year that's then opened.
   claim (result is none) == (@new_rules is none)
-  claim if result is some(impacts) { impacts == effect.effect(before, opened) }
+  claim if result is some(impacts) {
+    impacts == effect.effect(if @keeps_figures() { on_screen } else { by_old_rules }, opened)
+  }
+
+  // No statement that she has settled comes to be unexplained without a warning.
+  claim if result is some(impacts) and @keeps_figures() {
+    every i, statement in on_screen {
+      statement.status() == :open or opened[i].status() != :open or impacts[i].outcome == :broken
+    }
+  }
 
   if @new_rules is none { return none }
   effect.effect(
-    statements_of(@books, Basis { rules: @in_force }),
+    statements_of(@books, Basis { rules: @in_force.rules }),
     statements_of(@books, @review().basis()),
   )
 }

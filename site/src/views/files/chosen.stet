@@ -29,7 +29,13 @@ pub live books = joining.join(
   @draft else joining.draft_of(desk.books),
 )
 
-pub live opening = Opening { books: @books, in_force: desk.basis.rules, new_rules: @new_rules }
+pub live opening = Opening {
+  books: @books,
+  open_books: desk.books,
+  in_force: desk.basis,
+  new_rules: @new_rules,
+}
+
 pub live rules_to_use = @opening.rules()
 pub live has_refusal = @choices.any((_, choice) => choice is :refused(_, _))
 
