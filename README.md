@@ -92,13 +92,16 @@ writing a void give the same figures and causes, and that the order of a file's 
 - A preview is of the list as it would be after the change. Accepting a rule change applies just
   that change, and every other feed and cap stays as it was. Withdrawing an entry disturbs no feed
   or cap but its own.
-- A file of rules has a preview, and that's of the very rules and books that are opened.
+- A file of rules has a preview, and that's of the very rules and books that are opened. If the
+  stubs, the draft and the tax year stay the same, it starts from the open year's statements, with
+  their accepted causes.
 - No handler accepts or withdraws an entry outside the dialog that previews it. None opens a year
   but the one that the Files screen has ready, or else the sample once she agrees. These two rest on
   Stet's experimental model of a page, and take desk.stet's own functions as the only ways to save.
 
 It's only tested that the page draws these previews, that the dialog carries out the change that it
-shows, and that the rule editor gathers her edits into one proposal.
+shows, that a file of rules is compared with the year that's open, and that the rule editor gathers
+her edits into one proposal.
 
 **Accepting a cause adds it to the correction list.** It's proved that:
 
@@ -123,15 +126,15 @@ box's figure. The search can miss a cause, most likely when three mistakes meet 
   wrong, so the page asks. Blaming the draft lists its figures for correction, and blaming the rules
   changes them. In the sample, the rules have last year's cap on box 3.
 - An unexplained box shows what's left after the accepted causes, and isn't corrected until that's
-  nothing. A change that breaks statements can still be accepted, by a button that says so.
+  nothing. An entry that breaks statements can still be accepted, by a button that says so.
 - A box can be negative. Someone who's in only one file is checked against zero.
 - A reversal still needs a date that can be read. Two identical rows that are both reversed are one
   voided check listed twice, and are refused just as two identical Void rows are.
 - Commas in an amount have to be between the thousands, so 12,50 and 0,500 are refused.
 - A correction names the causes that move its figure, alone or by being left out. If they cover for
   each other so that none does, it names every cause that's about that box.
-- Opening a file of rules clears the correction list, so its preview compares the old rules with the
-  new with no cause accepted. A box that only loses its explanation isn't shown there as broken.
+- Opening a file of rules clears the correction list, so its preview shows a box that loses its
+  explanation as broken. With new figures too, it compares the rules with no cause accepted.
 - While a file is refused, no year can be opened, so the preview of a file of rules waits too.
 - Opening a file or changing the tax year starts a new correction list, after asking. Accepted rule
   changes are kept, unless the file is one of rules.

@@ -66,6 +66,11 @@ view NewRules() {
 
   <div>
     <h2>"With these rules in place of the current ones"</h2>
+    if chosen.opening.keeps_figures() and not desk.basis.faults.is_empty() {
+      <p>
+        "Opening them clears the correction list, so a box that it explains is broken too, unless these rules make it match."
+      </p>
+    }
     <EffectTable books={chosen.books} impacts={impacts}/>
   </div>
 }

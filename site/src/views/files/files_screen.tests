@@ -91,12 +91,15 @@ test "a file of rules is compared with the rules in force, and then opened as it
   tab.click("Files")
   expect tab.count(css(".tally")) == 0
 
-  // The file has the old cap. January's cause is cleared with the list, and not by these rules.
+  // The file has the old cap, and January's cause is cleared with the list.
   give(tab, "rules", tab.downloads()[0].text())
-  expect tab.texts(css(".tally dt")) == ["Fixes 0", "Only moves 1", "Breaks 2"]
-  expect rows(tab, "Every employee")[..3] == [
+  expect tab.texts(css(".tally dt")) == ["Fixes 0", "Only moves 1", "Breaks 5"]
+  expect rows(tab, "Every employee")[..6].map(row => [row[0], row[1], row[4]]) == [
     ["Amara Okafor", "Breaks", "Matches becomes +8,400.00"],
+    ["Ben Castellano", "Breaks", "Explained: +2,084.10 becomes +2,084.10"],
     ["Farid Haddad", "Breaks", "Matches becomes +8,400.00"],
+    ["Hugo Baptiste", "Breaks", "Explained: +2,173.47 becomes +2,173.47"],
+    ["Luis Ferreira", "Breaks", "Explained: +2,010.33 becomes +2,010.33"],
     ["Pia Novak", "Only moves", "−441.60 becomes +5,325.12"],
   ]
 
@@ -120,6 +123,20 @@ test "a file of rules shows the explained statements that it would leave unexpla
   tab.click("Check this year")
   tab.click("Start a new list")
   expect progress(tab) == ["5", "0", "11"]
+}
+
+test "with a new draft too, a file of rules isn't blamed for the old draft's causes" {
+  set_time_limit(120s)
+  tab = open_tab("/")
+  accept(tab, january)
+  tab.click("Files")
+  tab.click("Download the rules")
+  tab.click("Download the draft")
+  give(tab, "rules", tab.downloads()[0].text())
+  expect tab.has_text(css("main"), "Opening them clears the correction list")
+  give(tab, "draft", tab.downloads()[1].text().replace("49595.70", "49595.71"))
+  expect tab.texts(css(".tally dt")) == ["Fixes 0", "Breaks 0"]
+  expect not tab.has_text(css("main"), "Opening them clears the correction list")
 }
 
 test "the rules are downloaded with the changes that she accepted, and not the draft's faults" {
