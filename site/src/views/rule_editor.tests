@@ -1,5 +1,5 @@
 import test_tabs { BrowserTab, css, open_tab }
-import ../steps { accept, new_cap, progress }
+import ../steps { accept, give, new_cap, progress }
 
 with test_tabs
 
@@ -91,4 +91,15 @@ test "an edit is dropped once the same change is accepted from a cause" {
   accept(tab, new_cap, blame: "My rules")
   tab.click("Rules")
   expect tab.is_visible("Try a change")
+}
+
+test "a proposal that she's still working on outlasts a new draft" {
+  set_time_limit(120s)
+  tab = open_tab("/rules")
+  tab.type("Bonus in box 1", "ignore")
+  tab.click("Files")
+  give(tab, "draft", "Employee ID,1\nE101,5")
+  tab.click("Check this year")
+  tab.click("Rules")
+  expect tab.texts(css("aside li")) == ["Bonus is ignored in box 1"]
 }
