@@ -1,5 +1,5 @@
 import test_tabs { BrowserTab, css, open_tab }
-import ../steps { accept, give, new_cap, progress }
+import ../steps { accept, give, january, new_cap, progress }
 
 with test_tabs
 
@@ -93,13 +93,37 @@ test "an edit is dropped once the same change is accepted from a cause" {
   expect tab.is_visible("Try a change")
 }
 
-test "a proposal that she's still working on outlasts a new draft" {
+type Interruption = reload | other_tab | cause | withdrawal | new_draft | new_rules | new_name
+
+fn interrupt(tab: BrowserTab, how: Interruption) {
+  match how {
+    :reload => tab.reload()
+    :other_tab => accept(open_tab("/"), january)
+    :cause | :withdrawal => {
+      tab.click("Statements")
+      accept(tab, new_cap, blame: "My rules")
+      if how == :cause { return }
+      tab.click("Corrections")
+      tab.click("Withdraw: {new_cap}")
+      tab.click(css("dialog footer button:last-child"))
+    }
+    :new_draft | :new_rules | :new_name => {
+      tab.click("Files")
+      if how == :new_draft { give(tab, "draft", "Employee ID,1,5\nE101,5,5") }
+      if how == :new_rules { give(tab, "rules", "Pay code,1\nBonus,Add") }
+      tab.type("Company", "Tiny Co")
+      tab.click("Check this year")
+    }
+  }
+}
+
+test "a proposal that she's still working on outlasts whatever else she does" {
   set_time_limit(120s)
   tab = open_tab("/rules")
   tab.type("Bonus in box 1", "ignore")
-  tab.click("Files")
-  give(tab, "draft", "Employee ID,1\nE101,5")
-  tab.click("Check this year")
+  set_cap(tab, "5", "90,000.01")
+  interrupt(tab, each(Interruption.all))
   tab.click("Rules")
-  expect tab.texts(css("aside li")) == ["Bonus is ignored in box 1"]
+  expect tab.texts(css("aside li"))
+    == ["Bonus is ignored in box 1", "Box 5 is capped at $90,000.01"]
 }
