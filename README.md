@@ -19,7 +19,8 @@ It opens on a made-up company, whose year has seven mistakes to find.
   up what it would fix and break. Review it to see its effect on every employee, and accept it.
 - **Open a box** to see it add up by pay code and by check, and which cause, or pair of causes,
   explains it. If none does, it can be corrected by hand.
-- **Rules** says which codes feed each box, and the caps. An edit is a proposal until it's accepted.
+- **Rules** says which codes feed each box, and the caps. An edit is a proposal until it's accepted,
+  and is saved until she accepts it, discards it or starts over.
 - **Corrections** lists what's accepted and the figures to change. Download the list or the
   corrected statements, or withdraw an entry.
 - **Files** opens your own stubs, draft and rules as CSV. Download the sample's to see the layout.

@@ -15,7 +15,11 @@ import ./views/rule_editor
 claim never uses desk.carry_out except [review_dialog.ProposalDialog]
 
 // Her proposal is only thrown away when she discards it, accepts it or starts over.
-claim never uses desk.discard_rule_edits except [rule_editor.Proposal, desk.carry_out, desk.open_sample]
+claim never uses desk.discard_rule_edits except [
+  rule_editor.Proposal,
+  desk.carry_out,
+  desk.open_sample,
+]
 
 // Only the year that the Files screen previews is opened, or else the sample if she agrees.
 claim never uses desk.replace_year except [desk.open_year, desk.open_sample]

@@ -13,28 +13,29 @@ import ./search/finding { Inquiry }
 
 pub data Year is Json { books: Books, review: Review, is_sample: Bool = false }
 
+// Changes to the rules that she's trying out, and hasn't accepted. They're saved apart from the
+// year, which is large, and outlast it.
+data RuleEdits is Json { changes: List<RuleChange> = [] }
+
 // What the review dialog can be open on.
 pub type Subject = cause(Cause) | withdrawal(position: Int)
 
 pub var under_review: Subject? = none
 
-// Changes to the rules that she's trying out, and hasn't accepted.
-pub var rule_edits = List<RuleChange>()
-
 // What she was weighing may make no sense after another tab's change.
-live store = storage.slot(
-  "year-end",
-  sample_year(),
-  shows_notice: false,
-  on.outside_change: forget_proposals(),
-)
+live store =
+  storage.slot("year-end", sample_year(), shows_notice: false, on.outside_change: close_review())
 
-pub live has_save_failed = @store.has_failed
+live edits =
+  storage.slot("rule-edits", RuleEdits {}, shows_notice: false, on.outside_change: close_review())
+
+pub live has_save_failed = @store.has_failed or @edits.has_failed
 pub live is_save_unreadable = @store.is_unreadable
 pub live is_sample = @store.value.is_sample
 pub live books = @store.value.books
 pub live review = @store.value.review
 pub live basis = @review.basis()
+pub live rule_edits = @edits.value.changes
 pub live statements = statements_of(@books, @basis)
 
 pub live findings =
@@ -47,21 +48,23 @@ pub fn close_review() { @under_review = none }
 pub fn carry_out(proposal: Proposal) {
   @store.change(year => year.review.carry_out(proposal))
   if @under_review is some(:cause(cause)) and cause.kind == :proposed { discard_rule_edits() }
-  @rule_edits = differing(@rule_edits, @basis.rules)
+  drop_edits_in_force()
   close_review()
 }
 
 pub fn edit_rule(change: RuleChange) {
   rules = @basis.rules
-  @rule_edits.retain(earlier => earlier.as_in(rules) != change.as_in(rules))
-  @rule_edits.extend(differing([change], rules))
+  @edits.change(edits => {
+    edits.changes.retain(earlier => earlier.as_in(rules) != change.as_in(rules))
+    edits.changes.extend(differing([change], rules))
+  })
 }
 
-pub fn discard_rule_edits() { @rule_edits.clear() }
+pub fn discard_rule_edits() { @edits.set(RuleEdits {}) }
 
-fn forget_proposals() {
-  discard_rule_edits()
-  close_review()
+fn drop_edits_in_force() {
+  rules = @basis.rules
+  @edits.change(edits => edits.changes = differing(edits.changes, rules))
 }
 
 pub fn open_year(opening: Opening) {
@@ -72,11 +75,15 @@ pub fn open_year(opening: Opening) {
   replace_year(Year { books: opening.books, review: opening.review() })
 }
 
-pub fn open_sample() { replace_year(sample_year()) }
+pub fn open_sample() {
+  discard_rule_edits()
+  replace_year(sample_year())
+}
 
 fn replace_year(year: Year) {
-  forget_proposals()
+  close_review()
   @store.set(year)
+  drop_edits_in_force()
 }
 
 pub fn rename_company(name: Text) { @store.change(year => year.books.company = copy name) }

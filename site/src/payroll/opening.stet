@@ -28,8 +28,8 @@ pub fn Opening.review(self) -> Review {
   Review { supplied_rules: @rules() }
 }
 
-// What a file of rules would do to every employee. Opening it clears the correction list, and that's
-// part of its effect, unless the figures are new and the list was never about them.
+// What a file of rules would do to every employee. Opening it clears the correction list, and
+// that's part of its effect, unless the figures are new and the list was never about them.
 pub fn Opening.preview(self) -> List<Impact>? {
   spec on_screen = statements_of(@open_books, @in_force)
   spec by_old_rules = statements_of(@books, Basis { rules: @in_force.rules })

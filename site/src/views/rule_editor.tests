@@ -127,3 +127,31 @@ test "a proposal that she's still working on outlasts whatever else she does" {
   expect tab.texts(css("aside li"))
     == ["Bonus is ignored in box 1", "Box 5 is capped at $90,000.01"]
 }
+
+test "an edit is dropped once a file of rules makes it, and starting over drops the rest" {
+  set_time_limit(120s)
+  tab = open_tab("/rules")
+  tab.type("Bonus in box 1", "ignore")
+  tab.type("Bonus in box 3", "subtract")
+  tab.click("Files")
+  give(tab, "rules", "Pay code,1\nOvertime,Add")
+  tab.click("Check this year")
+  tab.click("Rules")
+  expect tab.texts(css("aside li")) == ["Bonus is subtracted from box 3"]
+  tab.click("Files")
+  tab.click("Start over with the sample")
+  tab.click("Start over")
+  tab.click("Rules")
+  expect tab.is_visible("Try a change")
+}
+
+test "two tabs build one proposal, and neither accepts it without seeing all of it" {
+  set_time_limit(120s)
+  (first, second) = (open_tab("/rules"), open_tab("/rules"))
+  first.type("Bonus in box 1", "ignore")
+  first.click("Review")
+  expect first.count(css("dialog")) == 1
+  second.type("Bonus in box 3", "ignore")
+  expect first.count(css("dialog")) == 0
+  expect first.texts(css("aside li")) == ["Bonus is ignored in boxes 1 and 3"]
+}
