@@ -40,6 +40,11 @@ test "someone who isn't in the draft gets a statement only if there's something 
     == ["ann,ann,0.00", "bo,bo,0.01"]
 }
 
+test "the rules are downloaded with a code that nobody was paid, and a box that isn't drafted" {
+  rules = reading.read_rules("Pay code,1,7\nPay,Add,\nTips,Add,Add\nYearly cap,,900")
+  expect reading.read_rules(rules_csv(company([]), rules)) == rules
+}
+
 // What might upset a CSV file or a spreadsheet.
 table Piece  | text: Str {
   letter     | "é"
