@@ -72,3 +72,26 @@ test "no name, id or code moves a cent to another cell" (pieces: Pieces, cents: 
   expect read_back(books, rules) == books
   expect reading.read_rules(rules_csv(books, rules)) == rules
 }
+
+// The books have the first two of these boxes, and the first three of these codes.
+const some_boxes: List<Text> = ["1", "3", "12D", "State tax"]
+const some_codes: List<Text> = ["Pay", "Life", "401k", "Tips", "Severance"]
+
+data Setting { box: u8, code: u8, feed: Feed, cap: Cents? }
+
+test "any rules read back from their download, whatever the books have" (settings: List<Setting>) {
+  var rules = Rules {}
+  for setting in settings {
+    edit rule = rules.boxes.get_or_insert(some_boxes[setting.box % some_boxes.size], Rule {})
+    rule.feeds[some_codes[setting.code % some_codes.size]] = setting.feed
+    rule.cap = Cap.of(Usd.units(setting.cap else -1))
+  }
+
+  read = reading.read_rules(rules_csv(company([]), rules))
+  for box in some_boxes {
+    expect read.for_box(box).cap == rules.for_box(box).cap
+    for code in some_codes {
+      expect read.for_box(box).feed(code) == rules.for_box(box).feed(code)
+    }
+  }
+}
