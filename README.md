@@ -139,6 +139,7 @@ box's figure. The search can miss a cause, most likely when three mistakes meet 
 - While a file is refused, no year can be opened, so the preview of a file of rules waits too.
 - Opening a file or changing the tax year starts a new correction list, after asking. Accepted rule
   changes are kept, unless the file is one of rules.
+- The downloaded rules include those for codes and boxes that the open year doesn't have.
 - The year is saved in the browser, unencrypted, where there's room for about 13,000 checks. A larger
   year still works, and the page says that it isn't saved.
 

@@ -1,6 +1,6 @@
 // The CSV files that can be downloaded.
 import csv
-import ../payroll/books { Books, Employee }
+import ../payroll/books { Books, Box, Employee }
 import ../payroll/corrections { Correction }
 import ../payroll/money { Usd }
 import ../payroll/review { Review }
@@ -18,9 +18,7 @@ fn csv_of(rows: [List<Text>]) -> Text {
 
 fn row_of(first: [Text], rest: [Text]) -> List<Text> { first.list() + rest }
 
-fn box_headings(books: Books) -> List<Text> {
-  books.boxes.map(box => "Box {box.id} {box.title}".trim())
-}
+fn box_headings(boxes: [Box]) -> List<Text> { boxes.map(box => "Box {box.id} {box.title}".trim()) }
 
 pub fn corrections_csv(books: Books, review: Review, listed: [Correction]) -> Text {
   titles = review.entries.map(entry => wording.entry_title(books, entry))
@@ -68,7 +66,7 @@ spec fn is_row_for(row: [Text], correction: Correction, books: Books) -> Bool {
 // Writes a draft file, with the figure that `figure_in` picks from each box.
 pub fn statements_csv(books: Books, statements: [Statement], figure_in: fn(Cell) -> Usd) -> Text {
   figures = statements.map(statement => statement.cells.map(cell => figure_in(cell)))
-  var rows = [row_of([reading.id_heading, reading.name_heading], box_headings(books))].list()
+  var rows = [row_of([reading.id_heading, reading.name_heading], box_headings(books.boxes))].list()
   rows.append(statement_rows(books.employees, figures))
   csv_of(rows)
 }
@@ -156,10 +154,13 @@ table feed_cell(feed: Feed) -> Text {
   :subtract => "Subtract"
 }
 
+// The rules outlast a year, so those for a box or a code that these books lack are written too.
 pub fn rules_csv(books: Books, rules: Rules) -> Text {
-  by_box = books.boxes.map(box => rules.for_box(box.id))
-  var rows = [row_of([reading.code_heading], box_headings(books))].list()
-  for code in books.codes {
+  undrafted = rules.boxes.keys().filter(id => not books.boxes.any(box => box.id == id))
+  boxes = books.boxes + undrafted.map(id => Box { id, title: "" })
+  by_box = boxes.map(box => rules.for_box(box.id))
+  var rows = [row_of([reading.code_heading], box_headings(boxes))].list()
+  for code in Set.of(books.codes + by_box.flat_map(rule => rule.feeds.keys())) {
     rows.push(row_of([code], by_box.map(rule => feed_cell(rule.feed(code)))))
   }
 
