@@ -45,6 +45,12 @@ test "the rules are downloaded with a code that nobody was paid, and a box that 
   expect reading.read_rules(rules_csv(company([]), rules)) == rules
 }
 
+test "a heading with semicolons and line breaks in it doesn't hide the commas" {
+  var books = company([person("Ann", [stub(0, "2026-05-01", [("Pay", 1)])], 1, 1)])
+  books.codes = [";a\nb;a\nb;", "Pay"]
+  expect read_back(books, Rules {}) == books
+}
+
 // What might upset a CSV file or a spreadsheet.
 table Piece  | text: Str {
   letter     | "é"
