@@ -62,6 +62,9 @@ table Piece  | text: Str {
   equals     | "="
   minus      | "-"
   line_break | "a\nb"
+  semicolons | "a;b\na;b\na;b"
+  tabs       | "a\tb\na\tb\na\tb"
+  bars       | "a|b\na|b\na|b"
 }
 
 type Pieces = List<Piece> where 1 <= it.size <= 5
