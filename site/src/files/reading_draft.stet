@@ -2,7 +2,7 @@ part of reading
 
 // There's a row for each employee, and a column for each box.
 pub fn read_draft(text: Str) -> Draft {
-  file = sheet.read(text)
+  file = sheet.read(text, id_heading)
   (id_column, name_column) = (file.required_column(id_heading), file.column(name_heading))
   boxes = boxes_in(file, [id_column, name_column])
   if file.rows.is_empty() {

@@ -2,7 +2,7 @@ part of reading
 
 // There's a row for each pay code and one for the caps, and a column for each box.
 pub fn read_rules(text: Str) -> Rules {
-  file = sheet.read(text)
+  file = sheet.read(text, code_heading)
   code_column = file.required_column(code_heading)
   rules_in(file.rows, code_column, boxes_in(file, [code_column]))
 }

@@ -7,7 +7,7 @@ data Listing { id: Text, name: Text, check: Check }
 
 // There's a row for each check or reversal. Any column that isn't a known one is a pay code.
 pub fn read_stubs(text: Str) -> Stubs {
-  file = sheet.read(text)
+  file = sheet.read(text, id_heading)
   at = StubColumns {
     id: file.required_column(id_heading),
     paid: file.required_column(paid_heading),

@@ -4,6 +4,8 @@ import time { Date }
 import unicode
 import ../payroll/money { Usd }
 
+const separators: List<csv.Separator> = [',', ';', '\t', '|']
+
 // What's wrong with a file, in a sentence for the person who chose it.
 pub data Problem { message: Text }
 
@@ -11,8 +13,9 @@ pub data Row { line: Int, cells: List<Text> }
 
 pub type Sheet { pub readonly headings: List<Text>, pub readonly rows: List<Row> }
 
-pub fn read(text: Str) -> Sheet {
-  var rows = read_rows(text) catch error {
+// `known_heading` is one that the file has to have.
+pub fn read(text: Str, known_heading: Str) -> Sheet {
+  var rows = read_rows(text, separator_in(text, known_heading)) catch error {
     fail Problem { message: "That isn’t a CSV file: {error}." }
   }
 
@@ -28,12 +31,24 @@ pub fn read(text: Str) -> Sheet {
   Sheet { headings, rows }
 }
 
+// It's the one that sets the known heading apart, since other headings can mislead a guess. A file
+// that lacks the heading is refused, and the guess only helps to say why.
+fn separator_in(text: Str, known_heading: Str) -> csv.Separator {
+  for separator in separators {
+    rows = read_rows(text, separator, most: 1) catch _ { continue }
+    if rows.any(row => row.cells.any(it => it.equals_no_case_ascii(known_heading))) {
+      return separator
+    }
+  }
+
+  csv.guess_separator(text)
+}
+
 // Spreadsheets leave rows of bare commas at the end, which are skipped.
-fn read_rows(text: Str) -> List<Row> {
-  separator = csv.guess_separator(text)
+fn read_rows(text: Str, separator: csv.Separator, most: Int = Int.max_value()) -> List<Row> {
   repaired = csv.repair(text, separator)
   var reader = csv.reader(repaired, separator), rows = List<Row>()
-  while reader.next() {
+  while rows.size < most and reader.next() {
     cells = reader.row.map(cell => csv.unescape_formula(unicode.trim(cell)))
     if cells.any(cell => cell != "") { rows.push(Row { line: reader.line, cells }) }
   }
