@@ -118,6 +118,14 @@ test "a negative Paid row is an adjustment that counts" {
   expect rows(tab, "Checks").map(row => row[3]) == ["", "", ""]
 }
 
+test "she's warned that a refund still counts, though a Void row negates it" {
+  refund = "E1,Ann,103,2026-04-03,Paid,,-40.00"
+  tab = choose_files(stubs_with([refund, "E1,Ann,103,2026-04-06,Void,,40.00"]), "2000.00,240.00")
+  expect tab.texts(css(".alert")) == [
+    "Still counted, though a Void row has the same number and opposite amounts: Ann’s check 103.",
+  ]
+}
+
 test "a reversed check explains a box that it took up to its cap" {
   tab = check_year(stubs_with([paid, reversal]), "3000.00,420.00", cap: "3000.00")
   expect rows(tab, "Statements") == [["Ann", "+1,000.00", "+180.00"]]
