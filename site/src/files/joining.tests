@@ -1,3 +1,4 @@
+import ../payroll/money { Usd }
 import ./reading { read_draft, read_rules, read_stubs }
 
 const stubs_text =
@@ -32,4 +33,18 @@ test "files that don't fit each other are warned of" {
     "Boxes in the rules, but not in the draft: 9.",
     "Codes in the rules, but not on the stubs: Tips.",
   ]
+}
+
+test "a check that a Void row negates either counts for nothing, or is warned of" {
+  (pay, tax) = (Usd(each(-2..=2)), Usd(each(-2..=2)))
+  rows = ["1,Ann,7,2026-05-01,Paid,{pay},{tax}", "1,Ann,7,2026-05-04,Void,{-pay},{-tax}"]
+  stubs = read_stubs(
+    "Employee ID,Name,Check,Paid on,Status,Pay,Tax\n1,Ann,6,2026-04-01,Paid,9,1\n"
+      + each(rows.list(), rows.reversed()).join("\n")
+  )
+
+  books = join("Tiny Co", 2026, stubs, read_draft("Employee ID,1,2\n1,9,1"))
+  rules = read_rules("Pay code,1,2\nPay,+,\nTax,,+")
+  figures = ["1", "2"].map(box => rules.for_box(box).rebuild(books.employees[0].checks, 2026))
+  expect warnings(books, rules).size == if figures == [9, 1] { 0 } else { 1 }
 }
