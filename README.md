@@ -43,6 +43,9 @@ amounts add up to less than zero.
 - A reversal that cancels nothing has the file refused, with its line.
 - A negative Paid row is an adjustment, which counts. A Void row and a Paid row with the same amounts
   are a void and its reissue.
+- A Void row that adds up to zero or more is never a reversal. So negating a refund, or a check that
+  only moves pay between codes, leaves that check counted, and the Files screen warns of it. Marking
+  a refund's own row Void makes it a reversal, so a voided refund has to be left out of the file.
 - Reversals are matched as a file is read. A year that was saved with a reversal as a check of its
   own keeps its figures until its stubs are opened again.
 
@@ -73,8 +76,8 @@ the files to the downloads. So are splitting a CSV file into cells and writing o
 which, dates, which other spellings of an amount are accepted, that a good file isn't refused, and
 downloading the stubs and rules.
 
-**A voided check counts in no box, however it's written, and the order of the rows changes no box.**
-It's proved that when an employee's reversals are applied:
+**A check that's marked Void or reversed counts in no box, and the order of the rows changes no
+box.** It's proved that when an employee's reversals are applied:
 
 - Every other row is kept with its dates and amounts, and a Paid row is only voided by a reversal
   with the same number and opposite amounts.

@@ -3,6 +3,7 @@ import ../payroll/books { Books, Employee }
 import ../payroll/rules { Rules }
 import ../payroll/wording
 import ./reading { Draft, Stubs }
+import ./reversals { seems_reversed }
 
 // Someone who's in only one of the files is kept, since that's a difference to explain too.
 pub fn join(company: Str, year: Int, stubs: Stubs, draft: Draft) -> Books {
@@ -90,6 +91,14 @@ pub fn warnings(books: Books, rules: Rules) -> List<Text> {
       "In the draft, but not paid in {books.year}",
       names_where(books, it => {
         not it.draft.is_empty() and not it.checks.any(check => check.belongs_in(books.year))
+      }),
+    ),
+    (
+      "Still counted, though a Void row has the same number and opposite amounts",
+      books.employees.flat_map(it => {
+        it.checks
+          .filter(check => check.belongs_in(books.year) and seems_reversed(check, it.checks))
+          .map(check => "{it.name}’s check {check.number}")
       }),
     ),
     ("Boxes that have no rule", boxes.filter(box => rules.for_box(box).feeds.is_empty())),

@@ -114,6 +114,14 @@ pub fn apply_reversals(rows: [Check]) -> List<Check> {
   checks
 }
 
+// Whether a Void row is the opposite of a check that's still paid. If the check adds up to zero or
+// less, such a row isn't a reversal, though it may have been meant as one.
+pub fn seems_reversed(check: Check, checks: [Check]) -> Bool {
+  not check.is_void
+    and not check.lines.is_empty()
+    and checks.any(it => it.is_void and fits(it, check))
+}
+
 fn is_reversal(row: Check) -> Bool { row.is_void and row.lines.sum(line => line.amount) < 0 }
 
 // The position of the row that the reversal cancels, among those that aren't cancelled yet.

@@ -13,7 +13,7 @@ table title(part: Part) -> Str {
 }
 
 table layout(part: Part) -> Str {
-  :stubs => "A row for each check: Employee ID, Name, Check, Work through, Paid on and Status (Paid or Void), then a column for each pay code. Deductions are positive. To void a check, mark its row Void, or add a Void row with the same employee and check number and every amount negated."
+  :stubs => "A row for each check: Employee ID, Name, Check, Work through, Paid on and Status (Paid or Void), then a column for each pay code. Deductions are positive. To void a check, mark its row Void, or add a Void row with the same employee and check number and every amount negated. Such a row has to add up to less than zero."
   :draft => "A row for each employee: Employee ID and Name, then a column for each box, headed like “Box 1 Wages”."
   :rules => "A row for each Pay code, with Add, Subtract or nothing under each box. A row called “Yearly cap” has the caps."
 }
