@@ -1,9 +1,11 @@
 import random
+import ../payroll/basis { amended }
 import ../payroll/books { Books, Check }
 import ../payroll/effect { count_of }
 import ../payroll/fixtures { company, person, plain_basis, stub }
 import ../payroll/money { Usd }
 import ../payroll/statement { statements_of }
+import ../payroll/wording
 import ../sample/larkspur { sample_books, sample_rules }
 
 fn causes_in(books: Books, basis: Basis) -> List<Finding> {
@@ -61,6 +63,22 @@ test "a draft that caps each check by itself is found to have no yearly cap" {
   checks = [stub(1, "2026-03-01", [("Pay", 3000.01)]), stub(2, "2026-04-01", [("Pay", 3000)])]
   findings = causes_in(company([person("Ann", checks, 6000.01, 6000.01)]), plain_basis())
   expect findings.map(finding => finding.cause.changes) == [[:for_all(:cap("3", none))]]
+}
+
+// Both boxes take the 401(k) off, and box 3 has a cap of 5,000.
+fn deferring_basis() -> Basis {
+  Basis { rules: amended(plain_basis().rules, [:feed("3", "401k", :subtract)]) }
+}
+
+// Ignoring Ann's 401(k) takes her box 3 to its cap, and so does adding it.
+test "a code that's wrong for one person is said to feed her capped box in just one way" {
+  ann = person("Ann", [stub(1, "2026-03-01", [("Pay", 5200), ("401k", 400)])], 5200, 5000)
+  bo = person("Bo", [stub(1, "2026-03-01", [("Pay", 900), ("401k", 70)])], 830, 830)
+  books = company([ann, bo])
+  expect causes_in(books, deferring_basis())
+      .filter(finding => finding.cause.kind == :own_pay_code)
+      .map(finding => wording.title(books, finding.cause))
+    == ["401k is ignored in boxes 1 and 3, for Ann only"]
 }
 
 test "there's nothing to find in a draft that's right, or in no books at all" {
