@@ -4,6 +4,7 @@ import ../payroll/books { Books, Check }
 import ../payroll/effect { count_of }
 import ../payroll/fixtures { company, person, plain_basis, stub }
 import ../payroll/money { Usd }
+import ../payroll/rules { Feed }
 import ../payroll/statement { statements_of }
 import ../payroll/wording
 import ../sample/larkspur { sample_books, sample_rules }
@@ -11,6 +12,14 @@ import ../sample/larkspur { sample_books, sample_rules }
 fn causes_in(books: Books, basis: Basis) -> List<Finding> {
   statements = statements_of(books, basis)
   find_causes(Inquiry { books, basis, statements })
+}
+
+// Gives the books the draft that these faults would make.
+fn draft_by(edit books: Books, planted: Basis) {
+  for i, statement in statements_of(books, planted) {
+    books.employees[i].draft["1"] = statement.cells[0].expected
+    books.employees[i].draft["3"] = statement.cells[1].expected
+  }
 }
 
 // Each cause's kind, and how many statements it fixes, partly fixes and breaks.
@@ -81,6 +90,32 @@ test "a code that's wrong for one person is said to feed her capped box in just 
     == ["401k is ignored in boxes 1 and 3, for Ann only"]
 }
 
+type Wage = Int where 4000 <= it <= 6000
+type Deferral = Int where 1 <= it <= 1000
+
+test "however near the cap, a cause tells one story of how a code was fed" (
+  pay: Wage,
+  deferral: Deferral,
+) {
+  (feed, is_for_all) = (each(Feed.ignore, Feed.add), each(false, true))
+  changes = ["1", "3"].map(box => RuleChange.feed(box, "401k", feed))
+  faults =
+    changes.map(it => if is_for_all { Change.for_all(it) } else { Change.for_one("Ann", it) })
+  var books = company([
+    person("Ann", [stub(1, "2026-03-01", [("Pay", Usd(pay)), ("401k", Usd(deferral))])], 0, 0),
+    person("Bo", [stub(1, "2026-03-01", [("Pay", 9000), ("401k", 70)])], 0, 0),
+  ])
+
+  draft_by(edit books, deferring_basis().with_faults(faults))
+  told = causes_in(books, deferring_basis())
+    .filter(finding => finding.cause.kind is :pay_code | :own_pay_code)
+    .flat_map(finding => finding.cause.changes)
+  expect told.any(change => faults.has(change))
+  for change in told {
+    expect change is :for_all(it) | :for_one(_, it) and changes.has(it)
+  }
+}
+
 test "there's nothing to find in a draft that's right, or in no books at all" {
   ann = person("Ann", [stub(1, "2026-03-01", [("Pay", 100)])], 100, 100)
   expect causes_in(company([ann]), plain_basis()).is_empty()
@@ -121,11 +156,7 @@ test "any one planted fault is explained by a cause that breaks nothing" (seed: 
     person("Bo", random_checks(seed +% 1), 0, 0),
   ])
 
-  for i, statement in statements_of(books, planted) {
-    books.employees[i].draft["1"] = statement.cells[0].expected
-    books.employees[i].draft["3"] = statement.cells[1].expected
-  }
-
+  draft_by(edit books, planted)
   best = causes_in(books, plain_basis())[0]
   after = statements_of(books, plain_basis().with_faults(best.cause.changes))
   expect best.is_clean() and after.all(statement => statement.status() != :open)
