@@ -102,16 +102,20 @@ fn Clues.findings(self, inquiry: Inquiry) -> List<Finding> {
 // A misclassified code is usually wrong in several boxes, which make one cause. The boxes in which
 // the change breaks something are kept apart, so that a coincidence can't taint a good cause.
 fn code_findings(inquiry: Inquiry, clues: [CodeClue]) -> List<Finding> {
-  changes = clues.group_by(clue => clue.box).values().map(same_box => commonest_change(same_box))
-  by_cost =
-    changes.group_by(change => inquiry.try_out(for_everyone(:pay_code, [change])).is_clean())
+  by_cost = likeliest_changes(clues)
+    .group_by(change => inquiry.try_out(for_everyone(:pay_code, [change])).is_clean())
   by_cost.values().map(group => inquiry.try_out(for_everyone(:pay_code, group)))
 }
 
-fn commonest_change(clues: [CodeClue]) -> RuleChange {
-  by_feed = clues.group_by(clue => clue.feed).values()
-  commonest = by_feed.max_by(group => group.size) else panic("a group is never empty")
-  commonest[0].change()
+// One change for each box that these clues about a code point to. Two feeds can both take a box to
+// its cap, and if they fit as many people, it's the one that the other boxes bear out.
+fn likeliest_changes(clues: [CodeClue]) -> List<RuleChange> {
+  clues.group_by(clue => clue.box).values().map(same_box => {
+    by_feed = same_box.group_by(clue => clue.feed).values()
+    likeliest = by_feed.max_by(group => (group.size, clues.count(it => it.feed == group[0].feed)))
+      else panic("a group is never empty")
+    likeliest[0].change()
+  })
 }
 
 // The best other cap for each mismatched box, if there's one that fixes anything.
@@ -136,8 +140,11 @@ fn personal_causes(inquiry: Inquiry, clean: [Finding]) -> List<Cause> {
   for position in employees_of(inquiry.open_boxes().filter(place => not covered.has(place))) {
     employee = inquiry.books.employees[position]
     sheet = worksheet(inquiry.books, employee, inquiry.basis)
-    for clue in code_clues.code_clues(inquiry.books, employee, sheet) {
-      setups.get_or_insert(clue.code, []).push(:for_one(employee.id, clue.change()))
+    for code, clues in code_clues.code_clues(inquiry.books, employee, sheet)
+        .group_by(it => it.code) {
+      for change in likeliest_changes(clues) {
+        setups.get_or_insert(code, []).push(:for_one(employee.id, change))
+      }
     }
 
     for slip in figure_clues.swapped_digits(employee, sheet) {
