@@ -1,0 +1,34 @@
+// Two employees can have the same name, and a figure must never be taken for the other one's.
+import test_tabs { BrowserTab, css, open_tab }
+import ../steps { give, rows }
+
+with test_tabs
+
+// The draft leaves out the second Ann Lee's tips, and swaps two digits of the first one's tax.
+fn choose_files() -> BrowserTab {
+  tab = open_tab("/files")
+  give(
+    tab,
+    "stubs",
+    """
+      Employee ID,Name,Paid on,Pay,Tips,Tax
+      E1,Ann Lee,2026-05-01,700,30,81
+      E2,Ann Lee,2026-05-01,500,20,60
+      E3,Bo,2026-05-01,901,10,90
+      """,
+  )
+  give(tab, "draft", "Employee ID,1,2\nE1,730,18\nE2,500,60\nE3,911,90")
+  give(tab, "rules", "Pay code,1,2\nPay,Add,\nTips,Add,\nTax,,Add")
+  tab
+}
+
+test "the correction list says which of two namesakes a figure is for" {
+  tab = choose_files()
+  tab.click("Check this year")
+  tab.visit("/employees/E2")
+  tab.click("Correct it by hand")
+  tab.click("Accept")
+  tab.click("Corrections")
+  expect rows(tab, "Figures to change")
+    == [["Ann Lee (E2)", "1", "500.00", "520.00", "+20.00", "1"]]
+}
