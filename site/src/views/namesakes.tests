@@ -1,10 +1,12 @@
 // Two employees can have the same name, and a figure must never be taken for the other one's.
-import test_tabs { BrowserTab, css, open_tab }
+import test_tabs { BrowserTab, css, open_tab, wait }
 import ../steps { give, rows }
 
 with test_tabs
 
 // The draft leaves out the second Ann Lee's tips, and swaps two digits of the first one's tax.
+const draft = "Employee ID,1,2\nE1,730,18\nE2,500,60\nE3,911,90"
+
 fn choose_files() -> BrowserTab {
   tab = open_tab("/files")
   give(
@@ -17,7 +19,7 @@ fn choose_files() -> BrowserTab {
       E3,Bo,2026-05-01,901,10,90
       """,
   )
-  give(tab, "draft", "Employee ID,1,2\nE1,730,18\nE2,500,60\nE3,911,90")
+  give(tab, "draft", draft)
   give(tab, "rules", "Pay code,1,2\nPay,Add,\nTips,Add,\nTax,,Add")
   tab
 }
@@ -31,4 +33,33 @@ test "the correction list says which of two namesakes a figure is for" {
   tab.click("Corrections")
   expect rows(tab, "Figures to change")
     == [["Ann Lee (E2)", "1", "500.00", "520.00", "+20.00", "1"]]
+}
+
+fn expect_told_apart(tab: BrowserTab) {
+  screen = tab.screen()
+  expect screen.contains("Ann Lee (E") and not screen.contains("Bo (")
+  expect not screen.replace("Ann Lee (E1)", "").replace("Ann Lee (E2)", "").contains("Ann Lee")
+}
+
+test "no screen names one of two namesakes without her ID" {
+  set_time_limit(120s)
+  tab = choose_files()
+  give(tab, "draft", "Employee ID,1,2\nE1,730,18\nE3,911,90")
+  expect tab.texts(css(".alert")).size == 1
+  expect_told_apart(tab)
+
+  give(tab, "draft", draft)
+  tab.click("Check this year")
+  expect_told_apart(tab)
+  for _ in 0..2 {
+    tab.click(css(".causes li:first-child button"))
+    expect_told_apart(tab)
+    tab.click("Accept")
+    wait(4s)
+  }
+
+  tab.click("Corrections")
+  expect tab.texts(css(".entries small")).map(it => it.cut_text(" · ").0)
+    == ["Employee setup", "Typing slip"]
+  expect_told_apart(tab)
 }
