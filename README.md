@@ -131,6 +131,7 @@ box's figure. The search can miss a cause, most likely when three mistakes meet 
   changes them. In the sample, the rules have last year's cap on box 3.
 - An unexplained box shows what's left after the accepted causes, and isn't corrected until that's
   nothing. An entry that breaks statements can still be accepted, by a button that says so.
+- Two employees with the same name are each shown with their ID.
 - A box can be negative. Someone who's in only one file is checked against zero.
 - A reversal still needs a date that can be read. Two identical rows that are both reversed are one
   voided check listed twice, and are refused just as two identical Void rows are.

@@ -33,6 +33,7 @@ pub live has_save_failed = @store.has_failed or @edits.has_failed
 pub live is_save_unreadable = @store.is_unreadable
 pub live is_sample = @store.value.is_sample
 pub live books = @store.value.books
+pub live labels = @books.labels()
 pub live review = @store.value.review
 pub live basis = @review.basis()
 pub live rule_edits = @edits.value.changes

@@ -86,20 +86,16 @@ pub fn warnings(books: Books, rules: Rules) -> List<Text> {
   boxes = books.boxes.map(box => box.id)
   ruled_codes = Set.of(rules.boxes.values().flat_map(rule => rule.feeds.keys()))
   oddities: List<(Text, List<Text>)> = [
-    ("Paid, but not in the draft", names_where(books, it => it.draft.is_empty())),
+    ("Paid, but not in the draft", books.labels_where(it => it.draft.is_empty())),
     (
       "In the draft, but not paid in {books.year}",
-      names_where(books, it => {
+      books.labels_where(it => {
         not it.draft.is_empty() and not it.checks.any(check => check.belongs_in(books.year))
       }),
     ),
     (
       "Still counted, though a Void row has the same number and opposite amounts",
-      books.employees.flat_map(it => {
-        it.checks
-          .filter(check => check.belongs_in(books.year) and seems_reversed(check, it.checks))
-          .map(check => "{it.name}’s check {check.number}")
-      }),
+      checks_that_seem_reversed(books),
     ),
     ("Boxes that have no rule", boxes.filter(box => rules.for_box(box).feeds.is_empty())),
     (
@@ -117,10 +113,16 @@ pub fn warnings(books: Books, rules: Rules) -> List<Text> {
     .map(((what, names)) => "{what}: {wording.some_of(names)}.")
 }
 
-fn names_where(books: Books, is_wanted: fn(Employee) -> Bool) -> List<Text> {
-  books.employees.filter_map(employee => if is_wanted(employee) {
-    some(employee.name)
-  } else {
-    none
-  })
+fn checks_that_seem_reversed(books: Books) -> List<Text> {
+  var found = List<Text>()
+  for i, label in books.labels() {
+    checks = books.employees[i].checks
+    for check in checks {
+      if check.belongs_in(books.year) and seems_reversed(check, checks) {
+        found.push("{label}’s check {check.number}")
+      }
+    }
+  }
+
+  found
 }

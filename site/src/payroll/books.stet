@@ -40,3 +40,20 @@ pub fn Check.amount_of(self, code: Str) -> Usd {
 }
 
 pub fn Employee.drafted(self, box: Str) -> Usd { @draft.get(box) else 0 }
+
+// What the screens call each employee, which is their name, with their ID if anyone shares it.
+pub fn Books.labels(self) -> List<Text> {
+  var bearers = Map<Text, Int>()
+  for employee in @employees { bearers.increment(employee.name) }
+  @employees.map(it => if bearers[it.name] > 1 { "{it.name} ({it.id})" } else { it.name })
+}
+
+// The labels of just these employees.
+pub fn Books.labels_where(self, is_wanted: fn(Employee) -> Bool) -> List<Text> {
+  var wanted = List<Text>()
+  for i, label in @labels() {
+    if is_wanted(@employees[i]) { wanted.push(label) }
+  }
+
+  wanted
+}

@@ -136,12 +136,12 @@ fn rule_changes(cause: Cause) -> List<RuleChange> {
 }
 
 fn names_in(books: Books, cause: Cause) -> List<Text> {
-  books.employees
-    .filter(employee => cause.changes.any(it => it is :for_one(id, _) and id == employee.id))
-    .map(employee => employee.name)
+  books.labels_where(
+    employee => cause.changes.any(it => it is :for_one(id, _) and id == employee.id)
+  )
 }
 
 fn slipped_box(books: Books, cause: Cause) -> Text {
   [:slip(employee, box, _)] = cause.changes else panic("a slip is in one box")
-  "{employee_with(books, employee).name}’s box {box}"
+  "{listed(books.labels_where(it => it.id == employee))}’s box {box}"
 }

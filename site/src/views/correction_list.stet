@@ -110,7 +110,7 @@ view Figures() {
     (draft, correct) = (correction.cell.draft, corrections.corrected(correction.cell))
     Row {
       id: "{correction.employee}-{correction.box}",
-      name: desk.books.employees[correction.employee].name,
+      name: desk.labels[correction.employee],
       box: desk.books.boxes[correction.box].id,
       draft,
       correct,

@@ -11,9 +11,10 @@ data Row { position: Int, id: Text, name: Text, outcome: Outcome }
 Row is fields.Fields
 
 pub view EffectTable(books: Books, impacts: List<Impact>) {
+  live labels = books.labels()
   live rows = impacts.map(impact => {
-    employee = books.employees[impact.employee]
-    Row { position: impact.employee, id: employee.id, name: employee.name, outcome: impact.outcome }
+    at = impact.employee
+    Row { position: at, id: books.employees[at].id, name: @labels[at], outcome: impact.outcome }
   })
 
   live touched_boxes = List

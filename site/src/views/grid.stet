@@ -10,9 +10,9 @@ Row is fields.Fields
 
 pub view Grid(spotlight: Finding?) {
   live rows = List.filled_by(desk.statements.size, position => {
-    employee = desk.books.employees[position]
+    id = desk.books.employees[position].id
     status = desk.statements[position].status().label
-    Row { position, id: employee.id, name: employee.name, status }
+    Row { position, id, name: desk.labels[position], status }
   })
 
   live columns = [
