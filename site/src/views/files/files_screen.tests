@@ -46,6 +46,14 @@ test "her own three files are checked in place of the sample" {
   expect tab.has_text(css("hgroup"), "a/1 · 3 pay stubs")
 }
 
+test "a tax year that she typed isn't replaced by the stubs' own" {
+  tab = open_tab("/files")
+  tab.type("Tax year", "2027")
+  tab.press("enter")
+  give(tab, "stubs", stubs)
+  expect tab.value("Tax year") == "2027"
+}
+
 test "a file that can't be read says why, and holds things up until it's removed" {
   tab = open_tab("/files")
   give(tab, "draft", draft)
