@@ -46,12 +46,20 @@ test "her own three files are checked in place of the sample" {
   expect tab.has_text(css("hgroup"), "a/1 · 3 pay stubs")
 }
 
-test "a tax year that she typed isn't replaced by the stubs' own" {
+test "the year and the company that she typed outlast choosing, refusing or removing any file" {
+  set_time_limit(120s)
+  (part, text) = each(("stubs", stubs), ("draft", draft), ("rules", rules))
   tab = open_tab("/files")
+  tab.type("Company", "Tiny Co")
   tab.type("Tax year", "2027")
   tab.press("enter")
-  give(tab, "stubs", stubs)
-  expect tab.value("Tax year") == "2027"
+  for file in [text, "Wrong heading"] {
+    give(tab, part, file)
+    expect tab.value("Tax year") == "2027" and tab.value("Company") == "Tiny Co"
+  }
+
+  tab.click("Remove the file of {part}")
+  expect tab.value("Tax year") == "2027" and tab.value("Company") == "Tiny Co"
 }
 
 test "a file that can't be read says why, and holds things up until it's removed" {
