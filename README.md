@@ -125,7 +125,7 @@ box's figure. The search can miss a cause, most likely when three mistakes meet 
 ## What was decided where the brief is silent
 
 - A check counts in the year that it's paid, so December's work paid in January belongs to January.
-- New stubs set the tax year to the one with most checks, or the earlier one if there's a tie.
+- Unless she types a tax year, new stubs set it to the one with most checks, or the earlier in a tie.
 - When a cause is the same for everyone, the figures can't tell whether the draft or the rules are
   wrong, so the page asks. Blaming the draft lists its figures for correction, and blaming the rules
   changes them. In the sample, the rules have last year's cap on box 3.

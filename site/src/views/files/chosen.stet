@@ -22,9 +22,11 @@ pub var new_rules: Rules? = none
 var company: Text? = none
 var year: Int? = none
 
+live year_of_stubs = if @stubs is some(given) { joining.busiest_year(given) } else { none }
+
 pub live books = joining.join(
   @company else desk.books.company,
-  @year else desk.books.year,
+  @year else @year_of_stubs else desk.books.year,
   @stubs else joining.stubs_of(desk.books),
   @draft else joining.draft_of(desk.books),
 )
@@ -63,11 +65,7 @@ fn read_part(part: Part, found: Text?) {
   text = found
     else fail Problem { message: "That isn’t text. Save it as “CSV UTF-8”, and try again." }
   match part {
-    :stubs => {
-      read = reading.read_stubs(text)
-      @year = joining.busiest_year(read)
-      @stubs = read
-    }
+    :stubs => @stubs = reading.read_stubs(text)
     :draft => @draft = reading.read_draft(text)
     :rules => @new_rules = reading.read_rules(text)
   }
@@ -76,7 +74,7 @@ fn read_part(part: Part, found: Text?) {
 pub fn forget(part: Part) {
   @choices.swap_remove(part)
   match part {
-    :stubs => (@stubs, @year) = (none, none)
+    :stubs => @stubs = none
     :draft => @draft = none
     :rules => @new_rules = none
   }
@@ -84,5 +82,5 @@ pub fn forget(part: Part) {
 
 pub fn forget_all() {
   for part in Part.all { forget(part) }
-  @company = none
+  (@company, @year) = (none, none)
 }

@@ -62,6 +62,16 @@ test "the year and the company that she typed outlast choosing, refusing or remo
   expect tab.value("Tax year") == "2027" and tab.value("Company") == "Tiny Co"
 }
 
+test "once a year is open, the one that she typed for it doesn't hold back the next stubs'" {
+  tab = open_tab("/files")
+  tab.type("Tax year", "2027")
+  tab.press("enter")
+  tab.click("Check this year")
+  tab.click("Files")
+  give(tab, "stubs", stubs)
+  expect tab.value("Tax year") == "2025"
+}
+
 test "a file that can't be read says why, and holds things up until it's removed" {
   tab = open_tab("/files")
   give(tab, "draft", draft)
