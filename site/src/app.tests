@@ -78,7 +78,7 @@ test "a company of 480 is checked, and its review still reaches everyone" {
 
 test "no run of clicks and typing makes the page panic" {
   set_time_limit(120s)
-  open_tab(each("/", "/rules", "/files", "/employees/E104")).run_random_steps(60)
+  open_tab(each("/", "/rules", "/files", "/employees?id=E104")).run_random_steps(60)
 }
 
 test "every screen fits a phone" {
@@ -86,7 +86,7 @@ test "every screen fits a phone" {
   tab.resize(390, 800)
   accept(tab, steps.january)
   expect tab.is_visible("try your own files")
-  for screen in ["/", "/employees/E104", "/rules", "/corrections", "/files"] {
+  for screen in ["/", "/employees?id=E104", "/rules", "/corrections", "/files"] {
     tab.visit(screen)
     expect not tab.overflows_horizontally(css("html"))
   }

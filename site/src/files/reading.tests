@@ -41,7 +41,6 @@ test "a stub that can't be trusted is refused, with its line" {
   expect stubs_problem("7,1,2026-02-30,,1").starts_with("On line 2, “2026-02-30” isn’t a date")
   expect stubs_problem("7,1,2026-01-02,Stopped,1").contains("“Stopped” isn’t Paid, Void or blank")
   expect stubs_problem(",1,2026-01-02,,1") == "On line 2, the employee’s ID is blank."
-  expect stubs_problem(".,1,2026-01-02,,1") == "On line 2, “.” isn’t an employee’s ID."
   expect stubs_problem("").starts_with("There has to be at least one check")
   expect stubs_problem("7,\"1").starts_with("That isn’t a CSV file")
 }

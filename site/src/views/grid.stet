@@ -48,11 +48,11 @@ pub view Grid(spotlight: Finding?) {
           id = desk.books.boxes.get(box)?.id else return
           // The name is the row's one stop for the Tab key, and a box is a shortcut for the
           // pointer.
-          <a href="/employees/{row.id}?box={id}" tabindex="-1">
+          <a href="/employees?id={row.id}&box={id}" tabindex="-1">
             <Difference cell={figures} outcome={outcome}/>
           </a>
         } else {
-          <a class="who is-{statement.status().name}" href="/employees/{row.id}">{row.name}</a>
+          <a class="who is-{statement.status().name}" href="/employees?id={row.id}">{row.name}</a>
         }
       }
     </data_table.Table>

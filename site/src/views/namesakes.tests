@@ -27,7 +27,7 @@ fn choose_files() -> BrowserTab {
 test "the correction list says which of two namesakes a figure is for" {
   tab = choose_files()
   tab.click("Check this year")
-  tab.visit("/employees/E2")
+  tab.visit("/employees?id=E2")
   tab.click("Correct it by hand")
   tab.click("Accept")
   tab.click("Corrections")

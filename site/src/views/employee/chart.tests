@@ -7,7 +7,7 @@ fn coordinate(tab: BrowserTab, selector: Str, name: Str) -> F64 {
 }
 
 test "January's check is drawn reaching the draft's figure" {
-  tab = open_tab("/employees/E102?box=1")
+  tab = open_tab("/employees?id=E102&box=1")
   expect tab.count(css(".step.counted")) == 24 and tab.count(css(".other-year")) == 1
   expect tab.texts(css(".draft text")) == ["Draft 49,595.70"]
   expect coordinate(tab, ".step.outside", "y") == coordinate(tab, ".draft line", "y1")
@@ -18,7 +18,7 @@ test "January's check is drawn reaching the draft's figure" {
 }
 
 test "a cap is drawn once, across the whole year" {
-  tab = open_tab("/employees/E101?box=3")
+  tab = open_tab("/employees?id=E101&box=3")
   expect tab.texts(css(".cap text")) == ["Cap 176,100.00"]
 
   // With next January's 9,329.80, the steps reach 245,245.00.
@@ -27,6 +27,6 @@ test "a cap is drawn once, across the whole year" {
 }
 
 test "a box with nothing in it is drawn flat" {
-  tab = open_tab("/employees/E102?box=12D")
+  tab = open_tab("/employees?id=E102&box=12D")
   expect coordinate(tab, ".draft line", "y1") == coordinate(tab, ".ground", "y1")
 }

@@ -14,11 +14,12 @@ import ./check_table { CheckTable }
 import ./reasons { Reasons }
 import ./sum { Sum }
 
+// `id` is in the query, since a path can't hold every ID.
 // `box` is a box's id. Without one, the first box that's unexplained is opened.
-pub view EmployeeScreen(id: Text, edit box: Text = "") at "/employees/{id}" in Frame {
+pub view EmployeeScreen(id: Text = "", edit box: Text = "") at "/employees" in Frame {
   <a class="back" href="/"><Icon name={icons.arrow_left}/>"All statements"</a>
   if desk.books.employees.find_where(employee => employee.id == id) is some(position) {
-    <EmployeeStatement position={position} box={edit @box}/>
+    <EmployeeStatement key={id} position={position} box={edit @box}/>
   } else {
     <title>"Not found"</title>
     <h1>"Nobody has the id {id}"</h1>

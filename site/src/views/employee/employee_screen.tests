@@ -10,7 +10,7 @@ fn sum_lines(tab: BrowserTab) -> List<Text> {
 // Amara has 24 checks of 9,375.00, with 41.25 of life and 86.45 of health on each, and a bonus.
 test "a box in the grid opens onto its arithmetic, cap and all" {
   tab = open_tab("/")
-  tab.click(css("a[href='/employees/E101?box=3']"))
+  tab.click(css("a[href='/employees?id=E101&box=3']"))
   expect tab.texts(css("h1")) == ["Amara Okafor"]
   expect sum_lines(tab) == [
     "Regular pay 225,000.00", "Bonus 12,000.00", "Group life 990.00", "Health plan −2,074.80",
@@ -21,7 +21,7 @@ test "a box in the grid opens onto its arithmetic, cap and all" {
   tab.click(css("[role=tab]:last-child"))
   expect sum_lines(tab)
     == ["401(k) 23,700.00", "From the stubs 23,700.00", "On the draft 23,700.00"]
-  expect tab.address().ends_with("?box=12D")
+  expect tab.address() == "/employees?id=E101&box=12D"
 }
 
 // The voided check has 9.20 of life on it too, which makes 25 times that still to explain.
@@ -38,7 +38,7 @@ test "what's accepted and what's left are shown apart" {
 }
 
 test "the checks that don't count are listed, and marked" {
-  tab = open_tab("/employees/E104?box=12D")
+  tab = open_tab("/employees?id=E104&box=12D")
   checks = rows(tab, "Checks")
   expect checks.size == 26
   expect checks.filter(row => row[3] != "") == [
@@ -49,14 +49,14 @@ test "the checks that don't count are listed, and marked" {
 }
 
 test "an unknown employee or box is no trouble" {
-  tab = open_tab("/employees/E999")
+  tab = open_tab("/employees?id=E999")
   expect tab.texts(css("h1")) == ["Nobody has the id E999"]
-  tab.visit("/employees/E113?box=99")
+  tab.visit("/employees?id=E113&box=99")
   expect tab.is_visible("How box 2 adds up")
 }
 
 test "each box of the statement has the draft's figure, and how far off it is" {
-  tab = open_tab("/employees/E109")
+  tab = open_tab("/employees?id=E109")
   expect tab.texts(css(".drafted")).first_items(3) == ["103,795.20", "11,711.04", "111,845.28"]
   expect tab.texts(css(".tile .difference")).first_items(3) == ["−303.60", "Matches", "−303.60"]
 }

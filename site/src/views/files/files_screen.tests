@@ -72,13 +72,11 @@ test "once a year is open, the one that she typed for it doesn't hold back the n
   expect tab.value("Tax year") == "2025"
 }
 
-test "whatever ID is read, that employee's statement can be opened" {
+test "whatever an employee's ID is, their statement can be opened" {
   set_time_limit(120s)
-  id = each(".", "..", "...", "%2e", "x?y#z", "a\\b/../é")
+  id = each(".", "..", "...", "%2e", "x?y#z&box=1+2", "a\\b/../é")
   tab = open_tab("/files")
   give(tab, "draft", "Employee ID,Name,1\n{id},Zed,5")
-  expect tab.is_disabled("Check this year") == (id is "." | "..")
-  if tab.is_disabled("Check this year") { return }
   tab.click("Check this year")
   tab.click("Zed")
   tab.reload()
