@@ -64,8 +64,7 @@ pub fn edit_rule(change: RuleChange) {
 pub fn discard_rule_edits() { @edits.set(RuleEdits {}) }
 
 fn drop_edits_in_force() {
-  rules = @basis.rules
-  @edits.change(edits => edits.changes = differing(edits.changes, rules))
+  @edits.set(RuleEdits { changes: differing(@rule_edits, @basis.rules) })
 }
 
 pub fn open_year(opening: Opening) {
