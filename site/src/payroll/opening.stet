@@ -14,6 +14,9 @@ pub fn Opening.rules(self) -> Rules { @new_rules else @in_force.rules }
 
 // Whether it has the same checks and draft as the open year, for the same tax year.
 pub fn Opening.keeps_figures(self) -> Bool {
+  // The preview's claims lean on this, so it mustn't be false of a year that's only renamed.
+  claim if Books { ..@books, company: @open_books.company } == @open_books { result }
+
   @books.year == @open_books.year
     and @books.boxes == @open_books.boxes
     and @books.employees == @open_books.employees
