@@ -118,14 +118,16 @@ her edits into one proposal.
 The proofs are about calls that return: a total too large for 64 bits would stop with an error,
 which is checked as the page runs. The limit of a billion dollars keeps real files far from that.
 
-These are only tested too: the search for causes, the wording, saving, and all that's drawn. Of a
-box's breakdown, it's only proved that every check is listed and that the running total ends at the
-box's figure. The search can miss a cause, most likely when three mistakes meet in one box.
+These are only tested too: the search for causes, the wording, the warnings about files, saving, and
+all that's drawn. Of a box's breakdown, it's only proved that every check is listed and that the
+running total ends at the box's figure. The search can miss a cause, most likely when three mistakes
+meet in one box, or when two codes are both wrong for just one person.
 
 ## What was decided where the brief is silent
 
 - A check counts in the year that it's paid, so December's work paid in January belongs to January.
-- Unless she types a tax year, new stubs set it to the one with most checks, or the earlier in a tie.
+- Unless she types a tax year, new stubs set it to the one with most checks, or the earlier one if
+  there's a tie.
 - When a cause is the same for everyone, the figures can't tell whether the draft or the rules are
   wrong, so the page asks. Blaming the draft lists its figures for correction, and blaming the rules
   changes them. In the sample, the rules have last year's cap on box 3.
