@@ -74,6 +74,11 @@ test "a draft's boxes are known by their numbers" {
   }
 }
 
+test "a spreadsheet's mark for text is dropped with the spaces after it" {
+  draft = read_draft("Employee ID,' 1\n' 7,5")
+  expect draft.boxes[0].id == "1" and draft.employees[0].id == "7"
+}
+
 test "rules are read from words or signs" {
   rules = read_rules("Pay code,1,Box 3\nPay,Add,+\n401k,-,\nyearly cap,,\"5,000\"")
   expect rules.for_box("1") == Rule { feeds: Map.of_pairs([("Pay", :add), ("401k", :subtract)]) }
