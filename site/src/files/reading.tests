@@ -101,3 +101,10 @@ test "no heading or cell makes a reader panic" (heading: Text, cell: Text) {
   _ = read_draft("Employee ID,{heading},Box {heading}\n7,{cell},1") catch _ {}
   _ = read_rules("Pay code,{heading}\n{cell},{cell}") catch _ {}
 }
+
+test "whatever marks and spaces a cell has, no box or employee gets a space around its id" {
+  pieces: List<Text> = ["", "'", " ", "\t", "=", "1", "Box "]
+  cell = "\"{each(pieces)}{each(pieces)}{each(pieces)}7 \""
+  draft = read_draft("Employee ID,{cell}\n{cell},5")
+  for id in [draft.boxes[0].id, draft.employees[0].id] { expect id != "" and id == id.trim() }
+}
