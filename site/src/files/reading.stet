@@ -67,10 +67,12 @@ spec fn are_different(boxes: Map<Int, Box>) -> Bool {
   }
 }
 
-// "Box 12D Deferrals" and "12d" are the same box. A heading with no number is all id.
+// "Box 12D Deferrals" and "12d" are the same box. A heading with no number is all id, and a line
+// break in one is just a space.
 fn box_headed(heading: Str) -> Box {
-  name = if heading.lower_ascii().starts_with("box ") { heading[4..].trim() } else { heading }
+  words = heading.words().list().join(" ")
+  name = if words.lower_ascii().starts_with("box ") { words[4..] } else { words[..] }
   (first, rest) = name.cut(' ')
   if not first[0].is_digit() { return Box { id: name, title: "" } }
-  Box { id: first.upper_ascii(), title: (rest else "").trim() }
+  Box { id: first.upper_ascii(), title: rest else "" }
 }

@@ -61,6 +61,7 @@ test "a draft's boxes are known by their numbers" {
   expect draft.boxes.map(box => (box.id, box.title))
     == [("1", "Wages"), ("12D", ""), ("State tax", "")]
   expect draft.employees[0].draft.values() == [100.01, 0, 3]
+  expect read_draft("Employee ID,\"Box 1\nWages\"\n7,1").boxes == [Box { id: "1", title: "Wages" }]
   expect read_draft("Employee ID,Box 1,1 Wages\n7,1,1") fails Problem {
     message: "There are two columns for box 1.",
   }

@@ -49,7 +49,8 @@ fn read_rows(text: Str, separator: csv.Separator, most: Int = Int.max_value()) -
   repaired = csv.repair(text, separator)
   var reader = csv.reader(repaired, separator), rows = List<Row>()
   while rows.size < most and reader.next() {
-    cells = reader.row.map(cell => csv.unescape_formula(unicode.trim(cell)))
+    // There can be spaces on both sides of a spreadsheet's mark for text.
+    cells = reader.row.map(cell => Text(unicode.trim(csv.unescape_formula(unicode.trim(cell)))))
     if cells.any(cell => cell != "") { rows.push(Row { line: reader.line, cells }) }
   }
 
