@@ -11,6 +11,16 @@ It's written in Stet, whose pages are experimental. It has only been tried in Ch
     stet prove          # proves the claims
     stet release        # writes site/dist, for a host that answers every path with index.html
 
+## Open questions for the owner
+
+- Should a Void row cancel a check that it exactly negates, even if it adds up to zero or more?
+  Today that check still counts, with a warning. Cancelling it would let a refund be voided, but
+  would also cancel an adjustment that has the number of a voided check.
+- Should a file of rules keep the correction list, as an edit on the Rules screen does? Today it
+  clears the list, after showing what that breaks and asking.
+- Should the page warn of a pay code that feeds no box, or of an ID that has different names in the
+  stubs and the draft? Today it says nothing of either, and uses the draft's name.
+
 ## Using it
 
 It opens on a made-up company, whose year has seven mistakes to find.
