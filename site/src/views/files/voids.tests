@@ -6,6 +6,8 @@ with test_tabs
 
 const paid = "E1,Ann,102,2026-03-20,Paid,1500.00,180.00"
 const reversal = "E1,Ann,102,2026-03-24,Void,-1500.00,-180.00"
+const refund = "E1,Ann,102,2026-03-20,Paid,,-40.00"
+const refund_negated = "E1,Ann,102,2026-03-24,Void,,40.00"
 const was_counted = "Voided check 102 was counted"
 
 // Ann's check 101 is on line 2, and these rows follow it.
@@ -35,6 +37,15 @@ fn expect_a_match(tab: BrowserTab) {
   expect tab.count(css(".cause")) == 0
 }
 
+// The page is reloaded first, so the download is of what was saved.
+fn open_the_download(tab: BrowserTab) {
+  tab.reload()
+  tab.click("Files")
+  tab.click("Download the stubs")
+  give(tab, "stubs", tab.downloads()[0].text())
+  tab.click("Check this year")
+}
+
 test "a check and its reversal are one voided check, which is downloaded as one" {
   tab = check_year(stubs_with([paid, reversal]), "2000.00,240.00")
   listed: List<List<Text>> = [
@@ -47,10 +58,7 @@ test "a check and its reversal are one voided check, which is downloaded as one"
   expect tab.has_text(css("hgroup"), "E1 · 2 pay stubs")
   expect rows(tab, "Checks") == listed
 
-  tab.click("Files")
-  tab.click("Download the stubs")
-  give(tab, "stubs", tab.downloads()[0].text())
-  tab.click("Check this year")
+  open_the_download(tab)
   expect_a_match(tab)
   tab.click("Ann")
   expect rows(tab, "Checks") == listed
@@ -119,11 +127,78 @@ test "a negative Paid row is an adjustment that counts" {
 }
 
 test "she's warned that a refund still counts, though a Void row negates it" {
-  refund = "E1,Ann,103,2026-04-03,Paid,,-40.00"
-  tab = choose_files(stubs_with([refund, "E1,Ann,103,2026-04-06,Void,,40.00"]), "2000.00,240.00")
+  tab = choose_files(stubs_with([refund, refund_negated]), "2000.00,240.00")
   expect tab.texts(css(".alert")) == [
-    "Still counted, though a Void row has the same number and opposite amounts: Ann’s check 103.",
+    "Still counted, though a Void row has the same number and opposite amounts: Ann’s check 102.",
   ]
+}
+
+test "a refund and the Void row that negates it are one voided check, in any order" {
+  set_time_limit(120s)
+  var lines = stubs_with([refund, refund_negated]).lines().map(line => Text(line))
+  lines.swap(1, each(1..=3))
+  lines.swap(2, each(2..=3))
+  tab = choose_files(lines.join("\n"), "2000.00,240.00")
+  expect tab.texts(css(".alert")) == []
+  tab.click("Check this year")
+  expect_a_match(tab)
+  tab.visit("/employees?id=E1&box=2")
+  expect tab.has_text(css("hgroup"), "E1 · 2 pay stubs")
+  expect rows(tab, "Checks") == [
+    ["101", "Mar 6, 2026", "Mar 6, 2026", "", "240.00", "240.00"],
+    ["102", "Mar 20, 2026", "Mar 20, 2026", "Voided, so not counted", "−40.00", "240.00"],
+  ]
+}
+
+test "a draft that counted a voided refund is corrected up" {
+  tab = check_year(stubs_with([refund, refund_negated]), "2000.00,200.00")
+  if each(false, true) { open_the_download(tab) }
+  expect rows(tab, "Statements") == [["Ann", "Matches", "−40.00"]]
+  accept(tab, was_counted)
+  tab.click("Corrections")
+  expect rows(tab, "Figures to change") == [["Ann", "2", "200.00", "240.00", "+40.00", "1"]]
+}
+
+test "a voided check cancels a Paid row that negates it, unless that has another number" {
+  set_time_limit(120s)
+  voided = paid.replace("Paid", "Void")
+  taken_back = reversal.replace("Void", "Paid")
+  (stubs, drafted) = each(
+    (stubs_with([voided, taken_back]), "2000.00,240.00"),
+    (stubs_with([paid, reversal, taken_back]), "2000.00,240.00"),
+    (stubs_with([voided, taken_back.replace("102", "103")]), "500.00,60.00"),
+  )
+  tab = check_year(stubs, drafted)
+  expect_a_match(tab)
+  open_the_download(tab)
+  expect_a_match(tab)
+}
+
+test "of a refund that's paid in December and again in January, December's is cancelled" {
+  stubs = stubs_with([
+    "E1,Ann,102,2026-12-30,Paid,,-40.00",
+    "E1,Ann,102,2027-01-04,Void,,40.00",
+    "E1,Ann,102,2027-01-05,Paid,,-40.00",
+  ])
+
+  tab = choose_files(stubs, "2000.00,240.00")
+  tab.type("Tax year", "2026")
+  tab.click("Check this year")
+  expect_a_match(tab)
+}
+
+test "a check that only moves pay between codes is voided by its opposite" {
+  stubs = stubs_with([
+    "E1,Ann,102,2026-03-20,Paid,-40.00,40.00",
+    "E1,Ann,102,2026-03-24,Void,40.00,-40.00",
+  ])
+
+  expect_a_match(check_year(stubs, "2000.00,240.00"))
+}
+
+test "a refund whose only row is Void has the file refused" {
+  tab = choose_files(stubs_with([refund.replace("Paid", "Void")]), "2000.00,240.00")
+  expect said_of(tab, "stubs").starts_with("stubs.csv wasn’t read. On line 3, this reversal has no")
 }
 
 test "a reversed check explains a box that it took up to its cap" {
@@ -150,9 +225,6 @@ test "a year that's already saved keeps its figures, until its stubs are opened 
   tab.reload()
   expect tab.has_text(css("hgroup"), "from 2 pay stubs")
   expect rows(tab, "Statements") == [["Ann", "−1,500.00"]]
-  tab.click("Files")
-  tab.click("Download the stubs")
-  give(tab, "stubs", tab.downloads()[0].text())
-  tab.click("Check this year")
+  open_the_download(tab)
   expect rows(tab, "Statements") == [["Ann", "Matches"]]
 }
