@@ -13,9 +13,6 @@ It's written in Stet, whose pages are experimental. It has only been tried in Ch
 
 ## Open questions for the owner
 
-- Should a Void row cancel a check that it exactly negates, even if it adds up to zero or more?
-  Today that check still counts, with a warning. Cancelling it would let a refund be voided, but
-  would also cancel an adjustment that has the number of a voided check.
 - Should a file of rules keep the correction list, as an edit on the Rules screen does? Today it
   clears the list, after showing what that breaks and asking.
 - Should the page warn of a pay code that feeds no box, or of an ID that has different names in the
@@ -42,22 +39,29 @@ counted twice, and swapped digits. A cause fits to the cent, but fitting doesn't
 
 ## How a void may be written
 
-Either mark the check's own row Void, or leave it and add a reversal, which is a Void row whose
-amounts add up to less than zero.
+Either mark the check's own row Void, or leave it and add a Void row that negates it. One row negates
+another if it has the same employee, the same check number (not blank) and exactly opposite amounts
+(not all zero). The two can be anywhere in the file.
 
-- A reversal cancels one other row, anywhere in the file, with the same employee, the same check
-  number (not blank) and exactly opposite amounts. Its own date doesn't matter. The two become one
-  voided check, with the cancelled row's dates and amounts, and are downloaded as one Void row.
-- If several rows fit, it cancels one that's already Void, or else the earliest paid, or else the
-  first in the file. No row is cancelled twice. Only then is a check refused for being listed twice.
-- A reversal that cancels nothing has the file refused, with its line.
-- A negative Paid row is an adjustment, which counts. A Void row and a Paid row with the same amounts
-  are a void and its reissue.
-- A Void row that adds up to zero or more is never a reversal. So negating a refund, or a check that
-  only moves pay between codes, leaves that check counted, and the Files screen warns of it. Marking
-  a refund's own row Void makes it a reversal, so a voided refund has to be left out of the file.
-- Reversals are matched as a file is read. A year that was saved with a reversal as a check of its
-  own keeps its figures until its stubs are opened again.
+1. Reversals are matched first. A reversal is a Void row whose amounts add up to less than zero. It
+   cancels one row that it negates: one that's already Void, or else the earliest paid, or else the
+   first in the file. Its own date doesn't matter, and no row is cancelled twice. The two become one
+   voided check, with the cancelled row's dates and amounts, and are downloaded as one Void row.
+2. Then each voided check cancels one row that's still Paid, if it negates any. On either side, the
+   earliest paid goes first, or else the first in the file. The two become one voided check, with
+   the Paid row's dates and amounts, which cancels nothing further. It's downloaded as two rows, one
+   Paid and one Void, so that it opens again with the same figures.
+3. Only then is a check refused for being listed twice.
+
+Any other negative Paid row is an adjustment, which counts. A Void row and a Paid row with the same
+amounts are a void and its reissue. There are two limits:
+
+- A negative Void row that cancels nothing has the file refused, with its line, since it can't be
+  told from a reversal whose check is missing. So to void a refund, leave it Paid and negate it.
+- An adjustment that exactly negates a voided check needs another number if it's to count.
+
+Rows are matched as a file is read. A saved year keeps the figures that it had, with no notice,
+until its stubs are opened again.
 
 ## The rules that it keeps
 
@@ -86,8 +90,8 @@ the files to the downloads. So are splitting a CSV file into cells and writing o
 which, dates, which other spellings of an amount are accepted, that a good file isn't refused, and
 downloading the stubs and rules.
 
-**A check that's marked Void or reversed counts in no box, and the order of the rows changes no
-box.** It's proved that when an employee's reversals are applied:
+**A voided check counts in no box, whatever the signs of its amounts, and the order of the rows
+changes no box.** It's proved that when an employee's reversals are applied:
 
 - Every other row is kept with its dates and amounts, and a Paid row is only voided by a reversal
   with the same number and opposite amounts.
@@ -95,8 +99,18 @@ box.** It's proved that when an employee's reversals are applied:
   reissue is only voided if it has a reversal of its own. Then it's the earliest paid, or the first.
 - They're refused just when some reversals outnumber the rows that they fit.
 
+And when the voided checks then cancel Paid rows:
+
+- Rows that negate each other are paired off, the earliest paid or else the first, until one side
+  runs out. A pair leaves one voided check, with the Paid row's dates and amounts, and every other
+  row is kept as it was.
+- No check still counts while a voided check that negates it has cancelled nothing.
+
 It's only tested which rows are reversals, that a check listed twice is refused, that both ways of
 writing a void give the same figures and causes, and that the order of a file's rows plays no part.
+
+**Stubs that are read and then downloaded open again with the same figures.** This is only tested,
+on rows of any sign and status.
 
 **A proposed change shows what it would break as well as what it would fix.** It's proved that:
 
@@ -145,7 +159,7 @@ meet in one box, or when two codes are both wrong for just one person.
   nothing. An entry that breaks statements can still be accepted, by a button that says so.
 - Two employees with the same name are each shown with their ID.
 - A box can be negative. Someone who's in only one file is checked against zero.
-- A reversal still needs a date that can be read. Two identical rows that are both reversed are one
+- A reversal still needs a date that can be read. Two identical rows that are both cancelled are one
   voided check listed twice, and are refused just as two identical Void rows are.
 - Commas in an amount have to be between the thousands, so 12,50 and 0,500 are refused.
 - A correction names the causes that move its figure, alone or by being left out. If they cover for

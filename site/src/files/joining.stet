@@ -3,7 +3,6 @@ import ../payroll/books { Books, Employee }
 import ../payroll/rules { Rules }
 import ../payroll/wording
 import ./reading { Draft, Stubs }
-import ./reversals { seems_reversed }
 
 // Someone who's in only one of the files is kept, since that's a difference to explain too.
 pub fn join(company: Str, year: Int, stubs: Stubs, draft: Draft) -> Books {
@@ -93,10 +92,6 @@ pub fn warnings(books: Books, rules: Rules) -> List<Text> {
         not it.draft.is_empty() and not it.checks.any(check => check.belongs_in(books.year))
       }),
     ),
-    (
-      "Still counted, though a Void row has the same number and opposite amounts",
-      checks_that_seem_reversed(books),
-    ),
     ("Boxes that have no rule", boxes.filter(box => rules.for_box(box).feeds.is_empty())),
     (
       "Boxes in the rules, but not in the draft",
@@ -111,18 +106,4 @@ pub fn warnings(books: Books, rules: Rules) -> List<Text> {
   oddities
     .filter(((_, names)) => not names.is_empty())
     .map(((what, names)) => "{what}: {wording.some_of(names)}.")
-}
-
-fn checks_that_seem_reversed(books: Books) -> List<Text> {
-  var found = List<Text>()
-  for i, label in books.labels() {
-    checks = books.employees[i].checks
-    for check in checks {
-      if check.belongs_in(books.year) and seems_reversed(check, checks) {
-        found.push("{label}’s check {check.number}")
-      }
-    }
-  }
-
-  found
 }

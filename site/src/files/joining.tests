@@ -35,7 +35,7 @@ test "files that don't fit each other are warned of" {
   ]
 }
 
-test "a check that a Void row negates either counts for nothing, or is warned of" {
+test "a check that a Void row negates counts for nothing, and needs no warning" {
   (pay, tax) = (Usd(each(-2..=2)), Usd(each(-2..=2)))
   rows = ["1,Ann,7,2026-05-01,Paid,{pay},{tax}", "1,Ann,7,2026-05-04,Void,{-pay},{-tax}"]
   stubs = read_stubs(
@@ -46,5 +46,5 @@ test "a check that a Void row negates either counts for nothing, or is warned of
   books = join("Tiny Co", 2026, stubs, read_draft("Employee ID,1,2\n1,9,1"))
   rules = read_rules("Pay code,1,2\nPay,+,\nTax,,+")
   figures = ["1", "2"].map(box => rules.for_box(box).rebuild(books.employees[0].checks, 2026))
-  expect warnings(books, rules).size == if figures == [9, 1] { 0 } else { 1 }
+  expect figures == [9, 1] and warnings(books, rules) == []
 }

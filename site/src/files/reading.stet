@@ -1,7 +1,7 @@
 // Reads the three files that a year is checked from: its pay stubs, its draft and its rules.
 import ../payroll/books { Box, Check, Employee, Line }
 import ../payroll/rules { Cap, Feed, Rule, Rules }
-import ./reversals { apply_reversals }
+import ./reversals { apply_reversals, apply_voids }
 import ./sheet { Problem, Row, Sheet }
 
 part reading_stubs, reading_draft, reading_rules

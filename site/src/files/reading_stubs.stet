@@ -105,23 +105,26 @@ fn lines_in(row: Row, file: Sheet, code_columns: [Int]) -> List<Line> {
   lines
 }
 
-// Reversals come first, since one may void either of two rows that would otherwise be repeats. A
+// Voids come first, since one may cancel either of two rows that would otherwise be repeats. A
 // check's id is its line in the file.
 fn settled(take employees: List<Employee>) -> List<Employee> {
   claim if succeeds { result.size == (old employees).size }
   claim if succeeds {
     every i, listed in old employees {
-      apply_reversals(listed.checks) returns checks and result[i] == Employee { ..listed, checks }
+      apply_reversals(listed.checks) returns checks
+        and result[i] == Employee { ..listed, checks: apply_voids(checks) }
     }
   }
 
   for edit employee in employees {
-    employee.checks = apply_reversals(employee.checks) catch stray {
+    checks = apply_reversals(employee.checks) catch stray {
       fail sheet.problem_on(
         stray.reversal.id,
         "this reversal has no check to cancel with the same employee, the same number and opposite amounts. Add the original check or remove the row",
       )
     }
+
+    employee.checks = apply_voids(checks)
   }
 
   repeats = employees.filter_map(employee => first_repeat(employee.checks))

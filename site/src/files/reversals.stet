@@ -1,6 +1,6 @@
 // Many registers void a check by leaving its row as it was, and adding a Void row with the amounts
 // negated. The rest of the page knows a void as one check, so the two rows are made into one here.
-import ../payroll/books { Check, Line }
+import ../payroll/books { Check }
 
 pub data CancelsNothing { reversal: Check }
 
@@ -114,12 +114,63 @@ pub fn apply_reversals(rows: [Check]) -> List<Check> {
   checks
 }
 
-// Whether a Void row is the opposite of a check that's still paid. If the check adds up to zero or
-// less, such a row isn't a reversal, though it may have been meant as one.
-pub fn seems_reversed(check: Check, checks: [Check]) -> Bool {
-  not check.is_void
-    and not check.lines.is_empty()
-    and checks.any(it => it.is_void and fits(it, check))
+// A Void row that negates a refund adds up to more than zero, so it isn't a reversal. Once those
+// are applied, the voided checks and the Paid rows that they negate are paired off in turn.
+pub fn apply_voids(rows: [Check]) -> List<Check> {
+  spec kept = kept_of(rows, rows.size)
+
+  // A pair becomes one voided check, with the Paid row's dates and amounts. The rest are untouched.
+  claim result.size == kept.size
+  claim every at, i in kept { is_left_of(result[at], rows, i) }
+
+  // Nothing still counts while a voided check that negates it has cancelled nothing.
+  claim every paid in result {
+    every voided in result {
+      paid.is_void or voided.negated_on is not none or not are_opposed(paid, voided)
+    }
+  }
+
+  var checks = List<Check>()
+  for at, row in rows {
+    invariant checks.size == kept_of(rows, at).size
+    invariant every j, i in kept_of(rows, at) { is_left_of(checks[j], rows, i) }
+
+    match partner_of(rows, at) {
+      none => checks.push(row)
+      some(partner) => if not row.is_void {
+        checks.push(Check { ..row, is_void: true, negated_on: partner.paid_on })
+      }
+    }
+  }
+
+  prove every i, row in rows {
+    every j, other in rows {
+      not are_opposed(row, other) or is_paired(rows, i) or is_paired(rows, j)
+    }
+  } by {
+    one_side_runs_out(rows, i, j)
+  }
+
+  checks
+}
+
+// The earliest of some rows that are alike is paired with the earliest of their opposites, the next
+// with the next, and so on.
+fn partner_of(rows: [Check], at: Int) -> Check? {
+  require 0 <= at < rows.size
+  claim (result is not none) == is_paired(rows, at)
+
+  row = rows[at]
+  opposites = rows.filter(other => other.is_void != row.is_void and fits(other, row))
+  if opposites.is_empty() or row.lines.is_empty() { return none }
+  ahead = List.filled_by(rows.size, i => i).count(i => {
+    rows[i].is_void == row.is_void
+      and rows[i].number == row.number
+      and rows[i].lines == row.lines
+      and (rows[i].paid_on, i) < (row.paid_on, at)
+  })
+
+  opposites.sorted_by(other => other.paid_on).get(ahead)
 }
 
 fn is_reversal(row: Check) -> Bool { row.is_void and row.lines.sum(line => line.amount) < 0 }
@@ -147,9 +198,7 @@ fn row_to_cancel(reversal: Check, rows: [Check], cancelled: Set<Int>) -> Int? {
 fn fits(reversal: Check, row: Check) -> Bool {
   claim result == undoes(reversal, row)
 
-  row.number == reversal.number
-    and row.number != ""
-    and row.lines == reversal.lines.map(line => Line { ..line, amount: -line.amount })
+  row.number == reversal.number and row.number != "" and row.lines == reversal.opposite_lines()
 }
 
 // The two have the same number, which isn't blank, and cancel each other code by code.
@@ -163,6 +212,41 @@ spec fn undoes(reversal: Check, row: Check) -> Bool {
 }
 
 spec fn are_alike(a: Check, b: Check) -> Bool { a.number == b.number and a.lines == b.lines }
+
+// One is void and the other is paid, and they cancel each other's amounts, which aren't all zero.
+spec fn are_opposed(row: Check, other: Check) -> Bool {
+  row.is_void != other.is_void and undoes(other, row) and row.lines.size > 0
+}
+
+spec fn are_rivals(a: Check, b: Check) -> Bool { are_alike(a, b) and a.is_void == b.is_void }
+
+// How many rows like this one go before it.
+spec fn turn_of(rows: [Check], at: Int) -> Int {
+  require 0 <= at < rows.size
+
+  range_list(0, rows.size).count(i => are_rivals(rows[i], rows[at]) and goes_before(rows, i, at))
+}
+
+// The row still has an opposite left when its turn comes.
+spec fn is_paired(rows: [Check], at: Int) -> Bool {
+  require 0 <= at < rows.size
+
+  turn_of(rows, at) < rows.count(other => are_opposed(rows[at], other))
+}
+
+// The positions of the first `count` rows, without the voided checks that cancel a row.
+spec fn kept_of(rows: [Check], count: Int) -> [Int] {
+  require 0 <= count <= rows.size
+
+  range_list(0, count).filter(i => not (rows[i].is_void and is_paired(rows, i)))
+}
+
+spec fn is_left_of(check: Check, rows: [Check], at: Int) -> Bool {
+  require 0 <= at < rows.size
+
+  if not is_paired(rows, at) { return check == rows[at] }
+  check.negated_on is some(day) and check == Check { ..rows[at], is_void: true, negated_on: day }
+}
 
 // How many of the rows are this reversal, or one just like it.
 spec fn copies(reversal: Check, rows: [Check]) -> Int {
@@ -234,4 +318,22 @@ proof fn voids_are_counted(reversal: Check, rows: [Check], cancelled: Set<Int>, 
   claim voids_for(reversal, checks)
     == max(taken_by(reversal, rows, cancelled), voids_for(reversal, rows))
   claim taken_by(reversal, rows, cancelled) <= rows.count(row => undoes(reversal, row))
+}
+
+proof fn one_side_runs_out(rows: [Check], i: Int, j: Int) {
+  require 0 <= i < rows.size and 0 <= j < rows.size
+  claim not are_opposed(rows[i], rows[j]) or is_paired(rows, i) or is_paired(rows, j)
+
+  if are_opposed(rows[i], rows[j]) {
+    turn_is_within(rows, i, rows[j])
+    turn_is_within(rows, j, rows[i])
+  }
+}
+
+proof fn turn_is_within(rows: [Check], at: Int, other: Check) {
+  require 0 <= at < rows.size and are_opposed(other, rows[at])
+  claim turn_of(rows, at) < rows.count(row => are_opposed(other, row))
+
+  prove every row in rows { are_opposed(other, row) == are_rivals(row, rows[at]) }
+  prove turn_of(rows, at) < range_list(0, rows.size).count(i => are_rivals(rows[i], rows[at]))
 }

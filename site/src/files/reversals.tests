@@ -199,3 +199,20 @@ test "rows that are still alike after the reversals are refused" {
   expect outcome([paid_may_1, paid_may_1, paid_may_1, reversing]) == "Refused: On line 4"
   expect outcome([paid_may_1, paid_may_1, reversing, reversing]) == "Refused: On line 3"
 }
+
+const refund_may_4 = "1,2026-05-04,Paid,-50,-5"
+const refund_may_5 = "1,2026-05-05,Paid,-50,-5"
+
+test "a voided check cancels the earliest Paid row that it negates, or else the first" {
+  expect outcome([refund_may_5, void_may_3, refund_may_4]) == "2 Paid, 4 Void"
+  expect outcome([void_may_3, refund_may_4, refund_may_4]) == "3 Void, 4 Paid"
+}
+
+test "of two voided checks, the earliest paid cancels the row, or else the first" {
+  expect outcome([void_may_3, paid_may_1, reversing, reversing, refund_may_4]) == "2 Void, 6 Void"
+  expect outcome([void_may_3, void_may_3, refund_may_4]) == "3 Void, 4 Void"
+}
+
+test "a check that a voided one has cancelled leaves the reissue alone" {
+  expect outcome([void_may_3, refund_may_4, paid_may_1]) == "3 Void, 4 Paid"
+}

@@ -1,6 +1,6 @@
 // The CSV files that can be downloaded.
 import csv
-import ../payroll/books { Books, Box, Employee }
+import ../payroll/books { Books, Box, Check, Employee }
 import ../payroll/corrections { Correction }
 import ../payroll/money { Usd }
 import ../payroll/review { Review }
@@ -127,7 +127,7 @@ pub fn stubs_csv(books: Books) -> Text {
 
   var rows = [row_of(headings, books.codes)].list()
   for employee in books.employees {
-    for check in employee.checks {
+    for check in employee.checks.flat_map(it => as_listed(it)) {
       status = if check.is_void { "Void" } else { "Paid" }
       rows.push(
         row_of(
@@ -146,6 +146,13 @@ pub fn stubs_csv(books: Books) -> Text {
   }
 
   csv_of(rows)
+}
+
+// A check that a voided one cancelled is written as the two rows that it came from. As one Void
+// row, it would be taken for a reversal, or could cancel another check.
+fn as_listed(check: Check) -> List<Check> {
+  paid_on = check.negated_on else return [check]
+  [Check { ..check, is_void: false }, Check { ..check, paid_on, lines: check.opposite_lines() }]
 }
 
 table feed_cell(feed: Feed) -> Text {

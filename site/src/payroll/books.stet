@@ -6,13 +6,15 @@ import ./money { Usd }
 // One earning, deduction or tax on a stub. A deduction's amount is positive, as a stub prints it.
 pub data Line { code: Text, amount: Usd }
 
-// Printed numbers can repeat or be blank, so a check is known by its `id`.
+// Printed numbers can repeat or be blank, so a check is known by its `id`. If it was a Paid row
+// that a voided check cancelled, `negated_on` has that one's pay date.
 pub data Check {
   id: Int,
   number: Text,
   worked_through: Date,
   paid_on: Date,
   is_void: Bool = false,
+  negated_on: Date? = none,
   lines: List<Line>,
 }
 
@@ -37,6 +39,10 @@ pub fn Check.belongs_in(self, year: Int) -> Bool { not @is_void and @paid_on.yea
 
 pub fn Check.amount_of(self, code: Str) -> Usd {
   @lines.sum(line => if line.code == code { line.amount } else { 0 })
+}
+
+pub fn Check.opposite_lines(self) -> List<Line> {
+  @lines.map(line => Line { ..line, amount: -line.amount })
 }
 
 pub fn Employee.drafted(self, box: Str) -> Usd { @draft.get(box) else 0 }

@@ -13,7 +13,7 @@ table title(part: Part) -> Str {
 }
 
 table layout(part: Part) -> Str {
-  :stubs => "A row for each check: Employee ID, Name, Check, Work through, Paid on and Status (Paid or Void), then a column for each pay code. Deductions are positive. To void a check, mark its row Void, or add a Void row with the same employee and check number and every amount negated. Such a row has to add up to less than zero."
+  :stubs => "A row for each check: Employee ID, Name, Check, Work through, Paid on and Status (Paid or Void), then a column for each pay code. Deductions are positive. To void a check, mark its row Void, or add a Void row with the same employee and check number and every amount negated. A check that adds up to less than zero, such as a refund, can only be voided the second way. An adjustment that exactly negates a voided check needs another number if it’s to count."
   :draft => "A row for each employee: Employee ID and Name, then a column for each box, headed like “Box 1 Wages”."
   :rules => "A row for each Pay code, with Add, Subtract or nothing under each box. A row called “Yearly cap” has the caps."
 }

@@ -1,4 +1,5 @@
-// Stubs with a reversing row, followed from the Files screen to the grid and the corrections.
+// Stubs with rows that cancel each other, followed from the Files screen to the grid and the
+// corrections.
 import test_tabs { BrowserTab, css, open_tab }
 import /site/src/steps { accept, give, progress, rows, said_of }
 
@@ -126,13 +127,6 @@ test "a negative Paid row is an adjustment that counts" {
   expect rows(tab, "Checks").map(row => row[3]) == ["", "", ""]
 }
 
-test "she's warned that a refund still counts, though a Void row negates it" {
-  tab = choose_files(stubs_with([refund, refund_negated]), "2000.00,240.00")
-  expect tab.texts(css(".alert")) == [
-    "Still counted, though a Void row has the same number and opposite amounts: Ann’s check 102.",
-  ]
-}
-
 test "a refund and the Void row that negates it are one voided check, in any order" {
   set_time_limit(120s)
   var lines = stubs_with([refund, refund_negated]).lines().map(line => Text(line))
@@ -225,6 +219,21 @@ test "a year that's already saved keeps its figures, until its stubs are opened 
   tab.reload()
   expect tab.has_text(css("hgroup"), "from 2 pay stubs")
   expect rows(tab, "Statements") == [["Ann", "−1,500.00"]]
+  open_the_download(tab)
+  expect rows(tab, "Statements") == [["Ann", "Matches"]]
+}
+
+test "so does one that was saved with a refund that a Void row negates" {
+  saved = saved_with_a_reversal
+    .replace(
+      `false,"lines":[{"code":"Pay","amount":1500`,
+      `false,"lines":[{"code":"Pay","amount":-40`,
+    )
+    .replace("-1500", "40")
+  tab = open_tab("/")
+  tab.store(:local, "year-end", saved)
+  tab.reload()
+  expect rows(tab, "Statements") == [["Ann", "+40.00"]] and tab.count(css(".alert")) == 0
   open_the_download(tab)
   expect rows(tab, "Statements") == [["Ann", "Matches"]]
 }
