@@ -1,0 +1,51 @@
+// What the Files screen says of mistakes that don't stop a year from opening.
+import test_tabs { BrowserTab, css, open_tab }
+import /site/src/steps { give, rows }
+
+with test_tabs
+
+const rules = "Pay code,1,2,9\nPay,Add,,\nTax,,Add,\nDues,,,"
+
+fn choose_files(stubs: Str, draft: Str) -> BrowserTab {
+  tab = open_tab("/files")
+  give(tab, "stubs", stubs)
+  give(tab, "draft", draft)
+  give(tab, "rules", rules)
+  tab
+}
+
+fn warnings(tab: BrowserTab) -> List<Text> { tab.texts(css(".alert")) }
+
+const stubs_with_severance = """
+  Employee ID,Name,Check,Paid on,Status,Pay,Tax,Severance,Dues,Prize
+  E1,Ann,101,2026-03-06,Paid,2000.00,240.00,,,
+  E2,Bo,201,2026-03-06,Paid,,,,15.50,
+  E1,Ann,102,2026-03-20,Paid,,,5000.00,20.00,
+  E1,Ann,103,2026-04-03,Void,,,,,70.00
+  E1,Ann,104,2027-01-05,Paid,,,,,90.00
+  """
+
+const ann_and_bo = "Employee ID,Name,1,2\nE1,Ann,2000.00,240.00\nE2,Bo,,"
+const severance_and_dues = "Pay codes that feed no box: Severance $5,000.00 and Dues $35.50."
+
+test "she's told of pay that feeds no box, and the year opens as it would have" {
+  tab = choose_files(stubs_with_severance, ann_and_bo)
+  expect warnings(tab) == [severance_and_dues]
+  tab.click("Check this year")
+  expect rows(tab, "Statements") == [["Ann", "Matches", "Matches"], ["Bo", "Matches", "Matches"]]
+}
+
+test "a code is only fed by a box that the draft has" {
+  tab = choose_files(stubs_with_severance, ann_and_bo)
+  give(tab, "rules", "{rules}\nSeverance,Add,,")
+  expect warnings(tab) == ["Pay codes that feed no box: Dues $35.50."]
+  give(tab, "rules", "{rules}\nSeverance,,,Add")
+  expect warnings(tab) == ["Boxes in the rules, but not in the draft: 9.", severance_and_dues]
+}
+
+test "every code that feeds no box is named, however many there are" {
+  stubs = "Employee ID,Paid on,Pay,Tax,H,G,F,E,D,C,B,A\nE1,2026-03-06,2000,240,1,2,3,4,5,6,7,-8"
+  expect warnings(choose_files(stubs, "Employee ID,1,2\nE1,2000,240")) == [
+    "Pay codes that feed no box: H $1.00, G $2.00, F $3.00, E $4.00, D $5.00, C $6.00, B $7.00 and A −$8.00.",
+  ]
+}
