@@ -49,3 +49,32 @@ test "every code that feeds no box is named, however many there are" {
     "Pay codes that feed no box: H $1.00, G $2.00, F $3.00, E $4.00, D $5.00, C $6.00, B $7.00 and A −$8.00.",
   ]
 }
+
+// The sample pays mileage, which belongs in no box.
+const sample_mileage = "Pay codes that feed no box: Mileage $1,364.40."
+
+test "whichever part of the year is new, she's told before it's opened" {
+  set_time_limit(120s)
+  tab = open_tab("/files")
+  part = each("stubs", "draft", "rules")
+  tab.click("Download the {part}")
+  give(tab, part, tab.downloads()[0].text())
+  expect warnings(tab) == [sample_mileage]
+  give(tab, if part == "draft" { "rules" } else { "draft" }, "Wrong heading")
+  expect warnings(tab) == []
+}
+
+test "she's told as she types another tax year, since her next click may open it" {
+  tab = choose_files(stubs_with_severance, ann_and_bo)
+  tab.click("Check this year")
+  tab.click("Files")
+  tab.type("Tax year", "2027")
+  expect warnings(tab)
+    == ["In the draft, but not paid in 2027: Bo.", "Pay codes that feed no box: Prize $90.00."]
+}
+
+test "she's told before the sample is opened too" {
+  tab = choose_files(stubs_with_severance, ann_and_bo)
+  tab.click("Start over with the sample")
+  expect tab.has_text(css("dialog"), sample_mileage)
+}
