@@ -15,8 +15,8 @@ It's written in Stet, whose pages are experimental. It has only been tried in Ch
 
 - Should a file of rules keep the correction list, as an edit on the Rules screen does? Today it
   clears the list, after showing what that breaks and asking.
-- Should the page warn of a pay code that feeds no box, or of an ID that has different names in the
-  stubs and the draft? Today it says nothing of either, and uses the draft's name.
+- Should the page warn of an ID that has different names in the stubs and the draft? Today it says
+  nothing, and uses the draft's name.
 
 ## Using it
 
@@ -112,6 +112,12 @@ writing a void give the same figures and causes, and that the order of a file's 
 **Stubs that are read and then downloaded open again with the same figures.** This is only tested,
 on rows of any sign and status.
 
+**Before a year is opened from the Files screen, she's told of every pay code that's paid in it and
+feeds no box.** It's proved that the list has just the stubs' codes that are on a check that counts
+in the tax year, and feed none of the draft's boxes. They're in the order of the columns, each with
+its exact total for everyone. It's only tested that the screen shows this list, whole, for the year
+and the rules that are about to be used.
+
 **A proposed change shows what it would break as well as what it would fix.** It's proved that:
 
 - A preview has every employee in it. A statement in which any box stops agreeing is marked as
@@ -142,8 +148,8 @@ her edits into one proposal.
 The proofs are about calls that return: a total too large for 64 bits would stop with an error,
 which is checked as the page runs. The limit of a billion dollars keeps real files far from that.
 
-These are only tested too: the search for causes, the wording, the warnings about files, saving, and
-all that's drawn. Of a box's breakdown, it's only proved that every check is listed and that the
+These are only tested too: the search for causes, the wording, the other warnings about files,
+saving, and all that's drawn. Of a box's breakdown, it's only proved that every check is listed and that the
 running total ends at the box's figure. The search can miss a cause, most likely when three mistakes
 meet in one box, or when two codes are both wrong for just one person.
 
@@ -158,6 +164,8 @@ meet in one box, or when two codes are both wrong for just one person.
 - An unexplained box shows what's left after the accepted causes, and isn't corrected until that's
   nothing. An entry that breaks statements can still be accepted, by a button that says so.
 - Two employees with the same name are each shown with their ID.
+- A code that feeds no box is named even if it's left blank on purpose, or adds up to nothing. The
+  sample's Mileage is one, so starting over names it too.
 - A box can be negative. Someone who's in only one file is checked against zero.
 - A reversal still needs a date that can be read. Two identical rows that are both cancelled are one
   voided check listed twice, and are refused just as two identical Void rows are.

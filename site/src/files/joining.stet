@@ -1,6 +1,8 @@
 // Puts stubs and a draft together as books, and says where the files don't fit each other.
 import ../payroll/books { Books, Employee }
+import ../payroll/money
 import ../payroll/rules { Rules }
+import ../payroll/unfed { unfed_codes }
 import ../payroll/wording
 import ./reading { Draft, Stubs }
 
@@ -103,7 +105,16 @@ pub fn warnings(books: Books, rules: Rules) -> List<Text> {
     ),
   ]
 
-  oddities
+  var found = oddities
     .filter(((_, names)) => not names.is_empty())
     .map(((what, names)) => "{what}: {wording.some_of(names)}.")
+  if unfed_warning(books, rules) is some(warning) { found.push(warning) }
+  found
+}
+
+// This list is never shortened, since any code on it may leave a statement short.
+pub fn unfed_warning(books: Books, rules: Rules) -> Text? {
+  codes = unfed_codes(books, rules).map(it => "{it.code} {money.dollars(it.total)}")
+  if codes.is_empty() { return none }
+  "Pay codes that feed no box: {wording.listed(codes)}."
 }

@@ -26,15 +26,7 @@ pub view FilesScreen() at "/files" in Frame {
     <label>
       "Company" <input value={chosen.books.company} on.change={chosen.set_company(value)}/>
     </label>
-    <label>
-      "Tax year"
-      <input
-        inputmode="numeric"
-        size="6"
-        value={TaxYear.of(chosen.books.year)}
-        on.change={if value is some(year) { chosen.set_year(year) }}
-      />
-    </label>
+    <YearField/>
   </div>
 
   // The open year stands in for a refused file, so these would be about the wrong people.
@@ -50,6 +42,30 @@ pub view FilesScreen() at "/files" in Frame {
       <span class="muted">"First replace or remove the file that wasn’t read."</span>
     }
   </div>
+}
+
+// The year is set at each key, so that its warnings show before the click that opens it.
+view YearField() {
+  var typed = TaxYear.of(chosen.books.year)
+  live year = TaxYear.of(chosen.books.year)
+
+  task follow_year {
+    restart on @year
+
+    @typed = @year
+  }
+
+  <label>
+    "Tax year"
+    <input
+      inputmode="numeric"
+      size="6"
+      value={edit @typed}
+      on.input={if @typed is some(given) { chosen.set_year(given) }}
+      on.change={if value.is_blank() { @typed = @year }}
+      placeholder="{chosen.books.year}"
+    />
+  </label>
 }
 
 view Warnings() {
@@ -98,7 +114,12 @@ fn agrees_to_a_new_list() -> Bool {
 }
 
 fn start_over() {
-  detail = "The open year, its rules and its correction list will be replaced."
+  sample = desk.sample_year()
+  var detail = "The open year, its rules and its correction list will be replaced."
+  if joining.unfed_warning(sample.books, sample.review.supplied_rules) is some(warning) {
+    detail.add(" {warning}")
+  }
+
   if await dialog.confirm(
     "Start over with the sample?",
     detail: detail,

@@ -68,9 +68,25 @@ test "she's told as she types another tax year, since her next click may open it
   tab = choose_files(stubs_with_severance, ann_and_bo)
   tab.click("Check this year")
   tab.click("Files")
+  tab.type("Tax year", "20")
+  expect tab.value("Tax year") == "20" and warnings(tab) == []
   tab.type("Tax year", "2027")
   expect warnings(tab)
     == ["In the draft, but not paid in 2027: Bo.", "Pay codes that feed no box: Prize $90.00."]
+}
+
+test "a tax year that's left half typed is turned down, and the field shows the one in use" {
+  tab = open_tab("/files")
+  tab.type("Tax year", "20")
+  tab.click("Company")
+  expect tab.screen().contains("isn't valid") and tab.attribute("Tax year", "placeholder") == "2026"
+}
+
+test "a tax year that's left blank goes back to the one in use" {
+  tab = open_tab("/files")
+  tab.type("Tax year", "")
+  tab.press("enter")
+  expect tab.value("Tax year") == "2026"
 }
 
 test "she's told before the sample is opened too" {
