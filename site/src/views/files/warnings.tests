@@ -94,3 +94,32 @@ test "she's told before the sample is opened too" {
   tab.click("Start over with the sample")
   expect tab.has_text(css("dialog"), sample_mileage)
 }
+
+// E1 has checks 101 and 103, under these names.
+fn stubs_naming(first: Str, second: Str) -> Text {
+  "Employee ID,Name,Check,Paid on,Status,Pay,Tax\n"
+    + "E1,\"{first}\",101,2026-03-06,Paid,2000.00,240.00\n"
+    + "E1,\"{second}\",103,2026-03-20,Paid,1500.00,180.00"
+}
+
+fn draft_naming(name: Str) -> Text { "Employee ID,Name,1,2\nE1,\"{name}\",2000.00,240.00" }
+
+const ann_or_bob = "IDs with different names: E1 (Ann / Bob)."
+
+test "she's told of an ID with two names, and the year opens as it would have" {
+  (first, second, drafted) =
+    each(("Ann", "Bob", "Ann"), ("Bob", "Ann", "Ann"), ("Ann", "Ann", "Bob"))
+  tab = choose_files(stubs_naming(first, second), draft_naming(drafted))
+  expect warnings(tab) == [ann_or_bob]
+  tab.click("Check this year")
+  expect rows(tab, "Statements") == [[drafted, "−1,500.00", "−180.00"]]
+}
+
+test "a name that's blank, or only written another way, isn't a second name" {
+  tab = choose_files(stubs_naming("Ann Lee", ""), draft_naming("LEE, Ann"))
+  expect warnings(tab) == []
+  give(tab, "draft", draft_naming("Ann Leigh"))
+  expect warnings(tab) == ["IDs with different names: E1 (Ann Lee / Ann Leigh)."]
+  give(tab, "rules", "Wrong heading")
+  expect warnings(tab) == []
+}
