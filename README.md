@@ -15,8 +15,6 @@ It's written in Stet, whose pages are experimental. It has only been tried in Ch
 
 - Should a file of rules keep the correction list, as an edit on the Rules screen does? Today it
   clears the list, after showing what that breaks and asking.
-- Should the page warn of an ID that has different names in the stubs and the draft? Today it says
-  nothing, and uses the draft's name.
 
 ## Using it
 
@@ -166,6 +164,12 @@ meet in one box, or when two codes are both wrong for just one person.
 - Two employees with the same name are each shown with their ID.
 - A code that feeds no box is named even if it's left blank on purpose, or adds up to nothing. The
   sample's Mileage is one, so starting over names it too.
+- An ID is warned of if it has different names, within the stubs or between them and the draft.
+  Case, commas, the order of the words and spacing make no difference, so Ann De Luca is DELUCA, Ann.
+  A blank name is no name, and nor is the ID itself, which the downloads write for a blank. A name
+  that's spelled in several ways is shown in the one that comes first alphabetically.
+- A statement has the draft's name, or else the one on the ID's first stub. If the open year stands
+  in for the draft, or a new draft has no name, the statement's name is the one that's compared.
 - A box can be negative. Someone who's in only one file is checked against zero.
 - A reversal still needs a date that can be read. Two identical rows that are both cancelled are one
   voided check listed twice, and are refused just as two identical Void rows are.

@@ -4,6 +4,7 @@ import ../payroll/money
 import ../payroll/rules { Rules }
 import ../payroll/unfed { unfed_codes }
 import ../payroll/wording
+import ./names { ids_with_different_names }
 import ./reading { Draft, Stubs }
 
 // Someone who's in only one of the files is kept, since that's a difference to explain too.
@@ -52,7 +53,16 @@ pub fn join(company: Str, year: Int, stubs: Stubs, draft: Draft) -> Books {
     if employee.name == employee.id { employee.name = paid.name }
   }
 
-  Books { company, year, codes: stubs.codes, boxes: draft.boxes, employees: employees.values() }
+  var stub_names = copy stubs.names
+  stub_names.retain((id, names) => names != [employees[id].name])
+  Books {
+    company,
+    year,
+    codes: stubs.codes,
+    boxes: draft.boxes,
+    employees: employees.values(),
+    stub_names,
+  }
 }
 
 spec fn is_from(employee: Employee, stubs: Stubs, draft: Draft) -> Bool {
@@ -63,7 +73,11 @@ spec fn is_from(employee: Employee, stubs: Stubs, draft: Draft) -> Bool {
 
 pub fn stubs_of(books: Books) -> Stubs {
   paid = books.employees.filter(employee => not employee.checks.is_empty())
-  Stubs { codes: books.codes, employees: paid.map(it => Employee { ..it, draft: Map() }) }
+  Stubs {
+    codes: books.codes,
+    employees: paid.map(it => Employee { ..it, draft: Map() }),
+    names: Map.of(paid, it => (it.id, books.stub_names.get(it.id) else [it.name].list())),
+  }
 }
 
 pub fn draft_of(books: Books) -> Draft {
@@ -94,6 +108,7 @@ pub fn warnings(books: Books, rules: Rules) -> List<Text> {
         not it.draft.is_empty() and not it.checks.any(check => check.belongs_in(books.year))
       }),
     ),
+    ("IDs with different names", ids_with_different_names(books)),
     ("Boxes that have no rule", boxes.filter(box => rules.for_box(box).feeds.is_empty())),
     (
       "Boxes in the rules, but not in the draft",

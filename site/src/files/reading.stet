@@ -15,8 +15,8 @@ pub const status_heading = "Status"
 pub const code_heading = "Pay code"
 pub const cap_label = "Yearly cap"
 
-// These employees have no draft figures yet.
-pub data Stubs { codes: List<Text>, employees: List<Employee> }
+// These employees have no draft figures yet. `names` has every name that's on each ID's rows.
+pub data Stubs { codes: List<Text>, employees: List<Employee>, names: Map<Text, List<Text>> }
 
 // These employees have no checks yet.
 pub data Draft { boxes: List<Box>, employees: List<Employee> }

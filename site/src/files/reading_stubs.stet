@@ -25,8 +25,19 @@ pub fn read_stubs(text: Str) -> Stubs {
   listings = file.rows.map(row => listing_in(row, file, at, code_columns))
   Stubs {
     codes: code_columns.map(i => file.headings[i]),
+    names: names_by_id(listings),
     employees: settled(by_employee(listings)),
   }
+}
+
+fn names_by_id(listings: [Listing]) -> Map<Text, List<Text>> {
+  var names = Map<Text, List<Text>>()
+  for listing in listings {
+    edit known = names.get_or_insert(listing.id, [])
+    if not known.has(listing.name) { known.push(listing.name) }
+  }
+
+  names
 }
 
 fn listing_in(row: Row, file: Sheet, at: StubColumns, code_columns: [Int]) -> Listing {

@@ -24,12 +24,14 @@ pub data Employee { id: Text, name: Text, checks: List<Check>, draft: Map<Text, 
 // The id is the number on the form, such as "1" or "12D".
 pub data Box { id: Text, title: Text }
 
+// `stub_names` has all that the stubs call an ID, unless that's just the employee's `name`.
 pub data Books {
   company: Text,
   year: Int,
   codes: List<Text>,
   boxes: List<Box>,
   employees: List<Employee>,
+  stub_names: Map<Text, List<Text>> = Map(),
 }
 
 pub Books is Json

@@ -123,3 +123,14 @@ test "a name that's blank, or only written another way, isn't a second name" {
   give(tab, "rules", "Wrong heading")
   expect warnings(tab) == []
 }
+
+test "a saved year remembers its stubs' names, so a mended draft alone ends the warning" {
+  tab = choose_files(stubs_naming("Ann", "Ann"), draft_naming("Bob"))
+  tab.click("Check this year")
+  tab.reload()
+  tab.click("Files")
+  give(tab, "rules", rules)
+  expect warnings(tab) == [ann_or_bob]
+  give(tab, "draft", draft_naming("Ann"))
+  expect warnings(tab) == []
+}

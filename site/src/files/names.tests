@@ -1,11 +1,10 @@
 // Whatever the stubs and the draft call an ID, she's told just when that's more than one person.
-import ../payroll/books { Books }
 import ../payroll/rules { Rules }
 import ./joining { draft_of, join, stubs_of, warnings }
 import ./reading { Draft, Stubs, read_draft, read_stubs }
 
 // These are in alphabetical order. A download has the ID where a name is blank.
-table Spelling | text: Str               | person: Str {
+table Written  | text: Str               | person: Str {
   blank        | ""                      | ""
   bare_comma   | ", "                    | ""
   amy          | "Amy Lee"               | "Amy"
@@ -18,15 +17,15 @@ table Spelling | text: Str               | person: Str {
   eva_reversed | "roy,\u{a0} E\u{301}VA" | "Eva"
 }
 
-type Spellings = List<Spelling> where 1 <= it.size <= 4
+type Rows = List<Written> where 1 <= it.size <= 4
 
 // E2's name is never in doubt, and mustn't be taken for one of E1's.
-fn stubs_naming(names: [Spelling]) -> Stubs {
+fn stubs_naming(names: [Written]) -> Stubs {
   rows = names.map(name => "E1,\"{name.text}\",2026-05-01,1")
   read_stubs("Employee ID,Name,Paid on,Pay\nE2,Zed,2026-05-01,1\n{rows.join("\n")}")
 }
 
-fn draft_naming(name: Spelling) -> Draft {
+fn draft_naming(name: Written) -> Draft {
   read_draft("Employee ID,Name,1\nE1,\"{name.text}\",1\nE2,Zed,1")
 }
 
@@ -36,9 +35,9 @@ fn told(books: Books) -> Text {
   warnings(books, Rules {}).filter_map(it => it.strip_prefix("IDs with different names: ")).join("")
 }
 
-fn due(names: [Spelling]) -> Text {
+fn due(names: [Written]) -> Text {
   var people = Set<Text>(), shown = List<Text>()
-  for name in Spelling.all {
+  for name in Written.all {
     if names.has(name) and name.person != "" and people.add(name.person) { shown.push(name.text) }
   }
 
@@ -46,8 +45,8 @@ fn due(names: [Spelling]) -> Text {
 }
 
 test "each person that an ID is given to is named once, alphabetically, if there are several" (
-  on_stubs: Spellings,
-  drafted: Spelling,
+  on_stubs: Rows,
+  drafted: Written,
 ) {
   books = books_of(stubs_naming(on_stubs), draft_naming(drafted))
   expect told(books) == due(on_stubs + [drafted])
@@ -55,15 +54,15 @@ test "each person that an ID is given to is named once, alphabetically, if there
 }
 
 test "so it is when the open year stands in for one of the files" (
-  on_stubs: Spellings,
-  restubbed: Spellings,
-  redrafted: Spelling,
+  on_stubs: Rows,
+  restubbed: Rows,
+  redrafted: Written,
 ) {
   open = books_of(stubs_naming(on_stubs), draft_naming(:amy))
-  expect told(books_of(stubs_naming(restubbed), draft_of(open))) == due(restubbed + [Spelling.amy])
+  expect told(books_of(stubs_naming(restubbed), draft_of(open))) == due(restubbed + [Written.amy])
 
   // If the new draft has no name, the statement keeps the one that it had.
-  kept = if redrafted is :blank | :own_id { Spelling.amy } else { redrafted }
+  kept = if redrafted is :blank | :own_id { Written.amy } else { redrafted }
   expect told(books_of(stubs_of(open), draft_naming(redrafted))) == due(on_stubs + [kept])
 }
 
