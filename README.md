@@ -11,11 +11,6 @@ It's written in Stet, whose pages are experimental. It has only been tried in Ch
     stet prove          # proves the claims
     stet release        # writes site/dist, for a host that answers every path with index.html
 
-## Open questions for the owner
-
-- Should a file of rules keep the correction list, as an edit on the Rules screen does? Today it
-  clears the list, after showing what that breaks and asking.
-
 ## Using it
 
 It opens on a made-up company, whose year has seven mistakes to find.
@@ -29,7 +24,9 @@ It opens on a made-up company, whose year has seven mistakes to find.
 - **Corrections** lists what's accepted and the figures to change. Download the list or the
   corrected statements, or withdraw an entry.
 - **Files** opens your own stubs, draft and rules as CSV. Download the sample's to see the layout.
-  It warns where the files don't fit each other, but not while one of them is refused.
+  It warns where the files don't fit each other, of pay that feeds no box, and of an ID with
+  different names. No warning stops a year or changes a figure, and none shows while a file is
+  refused.
 
 The search tries pay codes that feed a box differently (for everyone, or for a few people), a
 different or missing cap, voided checks, checks across either end of the year, checks left out or
