@@ -320,6 +320,7 @@ proof fn voids_are_counted(reversal: Check, rows: [Check], cancelled: Set<Int>, 
   claim taken_by(reversal, rows, cancelled) <= rows.count(row => undoes(reversal, row))
 }
 
+// If neither row were paired, each side would outnumber the other.
 proof fn one_side_runs_out(rows: [Check], i: Int, j: Int) {
   require 0 <= i < rows.size and 0 <= j < rows.size
   claim not are_opposed(rows[i], rows[j]) or is_paired(rows, i) or is_paired(rows, j)
