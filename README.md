@@ -34,9 +34,9 @@ counted twice, and swapped digits. A cause fits to the cent, but fitting doesn't
 
 ## How a void may be written
 
-Either mark the check's own row Void, or leave it and add a Void row that negates it. One row negates
-another if it has the same employee, the same check number (not blank) and exactly opposite amounts
-(not all zero). The two can be anywhere in the file.
+Either mark the check's own row Void, or leave it and add a Void row that negates it. One row
+negates another if it has the same employee, the same check number (not blank) and exactly opposite
+amounts (not all zero). The two can be anywhere in the file.
 
 1. Reversals are matched first. A reversal is a Void row whose amounts add up to less than zero. It
    cancels one row that it negates: one that's already Void, or else the earliest paid, or else the
@@ -144,9 +144,9 @@ The proofs are about calls that return: a total too large for 64 bits would stop
 which is checked as the page runs. The limit of a billion dollars keeps real files far from that.
 
 These are only tested too: the search for causes, the wording, the other warnings about files,
-saving, and all that's drawn. Of a box's breakdown, it's only proved that every check is listed and that the
-running total ends at the box's figure. The search can miss a cause, most likely when three mistakes
-meet in one box, or when two codes are both wrong for just one person.
+saving, and all that's drawn. Of a box's breakdown, it's only proved that every check is listed and
+that the running total ends at the box's figure. The search can miss a cause, most likely when three
+mistakes meet in one box, or when two codes are both wrong for just one person.
 
 ## What was decided where the brief is silent
 
@@ -162,9 +162,9 @@ meet in one box, or when two codes are both wrong for just one person.
 - A code that feeds no box is named even if it's left blank on purpose, or adds up to nothing. The
   sample's Mileage is one, so starting over names it too.
 - An ID is warned of if it has different names, within the stubs or between them and the draft.
-  Case, commas, the order of the words and spacing make no difference, so Ann De Luca is DELUCA, Ann.
-  A blank name is no name, and nor is the ID itself, which the downloads write for a blank. A name
-  that's spelled in several ways is shown in the one that comes first alphabetically.
+  Case, commas, the order of the words and spacing make no difference, so Ann De Luca is DELUCA,
+  Ann. A blank name is no name, and nor is the ID itself, which the downloads write for a blank. A
+  name that's spelled in several ways is shown in the one that comes first alphabetically.
 - A statement has the draft's name, or else the one on the ID's first stub. If the open year stands
   in for the draft, or a new draft has no name, the statement's name is the one that's compared.
 - A box can be negative. Someone who's in only one file is checked against zero.
