@@ -26,7 +26,8 @@ It opens on a made-up company, whose year has seven mistakes to find.
 - **Files** opens your own stubs, draft and rules as CSV. Download the sample's to see the layout.
   It warns where the files don't fit each other, of pay that feeds no box, and of an ID with
   different names. No warning stops a year or changes a figure, and none shows while a file is
-  refused.
+  refused. A draft that's chosen alone can be opened as a revised draft.
+- **Comparison** shows what a revised draft did with each wrong box, and can be downloaded.
 
 The search tries pay codes that feed a box differently (for everyone, or for a few people), a
 different or missing cap, voided checks, checks across either end of the year, checks left out or
@@ -57,6 +58,40 @@ amounts are a void and its reissue. There are two limits:
 
 Rows are matched as a file is read. A saved year keeps the figures that it had, with no notice,
 until its stubs are opened again.
+
+## Revised drafts
+
+When a draft is the only file chosen and the tax year is unchanged, it can be opened as a revised
+draft, if it has the same boxes in any order. The stubs and the rules in force stay. People are
+matched by ID, and someone who's absent from either draft has zeros in it. If she ticks "It has only
+the statements that changed", those who are absent from the file keep their earlier statements.
+
+The comparison has each box that's wrong in either draft, where correct means rebuilt from the stubs
+and listed means among the figures to change. Rows go in this order, then alphabetically by ID, then
+in the earlier draft's order of boxes. The first five results have to go back to the provider.
+
+| Result | The earlier figure | The revised figure |
+|-|-|-|
+| Newly wrong | correct | wrong |
+| Changed wrongly | listed | changed, wrong, and not partly made |
+| Missed | listed | unchanged |
+| Partly made | listed | changed and wrong, but one of its reasons alone explains it to the cent |
+| Still unexplained | wrong, not listed | wrong, changed or not |
+| Made | listed | correct |
+| Put right | wrong, not listed | correct |
+
+It's shown before the draft is opened, and is then saved with the year as a record of that moment,
+which later causes and rule changes don't alter. The correction list carries over, box by box:
+
+- A box that's unchanged and still wrong keeps its accepted causes.
+- A partly made box keeps only the reason that explains it, or the earliest accepted if several do.
+- Every other box keeps no cause, and is searched as usual if it's wrong.
+- A cause that no longer moves any figure leaves the list. Rule changes stay on it.
+
+A cause that's accepted later applies to every box that it's about. Each revision is compared with
+the draft before it, replaces the last comparison, and has the next number, as in "draft 2". Opening
+a year in any other way drops the comparison and the number, after asking. A year that was saved
+without a number is on its first draft.
 
 ## The rules that it keeps
 
@@ -176,8 +211,17 @@ mistakes meet in one box, or when two codes are both wrong for just one person.
 - Opening a file of rules clears the correction list, so its preview shows a box that loses its
   explanation as broken. With new figures too, it compares the rules with no cause accepted.
 - While a file is refused, no year can be opened, so the preview of a file of rules waits too.
-- Opening a file or changing the tax year starts a new correction list, after asking. Accepted rule
-  changes are kept, unless the file is one of rules.
+- Opening a file, other than as a revised draft, or changing the tax year starts a new correction
+  list, after asking. Accepted rule changes are kept, unless the file is one of rules.
+- IDs are in alphabetical order whatever their case, and a character at a time, so E10 is before E2.
+- An entry that's carried over keeps its wording, and is marked, since it now holds in fewer boxes.
+  If the same mistake turns up in another box, it's offered again and makes a second entry.
+- A carried cause still moves a figure, listed or not, if it does so alone or by being left out. Of
+  causes that only cover for each other, the later leaves, so that the box stays explained.
+- The tick is about one file, and is cleared when that's replaced. It's only for a revised draft, so
+  "Check this year" ignores it, and asks first.
+- A revised draft's order of boxes and rows becomes the year's. With the tick, people keep their
+  places. Someone who's left with no stubs and no statement is only in the comparison.
 - The downloaded rules include those for codes and boxes that the open year doesn't have.
 - The year is saved in the browser, unencrypted, where there's room for about 13,000 checks. A larger
   year still works, and the page says that it isn't saved.
