@@ -32,8 +32,13 @@
   .figures { max-height: calc(100dvh - 12rem) }
 }
 
-@media screen and (min-width: 1000px) {
-  .ledger { grid-template-columns: 26rem minmax(0, 1fr) }
+@media (min-width: 641px) {
+  .figures :global(:is(th, td):last-child) { padding-inline-start: 1.25rem }
+}
+
+/* The entries only go beside the figures where there's room for every column, and scroll bars. */
+@media screen and (min-width: 1270px) {
+  .ledger { grid-template-columns: 23rem minmax(0, 1fr) }
 }
 
 @media print {

@@ -124,11 +124,11 @@ view Figures() {
     row => row.id,
     [
       data_table.column("name", "Employee", width: 200),
-      data_table.column("box", "Box"),
+      data_table.column("box", "Box", width: 72, cell_class: "wrap"),
       data_table.column("draft", "Draft"),
       data_table.column("correct", "Correct"),
       data_table.column("change", "Change"),
-      data_table.column("reasons", "Why", has_data: false),
+      data_table.column("reasons", "Why", width: 128, cell_class: "wrap", has_data: false),
     ],
     is_paged: false,
   )

@@ -1,4 +1,9 @@
-import test_tabs { css, open_tab }
+import json
+import test_tabs { BrowserTab, css, open_tab }
+import ../desk { Year }
+import ../payroll/cause { Cause }
+import ../payroll/fixtures { company, person, plain_basis, stub }
+import ../payroll/review { Review }
 import ../steps {
   accept, accept_every_true_cause, give, group_life, new_cap, progress, rows, voided,
 }
@@ -38,6 +43,41 @@ test "a box with two causes waits for both, and then names both" {
   tab.click("Corrections")
   box_1 = rows(tab, "Figures to change").first_where(row => row[0] == "Dev Raman")
   expect box_1 == ["Dev Raman", "1", "97,110.50", "93,085.92", "−4,024.58", "1 2"]
+}
+
+// Ann's box 1 is over by nine voided checks, which are accepted one at a time.
+fn year_with_nine_reasons() -> Year {
+  checks = List.filled_by(9, id => stub(id, "2026-03-01", [("Pay", 100)], is_void: true))
+  entries = checks.map(check => {
+    Entry.fault(Cause { kind: :voided, changes: [:recount("Ann", check.id, :once)] })
+  })
+
+  Year {
+    books: company([person("Ann", checks, 900, 0)]),
+    review: Review { supplied_rules: plain_basis().rules, entries },
+  }
+}
+
+fn expect_reasons_in_sight(tab: BrowserTab) {
+  expect not tab.overflows_horizontally(css(".figures, .figures td"))
+  sheet = tab.bounding_box(css(".figures"))
+  for reason in tab.bounding_boxes(css(".figures .reason")) {
+    expect reason.x + reason.width <= sheet.x + sheet.width
+  }
+}
+
+test "in a window 1,280 wide, every reason is in sight, however many a figure has" {
+  set_time_limit(120s)
+  tab = open_tab("/")
+  tab.resize(1280, 800)
+  accept(tab, voided)
+  accept(tab, group_life, blame: "The draft")
+  tab.click("Corrections")
+  expect_reasons_in_sight(tab)
+  tab.store(:local, "year-end", json.encode(year_with_nine_reasons()))
+  tab.reload()
+  expect rows(tab, "Figures to change").map(row => row[5]) == ["1 2 3 4 5 6 7 8 9"]
+  expect_reasons_in_sight(tab)
 }
 
 test "withdrawing an entry shows what it would break first" {
