@@ -23,7 +23,14 @@ pub type Change =
   | recount(employee: Text, check: Int, count: Count)
   | slip(employee: Text, box: Text, excess: Usd)
 
-pub data Basis { rules: Rules, faults: List<Change> = [] }
+// One employee's box, as the employee's id and the box's.
+pub type BoxKey = (Text, Text)
+
+// What an accepted cause says that the draft did. If it was carried over from an earlier draft, it
+// only holds in the boxes that kept it.
+pub data Fault { changes: List<Change>, only_in: Set<BoxKey>? = none }
+
+pub data Basis { rules: Rules, faults: List<Fault> = [] }
 
 pub fn RuleChange.box(self) -> Str {
   match self {
@@ -78,8 +85,39 @@ pub fn Change.concerns(self, employee: Str, box: Str) -> Bool {
   }
 }
 
+fn Fault.holds_in(self, employee: Str, box: Str) -> Bool {
+  @only_in is not some(boxes) or boxes.has((employee, box))
+}
+
+pub fn Fault.concerns(self, employee: Str, box: Str) -> Bool {
+  @holds_in(employee, box) and @changes.any(change => change.concerns(employee, box))
+}
+
+// The changes that hold in this employee's box, whether or not they have any bearing on it.
+pub spec fn held_in(faults: [Fault], employee: Str, box: Str) -> [Change] {
+  faults.flat_map(fault => match fault.only_in {
+    some(boxes) if not boxes.has((employee, box)) => []
+    else => fault.changes
+  })
+}
+
+// The known changes that have a bearing on this employee's box, in the order that they're made.
+pub fn Basis.changes_in(self, employee: Str, box: Str) -> List<Change> {
+  claim result == held_in(@faults, employee, box).filter(change => change.concerns(employee, box))
+
+  var found = List<Change>()
+  for fault in @faults {
+    if not fault.holds_in(employee, box) { continue }
+    for change in fault.changes {
+      if change.concerns(employee, box) { found.push(change) }
+    }
+  }
+
+  found
+}
+
 pub fn Basis.with_faults(self, more: [Change]) -> Basis {
-  Basis { rules: @rules, faults: @faults + more }
+  Basis { rules: @rules, faults: @faults + [Fault { changes: more }] }
 }
 
 pub fn amended(take rules: Rules, changes: [RuleChange]) -> Rules {
@@ -131,10 +169,10 @@ pub fn Basis.method(self, employee: Str, box: Str) -> Method {
     identical(result, Method { rule: @rules.for_box(box) })
   }
 
-  claim follows_faults(result, @rules.for_box(box), @faults, employee, box)
+  claim follows_faults(result, @rules.for_box(box), held_in(@faults, employee, box), employee, box)
 
-  proof others_play_no_part(@faults, employee, box)
-  method_of(@rules.for_box(box), @faults.filter(fault => fault.concerns(employee, box)))
+  proof others_play_no_part(held_in(@faults, employee, box), employee, box)
+  method_of(@rules.for_box(box), @changes_in(employee, box))
 }
 
 // The method is the rule, but for what the faults say about this employee's box. Where two of them
@@ -204,7 +242,7 @@ pub fn Basis.slip(self, employee: Str, box: Str, gap: Usd) -> Change {
   claim result is :slip(id, slipped, excess)
     and id == employee
     and slipped == box
-    and excess == slip_in(@faults, employee, box) + gap
+    and excess == slip_in(held_in(@faults, employee, box), employee, box) + gap
 
   :slip(employee, box, @method(employee, box).excess + gap)
 }

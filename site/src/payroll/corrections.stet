@@ -62,7 +62,7 @@ fn entries_about(listed: Correction, books: Books, review: Review) -> List<Int> 
 
   (employee, box) = (books.employees[listed.employee].id, books.boxes[listed.box].id)
   List.filled_by(review.entries.size, i => i).filter(i => {
-    review.entries[i] is :fault(cause) and cause.changes.any(it => it.concerns(employee, box))
+    review.entries[i].as_fault() is some(fault) and fault.concerns(employee, box)
   })
 }
 
@@ -94,10 +94,10 @@ spec fn is_due(listed: Correction, statements: [Statement]) -> Bool {
 }
 
 spec fn bears_on(listed: Correction, books: Books, review: Review, position: Int) -> Bool {
-  some(:fault(cause)) = review.entries.get(position) else return false
+  fault = review.entries.get(position)?.as_fault() else return false
   employee = books.employees.get(listed.employee) else return false
   box = books.boxes.get(listed.box) else return false
-  cause.changes.any(change => change.concerns(employee.id, box.id))
+  fault.concerns(employee.id, box.id)
 }
 
 spec fn has_a_cause(listed: Correction, books: Books, review: Review) -> Bool {
@@ -129,13 +129,13 @@ fn credit(edit corrections: List<Correction>, books: Books, review: Review, posi
         and bears_on(was, books, review, position))
   }
 
-  :fault(cause) = review.entries[position] else return
+  fault = review.entries[position].as_fault() else return
   without = review.after(:withdraw(position)).basis()
-  alone = Basis { rules: without.rules, faults: cause.changes }
+  alone = Basis { rules: without.rules, faults: [fault] }
   for edit correction in corrections {
     employee = books.employees[correction.employee]
     box = books.boxes[correction.box].id
-    if not cause.changes.any(change => change.concerns(employee.id, box)) { continue }
+    if not fault.concerns(employee.id, box) { continue }
     if cell_of(employee, box, books.year, alone).expected != correction.cell.rebuilt
         or cell_of(employee, box, books.year, without).expected != correction.cell.expected {
       correction.reasons.push(position)

@@ -1,22 +1,30 @@
 // The specialist's rules, and the correction list that she builds up as she accepts causes.
 import json { Json }
-import ./basis { Basis, Change, RuleChange, cap_after, feed_after, is_amended }
+import ./basis { Basis, BoxKey, Fault, RuleChange, cap_after, feed_after, is_amended }
 import ./books { Books }
 import ./cause { Cause }
 import ./effect { Impact }
 import ./rules { Cap, Feed, Rules }
 import ./statement { statements_of }
 
-// An entry on the correction list. Either the draft was wrong, or the rules were.
-pub type Entry = fault(Cause) | new_rules(List<RuleChange>)
+// An entry on the correction list. Either the draft was wrong, or the rules were. A cause that's
+// `carried` was accepted for an earlier draft, and is left in just these boxes.
+pub type Entry =
+  | fault(Cause)
+  | new_rules(List<RuleChange>)
+  | carried(cause: Cause, boxes: Set<BoxKey>)
 
 pub type Proposal = accept(Entry) | withdraw(position: Int)
 
 pub data Review { supplied_rules: Rules, entries: List<Entry> = [] }
 pub Review is Json
 
-fn Entry.faults(self) -> List<Change> {
-  if self is :fault(cause) { cause.changes } else { [] }
+pub fn Entry.as_fault(self) -> Fault? {
+  match self {
+    :fault(cause) => Fault { changes: cause.changes }
+    :carried(cause, boxes) => Fault { changes: cause.changes, only_in: boxes }
+    :new_rules(_) => none
+  }
 }
 
 fn Entry.rule_changes(self) -> List<RuleChange> {
@@ -28,25 +36,26 @@ pub fn Review.basis(self) -> Basis {
   claim is_amended(result.rules, @supplied_rules, changes_to_rules(@entries))
   claim result.faults == faults_in_draft(@entries)
   claim every fault in result.faults {
-    any entry in @entries { entry is :fault(cause) and cause.changes.has(fault) }
+    any entry in @entries { entry.as_fault() == fault }
   }
 
   Basis {
     rules: basis.amended(@supplied_rules, @entries.flat_map(entry => entry.rule_changes())),
-    faults: @entries.flat_map(entry => entry.faults()),
+    faults: @entries.filter_map(entry => entry.as_fault()),
   }
 }
 
 spec fn changes_to_rules(entries: [Entry]) -> [RuleChange] {
   entries.flat_map(entry => match entry {
     :new_rules(changes) => changes
-    :fault(_) => []
+    :fault(_) | :carried(_, _) => []
   })
 }
 
-spec fn faults_in_draft(entries: [Entry]) -> [Change] {
+spec fn faults_in_draft(entries: [Entry]) -> [Fault] {
   entries.flat_map(entry => match entry {
-    :fault(cause) => cause.changes
+    :fault(cause) => [Fault { changes: cause.changes }]
+    :carried(cause, boxes) => [Fault { changes: cause.changes, only_in: boxes }]
     :new_rules(_) => []
   })
 }
@@ -149,5 +158,5 @@ pub proof fn faults_leave_the_rules_alone(before: Review, after: Review, cause: 
   claim after.basis().rules == before.basis().rules
 
   // It adds just that cause's faults, which are what its card was worked out from.
-  claim after.basis().faults == before.basis().faults + cause.changes
+  claim after.basis().faults == before.basis().faults + [Fault { changes: cause.changes }]
 }

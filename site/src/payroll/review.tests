@@ -1,5 +1,6 @@
 import ./cause { for_everyone }
 import ./fixtures { company, person, plain_basis, stub, wages_rule }
+import ./money { Usd }
 import ./rules { Rule }
 import ./statement { Cell }
 
@@ -12,6 +13,10 @@ fn books_of_ann() -> Books {
 fn fresh_review() -> Review { Review { supplied_rules: plain_basis().rules } }
 
 fn box_1(review: Review) -> Cell { statements_of(books_of_ann(), review.basis())[0].cells[0] }
+
+fn expected_in(books: Books, review: Review) -> List<Usd> {
+  statements_of(books, review.basis()).flat_map(it => it.cells.map(cell => cell.expected))
+}
 
 test "blaming the draft explains a box, and leaves it to be corrected" {
   review = fresh_review().after(:accept(:fault(for_everyone(:pay_code, life_left_out))))
@@ -38,6 +43,17 @@ test "of two changes to one setting the later holds, and withdrawing it brings b
   expect review.basis().rules.for_box("3") == Rule { feeds }
   expect review.after(:withdraw(1)).basis().rules.for_box("3") == Rule { feeds, cap: 9000 }
   expect review.basis().rules.for_box("1") == wages_rule()
+}
+
+test "a carried cause holds in just its own boxes, and one that's accepted later in them all" {
+  checks = [stub(1, "2026-03-01", [("Pay", 100), ("Life", 10)])]
+  books = company([person("Ann", checks, 0, 0), person("Bo", checks, 0, 0)])
+  left_out = for_everyone(:pay_code, life_left_out + [RuleChange.feed("3", "Life", :ignore)])
+  kept: List<BoxKey> = [("Ann", "3"), ("Bo", "1")]
+  var review = fresh_review().after(:accept(:carried(left_out, Set.of(kept))))
+  expect expected_in(books, review) == [110, 100, 100, 110]
+  review.carry_out(:accept(:fault(for_everyone(:pay_code, [:feed("1", "Life", :subtract)]))))
+  expect expected_in(books, review) == [90, 100, 90, 110]
 }
 
 test "only a cause that's the same for everyone can become a rule" {

@@ -1,6 +1,6 @@
 // An employee's draft statement, set beside what the stubs say.
 import ./basis {
-  Basis, Change, cap_after, departures, feed_after, recount_in, slip_in, times_counted,
+  Basis, Change, cap_after, departures, feed_after, held_in, recount_in, slip_in, times_counted,
 }
 import ./books { Books, Check, Employee }
 import ./money { Usd }
@@ -44,8 +44,9 @@ pub fn Statement.status(self) -> Status {
 
 pub fn cell_of(employee: Employee, box: Str, year: Int, basis: Basis) -> Cell {
   spec counted = employee.checks.sum(check => as_drafted(basis, employee.id, box, check, year))
-  spec cap = cap_after(basis.rules.for_box(box).cap, departures(basis.faults, employee.id), box)
-  spec slip = slip_in(basis.faults, employee.id, box)
+  spec held = held_in(basis.faults, employee.id, box)
+  spec cap = cap_after(basis.rules.for_box(box).cap, departures(held, employee.id), box)
+  spec slip = slip_in(held, employee.id, box)
 
   claim result.draft == (employee.draft.get(box) else 0)
   claim result.rebuilt == basis.rules.for_box(box).rebuild(employee.checks, year)
@@ -80,11 +81,13 @@ pub fn cell_of(employee: Employee, box: Str, year: Int, basis: Basis) -> Cell {
 spec fn as_drafted(basis: Basis, employee: Str, box: Str, check: Check, year: Int) -> Usd {
   added = drafted_total(basis, employee, box, check, :add)
   subtracted = drafted_total(basis, employee, box, check, :subtract)
-  (added - subtracted) * times_counted(recount_in(basis.faults, employee, check.id), check, year)
+  recount = recount_in(held_in(basis.faults, employee, box), employee, check.id)
+  (added - subtracted) * times_counted(recount, check, year)
 }
 
 spec fn drafted_total(basis: Basis, employee: Str, box: Str, check: Check, feed: Feed) -> Usd {
-  (rule, changes) = (basis.rules.for_box(box), departures(basis.faults, employee))
+  rule = basis.rules.for_box(box)
+  changes = departures(held_in(basis.faults, employee, box), employee)
   check.lines.sum(line => {
     if feed_after(rule.feed(line.code), changes, box, line.code) == feed { line.amount } else { 0 }
   })

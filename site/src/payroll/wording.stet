@@ -58,7 +58,7 @@ pub fn rule_sentences(books: Books, changes: [RuleChange]) -> List<Text> {
 
 pub fn entry_title(books: Books, entry: Entry) -> Text {
   match entry {
-    :fault(cause) => title(books, cause)
+    :fault(cause) | :carried(cause, _) => title(books, cause)
     :new_rules(changes) => rule_sentences(books, changes).join("; ")
   }
 }

@@ -109,7 +109,8 @@ fn plain_miscounts(employee: Employee, year: Int, sheet: [Working]) -> List<Misc
   ])
 }
 
-// The checks that no accepted cause has already spoken for.
+// The checks that no accepted cause has already spoken for. One that's carried over only speaks for
+// some boxes, so its check may still explain another.
 fn unquestioned(employee: Employee, sheet: [Working]) -> List<Check> {
-  employee.checks.filter(check => not sheet.any(box => box.method.counts.has(check.id)))
+  employee.checks.filter(check => not sheet.all(box => box.method.counts.has(check.id)))
 }

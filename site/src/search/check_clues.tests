@@ -1,3 +1,4 @@
+import ../payroll/basis { Fault }
 import ../payroll/fixtures { company, person, plain_basis, stub }
 
 // Each clue as its kind and its checks, for a draft that has this figure in both boxes.
@@ -49,4 +50,16 @@ test "among checks that are all alike, those on a boundary are blamed, or else t
 test "a check that would spoil one box isn't blamed for another" {
   ann = person("Ann", varied_checks(), 1111, 1110)
   expect check_clues(ann, 2026, worksheet(company([ann]), ann, plain_basis())).is_empty()
+}
+
+test "a check that's carried over in one box can still be blamed for another" {
+  ann = person("Ann", varied_checks(), 1111, 1111)
+  carried = Fault {
+    changes: [:recount("Ann", 4, :once)],
+    only_in: Set<(Text, Text)>.of([("Ann", "1")]),
+  }
+
+  sheet = worksheet(company([ann]), ann, Basis { ..plain_basis(), faults: [carried] })
+  expect check_clues(ann, 2026, sheet).map(it => (it.miscount.kind, it.closes))
+    == [(:voided, ["3"])]
 }

@@ -91,6 +91,9 @@ view AcceptedEntry(position: Int, entry: Entry) {
       <small>
         match entry {
           :fault(cause) => "{cause.kind.label} · behind {@figures.with_noun("figure")}"
+          :carried(cause, _) => {
+            "{cause.kind.label} · carried over · behind {@figures.with_noun("figure")}"
+          }
           :new_rules(_) => "A change to your rules"
         }
       </small>
