@@ -1,6 +1,6 @@
 // The figures that have to change before the statements go out.
 import ./basis { Basis }
-import ./books { Books }
+import ./books { Books, Employee }
 import ./money { Usd }
 import ./review { Review }
 import ./statement { Cell, Statement, cell_of, statements_of }
@@ -115,8 +115,21 @@ pub proof fn explained_by_an_entry(
   claim if statements == statements_of(books, review.basis()) { has_a_cause(listed, books, review) }
 }
 
-// An entry is a reason for a correction if the figure moves without it. Two entries can each take a
-// box to its cap, so that neither is missed, and so one also counts if it moves the figure alone.
+// An entry moves a figure if that's different without it. Two entries can each take a box to its
+// cap, so that neither is missed, and so one also counts if it moves the figure alone.
+pub fn is_moved(
+  cell: Cell,
+  employee: Employee,
+  box: Str,
+  year: Int,
+  alone: Basis,
+  without: Basis,
+) -> Bool {
+  cell_of(employee, box, year, alone).expected != cell.rebuilt
+    or cell_of(employee, box, year, without).expected != cell.expected
+}
+
+// An entry is a reason for each correction whose figure it moves.
 fn credit(edit corrections: List<Correction>, books: Books, review: Review, position: Int) {
   claim corrections.size == (old corrections).size
   claim every i, was in old corrections {
@@ -136,8 +149,7 @@ fn credit(edit corrections: List<Correction>, books: Books, review: Review, posi
     employee = books.employees[correction.employee]
     box = books.boxes[correction.box].id
     if not fault.concerns(employee.id, box) { continue }
-    if cell_of(employee, box, books.year, alone).expected != correction.cell.rebuilt
-        or cell_of(employee, box, books.year, without).expected != correction.cell.expected {
+    if is_moved(correction.cell, employee, box, books.year, alone, without) {
       correction.reasons.push(position)
     }
   }
