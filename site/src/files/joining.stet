@@ -1,5 +1,5 @@
 // Puts stubs and a draft together as books, and says where the files don't fit each other.
-import ../payroll/books { Books, Employee }
+import ../payroll/books { Books, Box, Employee }
 import ../payroll/money
 import ../payroll/rules { Rules }
 import ../payroll/unfed { unfed_codes }
@@ -83,6 +83,31 @@ pub fn stubs_of(books: Books) -> Stubs {
 pub fn draft_of(books: Books) -> Draft {
   drafted = books.employees.filter(employee => not employee.draft.is_empty())
   Draft { boxes: books.boxes, employees: drafted.map(it => Employee { ..it, checks: [] }) }
+}
+
+// The books with a revised draft in place of theirs. If it has only the statements that changed,
+// everyone else keeps the one that they had.
+pub fn revised(books: Books, draft: Draft, has_only_changes: Bool) -> Books {
+  earlier = if has_only_changes { draft_of(books).employees } else { [] }
+  employees = Map.of(earlier + draft.employees, it => (it.id, it)).values()
+  join(books.company, books.year, stubs_of(books), Draft { ..draft, employees })
+}
+
+// Why a draft with these boxes can't be a revision of the earlier one, or none if it can.
+pub fn box_mismatch(earlier: [Box], boxes: [Box]) -> Text? {
+  (before, after) = (earlier.map(box => box.id), boxes.map(box => box.id))
+  differences = [
+    (after.filter(id => not before.has(id)), "added"),
+    (before.filter(id => not after.has(id)), "missing"),
+  ]
+
+  said = differences
+    .filter(((ids, _)) => not ids.is_empty())
+    .map(
+      ((ids, how)) => "{wording.boxes_named(ids)} {if ids.size == 1 { "is" } else { "are" }} {how}"
+    )
+  if said.is_empty() { return none }
+  "A revised draft needs the same boxes, but {said.join(" and ")}."
 }
 
 // The year in which most of the checks were paid. A tie goes to the earlier year, so that the order
