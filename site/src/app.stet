@@ -22,8 +22,9 @@ claim never uses desk.discard_rule_edits except [
 ]
 
 // Only the year that the Files screen previews is opened, or else the sample if she agrees.
-claim never uses desk.replace_year except [desk.open_year, desk.open_sample]
+claim never uses desk.replace_year except [desk.open_year, desk.open_revision, desk.open_sample]
 claim before desk.open_year(opening) { opening == chosen.opening }
+claim before desk.open_revision(revision) { revision == chosen.revision }
 claim before desk.open_sample() { dialog.confirm returned true }
 
 view NotFound(error: CallError) at else in Frame {

@@ -3,7 +3,9 @@ import json { Json }
 import storage
 import ./payroll/basis { RuleChange, differing }
 import ./payroll/books { Books }
+import ./payroll/carrying { carried_over }
 import ./payroll/cause { Cause }
+import ./payroll/comparison { Compared, Revision }
 import ./payroll/opening { Opening }
 import ./payroll/review { Proposal, Review }
 import ./payroll/statement { statements_of }
@@ -11,7 +13,11 @@ import ./sample/larkspur
 import ./search/causes
 import ./search/finding { Inquiry }
 
-pub data Year is Json { books: Books, review: Review, is_sample: Bool = false }
+// A revised draft's number, from 2 up, and how it compared with the one before when it was opened.
+pub data Round { number: Int, comparison: List<Compared> }
+
+// `round` is none while the year is on its first draft.
+pub data Year is Json { books: Books, review: Review, is_sample: Bool = false, round: Round? = none }
 
 // Changes to the rules that she's trying out, and hasn't accepted. They're saved apart from the
 // year, which is large, and outlast it.
@@ -35,6 +41,8 @@ pub live is_sample = @store.value.is_sample
 pub live books = @store.value.books
 pub live labels = @books.labels()
 pub live review = @store.value.review
+pub live round = @store.value.round
+pub live draft_name = if @round is some(round) { "draft {round.number}" } else { "draft" }
 pub live basis = @review.basis()
 pub live rule_edits = @edits.value.changes
 pub live statements = statements_of(@books, @basis)
@@ -73,6 +81,17 @@ pub fn open_year(opening: Opening) {
   }
 
   replace_year(Year { books: opening.books, review: opening.review() })
+}
+
+pub fn open_revision(revision: Revision) {
+  claim before replace_year(year) {
+    year.books == revision.books
+      and year.review == carried_over(revision)
+      and year.round?.comparison == revision.comparison()
+  }
+
+  next = Round { number: (@round?.number else 1) + 1, comparison: revision.comparison() }
+  replace_year(Year { books: revision.books, review: carried_over(revision), is_sample: @is_sample, round: next })
 }
 
 pub fn open_sample() {

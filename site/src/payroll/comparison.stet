@@ -1,4 +1,5 @@
 // What a revised draft did with each box that's wrong in it, or in the draft before it.
+import fields
 import text_search
 import ./basis { Basis, BoxKey }
 import ./books { Books, Employee }
@@ -28,6 +29,8 @@ pub data Compared {
   correct: Usd,
   result: Result,
 }
+
+pub Compared is fields.Fields
 
 // `reason_left` is the position of the entry that explains a box which is partly made.
 pub data Verdict { row: Compared, reason_left: Int? }

@@ -27,6 +27,7 @@ pub view CorrectionList() at "/corrections" in Frame {
       <p>
         "{@listed.size.with_noun("figure")} to change on {@people.with_noun("statement")} "
         "· {desk.books.company}, {desk.books.year}"
+        if desk.round is not none { ", {desk.draft_name}" }
       </p>
     </hgroup>
     if not desk.review.entries.is_empty() { <Downloads/> }

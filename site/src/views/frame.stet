@@ -37,7 +37,10 @@ pub view Frame(children: view()) {
           "Files"
         </a>
       </nav>
-      <div class="muted wide-only">"{desk.books.company} · {desk.books.year}"</div>
+      <div class="muted wide-only">
+        "{desk.books.company} · {desk.books.year}"
+        if desk.round is not none { " · {desk.draft_name}" }
+      </div>
     </header>
     <main class="flow">
       <StorageNotice/>

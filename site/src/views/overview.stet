@@ -36,7 +36,7 @@ view Headline() {
         }
       </h1>
       <p>
-        "Each box of {desk.books.company}’s {desk.books.year} draft is rebuilt from "
+        "Each box of {desk.books.company}’s {desk.books.year} {desk.draft_name} is rebuilt from "
         "{@stub_count.with_noun("pay stub")}, to the cent."
         if desk.is_sample {
           " It’s a sample, so " <a href="/files">"try your own files"</a> " too."

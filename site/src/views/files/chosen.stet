@@ -3,6 +3,8 @@ import /site/src/desk
 import /site/src/files/joining
 import /site/src/files/reading { Draft, Stubs }
 import /site/src/files/sheet { Problem }
+import /site/src/payroll/books { Books }
+import /site/src/payroll/comparison { Revision }
 import /site/src/payroll/opening { Opening }
 import /site/src/payroll/rules { Rules }
 
@@ -22,6 +24,9 @@ pub var new_rules: Rules? = none
 var company: Text? = none
 var year: Int? = none
 
+// Whether she has said of the chosen draft that it has only the statements that changed.
+pub var has_only_changes = false
+
 live year_of_stubs = if @stubs is some(given) { joining.busiest_year(given) } else { none }
 
 pub live books = joining.join(
@@ -38,6 +43,16 @@ pub live opening = Opening {
   new_rules: @new_rules,
 }
 
+pub live offers_revision = @draft is not none and @choices.size == 1 and @books.year == desk.books.year
+pub live box_mismatch = joining.box_mismatch(desk.books.boxes, @books.boxes)
+
+pub live revision: Revision? = if @draft is some(given) and @offers_revision and @box_mismatch is none {
+  revised = joining.revised(desk.books, given, @has_only_changes)
+  Revision { earlier: desk.books, review: desk.review, books: Books { ..revised, company: @books.company } }
+} else {
+  none
+}
+
 pub live rules_to_use = @opening.rules()
 pub live has_refusal = @choices.any((_, choice) => choice is :refused(_, _))
 
@@ -50,6 +65,8 @@ pub fn set_company(name: Str) {
 }
 
 pub fn set_year(chosen: TaxYear) { @year = chosen }
+
+pub fn set_only_changes(is_ticked: Bool) { @has_only_changes = is_ticked }
 
 pub action choose(part: Part, file: File) {
   queue if running
@@ -75,7 +92,7 @@ pub fn forget(part: Part) {
   @choices.swap_remove(part)
   match part {
     :stubs => @stubs = none
-    :draft => @draft = none
+    :draft => (@draft, @has_only_changes) = (none, false)
     :rules => @new_rules = none
   }
 }

@@ -3,6 +3,7 @@ import router
 import widgets/dialog
 import /site/src/desk
 import /site/src/files/joining
+import ../comparison_table { ComparisonTable, verdict_on }
 import ../effect_table { EffectTable }
 import ../frame { Frame }
 import ./chosen { Part, TaxYear }
@@ -28,18 +29,40 @@ pub view FilesScreen() at "/files" in Frame {
     </label>
     <YearField/>
   </div>
+  if chosen.revision is not none {
+    <label>
+      <input
+        type="checkbox"
+        checked={chosen.has_only_changes}
+        on.change={chosen.set_only_changes(checked)}
+      />
+      "It has only the statements that changed"
+    </label>
+  }
 
   // The open year stands in for a refused file, so these would be about the wrong people.
   if not chosen.has_refusal {
     if chosen.starts_afresh { <Warnings/> }
     <NewRules/>
+    <RevisedDraft/>
   }
   <div class="row">
-    <button class="primary" disabled={chosen.has_refusal} on.click={await open_chosen()}>
+    if chosen.offers_revision {
+      <button
+        class.primary={chosen.revision is not none}
+        disabled={chosen.revision is none}
+        on.click={open_revised()}
+      >
+        "Open as a revised draft"
+      </button>
+    }
+    <button class.primary={chosen.revision is none} disabled={chosen.has_refusal} on.click={await open_chosen()}>
       "Check this year"
     </button>
     if chosen.has_refusal {
       <span class="muted">"First replace or remove the file that wasn’t read."</span>
+    } else if chosen.offers_revision and chosen.box_mismatch is some(why) {
+      <span class="muted">{why}</span>
     }
   </div>
 }
@@ -69,7 +92,7 @@ view YearField() {
 }
 
 view Warnings() {
-  for warning in joining.warnings(chosen.books, chosen.rules_to_use) {
+  for warning in joining.warnings(chosen.revision?.books else chosen.books, chosen.rules_to_use) {
     <p class="alert warning">{warning}</p>
   }
 }
@@ -89,6 +112,25 @@ view NewRules() {
     }
     <EffectTable books={chosen.books} impacts={impacts}/>
   </div>
+}
+
+view RevisedDraft() {
+  live comparison = chosen.revision?.comparison()
+
+  rows = @comparison else return
+
+  <div class="revision stack">
+    <hgroup>
+      <h2>"As a revised draft: {verdict_on(rows)}"</h2>
+      <p>"Your stubs and rules stay, and the correction list carries over."</p>
+    </hgroup>
+    <ComparisonTable rows={rows}/>
+  </div>
+}
+
+fn open_revised() {
+  desk.open_revision(chosen.revision else return)
+  show_statements()
 }
 
 fn open_chosen() {
