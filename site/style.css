@@ -19,6 +19,12 @@ h2 { font-size: 1.2rem }
   .shell > header { padding-inline: max(2.5rem, (100vw - 92rem) / 2 + 2.5rem) }
 }
 
+/* With a comparison's link and a draft's number, the bar needs a second line on a tablet. */
+@media (min-width: 641px) and (max-width: 1099px) {
+  .shell > header.revised { flex-wrap: wrap; row-gap: 0.4rem; height: auto; padding-block: 0.7rem }
+  .shell > header.revised > nav { order: 1; flex-basis: 100% }
+}
+
 /* A state's class sets the three colors that whatever shows it is drawn in. */
 .is-matches { --ink: var(--success); --mark: var(--success-mark); --tint: var(--success-soft) }
 .is-open { --ink: var(--warning); --mark: var(--warning-mark); --tint: var(--warning-soft) }

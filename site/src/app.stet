@@ -2,6 +2,7 @@
 import calls { CallError }
 import widgets/dialog
 import ./desk
+import ./views/comparison_screen
 import ./views/correction_list
 import ./views/employee/employee_screen
 import ./views/files/chosen

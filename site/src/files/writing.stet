@@ -1,6 +1,7 @@
 // The CSV files that can be downloaded.
 import csv
 import ../payroll/books { Books, Box, Check, Employee }
+import ../payroll/comparison { Compared }
 import ../payroll/corrections { Correction }
 import ../payroll/money { Usd }
 import ../payroll/review { Review }
@@ -61,6 +62,15 @@ spec fn is_row_for(row: [Text], correction: Correction, books: Books) -> Bool {
     and draft == fixed_point_text(cell.draft.units, 2)
     and correct == fixed_point_text(cell.rebuilt.units, 2)
     and change == fixed_point_text(cell.rebuilt.units - cell.draft.units, 2)
+}
+
+pub fn comparison_csv(compared: [Compared]) -> Text {
+  var rows: List<List<Text>> = [["Employee ID", "Name", "Box", "Earlier", "Revised", "Correct", "Result"]]
+  for it in compared {
+    rows.push([it.id, it.name, it.box, "{it.earlier}", "{it.revised}", "{it.correct}", it.result.label])
+  }
+
+  csv_of(rows)
 }
 
 // Writes a draft file, with the figure that `figure_in` picks from each box.

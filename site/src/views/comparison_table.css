@@ -7,7 +7,7 @@
 .counts dd { margin: 0; font-size: 1.5rem; font-weight: 600; line-height: 1.2 }
 
 .counts dl > div {
-  min-width: 7rem;
+  width: 8.5rem;
   padding: 0.5rem 0.75rem;
   border: 1px solid transparent;
   border-radius: var(--radius);

@@ -10,7 +10,7 @@ pub view Frame(children: view()) {
   live section = router.segments().first() else "employees"
 
   <div class="shell">
-    <header>
+    <header class.revised={desk.round is not none}>
       <a class="brand" href="/"><Icon name={icons.scale}/>"Pay Stubs and Year End"</a>
       <nav>
         <a href="/" aria-current={if @section == "employees" { "page" }}>
@@ -32,6 +32,12 @@ pub view Frame(children: view()) {
             <span class="badge primary">"{desk.review.entries.size}"</span>
           }
         </a>
+        if desk.round is not none {
+          <a href="/comparison" aria-current={if @section == "comparison" { "page" }}>
+            <Icon name={icons.git_compare_arrows}/>
+            "Comparison"
+          </a>
+        }
         <a href="/files" aria-current={if @section == "files" { "page" }}>
           <Icon name={icons.folder_open}/>
           "Files"

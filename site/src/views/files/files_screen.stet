@@ -130,7 +130,8 @@ view RevisedDraft() {
 
 fn open_revised() {
   desk.open_revision(chosen.revision else return)
-  show_statements()
+  chosen.forget_all()
+  router.push("/comparison")
 }
 
 fn open_chosen() {
