@@ -9,6 +9,8 @@ import ../frame { Frame }
 import ./chosen { Part, TaxYear }
 import ./file_card { FileCard }
 
+const comparison_dropped = "The comparison and the draft’s number will be dropped."
+
 pub view FilesScreen() at "/files" in Frame {
   <title>"Files"</title>
   <header>
@@ -56,7 +58,11 @@ pub view FilesScreen() at "/files" in Frame {
         "Open as a revised draft"
       </button>
     }
-    <button class.primary={chosen.revision is none} disabled={chosen.has_refusal} on.click={await open_chosen()}>
+    <button
+      class.primary={chosen.revision is none}
+      disabled={chosen.has_refusal}
+      on.click={await open_chosen()}
+    >
       "Check this year"
     </button>
     if chosen.has_refusal {
@@ -137,7 +143,7 @@ fn open_revised() {
 fn open_chosen() {
   if not chosen.starts_afresh {
     desk.rename_company(chosen.books.company)
-  } else if desk.review.entries.is_empty() or await agrees_to_a_new_list() {
+  } else if losses().is_empty() or await agrees_to_a_new_list() {
     desk.open_year(chosen.opening)
   } else {
     return
@@ -146,12 +152,31 @@ fn open_chosen() {
   show_statements()
 }
 
+// What she'd lose by opening the chosen files as a new year, in sentences.
+fn losses() -> List<Text> {
+  var said = List<Text>()
+  entries = desk.review.entries.size
+  if entries > 0 {
+    said.push("The {entries.with_noun("entry", "entries")} on it will be cleared.")
+  }
+
+  if desk.round is not none { said.push(comparison_dropped) }
+
+  // The tick hides the warning of who isn't in the file, and only a revised draft heeds it.
+  if chosen.revision is not none and chosen.has_only_changes {
+    said.push(
+      "The file will be taken as a whole draft, so anyone who isn’t in it will have no statement."
+    )
+  }
+
+  said
+}
+
 fn agrees_to_a_new_list() -> Bool {
-  cleared = "The {desk.review.entries.size.with_noun("entry", "entries")} on it will be cleared."
   kept = if chosen.new_rules is none { " Changes to your rules are kept." } else { "" }
   await dialog.confirm(
     "Start a new correction list?",
-    detail: cleared + kept,
+    detail: losses().join(" ") + kept,
     accept: "Start a new list",
   )
 }
@@ -159,6 +184,7 @@ fn agrees_to_a_new_list() -> Bool {
 fn start_over() {
   sample = desk.sample_year()
   var detail = "The open year, its rules and its correction list will be replaced."
+  if desk.round is not none { detail.add(" {comparison_dropped}") }
   if joining.unfed_warning(sample.books, sample.review.supplied_rules) is some(warning) {
     detail.add(" {warning}")
   }

@@ -204,3 +204,61 @@ test "there's no offer with another file, a refused one or another year" {
   give(tab, "draft", "Employee ID,1,2\nE1,lots,240")
   expect not tab.is_visible(offer)
 }
+
+test "opening a year in any other way drops the comparison and the number, once she agrees" {
+  set_time_limit(120s)
+  tab = with_list_sent()
+  _ = revise(tab, draft())
+  tab.click("Files")
+  var (button, agree) = ("Check this year", "Start a new list")
+  match each("draft", "rules", "year", "sample") {
+    "draft" => give(tab, "draft", first_draft())
+    "rules" => give(tab, "rules", revising.rules)
+    "year" => tab.type("Tax year", "2027")
+    else => (button, agree) = ("Start over with the sample", "Start over")
+  }
+
+  tab.click(button)
+  expect tab.has_text(css("dialog"), "The comparison and the draft’s number will be dropped.")
+  tab.click("Cancel")
+  expect heading(tab) == "Tiny Co · 2026 · draft 2"
+  tab.click(button)
+  tab.click(agree)
+  tab.visit("/comparison")
+  expect not heading(tab).contains("draft") and tab.has_text(css(".empty"), "the first draft")
+}
+
+test "a new name for the company comes with a revised draft, and drops nothing by itself" {
+  set_time_limit(120s)
+  tab = with_list_sent()
+  choose_draft(tab, draft())
+  tab.type("Company", "Tiny Inc")
+  tab.click(offer)
+  expect heading(tab) == "Tiny Inc · 2026 · draft 2"
+  tab.click("Files")
+  tab.type("Company", "Tiny LLC")
+  tab.click("Check this year")
+  tab.click("Comparison")
+  expect heading(tab) == "Tiny LLC · 2026 · draft 2" and counts(tab) == "0 0 0 0 0 3 0"
+}
+
+test "a ticked file is only opened as a whole draft once she has been told" {
+  set_time_limit(120s)
+  tab = open_year(first_draft())
+  choose_draft(tab, ann_and_di)
+  tab.click(tick)
+  tab.click("Check this year")
+  expect tab.has_text(css("dialog"), "anyone who isn’t in it will have no statement")
+  tab.click("Start a new list")
+  expect grid(tab)[2] == "Bob | −3,025.00 | −360.00"
+}
+
+test "a draft that's waiting in one tab is compared with what another has opened since" {
+  set_time_limit(120s)
+  tab = with_list_sent()
+  choose_draft(tab, draft())
+  _ = revise(open_tab("/"), draft(ann: "2000,420"))
+  expect compared(tab) == ["Ann 1 Made", "Ann 2 Made"]
+  tab.click(offer)
+  expect heading(tab) == "Tiny Co · 2026 · draft 3"
+}
