@@ -17,7 +17,12 @@ import ./search/finding { Inquiry }
 pub data Round { number: Int, comparison: List<Compared> }
 
 // `round` is none while the year is on its first draft.
-pub data Year is Json { books: Books, review: Review, is_sample: Bool = false, round: Round? = none }
+pub data Year is Json {
+  books: Books,
+  review: Review,
+  is_sample: Bool = false,
+  round: Round? = none,
+}
 
 // Changes to the rules that she's trying out, and hasn't accepted. They're saved apart from the
 // year, which is large, and outlast it.
@@ -91,7 +96,12 @@ pub fn open_revision(revision: Revision) {
   }
 
   next = Round { number: (@round?.number else 1) + 1, comparison: revision.comparison() }
-  replace_year(Year { books: revision.books, review: carried_over(revision), is_sample: @is_sample, round: next })
+  replace_year(Year {
+    books: revision.books,
+    review: carried_over(revision),
+    is_sample: @is_sample,
+    round: next,
+  })
 }
 
 pub fn open_sample() {

@@ -65,9 +65,19 @@ spec fn is_row_for(row: [Text], correction: Correction, books: Books) -> Bool {
 }
 
 pub fn comparison_csv(compared: [Compared]) -> Text {
-  var rows: List<List<Text>> = [["Employee ID", "Name", "Box", "Earlier", "Revised", "Correct", "Result"]]
+  var rows: List<List<Text>> = [
+    ["Employee ID", "Name", "Box", "Earlier", "Revised", "Correct", "Result"],
+  ]
   for it in compared {
-    rows.push([it.id, it.name, it.box, "{it.earlier}", "{it.revised}", "{it.correct}", it.result.label])
+    rows.push([
+      it.id,
+      it.name,
+      it.box,
+      "{it.earlier}",
+      "{it.revised}",
+      "{it.correct}",
+      it.result.label,
+    ])
   }
 
   csv_of(rows)

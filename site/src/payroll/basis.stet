@@ -101,14 +101,41 @@ pub spec fn held_in(faults: [Fault], employee: Str, box: Str) -> [Change] {
   })
 }
 
+pub spec fn bearing_on(faults: [Fault], employee: Str, box: Str) -> [Change] {
+  faults.flat_map(fault => fault.bearing_on(employee, box))
+}
+
+proof fn bearing_is_held(faults: [Fault], employee: Str, box: Str) {
+  claim bearing_on(faults, employee, box)
+    == held_in(faults, employee, box).filter(change => change.concerns(employee, box))
+
+  if faults.size > 0 { bearing_is_held(faults[..faults.size - 1], employee, box) }
+}
+
+pub spec fn Fault.bearing_on(self, employee: Str, box: Str) -> [Change] {
+  claim result.is_empty() == not @concerns(employee, box)
+
+  if @holds_in(employee, box) {
+    @changes.filter(change => change.concerns(employee, box))
+  } else {
+    []
+  }
+}
+
 // The known changes that have a bearing on this employee's box, in the order that they're made.
 pub fn Basis.changes_in(self, employee: Str, box: Str) -> List<Change> {
-  claim result == held_in(@faults, employee, box).filter(change => change.concerns(employee, box))
+  claim result == bearing_on(@faults, employee, box)
 
   var found = List<Change>()
-  for fault in @faults {
+  for at, fault in @faults {
+    invariant found == bearing_on(@faults[..at], employee, box)
+
     if not fault.holds_in(employee, box) { continue }
-    for change in fault.changes {
+    for i, change in fault.changes {
+      invariant found
+        == bearing_on(@faults[..at], employee, box)
+          + fault.changes[..i].filter(it => it.concerns(employee, box))
+
       if change.concerns(employee, box) { found.push(change) }
     }
   }
@@ -171,6 +198,7 @@ pub fn Basis.method(self, employee: Str, box: Str) -> Method {
 
   claim follows_faults(result, @rules.for_box(box), held_in(@faults, employee, box), employee, box)
 
+  proof bearing_is_held(@faults, employee, box)
   proof others_play_no_part(held_in(@faults, employee, box), employee, box)
   method_of(@rules.for_box(box), @changes_in(employee, box))
 }

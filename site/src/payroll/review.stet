@@ -34,7 +34,7 @@ fn Entry.rule_changes(self) -> List<RuleChange> {
 pub fn Review.basis(self) -> Basis {
   // Every entry on the list is in force, in the order that it was accepted, and nothing else is.
   claim is_amended(result.rules, @supplied_rules, changes_to_rules(@entries))
-  claim result.faults == faults_in_draft(@entries)
+  claim identical(result.faults, faults_in_draft(@entries))
   claim every fault in result.faults {
     any entry in @entries { entry.as_fault() == fault }
   }
@@ -62,8 +62,8 @@ spec fn faults_in_draft(entries: [Entry]) -> [Fault] {
 
 pub fn Review.carry_out(edit self, proposal: Proposal) {
   claim identical(@supplied_rules, old @supplied_rules)
-  claim if proposal is :accept(entry) { @entries == old @entries + [entry] }
-  claim if proposal is :withdraw(position) { @entries == (old @entries).without(position) }
+  claim if proposal is :accept(entry) { identical(@entries, old @entries + [entry]) }
+  claim if proposal is :withdraw(position) { identical(@entries, (old @entries).without(position)) }
 
   match proposal {
     :accept(entry) => @entries.push(entry)
@@ -74,8 +74,8 @@ pub fn Review.carry_out(edit self, proposal: Proposal) {
 // The review as it would be if the proposal were carried out.
 pub fn Review.after(self, proposal: Proposal) -> Review {
   claim identical(result.supplied_rules, @supplied_rules)
-  claim if proposal is :accept(entry) { result.entries == @entries + [entry] }
-  claim if proposal is :withdraw(position) { result.entries == @entries.without(position) }
+  claim if proposal is :accept(entry) { identical(result.entries, @entries + [entry]) }
+  claim if proposal is :withdraw(position) { identical(result.entries, @entries.without(position)) }
 
   var review = copy self
   review.carry_out(proposal)
@@ -101,7 +101,7 @@ pub fn Review.preview(self, books: Books, proposal: Proposal) -> List<Impact> {
 // Blaming the rules makes just the changes that were accepted, on top of the rules in force.
 pub proof fn new_rules_are_applied(before: Review, after: Review, changes: List<RuleChange>) {
   require identical(after.supplied_rules, before.supplied_rules)
-  require after.entries == before.entries + [Entry.new_rules(changes)]
+  require identical(after.entries, before.entries + [Entry.new_rules(changes)])
   claim is_amended(after.basis().rules, before.basis().rules, changes)
   claim after.basis().faults == before.basis().faults
 
@@ -154,9 +154,9 @@ pub proof fn withdrawal_leaves_other_rules(
 // Blaming the draft never changes the rules, and so never changes what a box should say.
 pub proof fn faults_leave_the_rules_alone(before: Review, after: Review, cause: Cause) {
   require identical(after.supplied_rules, before.supplied_rules)
-  require after.entries == before.entries + [Entry.fault(cause)]
+  require identical(after.entries, before.entries + [Entry.fault(cause)])
   claim after.basis().rules == before.basis().rules
 
   // It adds just that cause's faults, which are what its card was worked out from.
-  claim after.basis().faults == before.basis().faults + [Fault { changes: cause.changes }]
+  claim identical(after.basis().faults, before.basis().with_faults(cause.changes).faults)
 }

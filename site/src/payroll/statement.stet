@@ -1,6 +1,7 @@
 // An employee's draft statement, set beside what the stubs say.
 import ./basis {
-  Basis, Change, cap_after, departures, feed_after, held_in, recount_in, slip_in, times_counted,
+  Basis, Change, bearing_on, cap_after, departures, feed_after, held_in, recount_in, slip_in,
+  times_counted,
 }
 import ./books { Books, Check, Employee }
 import ./money { Usd }
@@ -93,6 +94,23 @@ spec fn drafted_total(basis: Basis, employee: Str, box: Str, check: Check, feed:
   })
 }
 
+// A box goes by its own stubs, its rule and the changes that have a bearing on it, and nothing
+// else.
+pub proof fn same_changes_same_figures(
+  a: Employee,
+  b: Employee,
+  box: Str,
+  year: Int,
+  x: Basis,
+  y: Basis,
+) {
+  require a.id == b.id and a.checks == b.checks and identical(x.rules, y.rules)
+  claim cell_of(a, box, year, x).rebuilt == cell_of(b, box, year, y).rebuilt
+  claim if bearing_on(x.faults, a.id, box) == bearing_on(y.faults, a.id, box) {
+    cell_of(a, box, year, x).expected == cell_of(b, box, year, y).expected
+  }
+}
+
 pub fn statement_of(books: Books, employee: Employee, basis: Basis) -> Statement {
   Statement { cells: books.boxes.map(box => cell_of(employee, box.id, books.year, basis)) }
 }
@@ -123,6 +141,15 @@ pub fn restated(
   }
 
   after = basis.with_faults(faults)
+  prove every employee in books.employees {
+    every box in books.boxes {
+      if not faults.any(fault => fault.concerns(employee.id, box.id)) {
+        bearing_on(after.faults, employee.id, box.id)
+          == bearing_on(basis.faults, employee.id, box.id)
+      }
+    }
+  }
+
   List.filled_by(books.employees.size, i => Statement {
     cells: List.filled_by(books.boxes.size, j => {
       employee = books.employees[i]

@@ -43,12 +43,20 @@ pub live opening = Opening {
   new_rules: @new_rules,
 }
 
-pub live offers_revision = @draft is not none and @choices.size == 1 and @books.year == desk.books.year
+pub live offers_revision =
+  @draft is not none and @choices.size == 1 and @books.year == desk.books.year
+
 pub live box_mismatch = joining.box_mismatch(desk.books.boxes, @books.boxes)
 
-pub live revision: Revision? = if @draft is some(given) and @offers_revision and @box_mismatch is none {
+pub live revision: Revision? = if @draft is some(given)
+    and @offers_revision
+    and @box_mismatch is none {
   revised = joining.revised(desk.books, given, @has_only_changes)
-  Revision { earlier: desk.books, review: desk.review, books: Books { ..revised, company: @books.company } }
+  Revision {
+    earlier: desk.books,
+    review: desk.review,
+    books: Books { ..revised, company: @books.company },
+  }
 } else {
   none
 }
