@@ -1,5 +1,5 @@
 // Puts stubs and a draft together as books, and says where the files don't fit each other.
-import ../payroll/books { Books, Box, Employee }
+import ../payroll/books { Books, Box, Employee, have_same_stubs, person_in }
 import ../payroll/money
 import ../payroll/rules { Rules }
 import ../payroll/unfed { unfed_codes }
@@ -72,12 +72,24 @@ spec fn is_from(employee: Employee, stubs: Stubs, draft: Draft) -> Bool {
 }
 
 pub fn stubs_of(books: Books) -> Stubs {
+  claim are_stubs_of(result, books)
+  claim if books.employees.all_distinct(it => it.id) { result.employees.all_distinct(it => it.id) }
+
   paid = books.employees.filter(employee => not employee.checks.is_empty())
   Stubs {
     codes: books.codes,
     employees: paid.map(it => Employee { ..it, draft: Map() }),
     names: Map.of(paid, it => (it.id, books.stub_names.get(it.id) else [it.name].list())),
   }
+}
+
+spec fn are_stubs_of(stubs: Stubs, books: Books) -> Bool {
+  (every paid in stubs.employees {
+    any it in books.employees { it.id == paid.id and it.checks == paid.checks }
+  })
+    and every it in books.employees {
+      it.checks.is_empty() or any paid in stubs.employees { paid.id == it.id }
+    }
 }
 
 pub fn draft_of(books: Books) -> Draft {
@@ -88,9 +100,63 @@ pub fn draft_of(books: Books) -> Draft {
 // The books with a revised draft in place of theirs. If it has only the statements that changed,
 // everyone else keeps the one that they had.
 pub fn revised(books: Books, draft: Draft, has_only_changes: Bool) -> Books {
+  spec are_well_formed = books.employees.all_distinct(it => it.id)
+    and draft.employees.all_distinct(it => it.id)
+    and draft.employees.all(it => it.checks.is_empty())
+
+  claim result.boxes == draft.boxes and result.employees.all_distinct(it => it.id)
+  claim if are_well_formed { have_same_stubs(result, books) }
+
   earlier = if has_only_changes { draft_of(books).employees } else { [] }
+  prove earlier.all(it => it.checks.is_empty())
   employees = Map.of(earlier + draft.employees, it => (it.id, it)).values()
-  join(books.company, books.year, stubs_of(books), Draft { ..draft, employees })
+  (stubs, whole) = (stubs_of(books), Draft { ..draft, employees })
+  joined = join(books.company, books.year, stubs, whole)
+  prove whole.employees.all_distinct(it => it.id)
+  prove if are_well_formed { whole.employees.all(it => it.checks.is_empty()) }
+  prove if are_well_formed { stubs.employees.all_distinct(it => it.id) }
+  prove every id: Text {
+    if are_well_formed { person_in(joined, id).checks == person_in(books, id).checks }
+  } by {
+    checks_are_kept(books, stubs, whole, joined, id)
+  }
+
+  joined
+}
+
+proof fn checks_are_kept(books: Books, stubs: Stubs, draft: Draft, joined: Books, id: Text) {
+  require books.employees.all_distinct(it => it.id) and joined.employees.all_distinct(it => it.id)
+  require are_stubs_of(stubs, books) and draft.employees.all(it => it.checks.is_empty())
+  require every employee in joined.employees { is_from(employee, stubs, draft) }
+  require every paid in stubs.employees {
+    any it in joined.employees { it.id == paid.id and it.checks == paid.checks }
+  }
+
+  claim person_in(joined, id).checks == person_in(books, id).checks
+
+  prove every it in books.employees {
+    if it.id == id { it.checks == person_in(books, id).checks }
+  }
+
+  prove every it in joined.employees {
+    if it.id == id { it.checks == person_in(joined, id).checks }
+  }
+
+  prove every it in stubs.employees {
+    if it.id == id { it.checks == person_in(books, id).checks }
+  }
+
+  if person_in(books, id).checks.is_empty() {
+    prove every it in stubs.employees + draft.employees {
+      if it.id == id { it.checks.is_empty() }
+    }
+
+    prove every it in joined.employees {
+      if it.id == id { it.checks.is_empty() }
+    }
+  } else {
+    prove any it in stubs.employees { it.id == id }
+  }
 }
 
 // Why a draft with these boxes can't be a revision of the earlier one, or none if it can.

@@ -197,6 +197,13 @@ pub fn Basis.method(self, employee: Str, box: Str) -> Method {
   }
 
   claim follows_faults(result, @rules.for_box(box), held_in(@faults, employee, box), employee, box)
+  claim follows_faults(
+    result,
+    @rules.for_box(box),
+    bearing_on(@faults, employee, box),
+    employee,
+    box,
+  )
 
   proof bearing_is_held(@faults, employee, box)
   proof others_play_no_part(held_in(@faults, employee, box), employee, box)
@@ -205,7 +212,7 @@ pub fn Basis.method(self, employee: Str, box: Str) -> Method {
 
 // The method is the rule, but for what the faults say about this employee's box. Where two of them
 // disagree, the later holds.
-spec fn follows_faults(
+pub spec fn follows_faults(
   method: Method,
   rule: Rule,
   faults: [Change],

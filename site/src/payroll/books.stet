@@ -49,6 +49,18 @@ pub fn Check.opposite_lines(self) -> List<Line> {
 
 pub fn Employee.drafted(self, box: Str) -> Usd { @draft.get(box) else 0 }
 
+// Someone who isn't in the books has no stubs, and zeros in the draft.
+pub fn absent(id: Str) -> Employee { Employee { id, name: id, checks: [], draft: Map() } }
+
+pub spec fn person_in(books: Books, id: Str) -> Employee {
+  books.employees.last_where(it => it.id == id) else absent(id)
+}
+
+// Everyone has just the checks that they had, for the same tax year.
+pub spec fn have_same_stubs(a: Books, b: Books) -> Bool {
+  a.year == b.year and every id: Text { person_in(a, id).checks == person_in(b, id).checks }
+}
+
 // What the screens call each employee, which is their name, with their ID if anyone shares it.
 pub fn Books.labels(self) -> List<Text> {
   var bearers = Map<Text, Int>()

@@ -1,39 +1,184 @@
 // The correction list as it carries over to a revised draft.
 import ./basis { Basis, BoxKey }
-import ./books { Books }
-import ./cause { Cause }
+import ./books { Books, Employee, have_same_stubs, person_in }
 import ./comparison { Revision, Verdict }
 import ./corrections { is_moved }
-import ./review { Entry, Review }
-import ./statement { cell_of }
+import ./money { Usd }
+import ./review {
+  Entry, Review, causes_leave_the_rules, changes_to_rules, have_same_rules,
+  withdrawal_leaves_other_boxes,
+}
+import ./rules { Rules }
+import ./statement { cell_of, drafted_with }
 
 pub fn carried_over(revision: Revision) -> Review {
+  claim have_same_rules(result, revision.review)
+  claim are_alike(revision.books, revision.review.basis().rules, result, box_by_box(revision))
+
+  without_idle_causes(revision.books, revision.review.basis().rules, box_by_box(revision))
+}
+
+// What opening a revised draft does to any one of its boxes.
+pub proof fn revision_does_no_harm(revision: Revision, employee: Employee, box: Text) {
+  require have_same_stubs(revision.books, revision.earlier)
+  require revision.books.employees.all_distinct(it => it.id)
+  require any it in revision.books.employees { identical(it, employee) }
+  require revision.books.boxes.any(it => it.id == box)
+    and revision.earlier.boxes.any(it => it.id == box)
+
+  spec opened = carried_over(revision)
+  spec was = cell_of(
+    person_in(revision.earlier, employee.id),
+    box,
+    revision.earlier.year,
+    revision.review.basis(),
+  )
+  spec now = cell_of(employee, box, revision.books.year, opened.basis())
+
+  // No correct figure changes, and a box that now has its own matches.
+  claim now.rebuilt == was.rebuilt
+  claim if now.draft == now.rebuilt { now.status() == :matches }
+
+  // A box that's unchanged and still wrong is just as it was, so a missed correction stays listed.
+  claim if now.draft == was.draft and was.draft != was.rebuilt { now == was }
+
+  causes_leave_the_rules(opened, revision.review)
+  prove keeps_its_causes(revision, box_by_box(revision), employee.id, box)
+}
+
+fn box_by_box(revision: Revision) -> Review {
+  claim have_same_rules(result, revision.review)
+  claim every employee in revision.books.employees {
+    every box in revision.earlier.boxes { keeps_its_causes(revision, result, employee.id, box.id) }
+  }
+
   (sent, verdicts) = (revision.review, revision.verdicts())
   entries = List.filled_by(sent.entries.size, at => narrowed(sent.entries[at], at, verdicts))
-  without_idle_causes(revision.books, Review { ..sent, entries })
+  kept = Review { ..sent, entries }
+  proof same_rule_changes(kept.entries, sent.entries)
+  prove every employee in revision.books.employees {
+    every box in revision.earlier.boxes { keeps_its_causes(revision, kept, employee.id, box.id) }
+  } by {
+    causes_are_kept(revision, verdicts, kept, employee.id, box.id)
+  }
+
+  kept
+}
+
+// A box that's now correct has no cause, and one that's unchanged and wrong has those that it had.
+spec fn keeps_its_causes(revision: Revision, kept: Review, id: Str, box: Str) -> Bool {
+  revised = person_in(revision.books, id).drafted(box)
+  causes = kept.bearing_on(id, box)
+  if revised == revision.correct(id, box) { return causes.is_empty() }
+  revised != person_in(revision.earlier, id).drafted(box)
+    or causes == revision.review.bearing_on(id, box)
+}
+
+proof fn same_rule_changes(a: [Entry], b: [Entry]) {
+  require a.size == b.size
+    and every i, entry in a { changes_to_rules([entry]) == changes_to_rules([b[i]]) }
+  claim changes_to_rules(a) == changes_to_rules(b)
+
+  if a.size > 0 { same_rule_changes(a[..a.size - 1], b[..b.size - 1]) }
+}
+
+proof fn causes_are_kept(
+  revision: Revision,
+  verdicts: [Verdict],
+  kept: Review,
+  id: Text,
+  box: Text,
+) {
+  spec sent = revision.review
+
+  require revision.is_judged(verdicts, id, box)
+  require every it in verdicts { revision.is_fair(it) }
+  require kept.entries.size == sent.entries.size
+  require every at, entry in kept.entries {
+    is_narrowed(entry, sent.entries[at], at, verdicts, id, box)
+  }
+
+  claim keeps_its_causes(revision, kept, id, box)
+
+  spec revised = person_in(revision.books, id).drafted(box)
+  if revised == revision.correct(id, box) {
+    prove every entry in kept.entries { entry.bearing_on(id, box).is_empty() }
+  } else if revised == person_in(revision.earlier, id).drafted(box) {
+    prove every at, entry in kept.entries {
+      entry.bearing_on(id, box) == sent.entries[at].bearing_on(id, box)
+    }
+
+    flat_map_same(
+      kept.entries,
+      it => it.bearing_on(id, box),
+      sent.entries,
+      it => it.bearing_on(id, box),
+    )
+  }
+}
+
+spec fn is_narrowed(
+  now: Entry,
+  was: Entry,
+  position: Int,
+  verdicts: [Verdict],
+  id: Str,
+  box: Str,
+) -> Bool {
+  is_kept = any it in verdicts { it.row.id == id and it.row.box == box and it.keeps(position) }
+  now.bearing_on(id, box) == if is_kept { was.bearing_on(id, box) } else { [] }
 }
 
 // The entry at this position, left in just the boxes that keep it.
 fn narrowed(entry: Entry, position: Int, verdicts: [Verdict]) -> Entry {
+  claim changes_to_rules([result]) == changes_to_rules([entry])
+  claim every id: Text, box: Text { is_narrowed(result, entry, position, verdicts, id, box) }
+
   (:fault(cause) | :carried(cause, _)) = entry else return entry
   fault = entry.as_fault() else panic("a cause is a fault")
   var boxes = Set<BoxKey>()
-  for verdict in verdicts {
+  for at, verdict in verdicts {
+    invariant every id: Text, box: Text {
+      boxes.has((id, box))
+        == (fault.concerns(id, box) and any it in verdicts[..at] {
+          it.row.id == id and it.row.box == box and it.keeps(position)
+        })
+    }
+
     row = verdict.row
-    keeps_it = row.revised == row.earlier or verdict.reason_left == position
-    if keeps_it and fault.concerns(row.id, row.box) { boxes.add((row.id, row.box)) }
+    if verdict.keeps(position) and fault.concerns(row.id, row.box) { boxes.add((row.id, row.box)) }
   }
 
   :carried(cause, boxes)
 }
 
+spec fn expected_on(rules: Rules, review: Review, employee: Employee, box: Str, year: Int) -> Usd {
+  changes = review.bearing_on(employee.id, box)
+  drafted_with(changes, rules.for_box(box), employee.id, employee.checks, box, year)
+}
+
+spec fn are_alike(books: Books, rules: Rules, a: Review, b: Review) -> Bool {
+  have_same_rules(a, b) and every employee in books.employees {
+    every box in books.boxes {
+      expected_on(rules, a, employee, box.id, books.year)
+        == expected_on(rules, b, employee, box.id, books.year)
+    }
+  }
+}
+
 // Causes can cover for each other, so that none is missed until the others have gone. So they leave
 // one at a time, the latest first.
-fn without_idle_causes(books: Books, take review: Review) -> Review {
+fn without_idle_causes(books: Books, rules: Rules, take review: Review) -> Review {
+  claim are_alike(books, rules, result, old review)
+
   loop {
+    invariant are_alike(books, rules, review, old review)
+
     count = review.entries.size
     for position in reverse 0..count {
-      if is_idle(books, review, position) { review.carry_out(:withdraw(position)) }
+      invariant are_alike(books, rules, review, old review)
+
+      if is_idle(books, rules, review, position) { review = review.after(:withdraw(position)) }
     }
 
     if review.entries.size == count { return review }
@@ -41,17 +186,20 @@ fn without_idle_causes(books: Books, take review: Review) -> Review {
 }
 
 // Whether the entry is a cause that moves no figure.
-fn is_idle(books: Books, review: Review, position: Int) -> Bool {
-  fault = review.entries[position].as_fault() else return false
-  (basis, without) = (review.basis(), review.after(:withdraw(position)).basis())
-  alone = Basis { rules: basis.rules, faults: [fault] }
-  for employee in books.employees {
-    for box in books.boxes {
-      if not fault.concerns(employee.id, box.id) { continue }
-      cell = cell_of(employee, box.id, books.year, basis)
-      if is_moved(cell, employee, box.id, books.year, alone, without) { return false }
-    }
+fn is_idle(books: Books, rules: Rules, review: Review, position: Int) -> Bool {
+  claim if result {
+    are_alike(books, rules, review.after(:withdraw(position)), review)
   }
 
-  true
+  fault = review.entries[position].as_fault() else return false
+  rest = review.after(:withdraw(position))
+  proof withdrawal_leaves_other_boxes(review, rest, position)
+
+  basis = Basis { rules, faults: review.faults() }
+  (alone, without) = (Basis { rules, faults: [fault] }, Basis { rules, faults: rest.faults() })
+  books.employees.all(employee => books.boxes.all(box => {
+    if not fault.concerns(employee.id, box.id) { return true }
+    cell = cell_of(employee, box.id, books.year, basis)
+    not is_moved(cell, employee, box.id, books.year, alone, without)
+  }))
 }

@@ -1,6 +1,8 @@
 // The specialist's rules, and the correction list that she builds up as she accepts causes.
 import json { Json }
-import ./basis { Basis, BoxKey, Fault, RuleChange, cap_after, feed_after, is_amended }
+import ./basis {
+  Basis, BoxKey, Change, Fault, RuleChange, bearing_on, cap_after, feed_after, is_amended,
+}
 import ./books { Books }
 import ./cause { Cause }
 import ./effect { Impact }
@@ -41,11 +43,38 @@ pub fn Review.basis(self) -> Basis {
 
   Basis {
     rules: basis.amended(@supplied_rules, @entries.flat_map(entry => entry.rule_changes())),
-    faults: @entries.filter_map(entry => entry.as_fault()),
+    faults: @faults(),
   }
 }
 
-spec fn changes_to_rules(entries: [Entry]) -> [RuleChange] {
+pub fn Review.faults(self) -> List<Fault> {
+  claim identical(result, faults_in_draft(@entries))
+  claim every employee: Text, box: Text {
+    bearing_on(result, employee, box) == @bearing_on(employee, box)
+  } by {
+    bearing_by_entry(@entries, employee, box)
+  }
+
+  @entries.filter_map(entry => entry.as_fault())
+}
+
+// What the list says that the draft did in this employee's box.
+pub spec fn Review.bearing_on(self, employee: Str, box: Str) -> [Change] {
+  @entries.flat_map(entry => entry.bearing_on(employee, box))
+}
+
+pub spec fn Entry.bearing_on(self, employee: Str, box: Str) -> [Change] {
+  if @as_fault() is some(fault) { fault.bearing_on(employee, box) } else { [] }
+}
+
+proof fn bearing_by_entry(entries: [Entry], employee: Str, box: Str) {
+  claim bearing_on(faults_in_draft(entries), employee, box)
+    == entries.flat_map(entry => entry.bearing_on(employee, box))
+
+  if entries.size > 0 { bearing_by_entry(entries[..entries.size - 1], employee, box) }
+}
+
+pub spec fn changes_to_rules(entries: [Entry]) -> [RuleChange] {
   entries.flat_map(entry => match entry {
     :new_rules(changes) => changes
     :fault(_) | :carried(_, _) => []
@@ -159,4 +188,32 @@ pub proof fn faults_leave_the_rules_alone(before: Review, after: Review, cause: 
 
   // It adds just that cause's faults, which are what its card was worked out from.
   claim identical(after.basis().faults, before.basis().with_faults(cause.changes).faults)
+}
+
+pub spec fn have_same_rules(a: Review, b: Review) -> Bool {
+  identical(a.supplied_rules, b.supplied_rules)
+    and changes_to_rules(a.entries) == changes_to_rules(b.entries)
+}
+
+// The rules in force go by the changes to them, whatever causes are on the list.
+pub proof fn causes_leave_the_rules(a: Review, b: Review) {
+  require have_same_rules(a, b)
+  claim identical(a.basis().rules, b.basis().rules)
+}
+
+// Withdrawing a cause leaves the rules, and every box that it isn't about.
+pub proof fn withdrawal_leaves_other_boxes(before: Review, after: Review, position: Int) {
+  require identical(after.supplied_rules, before.supplied_rules)
+  require 0 <= position < before.entries.size and before.entries[position] is not :new_rules(_)
+  require identical(after.entries, before.entries.without(position))
+  claim have_same_rules(after, before)
+  claim every employee: Text, box: Text {
+    if before.entries[position].bearing_on(employee, box).is_empty() {
+      after.bearing_on(employee, box) == before.bearing_on(employee, box)
+    }
+  }
+
+  spec (earlier, later) = (before.entries[..position], before.entries[position + 1..])
+  prove identical(before.entries, earlier + [before.entries[position]] + later)
+  prove identical(after.entries, earlier + later)
 }

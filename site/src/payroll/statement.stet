@@ -1,11 +1,11 @@
 // An employee's draft statement, set beside what the stubs say.
 import ./basis {
-  Basis, Change, bearing_on, cap_after, departures, feed_after, held_in, recount_in, slip_in,
-  times_counted,
+  Basis, Change, Method, RuleChange, follows_faults, bearing_on, cap_after, departures, feed_after,
+  held_in, recount_in, slip_in, times_counted,
 }
 import ./books { Books, Check, Employee }
 import ./money { Usd }
-import ./rules { Feed }
+import ./rules { Feed, Rule }
 
 // One box of one statement. `rebuilt` is what it should say, and `expected` is what the draft
 // would say if its known faults were the whole story.
@@ -44,20 +44,21 @@ pub fn Statement.status(self) -> Status {
 }
 
 pub fn cell_of(employee: Employee, box: Str, year: Int, basis: Basis) -> Cell {
-  spec counted = employee.checks.sum(check => as_drafted(basis, employee.id, box, check, year))
+  spec rule = basis.rules.for_box(box)
   spec held = held_in(basis.faults, employee.id, box)
-  spec cap = cap_after(basis.rules.for_box(box).cap, departures(held, employee.id), box)
-  spec slip = slip_in(held, employee.id, box)
+  spec bearing = bearing_on(basis.faults, employee.id, box)
+  spec cap = cap_after(rule.cap, departures(held, employee.id), box)
 
   claim result.draft == (employee.draft.get(box) else 0)
-  claim result.rebuilt == basis.rules.for_box(box).rebuild(employee.checks, year)
+  claim result.rebuilt == rule.rebuild(employee.checks, year)
+  claim result.rebuilt == drafted_with([], rule, employee.id, employee.checks, box, year)
 
-  // The draft's cap is applied once too, to all that it counted, and a slip comes on top of that.
-  claim result.expected
-    == slip + if cap is some(limit) and counted > limit { limit } else { counted }
+  // What's expected goes by the changes that hold in the box, and those that bear on it are enough.
+  claim result.expected == drafted_with(held, rule, employee.id, employee.checks, box, year)
+  claim result.expected == drafted_with(bearing, rule, employee.id, employee.checks, box, year)
 
   // However many checks were miscounted, only a slip can explain a figure that's over the cap.
-  claim if cap is some(limit) and slip == 0 { result.expected <= limit }
+  claim if cap is some(limit) and slip_in(held, employee.id, box) == 0 { result.expected <= limit }
 
   // A box with no known faults is expected to be right.
   claim if basis.faults.is_empty() { result.expected == result.rebuilt }
@@ -65,11 +66,9 @@ pub fn cell_of(employee: Employee, box: Str, year: Int, basis: Basis) -> Cell {
     or any fault in basis.faults { fault.concerns(employee.id, box) }
 
   method = basis.method(employee.id, box)
-  prove every check in employee.checks {
-    method.rule.fed_by(check)
-      == drafted_total(basis, employee.id, box, check, :add)
-        - drafted_total(basis, employee.id, box, check, :subtract)
-  }
+  proof is_drafted_with(held, method, rule, employee.id, employee.checks, box, year)
+  proof is_drafted_with(bearing, method, rule, employee.id, employee.checks, box, year)
+  proof is_drafted_with([], Method { rule }, rule, employee.id, employee.checks, box, year)
 
   Cell {
     draft: employee.drafted(box),
@@ -78,36 +77,71 @@ pub fn cell_of(employee: Employee, box: Str, year: Int, basis: Basis) -> Cell {
   }
 }
 
-// What one check put toward the draft's box, if the known faults are the whole story.
-spec fn as_drafted(basis: Basis, employee: Str, box: Str, check: Check, year: Int) -> Usd {
-  added = drafted_total(basis, employee, box, check, :add)
-  subtracted = drafted_total(basis, employee, box, check, :subtract)
-  recount = recount_in(held_in(basis.faults, employee, box), employee, check.id)
-  (added - subtracted) * times_counted(recount, check, year)
+// What a draft has in the box, if these changes are the whole story. Its cap is applied once too,
+// to all that it counted, and a slip comes on top of that.
+pub spec fn drafted_with(
+  changes: [Change],
+  rule: Rule,
+  employee: Str,
+  checks: [Check],
+  box: Str,
+  year: Int,
+) -> Usd {
+  opaque
+  counted = checks.sum(check => as_drafted(changes, rule, employee, box, check, year))
+  cap = cap_after(rule.cap, departures(changes, employee), box)
+  slip_in(changes, employee, box)
+    + if cap is some(limit) and counted > limit { limit } else { counted }
 }
 
-spec fn drafted_total(basis: Basis, employee: Str, box: Str, check: Check, feed: Feed) -> Usd {
-  rule = basis.rules.for_box(box)
-  changes = departures(held_in(basis.faults, employee, box), employee)
+// What one check put toward the draft's box.
+spec fn as_drafted(
+  changes: [Change],
+  rule: Rule,
+  employee: Str,
+  box: Str,
+  check: Check,
+  year: Int,
+) -> Usd {
+  added = drafted_total(departures(changes, employee), rule, box, check, :add)
+  subtracted = drafted_total(departures(changes, employee), rule, box, check, :subtract)
+  (added - subtracted) * times_counted(recount_in(changes, employee, check.id), check, year)
+}
+
+spec fn drafted_total(
+  changes: [RuleChange],
+  rule: Rule,
+  box: Str,
+  check: Check,
+  feed: Feed,
+) -> Usd {
   check.lines.sum(line => {
     if feed_after(rule.feed(line.code), changes, box, line.code) == feed { line.amount } else { 0 }
   })
 }
 
-// A box goes by its own stubs, its rule and the changes that have a bearing on it, and nothing
-// else.
-pub proof fn same_changes_same_figures(
-  a: Employee,
-  b: Employee,
+proof fn is_drafted_with(
+  changes: [Change],
+  method: Method,
+  rule: Rule,
+  employee: Str,
+  checks: [Check],
   box: Str,
   year: Int,
-  x: Basis,
-  y: Basis,
 ) {
-  require a.id == b.id and a.checks == b.checks and identical(x.rules, y.rules)
-  claim cell_of(a, box, year, x).rebuilt == cell_of(b, box, year, y).rebuilt
-  claim if bearing_on(x.faults, a.id, box) == bearing_on(y.faults, a.id, box) {
-    cell_of(a, box, year, x).expected == cell_of(b, box, year, y).expected
+  require follows_faults(method, rule, changes, employee, box)
+
+  spec total = checks.sum(
+    check => method.rule.fed_by(check) * times_counted(method.counts.get(check.id), check, year)
+  )
+
+  claim drafted_with(changes, rule, employee, checks, box, year)
+    == method.excess + if method.rule.cap is some(cap) and total > cap { cap } else { total }
+
+  prove every check in checks {
+    method.rule.fed_by(check)
+      == drafted_total(departures(changes, employee), rule, box, check, :add)
+        - drafted_total(departures(changes, employee), rule, box, check, :subtract)
   }
 }
 
