@@ -133,30 +133,6 @@ proof fn checks_are_kept(books: Books, stubs: Stubs, draft: Draft, joined: Books
   }
 
   claim person_in(joined, id).checks == person_in(books, id).checks
-
-  prove every it in books.employees {
-    if it.id == id { it.checks == person_in(books, id).checks }
-  }
-
-  prove every it in joined.employees {
-    if it.id == id { it.checks == person_in(joined, id).checks }
-  }
-
-  prove every it in stubs.employees {
-    if it.id == id { it.checks == person_in(books, id).checks }
-  }
-
-  if person_in(books, id).checks.is_empty() {
-    prove every it in stubs.employees + draft.employees {
-      if it.id == id { it.checks.is_empty() }
-    }
-
-    prove every it in joined.employees {
-      if it.id == id { it.checks.is_empty() }
-    }
-  } else {
-    prove any it in stubs.employees { it.id == id }
-  }
 }
 
 // Why a draft with these boxes can't be a revision of the earlier one, or none if it can.

@@ -104,10 +104,6 @@ proof fn causes_are_kept(
   if revised == revision.correct(id, box) {
     prove every entry in kept.entries { entry.bearing_on(id, box).is_empty() }
   } else if revised == person_in(revision.earlier, id).drafted(box) {
-    prove every at, entry in kept.entries {
-      entry.bearing_on(id, box) == sent.entries[at].bearing_on(id, box)
-    }
-
     flat_map_same(
       kept.entries,
       it => it.bearing_on(id, box),
@@ -172,12 +168,8 @@ fn without_idle_causes(books: Books, rules: Rules, take review: Review) -> Revie
   claim are_alike(books, rules, result, old review)
 
   loop {
-    invariant are_alike(books, rules, review, old review)
-
     count = review.entries.size
     for position in reverse 0..count {
-      invariant are_alike(books, rules, review, old review)
-
       if is_idle(books, rules, review, position) { review = review.after(:withdraw(position)) }
     }
 

@@ -215,5 +215,4 @@ pub proof fn withdrawal_leaves_other_boxes(before: Review, after: Review, positi
 
   spec (earlier, later) = (before.entries[..position], before.entries[position + 1..])
   prove identical(before.entries, earlier + [before.entries[position]] + later)
-  prove identical(after.entries, earlier + later)
 }
