@@ -11,6 +11,8 @@ import ./review {
 import ./rules { Rules }
 import ./statement { cell_of, drafted_with }
 
+part carrying_proofs
+
 pub fn carried_over(revision: Revision) -> Review {
   claim have_same_rules(result, revision.review)
   claim are_alike(revision.books, revision.review.basis().rules, result, box_by_box(revision))
@@ -46,6 +48,7 @@ pub proof fn revision_does_no_harm(revision: Revision, employee: Employee, box: 
   prove keeps_its_causes(revision, box_by_box(revision), employee.id, box)
 }
 
+// Every entry is still there, though some may be left in no box.
 fn box_by_box(revision: Revision) -> Review {
   claim have_same_rules(result, revision.review)
   claim every employee in revision.books.employees {
@@ -63,66 +66,6 @@ fn box_by_box(revision: Revision) -> Review {
   }
 
   kept
-}
-
-// A box that's now correct has no cause, and one that's unchanged and wrong has those that it had.
-spec fn keeps_its_causes(revision: Revision, kept: Review, id: Str, box: Str) -> Bool {
-  revised = person_in(revision.books, id).drafted(box)
-  causes = kept.bearing_on(id, box)
-  if revised == revision.correct(id, box) { return causes.is_empty() }
-  revised != person_in(revision.earlier, id).drafted(box)
-    or causes == revision.review.bearing_on(id, box)
-}
-
-proof fn same_rule_changes(a: [Entry], b: [Entry]) {
-  require a.size == b.size
-    and every i, entry in a { changes_to_rules([entry]) == changes_to_rules([b[i]]) }
-  claim changes_to_rules(a) == changes_to_rules(b)
-
-  if a.size > 0 { same_rule_changes(a[..a.size - 1], b[..b.size - 1]) }
-}
-
-proof fn causes_are_kept(
-  revision: Revision,
-  verdicts: [Verdict],
-  kept: Review,
-  id: Text,
-  box: Text,
-) {
-  spec sent = revision.review
-
-  require revision.is_judged(verdicts, id, box)
-  require every it in verdicts { revision.is_fair(it) }
-  require kept.entries.size == sent.entries.size
-  require every at, entry in kept.entries {
-    is_narrowed(entry, sent.entries[at], at, verdicts, id, box)
-  }
-
-  claim keeps_its_causes(revision, kept, id, box)
-
-  spec revised = person_in(revision.books, id).drafted(box)
-  if revised == revision.correct(id, box) {
-    prove every entry in kept.entries { entry.bearing_on(id, box).is_empty() }
-  } else if revised == person_in(revision.earlier, id).drafted(box) {
-    flat_map_same(
-      kept.entries,
-      it => it.bearing_on(id, box),
-      sent.entries,
-      it => it.bearing_on(id, box),
-    )
-  }
-}
-
-spec fn is_narrowed(
-  now: Entry,
-  was: Entry,
-  position: Int,
-  verdicts: [Verdict],
-  id: Str,
-  box: Str,
-) -> Bool {
-  is_kept = any it in verdicts { it.row.id == id and it.row.box == box and it.keeps(position) }
-  now.bearing_on(id, box) == if is_kept { was.bearing_on(id, box) } else { [] }
 }
 
 // The entry at this position, left in just the boxes that keep it.
@@ -146,20 +89,6 @@ fn narrowed(entry: Entry, position: Int, verdicts: [Verdict]) -> Entry {
   }
 
   :carried(cause, boxes)
-}
-
-spec fn expected_on(rules: Rules, review: Review, employee: Employee, box: Str, year: Int) -> Usd {
-  changes = review.bearing_on(employee.id, box)
-  drafted_with(changes, rules.for_box(box), employee.id, employee.checks, box, year)
-}
-
-spec fn are_alike(books: Books, rules: Rules, a: Review, b: Review) -> Bool {
-  have_same_rules(a, b) and every employee in books.employees {
-    every box in books.boxes {
-      expected_on(rules, a, employee, box.id, books.year)
-        == expected_on(rules, b, employee, box.id, books.year)
-    }
-  }
 }
 
 // Causes can cover for each other, so that none is missed until the others have gone. So they leave

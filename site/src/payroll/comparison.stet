@@ -46,7 +46,7 @@ pub fn Verdict.keeps(self, position: Int) -> Bool {
 pub data Revision { earlier: Books, review: Review, books: Books }
 
 pub fn Revision.comparison(self) -> List<Compared> {
-  // Every box that's wrong in either draft is there once, with its own figures, and no other is.
+  // Every box that's wrong in either draft is there once, with its own figures.
   claim every employee in @earlier.employees + @books.employees {
     every box in @earlier.boxes {
       if @is_ever_wrong(employee.id, box.id) {

@@ -26,6 +26,8 @@ live columns = [
 
 pub view ComparisonTable(rows: List<Compared>) {
   var query = data_table.Query { page_size: 100 }
+
+  // Either id can have spaces in it, so a row's key says how long the first is.
   live table = data_table.table(
     rows,
     row => "{row.id.size} {row.id} {row.box}",
