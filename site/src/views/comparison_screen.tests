@@ -86,3 +86,11 @@ test "the comparison fits a phone and a tablet, before it's opened and after" {
   tab.click(revising.offer)
   expect not tab.overflows_horizontally(css("html, nav"))
 }
+
+test "no run of clicks and typing makes the page panic on a revised draft" {
+  set_time_limit(120s)
+  tab = with_list_sent()
+  _ = revise(tab, draft(ann: "2000,420", cy: "1000,210"))
+  revising.choose_draft(tab, revising.ann_and_di)
+  tab.run_random_steps(60)
+}
