@@ -160,8 +160,9 @@ and the rules that are about to be used.
   stubs, the draft and the tax year stay the same, it starts from the open year's statements, with
   their accepted causes.
 - No handler accepts or withdraws an entry outside the dialog that previews it. None opens a year
-  but the one that the Files screen has ready, or else the sample once she agrees. These two rest on
-  Stet's experimental model of a page, and take desk.stet's own functions as the only ways to save.
+  or a revised draft but the one that the Files screen has ready, or else the sample once she
+  agrees. These two rest on Stet's experimental model of a page, and take desk.stet's own functions
+  as the only ways to save.
 
 It's only tested that the page draws these previews, that the dialog carries out the change that it
 shows, that a file of rules is compared with the year that's open, and that the rule editor gathers
@@ -174,6 +175,27 @@ her edits into one proposal.
   figure is the rebuilt one.
 - Every correction has a reason, and each reason is an accepted cause that's about that employee's
   box. Which of those causes are named is only tested.
+
+**Every box that's wrong in either draft is in the comparison once, and it's Made or Put right just
+when its revised figure is correct to the cent.** That's proved, and so is it that each row has its
+own three figures and the result that the table above gives. The exception is which changed boxes
+are Partly made: it's proved that one accepted cause alone explains each, and only tested that none
+is overlooked. The order of the rows, the names, the counts and the download are only tested.
+
+**Opening a revised draft changes no correct figure, and loses no missed correction. Every box that
+then agrees with the stubs shows as matching.** It's proved that:
+
+- Everyone keeps just their own checks and the tax year stays, given that no ID is listed twice and
+  that the draft brings no checks.
+- With the same checks, tax year and boxes, every correct figure stays as it was, and a box that has
+  its correct figure matches. The rules in force are unchanged.
+- A box that's unchanged and still wrong is explained by just as much as it was, so a missed
+  correction stays listed.
+
+The rest of the carrying over is only tested, against a plain model over several rounds: what a
+changed box keeps, and which causes leave. It's also only tested when the offer is made, that it
+needs the same boxes, whose statements the tick keeps, that the Files screen passes the open year
+from one proved step to the next, and that the comparison and the number last until they're dropped.
 
 The proofs are about calls that return: a total too large for 64 bits would stop with an error,
 which is checked as the page runs. The limit of a billion dollars keeps real files far from that.
@@ -222,9 +244,10 @@ mistakes meet in one box, or when two codes are both wrong for just one person.
   "Check this year" ignores it, and asks first.
 - A revised draft's order of boxes and rows becomes the year's. With the tick, people keep their
   places. Someone who's left with no stubs and no statement is only in the comparison.
+- The comparison always shows IDs. It has the revised statement's name, or else the earlier one's.
 - The downloaded rules include those for codes and boxes that the open year doesn't have.
-- The year is saved in the browser, unencrypted, where there's room for about 13,000 checks. A larger
-  year still works, and the page says that it isn't saved.
+- The year is saved in the browser, unencrypted, where there's room for about 13,000 checks, or a
+  few less with a long comparison. A larger year still works, and the page says that it isn't saved.
 
 ## The code
 
