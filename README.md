@@ -23,6 +23,8 @@ It opens on a made-up company, whose year has seven mistakes to find.
   and is saved until she accepts it, discards it or starts over.
 - **Corrections** lists what's accepted and the figures to change. Download the list or the
   corrected statements, or withdraw an entry.
+- **Totals** adds up each box for the whole company, by quarter, beside the draft's total. It can be
+  printed or downloaded.
 - **Files** opens your own stubs, draft and rules as CSV. Download the sample's to see the layout.
   It warns where the files don't fit each other, of pay that feeds no box, and of an ID with
   different names. No warning stops a year or changes a figure, and none shows while a file is
@@ -92,6 +94,29 @@ A cause that's accepted later applies to every box that it's about. Each revisio
 the draft before it, replaces the last comparison, and has the next number, as in "draft 2". Opening
 a year in any other way drops the comparison and the number, after asking. A year that was saved
 without a number is on its first draft.
+
+## Totals by quarter
+
+The Totals screen is for tying the statements to the four quarterly returns. It has a row for each
+box, in the draft's order.
+
+- **Q1 to Q4** are what the checks paid in that calendar quarter of the tax year add to the box, for
+  everyone. A voided check is in no quarter, whenever it was voided. A quarter can be negative.
+- **A cap** applies to each employee's year so far. Their part of a quarter is what their box holds
+  at the end of it, less what it held at the start. So with a cap of 5,000 and pay of 3,000 a
+  quarter, they add 3,000, 2,000, 0 and 0. Pay that's taken back only lowers a quarter by as much as
+  it brings them below the cap.
+- **Year** is the four quarters added up, which is also everyone's rebuilt box added up.
+- **Draft** is the box added up over the open draft's statements, with no correction made.
+- **Difference** is Draft minus Year, and stands out unless it's zero. Zero is 0.00, and is never
+  called a match, since two people's mistakes can cancel.
+
+Someone who's only in the stubs, or only in the draft, counts on that side. The quarters go by the
+rules in force, so neither a proposal nor a cause that blames the draft changes them. A revised
+draft changes only Draft and Difference, though its order of boxes becomes the order of the rows.
+
+Every total is exact to the cent, no check counts in two quarters, and the order of the rows in the
+files changes no total.
 
 ## The rules that it keeps
 
