@@ -7,6 +7,7 @@ import ../payroll/money { Usd }
 import ../payroll/review { Review }
 import ../payroll/rules { Feed, Rules }
 import ../payroll/statement { Cell, Statement }
+import ../payroll/totals { Total }
 import ../payroll/wording
 import ./reading
 
@@ -81,6 +82,17 @@ pub fn comparison_csv(compared: [Compared]) -> Text {
   }
 
   csv_of(rows)
+}
+
+pub fn totals_csv(totals: [Total]) -> Text {
+  var rows: List<List<Text>> = [["Box", "Q1", "Q2", "Q3", "Q4", "Year", "Draft", "Difference"]]
+  rows.append(totals.map(total_row))
+  csv_of(rows)
+}
+
+fn total_row(total: Total) -> List<Text> {
+  figures = total.quarters + [total.year(), total.draft, total.difference()]
+  row_of([total.box.id], figures.map(figure => "{figure}"))
 }
 
 // Writes a draft file, with the figure that `figure_in` picks from each box.
