@@ -11,6 +11,7 @@ import ./views/frame { Frame }
 import ./views/overview
 import ./views/review_dialog
 import ./views/rule_editor
+import ./views/totals_screen
 
 // An entry is only accepted or withdrawn from the dialog that previews it.
 claim never uses desk.carry_out except [review_dialog.ProposalDialog]

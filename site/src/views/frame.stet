@@ -32,6 +32,10 @@ pub view Frame(children: view()) {
             <span class="badge primary">"{desk.review.entries.size}"</span>
           }
         </a>
+        <a href="/totals" aria-current={if @section == "totals" { "page" }}>
+          <Icon name={icons.sigma}/>
+          "Totals"
+        </a>
         if desk.round is not none {
           <a href="/comparison" aria-current={if @section == "comparison" { "page" }}>
             <Icon name={icons.git_compare_arrows}/>
