@@ -19,10 +19,15 @@ h2 { font-size: 1.2rem }
   .shell > header { padding-inline: max(2.5rem, (100vw - 92rem) / 2 + 2.5rem) }
 }
 
-/* With a comparison's link and a draft's number, the bar needs a second line on a tablet. */
-@media (min-width: 641px) and (max-width: 1099px) {
-  .shell > header.revised { flex-wrap: wrap; row-gap: 0.4rem; height: auto; padding-block: 0.7rem }
-  .shell > header.revised > nav { order: 1; flex-basis: 100% }
+/* On a tablet, the bar's links need a line of their own. */
+@media screen and (min-width: 769px) and (max-width: 1099px) {
+  .shell > header { flex-wrap: wrap; row-gap: 0.4rem; height: auto; padding-block: 0.7rem }
+  .shell > header > nav { order: 1; flex-basis: 100% }
+}
+
+/* Just above that, a comparison's link and a draft's number leave no room for the icons. */
+@media (min-width: 1100px) and (max-width: 1199px) {
+  .shell > header.revised > nav svg { display: none }
 }
 
 /* A state's class sets the three colors that whatever shows it is drawn in. */

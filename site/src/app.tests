@@ -86,7 +86,7 @@ test "every screen fits a phone" {
   tab.resize(390, 800)
   accept(tab, steps.january)
   expect tab.is_visible("try your own files")
-  for screen in ["/", "/employees?id=E104", "/rules", "/corrections", "/files"] {
+  for screen in ["/", "/employees?id=E104", "/rules", "/corrections", "/totals", "/files"] {
     tab.visit(screen)
     expect not tab.overflows_horizontally(css("html"))
   }

@@ -168,3 +168,45 @@ test "every box has its row, however many there are" {
   tab.click("Totals")
   expect rows(tab, "Totals").map(row => row[0]) == boxes
 }
+
+// The sample on its second draft, so that the bar has every link, and a count of corrections.
+fn revised_sample() -> BrowserTab {
+  tab = open_tab("/")
+  accept(tab, steps.january)
+  tab.click("Files")
+  tab.click("Download the draft")
+  _ = revise(tab, tab.downloads()[0].text())
+  tab
+}
+
+test "the totals and the whole bar fit any screen, with Comparison in it or not" {
+  set_time_limit(120s)
+  is_revised = each(false, true)
+  tab = if is_revised { revised_sample() } else { open_tab("/") }
+  tab.click("Totals")
+  for width in [320, 390, 768, 769, 900, 1100, 1200] {
+    tab.resize(width, 800)
+    expect not tab.overflows_horizontally(css("html, .brand, nav, nav a, .totals, .totals td"))
+    expect tab.bounding_box(css(".brand")).height < 40  // It's on one line.
+    links = tab.bounding_boxes(css("nav a"))
+    expect links.size == if is_revised { 6 } else { 5 }
+    expect links.all(link => link.x >= 0 and link.x + link.width <= F64(width))
+    expect links.all(link => links.count(other => other.overlaps(link)) == 1)
+  }
+}
+
+// A4 is about 700 pixels wide inside its margins.
+test "totals in the billions are printed whole on an upright sheet, without the buttons" {
+  set_time_limit(120s)
+  paid = ["01", "04", "07", "10"].map(month => "E1,2026-{month}-01,999999999.99")
+  tab = open_year(
+    "Employee ID,Paid on,Pay\n{paid.join("\n")}",
+    "Employee ID,Box 1 Medicare wages\nE1,-999999999",
+  )
+  tab.click("Totals")
+  expect tab.is_visible("Print") and tab.is_visible("−4,999,999,998.96")
+  tab.resize(700, 1000)
+  tab.set_printing(true)
+  expect not tab.overflows_horizontally(css("html, .totals, .totals td"))
+  expect tab.is_visible("Tiny Co, 2026") and not tab.is_visible("Print")
+}
