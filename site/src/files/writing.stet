@@ -91,6 +91,14 @@ pub fn totals_csv(totals: [Total]) -> Text {
 }
 
 fn total_row(total: Total) -> List<Text> {
+  spec year = total.quarters.sum()
+
+  // It has its own box, and every cent of each figure, in the order of the headings.
+  claim result.size == 8 and result[0] == total.box.id
+  claim every i, figure in total.quarters + [year, total.draft, total.draft - year] {
+    result[1 + i] == fixed_point_text(figure.units, 2)
+  }
+
   figures = total.quarters + [total.year(), total.draft, total.difference()]
   row_of([total.box.id], figures.map(figure => "{figure}"))
 }
