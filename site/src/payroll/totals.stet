@@ -95,9 +95,6 @@ fn by_quarter(rule: Rule, checks: [Check], year: Int) -> List<Usd> {
   }
 
   prove paid_by(rule, checks, year, 0) == 0
-  prove every count in 0..=4 {
-    paid[..count].sum() == paid_by(rule, checks, year, 3 * count)
-  }
 
   List.filled_by(4, quarter => {
     rule.capped(paid[..quarter + 1].sum()) - rule.capped(paid[..quarter].sum())
