@@ -115,9 +115,6 @@ Someone who's only in the stubs, or only in the draft, counts on that side. The 
 rules in force, so neither a proposal nor a cause that blames the draft changes them. A revised
 draft changes only Draft and Difference, though its order of boxes becomes the order of the rows.
 
-Every total is exact to the cent, no check counts in two quarters, and the order of the rows in the
-files changes no total.
-
 ## The rules that it keeps
 
 **Totals are exact, and a cap applies once for each employee's year.** It's proved that:
@@ -222,6 +219,21 @@ changed box keeps, and which causes leave. It's also only tested when the offer 
 needs the same boxes, whose statements the tick keeps, that the Files screen passes the open year
 from one proved step to the next, and that the comparison and the number last until they're dropped.
 
+**The company's totals are exact to the cent, no check counts in two quarters, and the order of the
+rows in the files changes none.** It's proved that:
+
+- Each of the draft's boxes has one total, in order, whose quarters and Draft are just as described
+  above. The Year is everyone's rebuilt box added up, and nobody adds more than the cap.
+- In a box with no cap, a check adds its amount to the quarter that it's paid in, and to no other.
+  With a cap, it can also change what's left for later quarters, but never changes an earlier one.
+  A voided check, or one paid in another year, changes none.
+- The order of the employees, and of each one's checks, changes no total.
+- A row of the download has every cent of its quarters, Year, Draft and Difference.
+
+That the order of a file's rows plays no part in reading it is only tested, against a plain model
+from the files to the download. It's also only tested that the screen shows these totals for the
+rules in force and the open draft, and that a revised draft leaves the quarters as they were.
+
 The proofs are about calls that return: a total too large for 64 bits would stop with an error,
 which is checked as the page runs. The limit of a billion dollars keeps real files far from that.
 
@@ -270,6 +282,7 @@ mistakes meet in one box, or when two codes are both wrong for just one person.
 - A revised draft's order of boxes and rows becomes the year's. With the tick, people keep their
   places. Someone who's left with no stubs and no statement is only in the comparison.
 - The comparison always shows IDs. It has the revised statement's name, or else the earlier one's.
+- The totals' download has only the table. Its name has the tax year, and a revised draft's number.
 - The downloaded rules include those for codes and boxes that the open year doesn't have.
 - The year is saved in the browser, unencrypted, where there's room for about 13,000 checks, or a
   few less with a long comparison. A larger year still works, and the page says that it isn't saved.
