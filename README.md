@@ -121,10 +121,10 @@ draft changes only Draft and Difference, though its order of boxes becomes the o
 
 - A rebuilt box is the exact total of the codes on that year's checks, cut to the cap once. A voided
   check, one paid in another year, and the order of the checks never change it.
-- What counts as explained is worked out in the same way, from the accepted causes that are about
-  that employee's box: the checks as the draft counted them, the draft's cap once, and then any
-  slip. Where two causes set the same thing, the later holds.
-- A box that's a cent out never counts as a match, or as explained.
+- A box is explained if its accepted causes lead to the draft's figure. The checks are added up as
+  the draft counted them, and cut to the draft's cap once. Any typing slip or correction by hand
+  comes on top. Where two causes disagree, the later holds.
+- A box only matches, or counts as explained, if it does so to the cent.
 
 **No cent is lost between the files and the downloads.** Each of these steps is proved:
 
@@ -133,9 +133,9 @@ draft changes only Draft and Difference, though its order of boxes becomes the o
 - A row of the stubs becomes a check with the amounts in its own cells, and each employee gets their
   own checks and no others. Each cell of the draft and of the rules goes in its own box. Joining the
   stubs to the draft keeps everyone's checks and figures.
-- The rows of the correction list and of the corrected statements have every cent of the figures
-  that they're given, beside the right name. `money.figure`, which formats a figure for the screen,
-  keeps its sign and every cent.
+- In the downloads of the correction list and the corrected statements, each row has every cent of
+  its figures, beside the right name.
+- Formatting a figure for the screen keeps its sign and every cent.
 
 The few lines that pass one step's answer to the next are only tested, against a plain model from
 the files to the downloads. So are splitting a CSV file into cells and writing one, which column is
@@ -149,7 +149,7 @@ changes no box.** It's proved that when an employee's reversals are applied:
   with the same number and opposite amounts.
 - Each reversal takes one row, and no two take the same. Rows that are Void already go first, so a
   reissue is only voided if it has a reversal of its own. Then it's the earliest paid, or the first.
-- They're refused just when some reversals outnumber the rows that they fit.
+- Reversals are refused just when they outnumber the rows that they could cancel.
 
 And when the voided checks then cancel Paid rows:
 
@@ -158,8 +158,9 @@ And when the voided checks then cancel Paid rows:
   row is kept as it was.
 - No check still counts while a voided check that negates it has cancelled nothing.
 
-It's only tested which rows are reversals, that a check listed twice is refused, that both ways of
-writing a void give the same figures and causes, and that the order of a file's rows plays no part.
+It's only tested which rows are reversals, that both ways of writing a void give the same figures
+and causes, and that the order of a file's rows changes no box. It's also only tested that a check
+listed twice is refused. That needs a check number, so two identical rows without one both count.
 
 **Stubs that are read and then downloaded open again with the same figures.** This is only tested,
 on rows of any sign and status.
@@ -173,18 +174,19 @@ and the rules that are about to be used.
 **A proposed change shows what it would break as well as what it would fix.** It's proved that:
 
 - A preview has every employee in it. A statement in which any box stops agreeing is marked as
-  broken, whatever else is fixed in it, and one which comes to match is marked as fixed.
-- A cause's card is given the same effects as a full rebuild would find.
+  broken, whatever else is fixed in it, and one which comes to match is marked as fixed. A box that
+  stays explained isn't broken, even if its corrected figure changes.
+- A cause's card has every effect that blaming the draft for it would have.
 - A preview is of the list as it would be after the change. Accepting a rule change applies just
   that change, and every other feed and cap stays as it was. Withdrawing an entry disturbs no feed
   or cap but its own.
 - A file of rules has a preview, and that's of the very rules and books that are opened. If the
   stubs, the draft and the tax year stay the same, it starts from the open year's statements, with
   their accepted causes.
-- No handler accepts or withdraws an entry outside the dialog that previews it. None opens a year
-  or a revised draft but the one that the Files screen has ready, or else the sample once she
-  agrees. These two rest on Stet's experimental model of a page, and take desk.stet's own functions
-  as the only ways to save.
+- An entry is only accepted or withdrawn in the dialog that previews it. The only year or revised
+  draft that can be opened is the one that the Files screen has ready, or the sample once she
+  agrees. Both proofs rest on Stet's experimental model of a page, and assume that nothing else
+  changes the saved year.
 
 It's only tested that the page draws these previews, that the dialog carries out the change that it
 shows, that a file of rules is compared with the year that's open, and that the rule editor gathers
@@ -199,16 +201,18 @@ her edits into one proposal.
   box. Which of those causes are named is only tested.
 
 **Every box that's wrong in either draft is in the comparison once, and it's Made or Put right just
-when its revised figure is correct to the cent.** That's proved, and so is it that each row has its
-own three figures and the result that the table above gives. The exception is which changed boxes
-are Partly made: it's proved that one accepted cause alone explains each, and only tested that none
-is overlooked. The order of the rows, the names, the counts and the download are only tested.
+when its revised figure is correct to the cent.** That's proved, given the two drafts' figures. It's
+also proved that each row has its own three figures, and the result that the table above gives. Of
+Partly made, it's proved that one accepted cause alone explains each such box, and only tested that
+none is overlooked.
+
+It's only tested that the revised figures, which are compared and then opened, are those in her
+file. So are the order of the rows, the names, the counts and the download.
 
 **Opening a revised draft changes no correct figure, and loses no missed correction. Every box that
 then agrees with the stubs shows as matching.** It's proved that:
 
-- Everyone keeps just their own checks and the tax year stays, given that no ID is listed twice and
-  that the draft brings no checks.
+- Everyone keeps just their own checks, and the tax year stays.
 - With the same checks, tax year and boxes, every correct figure stays as it was, and a box that has
   its correct figure matches. The rules in force are unchanged.
 - A box that's unchanged and still wrong is explained by just as much as it was, so a missed
@@ -216,14 +220,14 @@ then agrees with the stubs shows as matching.** It's proved that:
 
 The rest of the carrying over is only tested, against a plain model over several rounds: what a
 changed box keeps, and which causes leave. It's also only tested when the offer is made, that it
-needs the same boxes, whose statements the tick keeps, that the Files screen passes the open year
-from one proved step to the next, and that the comparison and the number last until they're dropped.
+needs the same boxes, whose statements the tick keeps, that each proved step is handed what it
+expects, such as no ID twice, and that the comparison and the number last until they're dropped.
 
 **The company's totals are exact to the cent, no check counts in two quarters, and the order of the
 rows in the files changes none.** It's proved that:
 
 - Each of the draft's boxes has one total, in order, whose quarters and Draft are just as described
-  above. The Year is everyone's rebuilt box added up, and nobody adds more than the cap.
+  above. The Year is everyone's rebuilt box added up, and nobody's year so far goes over the cap.
 - In a box with no cap, a check adds its amount to the quarter that it's paid in, and to no other.
   With a cap, it can also change what's left for later quarters, but never changes an earlier one.
   A voided check, or one paid in another year, changes none.
@@ -240,7 +244,9 @@ which is checked as the page runs. The limit of a billion dollars keeps real fil
 These are only tested too: the search for causes, the wording, the other warnings about files,
 saving, and all that's drawn. Of a box's breakdown, it's only proved that every check is listed and
 that the running total ends at the box's figure. The search can miss a cause, most likely when three
-mistakes meet in one box, or when two codes are both wrong for just one person.
+mistakes meet in one box, or when two codes are both wrong for just one person. Where two of a
+person's checks would fit equally well, it may name only the wrong one, though the corrected figure
+is the same.
 
 ## What was decided where the brief is silent
 
