@@ -134,3 +134,49 @@ test "a saved year remembers its stubs' names, so a mended draft alone ends the 
   give(tab, "draft", draft_naming("Ann"))
   expect warnings(tab) == []
 }
+
+const check_101 = "E1,Ann,101,2026-03-06,Paid,1000.00"
+const still_counts = "Checks that still count, though also listed as Void:"
+
+// Ann has check 100 and these rows, and the draft counts her 101.
+fn choose_rows(more: [Text]) -> BrowserTab {
+  lines: List<Text> = ["E1,Ann,100,2026-02-06,Paid,500.10", "E2,Bob,200,2026-02-06,Paid,9"] + more
+  in_order = each(lines, lines.reversed()).join("\n")
+  tab = open_tab("/files")
+  give(tab, "stubs", "Employee ID,Name,Check,Paid on,Status,Pay\n{in_order}")
+  give(tab, "draft", "Employee ID,Name,1\nE1,Ann,1500.10\nE2,Bob,9")
+  give(tab, "rules", "Pay code,1\nPay,Add")
+  tab
+}
+
+test "she's told of a check that its Void row doesn't cancel, which still counts" {
+  set_time_limit(120s)
+  tab = choose_rows([check_101, "E1,Ann,101,2026-03-10,Void,{each("", "1000.00")}"])
+  expect warnings(tab) == ["{still_counts} 101 (Ann)."]
+  tab.click("Check this year")
+  expect rows(tab, "Statements") == [["Ann", "Matches"], ["Bob", "Matches"]]
+
+  // The saved stubs stand in when only a draft is chosen.
+  tab.reload()
+  tab.click("Files")
+  give(tab, "draft", "Employee ID,Name,1\nE1,Ann,500.10\nE2,Bob,9")
+  expect warnings(tab) == ["{still_counts} 101 (Ann)."]
+}
+
+test "every such check is named, by ID and then by pay date" {
+  checks = ["E2,Bob,7,2026-01-09", "E2,Bob,6,2026-05-01"].map(it => Text(it))
+    + [4, 3, 2, 1].map(number => "E1,Ann,{number},2026-0{9 - number}-01")
+  expect warnings(choose_rows(checks.flat_map(it => ["{it},Paid,10", "{it},Void,"])))
+    == ["{still_counts} 4 (Ann), 3 (Ann), 2 (Ann), 1 (Ann), 7 (Bob) and 6 (Bob)."]
+}
+
+test "nothing is said if the Void row cancels it or isn't its own, or it's another year's" {
+  set_time_limit(120s)
+  (paid, voided) = each(
+    (check_101, "E1,Ann,101,2026-03-10,Void,-1000.00"),
+    (check_101, "E2,Bob,101,2026-03-10,Void,1000.00"),
+    ("E1,Ann,,2026-03-06,Paid,1000.00", "E1,Ann,,2026-03-10,Void,1000.00"),
+    ("E1,Ann,101,2027-03-06,Paid,1000.00", "E1,Ann,101,2026-03-10,Void,1000.00"),
+  )
+  expect warnings(choose_rows([paid, voided])) == []
+}
