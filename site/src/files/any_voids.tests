@@ -1,6 +1,8 @@
 // Rows of any sign and status, against a plain model of how voids cancel them.
 import random
 import ../payroll/money { Usd }
+import ../payroll/rules { Rules }
+import ../payroll/wording
 import ./joining
 import ./reading { Draft, Stubs, read_stubs }
 import ./writing { stubs_csv }
@@ -137,4 +139,26 @@ test "so does every file of up to four rows that share a number and a size" {
       expect_as_modelled(rows, modelled(rows))
     }
   }
+}
+
+// This goes by the Void rows in the file, whatever they were taken to cancel.
+test "she's told of just the checks that count although a Void row has their number" (
+  runs: Runs,
+  seed: u8,
+) {
+  var rows = rows_of(runs), rng = random.new(seed)
+  rng.shuffle(edit rows)
+  checks = modelled(rows) else return
+  due = checks
+    .map(check => check.split(',').list().map(cell => Text(cell)))
+    .filter(cells => cells[1] != "" and cells[2].starts_with("2026") and cells[3] == "Paid")
+    .filter(cells => rows.any(it => it.is_void and it.id == cells[0] and it.number == cells[1]))
+    .sorted_by(cells => [cells[0], cells[2], cells[1]].list())
+    .map(cells => "{cells[1]} ({cells[0]})")
+
+  books =
+    joining.join("Tiny Co", 2026, read_stubs(file_of(rows)), Draft { boxes: [], employees: [] })
+  told = joining.warnings(books, Rules {})
+    .filter_map(it => it.strip_prefix("Checks that still count, though also listed as Void: "))
+  expect told.join("") == if due.is_empty() { "" } else { "{wording.listed(due)}." }
 }
