@@ -26,9 +26,10 @@ It opens on a made-up company, whose year has seven mistakes to find.
 - **Totals** adds up each box for the whole company, by quarter, beside the draft's total. It can be
   printed or downloaded.
 - **Files** opens your own stubs, draft and rules as CSV. Download the sample's to see the layout.
-  It warns where the files don't fit each other, of pay that feeds no box, and of an ID with
-  different names. No warning stops a year or changes a figure, and none shows while a file is
-  refused. A draft that's chosen alone can be opened as a revised draft.
+  It warns where the files don't fit each other, of pay that feeds no box, of a check that counts
+  though it's also listed as Void, and of an ID with different names. No warning stops a year or
+  changes a figure, and none shows while a file is refused. A draft that's chosen alone can be
+  opened as a revised draft.
 - **Comparison** shows what a revised draft did with each wrong box, and can be downloaded.
 
 The search tries pay codes that feed a box differently (for everyone, or for a few people), a
@@ -52,7 +53,11 @@ amounts (not all zero). The two can be anywhere in the file.
 3. Only then is a check refused for being listed twice.
 
 Any other negative Paid row is an adjustment, which counts. A Void row and a Paid row with the same
-amounts are a void and its reissue. There are two limits:
+amounts are a void and its reissue, and the Paid row also counts if the Void one has blank or other
+amounts. So the Files screen names each check that counts in the tax year, if the same employee has
+a voided check with its number (not blank). They're in order of ID and then pay date.
+
+There are two limits:
 
 - A negative Void row that cancels nothing has the file refused, with its line, since it can't be
   told from a reversal whose check is missing. So to void a refund, leave it Paid and negate it.
@@ -170,6 +175,12 @@ feeds no box.** It's proved that the list has just the stubs' codes that are on 
 in the tax year, and feed none of the draft's boxes. They're in the order of the columns, each with
 its exact total for everyone. It's only tested that the screen shows this list, whole, for the year
 and the rules that are about to be used.
+
+**Before a year is opened from the Files screen, she's told of every check that counts although it's
+also listed as Void.** It's proved that the list has just the checks that count in the tax year and
+share a number with one of the same employee's voided checks. It's only tested that every Void row
+leaves such a voided check, and that the screen shows this list, whole and in order, for the year
+that's about to be opened. The sample has no such check.
 
 **A proposed change shows what it would break as well as what it would fix.** It's proved that:
 

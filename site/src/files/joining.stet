@@ -2,6 +2,7 @@
 import ../payroll/books { Books, Box, Employee, have_same_stubs, person_in }
 import ../payroll/money
 import ../payroll/rules { Rules }
+import ../payroll/uncancelled { uncancelled_checks }
 import ../payroll/unfed { unfed_codes }
 import ../payroll/wording
 import ./names { ids_with_different_names }
@@ -190,8 +191,17 @@ pub fn warnings(books: Books, rules: Rules) -> List<Text> {
   var found = oddities
     .filter(((_, names)) => not names.is_empty())
     .map(((what, names)) => "{what}: {wording.some_of(names)}.")
+  if void_warning(books) is some(warning) { found.push(warning) }
   if unfed_warning(books, rules) is some(warning) { found.push(warning) }
   found
+}
+
+// This list is never shortened, since any check on it may be pay that was never made.
+fn void_warning(books: Books) -> Text? {
+  labels = books.labels()
+  checks = uncancelled_checks(books).map(it => "{it.check.number} ({labels[it.employee]})")
+  if checks.is_empty() { return none }
+  "Checks that still count, though also listed as Void: {wording.listed(checks)}."
 }
 
 // This list is never shortened, since any code on it may leave a statement short.

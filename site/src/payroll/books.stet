@@ -1,5 +1,6 @@
 // What the specialist starts with: a year of pay stubs, and the draft statements to check.
 import json { Json }
+import text_search
 import time { Date }
 import ./money { Usd }
 
@@ -38,6 +39,9 @@ pub Books is Json
 
 // Wages belong to the year in which they're paid, whenever the work was done.
 pub fn Check.belongs_in(self, year: Int) -> Bool { not @is_void and @paid_on.year == year }
+
+// Checks go by pay date, and then alphabetically by number.
+pub fn Check.order(self) -> (Date, Text, Text) { (@paid_on, text_search.fold(@number), @number) }
 
 pub fn Check.amount_of(self, code: Str) -> Usd {
   @lines.sum(line => if line.code == code { line.amount } else { 0 })
