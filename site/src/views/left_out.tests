@@ -1,0 +1,48 @@
+// Someone who's paid, and whose statement is absent or all zeros.
+import test_tabs
+import ../steps { accept }
+import ./blaming { cards, check_either_way, downloaded, whys }
+import ./files/revising { revise }
+
+with test_tabs
+
+const stubs = """
+  Employee ID,Name,Check,Work through,Paid on,Pay,Tax
+  E1,Ann,101,,2026-03-06,1000.10,100.01
+  E2,Bob,201,,2026-03-06,900.15,90.02
+  E2,Bob,202,,2026-06-19,700.25,70.03
+  """
+
+const rules = "Pay code,1,2\nPay,Add,\nTax,,Add"
+const ann_alone = "Employee ID,Name,1,2\nE1,Ann,1000.10,100.01"
+const bob_left_out = "Bob was left out of the draft"
+
+test "someone who's missing from the draft has one cause, and then a whole statement" {
+  set_time_limit(120s)
+  tab = check_either_way(stubs, each(ann_alone, "{ann_alone}\nE2,Bob,0.00,"), rules: rules)
+  expect cards(tab) == ["{bob_left_out}: Fixes 1, Breaks 0"]
+  accept(tab, bob_left_out)
+  tab.reload()
+  expect downloaded(tab, "Corrected statements")
+    == [["E1", "Ann", "1000.10", "100.01"], ["E2", "Bob", "1600.40", "160.05"]]
+  expect whys(tab) == ["Bob 1: {bob_left_out}", "Bob 2: {bob_left_out}"]
+}
+
+test "his corrections are missed by a draft that still lacks him, and made by one that has him" {
+  set_time_limit(120s)
+  tab = check_either_way(stubs, ann_alone, rules: rules)
+  accept(tab, bob_left_out)
+  expect revise(tab, ann_alone) == ["Bob 1 Missed", "Bob 2 Missed"]
+  expect whys(tab) == ["Bob 1: {bob_left_out}", "Bob 2: {bob_left_out}"]
+  expect revise(tab, "{ann_alone}\nE2,Bob,1600.40,160.05") == ["Bob 1 Made", "Bob 2 Made"]
+}
+
+test "each has a cause of their own, and a check that fits is still offered" {
+  set_time_limit(120s)
+  with_cy = "{stubs}\nE3,Cy,301,2025-12-26,2026-01-02,300.45,30.05"
+  expect cards(check_either_way(with_cy, ann_alone, rules: rules)) == [
+    "{bob_left_out}: Fixes 1, Breaks 0",
+    "Cy was left out of the draft: Fixes 1, Breaks 0",
+    "Pay dated Jan 2, 2026 was left out of 2026: Fixes 1, Breaks 0",
+  ]
+}
