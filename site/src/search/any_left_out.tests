@@ -1,0 +1,56 @@
+// Years in which anyone may be missing from the draft.
+import ../payroll/basis { Basis, Count }
+import ../payroll/statement { statements_of }
+import ../payroll/wording
+import ./drawn_years { Year, drawn_rules, findings_in, ids }
+
+fn left_out_of(year: Year) -> List<Text> {
+  people = year.people()
+  List
+    .filled_by(ids.size, who => who)
+    .filter(who => people[who].drafted() == [0, 0, 0] and people[who].figures([]) != [0, 0, 0])
+    .map(who => ids[who])
+}
+
+// What she may already have accepted about Ann. Neither need be true.
+type Earlier = by_hand(box: u8) | miscount(pick: u8, count: Count)
+
+test "just those with no statement are said to be left out, and that explains all their boxes" (
+  year: Year,
+  earlier: Earlier?,
+  seed: u8,
+) {
+  books = year.books(seed)
+  ann = books.employees.first_where(it => it.id == "Ann") else panic("she has a check")
+  var basis = Basis { rules: drawn_rules() }
+  match earlier {
+    some(:by_hand(box)) => basis = basis.with_faults([:slip("Ann", books.boxes[box % 3].id, -7)])
+    some(:miscount(pick, count)) => {
+      basis = basis.with_faults([:recount("Ann", ann.checks[pick % ann.checks.size].id, count)])
+    }
+    none => {}
+  }
+
+  (before, findings) = (statements_of(books, basis), findings_in(books, basis))
+  for at, employee in books.employees {
+    told = findings.filter(it => {
+      wording.title(books, it.cause) == "{employee.id} was left out of the draft"
+    })
+
+    expect told.size == Int(left_out_of(year).has(employee.id) and before[at].status() == :open)
+    for finding in told {
+      expect finding.impacts.map(it => (it.employee, it.outcome)) == [(at, :fixed)]
+    }
+  }
+}
+
+test "no pay code is blamed for those who are left out alone" (year: Year, seed: u8) {
+  (books, left_out) = (year.books(seed), left_out_of(year))
+  for finding in findings_in(books, Basis { rules: drawn_rules() }) {
+    if finding.cause.kind is not :pay_code | :own_pay_code { continue }
+    expect not finding.cause.changes.any(it => it is :for_one(id, _) and left_out.has(id))
+    expect finding.impacts.any(it => {
+      it.before.status() == :open and not left_out.has(books.employees[it.employee].id)
+    })
+  }
+}
