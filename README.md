@@ -36,6 +36,10 @@ The search tries pay codes that feed a box differently (for everyone, or for a f
 different or missing cap, voided checks, checks across either end of the year, checks left out or
 counted twice, and swapped digits. A cause fits to the cent, but fitting doesn't make it true.
 
+Anyone who has a wrong box, and whose statement is absent or all zeros, has a cause of their own
+while any of their boxes is unexplained: "Bob was left out of the draft". It explains all of their
+boxes at once. No pay code is blamed for them alone, but a check that fits is still offered.
+
 ## How a void may be written
 
 Either mark the check's own row Void, or leave it and add a Void row that negates it. One row

@@ -67,6 +67,14 @@ fn RuleChange.apply_to(self, edit rule: Rule) {
   }
 }
 
+// Whose mistake it is, unless it's everyone's.
+pub fn Change.employee(self) -> Text? {
+  match self {
+    :for_all(_) => none
+    :for_one(id, _) | :recount(id, _, _) | :slip(id, _, _) => id
+  }
+}
+
 // Whether the change has any bearing on this employee's box.
 pub fn Change.concerns(self, employee: Str, box: Str) -> Bool {
   // It's never so of someone else's fault, or of one that's in another box.

@@ -3,6 +3,7 @@ import ./basis { Change, RuleChange }
 
 // These are in order from the likeliest story to the least likely.
 pub table Kind        | label: Str {
+  left_out_of_draft   | "Missing statement"
   voided              | "Voided check"
   paid_outside_year   | "Year boundary"
   worked_outside_year | "Year boundary"

@@ -43,6 +43,11 @@ pub fn Statement.status(self) -> Status {
   if @cells.all(cell => cell.status() == :matches) { :matches } else { :explained }
 }
 
+// The draft has no statement, or one of zeros, for someone who's due one.
+pub fn Statement.is_left_out(self) -> Bool {
+  @cells.all(cell => cell.draft == 0) and @cells.any(cell => cell.rebuilt != 0)
+}
+
 pub fn cell_of(employee: Employee, box: Str, year: Int, basis: Basis) -> Cell {
   spec rule = basis.rules.for_box(box)
   spec held = held_in(basis.faults, employee.id, box)

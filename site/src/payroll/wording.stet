@@ -67,6 +67,7 @@ pub fn entry_title(books: Books, entry: Entry) -> Text {
 pub fn title(books: Books, cause: Cause) -> Text {
   checks = recounted_checks(books, cause)
   match cause.kind {
+    :left_out_of_draft => "{listed(names_in(books, cause))} was left out of the draft"
     :voided => "{checks_were(checks, "Voided check", "voided checks")} counted"
     :paid_outside_year => "Pay dated {date(checks[0].paid_on)} was counted in {books.year}"
     :worked_outside_year => "Pay dated {date(checks[0].paid_on)} was left out of {books.year}"
@@ -87,6 +88,7 @@ pub fn title(books: Books, cause: Cause) -> Text {
 pub fn detail(books: Books, rules: Rules, cause: Cause) -> Text {
   checks = recounted_checks(books, cause)
   match cause.kind {
+    :left_out_of_draft => "Their statement is absent or all zeros, so none of their pay is on it."
     :voided => "A voided check paid nothing, so it belongs in no box."
     :paid_outside_year | :worked_outside_year => {
       work = "It’s for work through {date(checks[0].worked_through)}"
@@ -136,9 +138,8 @@ fn rule_changes(cause: Cause) -> List<RuleChange> {
 }
 
 fn names_in(books: Books, cause: Cause) -> List<Text> {
-  books.labels_where(
-    employee => cause.changes.any(it => it is :for_one(id, _) and id == employee.id)
-  )
+  ids = Set.of(cause.changes.filter_map(change => change.employee()))
+  books.labels_where(employee => ids.has(employee.id))
 }
 
 fn slipped_box(books: Books, cause: Cause) -> Text {

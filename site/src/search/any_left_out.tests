@@ -45,12 +45,20 @@ test "just those with no statement are said to be left out, and that explains al
 }
 
 test "no pay code is blamed for those who are left out alone" (year: Year, seed: u8) {
-  (books, left_out) = (year.books(seed), left_out_of(year))
-  for finding in findings_in(books, Basis { rules: drawn_rules() }) {
-    if finding.cause.kind is not :pay_code | :own_pay_code { continue }
+  (books, left_out, basis) = (year.books(seed), left_out_of(year), Basis { rules: drawn_rules() })
+  (statements, findings) = (statements_of(books, basis), findings_in(books, basis))
+  others = List.filled_by(statements.size, at => at).filter(at => {
+    statements[at].status() == :open and not left_out.has(books.employees[at].id)
+  })
+
+  // A code may be on a check that only counts with another cause.
+  supposed = [basis].list() + findings.map(it => basis.with_faults(it.cause.changes))
+  for finding in findings.filter(it => it.cause.kind is :pay_code | :own_pay_code) {
     expect not finding.cause.changes.any(it => it is :for_one(id, _) and left_out.has(id))
-    expect finding.impacts.any(it => {
-      it.before.status() == :open and not left_out.has(books.employees[it.employee].id)
+    expect supposed.any(without => {
+      before = statements_of(books, without)
+      after = statements_of(books, without.with_faults(finding.cause.changes))
+      others.any(at => before[at] != after[at])
     })
   }
 }

@@ -15,24 +15,30 @@ data Clues { codes: List<CodeClue> = [], pay_runs: Map<(Kind, Int), List<Change>
 pub fn find_causes(inquiry: Inquiry) -> List<Finding> {
   open = inquiry.open_boxes()
   var clues = Clues {}
-  for position in employees_of(open) { clues.gather(inquiry, position, inquiry.basis) }
+  for position in employees_of(inquiry, open) { clues.gather(inquiry, position, inquiry.basis) }
   caps = cap_findings(inquiry, open)
 
   // One mistake can hide another, so whoever is still a puzzle gets a second look.
   first_round = (caps + clues.findings(inquiry)).filter(finding => finding.is_clean())
   covered = boxes_fixed_by(first_round)
-  for position in employees_of(open.filter(place => not covered.has(place))) {
+  for position in employees_of(inquiry, open.filter(place => not covered.has(place))) {
     clues.look_again(inquiry, position, first_round)
   }
 
   found = caps + clues.findings(inquiry)
-  clean = without_coincidences(found.filter(finding => finding.is_clean()))
+  clean = left_out_findings(inquiry, open) + without_coincidences(found.filter(it => it.is_clean()))
   costly = adding_to(clean, found.filter(finding => not finding.is_clean()))
   personal = adding_to(clean, personal_causes(inquiry, clean).map(it => inquiry.try_out(it)))
   (clean + personal + costly).sorted_by(finding => finding.rank())
 }
 
-fn employees_of(places: [Place]) -> Set<Int> { Set.of(places.map(place => place.employee)) }
+// In the draft's order. Those who aren't in it go last, by ID and not as the stubs list them.
+fn employees_of(inquiry: Inquiry, places: [Place]) -> List<Int> {
+  Set.of(places.map(place => place.employee)).keys().sorted_by(position => {
+    employee = inquiry.books.employees[position]
+    if employee.draft.is_empty() { employee.id } else { "" }
+  })
+}
 
 fn boxes_fixed_by(findings: [Finding]) -> Set<Place> {
   Set.of(findings.flat_map(finding => finding.fixed_boxes()))
@@ -66,7 +72,12 @@ fn adding_to(better: [Finding], candidates: [Finding]) -> List<Finding> {
 fn Clues.gather(edit self, inquiry: Inquiry, position: Int, basis: Basis) {
   employee = inquiry.books.employees[position]
   sheet = worksheet(inquiry.books, employee, basis)
-  @codes.extend(code_clues.code_clues(inquiry.books, employee, sheet))
+
+  // Ignoring a box's codes would fit anyone who's left out, so their zeros are no sign of that.
+  if not inquiry.statements[position].is_left_out() {
+    @codes.extend(code_clues.code_clues(inquiry.books, employee, sheet))
+  }
+
   for clue in check_clues.check_clues(employee, inquiry.books.year, sheet) {
     @add_miscount(employee, clue.miscount)
   }
@@ -132,12 +143,24 @@ fn cap_findings(inquiry: Inquiry, open: [Place]) -> List<Finding> {
   findings
 }
 
+fn left_out_findings(inquiry: Inquiry, open: [Place]) -> List<Finding> {
+  employees_of(inquiry, open).filter(at => inquiry.statements[at].is_left_out()).map(position => {
+    employee = inquiry.books.employees[position]
+    sheet = worksheet(inquiry.books, employee, inquiry.basis)
+    changes = figure_clues.nothing_counted(employee, sheet)
+    inquiry.try_out(Cause { kind: :left_out_of_draft, changes })
+  })
+}
+
 // Where nothing general fits, a code may be set up wrongly for just a few people, or a figure may
 // have been mistyped.
 fn personal_causes(inquiry: Inquiry, clean: [Finding]) -> List<Cause> {
   covered = boxes_fixed_by(clean)
   var setups = Map<Text, List<Change>>(), slips = List<Cause>()
-  for position in employees_of(inquiry.open_boxes().filter(place => not covered.has(place))) {
+  for position in employees_of(
+    inquiry,
+    inquiry.open_boxes().filter(place => not covered.has(place)),
+  ) {
     employee = inquiry.books.employees[position]
     sheet = worksheet(inquiry.books, employee, inquiry.basis)
     for code, clues in code_clues.code_clues(inquiry.books, employee, sheet)

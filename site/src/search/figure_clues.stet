@@ -1,4 +1,5 @@
-// Looks for what a draft's figures give away by themselves: a different cap, or a typing slip.
+// Looks for what a draft's figures give away by themselves: a different cap, a missing statement or
+// a typing slip.
 import ../payroll/basis { Change }
 import ../payroll/books { Books, Employee }
 import ../payroll/money { Usd }
@@ -12,6 +13,12 @@ pub fn likely_caps(books: Books, box: Str) -> List<Cap?> {
   highest = Cap.of(figures.max() else 0) else return [none]
   is_telling = highest.units % 10_000 == 0 or figures.count(figure => figure == highest) > 1
   if highest > 0 and is_telling { [highest, none] } else { [none] }
+}
+
+// What leaves zeros in every box, whatever has been accepted: no check counts, and no slip is added.
+pub fn nothing_counted(employee: Employee, sheet: [Working]) -> List<Change> {
+  employee.checks.map(check => Change.recount(employee.id, check.id, :left_out))
+    + sheet.filter(box => box.method.excess != 0).map(box => Change.slip(employee.id, box.box, 0))
 }
 
 // The slips that would explain boxes in which two neighboring digits have changed places.
