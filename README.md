@@ -40,6 +40,24 @@ Anyone who has a wrong box, and whose statement is absent or all zeros, has a ca
 while any of their boxes is unexplained: "Bob was left out of the draft". It explains all of their
 boxes at once. No pay code is blamed for them alone, but a check that fits is still offered.
 
+### When several checks fit
+
+The figures can't say which of a salaried person's checks was miscounted, so **this rule is a
+guess**. Where several of a person's checks fit the same kind of cause equally well, it blames:
+
+1. the pay date that fits the most people,
+2. then the one nearest December 31 of the tax year,
+3. then the later,
+4. and on one date, the last by number, alphabetically, so 9 rather than 10.
+
+An ordinary check is only blamed where no voided or year-boundary check fits. Where another of a
+person's checks would fit too, of whatever kind, the cause's review says so, and names the person.
+
+Checks fit equally well if they explain the same boxes. A pay date fits everyone who has such a
+check on it, for that kind of cause, even if another is blamed for them. One check is blamed before
+several that only fit together. Checks with the same date and number go by their work dates, and
+then their amounts.
+
 ## How a void may be written
 
 Either mark the check's own row Void, or leave it and add a Void row that negates it. One row
@@ -186,6 +204,12 @@ share a number with one of the same employee's voided checks. It's only tested t
 leaves such a voided check, and that the screen shows this list, whole and in order, for the year
 that's about to be opened. The sample has no such check.
 
+**The order of the stubs' rows never changes which checks a cause blames.** This is only tested, on
+shuffled years with planted mistakes, and against a plain model of the rule for ties. It starts from
+the checks that are left once voids are matched. If two rows differ only in their work dates and just
+one is cancelled, it's still the first in the file, which can decide whether the other is a
+year-boundary check.
+
 **A proposed change shows what it would break as well as what it would fix.** It's proved that:
 
 - A preview has every employee in it. A statement in which any box stops agreeing is marked as
@@ -260,7 +284,7 @@ These are only tested too: the search for causes, the wording, the other warning
 saving, and all that's drawn. Of a box's breakdown, it's only proved that every check is listed and
 that the running total ends at the box's figure. The search can miss a cause, most likely when three
 mistakes meet in one box, or when two codes are both wrong for just one person. Where two of a
-person's checks would fit equally well, it may name only the wrong one, though the corrected figure
+person's checks would fit equally well, its guess may be the wrong one, though the corrected figure
 is the same.
 
 ## What was decided where the brief is silent

@@ -40,8 +40,14 @@ pub Books is Json
 // Wages belong to the year in which they're paid, whenever the work was done.
 pub fn Check.belongs_in(self, year: Int) -> Bool { not @is_void and @paid_on.year == year }
 
-// Checks go by pay date, and then alphabetically by number.
-pub fn Check.order(self) -> (Date, Text, Text) { (@paid_on, text_search.fold(@number), @number) }
+pub type CheckOrder = (Date, Text, Text, Date, List<(Text, Usd)>)
+
+// Checks go by pay date, and then alphabetically by number. Numbers can repeat, so then it's by what
+// else is on the check, and never by its line in the file.
+pub fn Check.order(self) -> CheckOrder {
+  amounts = @lines.map(line => (line.code, line.amount))
+  (@paid_on, text_search.fold(@number), @number, @worked_through, amounts)
+}
 
 pub fn Check.amount_of(self, code: Str) -> Usd {
   @lines.sum(line => if line.code == code { line.amount } else { 0 })

@@ -95,9 +95,7 @@ pub fn detail(books: Books, rules: Rules, cause: Cause) -> Text {
       "{work}, but wages belong to the year in which they’re paid."
     }
     :by_work_date => "Wages belong to the year in which they’re paid, whenever the work was done."
-    :missing_check | :doubled_check => {
-      "The pay date is {date(checks[0].paid_on)}. Another check for the same amounts would fit too."
-    }
+    :missing_check | :doubled_check => "The pay date is {date(checks[0].paid_on)}."
     :pay_code | :cap | :own_pay_code | :proposed => {
       in_force = rule_changes(cause).map(change => change.as_in(rules))
       advice = if cause.kind == :cap {
@@ -111,6 +109,12 @@ pub fn detail(books: Books, rules: Rules, cause: Cause) -> Text {
     :swapped_digits => "With those two put back, the figure agrees with the stubs."
     :by_hand => "No cause is given. The draft’s figure is replaced by the one from the stubs."
   }
+}
+
+// For a cause that blames one of these people's checks, where the figures can't say which.
+pub fn guess_for(books: Books, ids: Set<Text>) -> Text {
+  names = books.labels_where(employee => ids.has(employee.id))
+  "Another check would fit too, so this is a guess for {some_of(names)}."
 }
 
 fn checks_were(checks: [Check], singular: Str, plural: Str) -> Text {

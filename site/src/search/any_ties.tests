@@ -100,9 +100,13 @@ test "of the checks that fit equally well, the one that's blamed goes by the rul
     cy: with_one_miscount(drawn.cy, picks.2, is_doubled),
   }
 
-  var expected = List<Text>()
+  var expected = List<Text>(), guesses = List<Text>()
   for who, person in year.people() {
     for way in to_blame(person, year) {
+      if fitting(person).any(other => not other.checks.any(at => way.checks.has(at))) {
+        guesses.push("{way.kind} {ids[who]}")
+      }
+
       for it in way.checks.map(at => person.stubs()[at]) {
         check = "{it.payday.paid} {it.number.text} {it.is_void} {it.amounts.pay} {it.amounts.life}"
         expected.push("{way.kind} {ids[who]} {check}")
@@ -110,6 +114,11 @@ test "of the checks that fit equally well, the one that's blamed goes by the rul
     }
   }
 
-  blamed = blamed_in(year.books(seed)).flat_map(it => it)
+  books = year.books(seed)
+  blamed = blamed_in(books).flat_map(it => it)
   expect blamed.filter(it => not it.starts_with("left_out_of_draft")).sorted() == expected.sorted()
+
+  findings = findings_in(books, Basis { rules: drawn_rules() })
+  said = findings.flat_map(it => it.guessed_for.keys().map(id => "{it.cause.kind.name} {id}"))
+  expect said.sorted() == guesses.sorted()
 }

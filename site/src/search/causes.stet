@@ -1,15 +1,15 @@
 // Gathers clues from every mismatched statement, joins them into causes, and keeps the best.
 import ../payroll/basis { Basis, Change, RuleChange }
-import ../payroll/books { Employee }
-import ../payroll/cause { Cause, Kind, for_everyone }
-import ./check_clues { Miscount }
+import ../payroll/cause { Cause, for_everyone }
+import ./check_clues
 import ./code_clues { CodeClue }
 import ./figure_clues
 import ./finding { Finding, Inquiry, Place }
+import ./ties { Tie }
 import ./worksheet { worksheet }
 
-// What has been noticed about anyone, with the miscounted checks grouped by pay run.
-data Clues { codes: List<CodeClue> = [], pay_runs: Map<(Kind, Int), List<Change>> = Map() }
+// What has been noticed about anyone.
+data Clues { codes: List<CodeClue> = [], checks: List<Tie> = [] }
 
 // The causes that are worth a look, with the most useful first.
 pub fn find_causes(inquiry: Inquiry) -> List<Finding> {
@@ -79,14 +79,7 @@ fn Clues.gather(edit self, inquiry: Inquiry, position: Int, basis: Basis) {
   }
 
   for clue in check_clues.check_clues(employee, inquiry.books.year, sheet) {
-    @add_miscount(employee, clue.miscount)
-  }
-}
-
-fn Clues.add_miscount(edit self, employee: Employee, miscount: Miscount) {
-  edit changes = @pay_runs.get_or_insert(miscount.pay_run(), [])
-  for change in miscount.changes(employee.id) {
-    if not changes.has(change) { changes.push(change) }
+    @checks.push(Tie { employee: employee.id, stories: clue.miscounts.map(it => [it]) })
   }
 }
 
@@ -99,15 +92,16 @@ fn Clues.look_again(edit self, inquiry: Inquiry, position: Int, known: [Finding]
   }
 
   employee = inquiry.books.employees[position]
-  for miscount in check_clues.miscounted_pair(inquiry.books, employee, inquiry.basis) {
-    @add_miscount(employee, miscount)
-  }
+  pairs = check_clues.miscounted_pairs(inquiry.books, employee, inquiry.basis)
+  @checks.push(Tie { employee: employee.id, stories: pairs })
 }
 
 fn Clues.findings(self, inquiry: Inquiry) -> List<Finding> {
   by_code = @codes.group_by(clue => clue.code).values()
   by_code.flat_map(clues => code_findings(inquiry, clues))
-    + @pay_runs.map((run, changes) => inquiry.try_out(Cause { kind: run.0, changes }))
+    + ties.settle(@checks, inquiry.books.year).map(blame => {
+      Finding { ..inquiry.try_out(blame.cause), guessed_for: blame.guessed_for }
+    })
 }
 
 // A misclassified code is usually wrong in several boxes, which make one cause. The boxes in which

@@ -1,6 +1,7 @@
 import random
 import ../payroll/basis { amended }
 import ../payroll/books { Books, Check }
+import ../payroll/cause { Kind }
 import ../payroll/effect { count_of }
 import ../payroll/fixtures { company, person, plain_basis, stub }
 import ../payroll/money { Usd }
@@ -66,6 +67,21 @@ test "two checks that are wrong together are both found" {
 
   findings = causes_in(company([person("Ann", checks, 148, 148)]), plain_basis())
   expect findings.map(finding => finding.cause.kind) == [:voided, :paid_outside_year]
+}
+
+test "so they are when several pairs fit, by the rule for ties and in any order" {
+  checks = [
+    stub(1, "2025-12-19", [("Pay", 17)]),
+    stub(2, "2026-03-01", [("Pay", 100)]),
+    stub(3, "2026-04-01", [("Pay", 31)], is_void: true),
+    stub(4, "2026-05-01", [("Pay", 31)]),
+    stub(5, "2027-01-04", [("Pay", 17)], worked: "2026-12-31"),
+  ]
+
+  ann = person("Ann", each(checks.list(), checks.reversed()), 179, 179)
+  expect causes_in(company([ann]), plain_basis())
+      .map(it => (it.cause.changes, it.guessed_for.keys()))
+    == [([:recount("Ann", 3, :once)], ["Ann"]), ([:recount("Ann", 5, :once)], ["Ann"])]
 }
 
 test "a draft that caps each check by itself is found to have no yearly cap" {

@@ -7,61 +7,65 @@ import ./worksheet { Working, worksheet }
 
 data Recount { check: Check, count: Count }
 
-// A way in which one employee's checks might have been miscounted.
+// A way in which one employee's checks might have been miscounted. The earliest paid is first.
 pub type Miscount { pub readonly kind: Kind, recounts: List<Recount> }
 
-// `closes` has the ids of the boxes that the miscount would explain.
-pub data CheckClue { miscount: Miscount, closes: List<Text> }
+// Any one of the miscounts would explain just the boxes whose ids are in `closes`.
+pub data CheckClue { miscounts: List<Miscount>, closes: List<Text> }
+
+// Miscounts of one kind with one pay date are a single cause, however many people they touch.
+pub type PayRun = (Kind, Int)
 
 pub fn Miscount.changes(self, employee: Str) -> List<Change> {
   @recounts.map(recount => :recount(employee, recount.check.id, recount.count))
 }
 
-// Miscounts of one kind in one pay run are a single cause, however many people they touch.
-pub fn Miscount.pay_run(self) -> (Kind, Int) { (@kind, @recounts[0].check.paid_on.day_number()) }
+pub fn Miscount.size(self) -> Int { @recounts.size }
 
-// The miscounts that explain some of the employee's boxes and spoil none, without those that
-// another tells better.
+pub fn Miscount.first_check(self) -> read Check { @recounts[0].check }
+
+pub fn Miscount.pay_run(self) -> PayRun { (@kind, @first_check().paid_on.day_number()) }
+
+pub fn Miscount.shares_a_check_with(self, other: Miscount) -> Bool {
+  @recounts.any(mine => other.recounts.any(theirs => mine.check.id == theirs.check.id))
+}
+
+// The miscounts that explain some of the employee's boxes and spoil none, unless another explains
+// those boxes and more.
 pub fn check_clues(employee: Employee, year: Int, sheet: [Working]) -> List<CheckClue> {
-  var clues = List<CheckClue>()
+  var by_boxes = Map<List<Text>, List<Miscount>>()
   for miscount in boundary_miscounts(employee, year, sheet)
       + plain_miscounts(employee, year, sheet) {
     if sheet.any(box => box.is_opened_by(extra_in(box, miscount, year))) { continue }
     closed = sheet.filter(box => box.is_closed_by(extra_in(box, miscount, year)))
     if not closed.is_empty() {
-      clues.push(CheckClue { miscount, closes: closed.map(it => it.box) })
+      by_boxes.get_or_insert(closed.map(it => it.box), []).push(miscount)
     }
   }
 
-  var kept = List<CheckClue>()
-  for clue in clues.sorted_by(clue => (-clue.closes.size, Int(clue.miscount.kind))) {
-    if not kept.any(better => outdoes(better, clue)) { kept.push(clue) }
-  }
-
-  kept
+  clues = by_boxes.map((closes, miscounts) => CheckClue { miscounts, closes })
+  clues
+    .filter(clue => not clues.any(better => outdoes(better, clue)))
+    .sorted_by(clue => (-clue.closes.size, clue.closes[..]))
 }
 
-// A salaried person's checks are all alike, so an ordinary check is only blamed when no other is.
-// But if a voided check and a January one fit equally well, she should hear of both.
 fn outdoes(better: CheckClue, clue: CheckClue) -> Bool {
-  kind = clue.miscount.kind
-  clue.closes.all(box => better.closes.has(box))
-    and (better.closes.size > clue.closes.size
-      or better.miscount.kind == kind
-      or kind is :missing_check | :doubled_check)
+  better.closes.size > clue.closes.size and clue.closes.all(box => better.closes.has(box))
 }
 
-// A boundary check and one other that are both miscounted, or nothing. There are so many pairs that
-// some will fit a box or two by chance, so this one has to explain the whole statement.
-pub fn miscounted_pair(books: Books, employee: Employee, basis: Basis) -> List<Miscount> {
+// Each way that a boundary check and one other might both be miscounted. There are so many pairs
+// that some will fit a box or two by chance, so these have to explain the whole statement.
+pub fn miscounted_pairs(books: Books, employee: Employee, basis: Basis) -> List<List<Miscount>> {
+  var pairs = List<List<Miscount>>()
   for first in boundary_miscounts(employee, books.year, worksheet(books, employee, basis)) {
     rest = worksheet(books, employee, basis.with_faults(first.changes(employee.id)))
     clues = check_clues(employee, books.year, rest)
-    second = clues.first() else continue
-    if second.closes.size == rest.count(box => box.is_open()) { return [first, second.miscount] }
+    best = clues.first() else continue
+    if best.closes.size < rest.count(box => box.is_open()) { continue }
+    for second in best.miscounts { pairs.push([first, second]) }
   }
 
-  []
+  pairs
 }
 
 fn extra_in(box: Working, miscount: Miscount, year: Int) -> Usd {
@@ -85,9 +89,9 @@ fn boundary_miscounts(employee: Employee, year: Int, sheet: [Working]) -> List<M
     }
   }
 
-  if voided.size > 1 { miscounts.push(Miscount { kind: :voided, recounts: voided }) }
-  if crossing.size > 1 {
-    miscounts.push(Miscount { kind: :by_work_date, recounts: crossing })
+  for (kind, together) in [(Kind.voided, voided), (Kind.by_work_date, crossing)] {
+    if together.size < 2 { continue }
+    miscounts.push(Miscount { kind, recounts: together.sorted_by(it => it.check.order()) })
   }
 
   miscounts
@@ -100,10 +104,9 @@ fn boundary_kind(check: Check, year: Int) -> Kind? {
   none
 }
 
-// The latest check comes first, since a draft is often run before the year's last payday.
 fn plain_miscounts(employee: Employee, year: Int, sheet: [Working]) -> List<Miscount> {
   checks = unquestioned(employee, sheet).filter(check => check.belongs_in(year))
-  checks.reversed().flat_map(check => [
+  checks.flat_map(check => [
     Miscount { kind: :missing_check, recounts: [Recount { check, count: :left_out }] },
     Miscount { kind: :doubled_check, recounts: [Recount { check, count: :twice }] },
   ])

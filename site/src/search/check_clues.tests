@@ -1,11 +1,17 @@
 import ../payroll/basis { Fault }
 import ../payroll/fixtures { company, person, plain_basis, stub }
+import ./ties { Tie }
 
-// Each clue as its kind and its checks, for a draft that has this figure in both boxes.
+// Each cause that the clues lead to, as its kind and its checks, for a draft that has this figure
+// in both boxes.
 fn clues_for(checks: List<Check>, drafted: Usd) -> List<(Kind, List<Int>)> {
   ann = person("Ann", checks, drafted, drafted)
   clues = check_clues(ann, 2026, worksheet(company([ann]), ann, plain_basis()))
-  clues.map(clue => (clue.miscount.kind, clue.miscount.recounts.map(it => it.check.id)))
+  found = clues.map(clue => Tie { employee: "Ann", stories: clue.miscounts.map(it => [it]) })
+  ties.settle(found, 2026).map(blame => {
+    ids = blame.cause.changes.filter_map(it => if it is :recount(_, id, _) { id } else { none })
+    (blame.cause.kind, ids)
+  })
 }
 
 // These add up to 1,110 for the year.
@@ -60,6 +66,6 @@ test "a check that's carried over in one box can still be blamed for another" {
   }
 
   sheet = worksheet(company([ann]), ann, Basis { ..plain_basis(), faults: [carried] })
-  expect check_clues(ann, 2026, sheet).map(it => (it.miscount.kind, it.closes))
-    == [(:voided, ["3"])]
+  expect check_clues(ann, 2026, sheet).map(it => (it.miscounts.map(one => one.kind), it.closes))
+    == [([:voided], ["3"])]
 }

@@ -18,10 +18,12 @@ pub fn code_clues(books: Books, employee: Employee, sheet: [Working]) -> List<Co
   })
 }
 
+// These are in the order of the columns, whichever of the checks is listed first.
 fn other_feeds(books: Books, employee: Employee, box: Working) -> List<CodeClue> {
   totals = box.method.totals_by_code(employee, books.year)
   var options = List<CodeClue>()
-  for code, total in totals {
+  for code in books.codes {
+    total = totals.get(code) else continue
     for feed in Feed.all {
       extra = feed.applied_to(total) - box.method.rule.feed(code).applied_to(total)
       if extra != 0 {

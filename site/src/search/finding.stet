@@ -8,8 +8,9 @@ import ../payroll/statement { Statement, statements_of }
 // Where a box is, as the positions of its employee and of its column.
 pub data Place { employee: Int, box: Int }
 
-// `impacts` leaves out the statements that the cause doesn't touch.
-pub data Finding { cause: Cause, impacts: List<Impact> }
+// `impacts` leaves out the statements that the cause doesn't touch. `guessed_for` has the IDs of
+// those for whom it blames a check, though another of theirs would fit too.
+pub data Finding { cause: Cause, impacts: List<Impact>, guessed_for: Set<Text> = Set() }
 
 // What the search works from. The statements are those of the books on this basis.
 pub data Inquiry { books: read Books, basis: read Basis, statements: [Statement] }

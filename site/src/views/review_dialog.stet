@@ -47,6 +47,8 @@ view CauseDialog(cause: Cause) {
     else => :accept(:fault(cause))
   }
 
+  live guessed_for = desk.findings.first_where(finding => finding.cause == cause)?.guessed_for
+
   <ProposalDialog
     proposal={@proposal}
     eyebrow="{cause.kind.label}{if cause.kind == :proposed { "" } else { " · in the draft" }}"
@@ -56,6 +58,9 @@ view CauseDialog(cause: Cause) {
     done="Added to the correction list."
   >
     <p>{wording.detail(desk.books, desk.basis.rules, cause)}</p>
+    if @guessed_for is some(ids) and not ids.is_empty() {
+      <p>{wording.guess_for(desk.books, ids)}</p>
+    }
     if cause.as_rule_changes() is not none {
       <fieldset class="blame">
         <legend>"Which is wrong?"</legend>
