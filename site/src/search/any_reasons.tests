@@ -1,0 +1,89 @@
+// A correction's reason never gives a check or a mistake that's only someone else's.
+import csv
+import ../files/writing { corrections_csv }
+import ../payroll/basis { Basis, Change, RuleChange }
+import ../payroll/books { Books }
+import ../payroll/cause { Cause }
+import ../payroll/corrections { corrections }
+import ../payroll/review { Review }
+import ../payroll/rules { Feed }
+import ../payroll/statement { statements_of }
+import ./drawn_years { Mistake, Person, Year, drawn_rules, findings_in, ids }
+
+// The year with just these mistakes, for each of its three people.
+fn planted(year: Year, mistakes: [List<Mistake>]) -> Year {
+  people = List.filled_by(ids.size, who => {
+    Person { ..year.people()[who], presence: :drafted, mistakes: mistakes[who] }
+  })
+
+  Year { ann: people[0], bob: people[1], cy: people[2] }
+}
+
+// Each row of the download once the cause is accepted, as whose it is and its Why.
+fn whys(books: Books, cause: Cause) -> List<(Int, Text)> {
+  review = Review { supplied_rules: drawn_rules(), entries: [:fault(cause)] }
+  listed = corrections(books, review, statements_of(books, review.basis()))
+  rows = csv.rows(corrections_csv(books, review, listed), ',')[1..]
+  rows.map(row => (ids.find(row[0]) else panic("nobody else has checks"), row[6]))
+}
+
+// How the draft fed someone's Life to boxes 1 and 3, where the rules add it to both.
+data Setup { in_1: Feed, in_3: Feed }
+
+fn Setup.changes(self) -> List<RuleChange> {
+  [("1", @in_1), ("3", @in_3)]
+    .filter(((_, feed)) => feed != :add)
+    .map(((box, feed)) => RuleChange.feed(box, "Life", feed))
+}
+
+fn Setup.told(self) -> Text {
+  (first, third) = (how_fed(@in_1), how_fed(@in_3))
+  if @in_1 == @in_3 { return "Life is {first} boxes 1 and 3" }
+  if @in_3 == :add { return "Life is {first} box 1" }
+  if @in_1 == :add { return "Life is {third} box 3" }
+  "Life is {first} box 1; Life is {third} box 3"
+}
+
+fn how_fed(feed: Feed) -> Str {
+  if feed == :ignore { "ignored in" } else { "subtracted from" }
+}
+
+fn books_with(year: Year, setups: [Setup], seed: u8) -> Books {
+  planted(year, setups.map(it => [Mistake.life(it.in_1, it.in_3)].list())).books(seed)
+}
+
+test "people share a cause about a pay code just when the draft did the same for each" (
+  year: Year,
+  setups: [Setup; 3],
+  seed: u8,
+) {
+  var told = List<List<RuleChange>>()
+  for finding in findings_in(books_with(year, setups, seed), Basis { rules: drawn_rules() }) {
+    if finding.cause.kind != :own_pay_code { continue }
+    var by_person = Map<Text, List<RuleChange>>()
+    for change in finding.cause.changes {
+      if change is :for_one(id, made) { by_person.get_or_insert(id, []).push(made) }
+    }
+
+    stories = Set.of(by_person.values()).keys()
+    expect stories.size == 1 and not told.has(stories[0])
+    told.push(stories[0])
+  }
+}
+
+test "whatever a saved cause joins together, each row gives just that person's own setup" (
+  year: Year,
+  setups: [Setup; 3],
+  seed: u8,
+) {
+  var changes = List<Change>()
+  for who, setup in setups {
+    changes.extend(setup.changes().map(it => Change.for_one(ids[who], it)))
+  }
+
+  for (who, why) in whys(books_with(year, setups, seed), Cause { kind: :own_pay_code, changes }) {
+    alike = List.filled_by(ids.size, i => i).filter(i => setups[i] == setups[who]).map(i => ids[i])
+    names = alike.join(" and ").replace("Ann and Bob and", "Ann, Bob and")
+    expect why == "{setups[who].told()}, for {names} only"
+  }
+}
