@@ -36,6 +36,10 @@ The search tries pay codes that feed a box differently (for everyone, or for a f
 different or missing cap, voided checks, checks across either end of the year, checks left out or
 counted twice, and swapped digits. A cause fits to the cent, but fitting doesn't make it true.
 
+People only share a cause about a code that's wrong for a few if the draft did just the same with
+that code, in the same boxes, for each of them. If a saved year has an entry that joins different
+mistakes, it's kept, and its title says which is whose.
+
 Anyone who has a wrong box, and whose statement is absent or all zeros, has a cause of their own
 while any of their boxes is unexplained: "Bob was left out of the draft". It explains all of their
 boxes at once. No pay code is blamed for them alone, but a check that fits is still offered.

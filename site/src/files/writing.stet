@@ -8,7 +8,7 @@ import ../payroll/review { Review }
 import ../payroll/rules { Feed, Rules }
 import ../payroll/statement { Cell, Statement }
 import ../payroll/totals { Total }
-import ../payroll/wording
+import ../payroll/wording { Reason }
 import ./reading
 
 // The mark at the start tells Excel that the file is UTF-8.
@@ -23,21 +23,21 @@ fn row_of(first: [Text], rest: [Text]) -> List<Text> { first.list() + rest }
 fn box_headings(boxes: [Box]) -> List<Text> { boxes.map(box => "Box {box.id} {box.title}".trim()) }
 
 pub fn corrections_csv(books: Books, review: Review, listed: [Correction]) -> Text {
-  titles = review.entries.map(entry => wording.entry_title(books, entry))
+  reasons = review.entries.map(entry => wording.reason(books, entry))
   var rows: List<List<Text>> = [["Employee ID", "Name", "Box", "Draft", "Correct", "Change", "Why"]]
-  rows.append(correction_rows(books, listed, titles))
+  rows.append(correction_rows(books, listed, reasons))
 
   // The rule changes come last, and are about no one employee.
-  for i, entry in review.entries {
+  for entry in review.entries {
     if entry is :new_rules(_) {
-      rows.push(["", "", "", "", "", "", "Rule changed: {titles[i]}"])
+      rows.push(["", "", "", "", "", "", "Rule changed: {wording.entry_title(books, entry)}"])
     }
   }
 
   csv_of(rows)
 }
 
-fn correction_rows(books: Books, listed: [Correction], titles: [Text]) -> List<List<Text>> {
+fn correction_rows(books: Books, listed: [Correction], reasons: [Reason]) -> List<List<Text>> {
   // Each correction has a row, with its own employee and box, and every cent of its figures.
   claim result.size == listed.size
   claim every i, correction in listed {
@@ -47,7 +47,7 @@ fn correction_rows(books: Books, listed: [Correction], titles: [Text]) -> List<L
   listed.map(correction => {
     employee = books.employees[correction.employee]
     (draft, correct) = (correction.cell.draft, corrections.corrected(correction.cell))
-    why = correction.reasons.map(reason => titles[reason]).join("; ")
+    why = correction.reasons.map(at => reasons[at].given_to(employee.id)).join("; ")
     box = books.boxes[correction.box].id
     [employee.id, employee.name, box, "{draft}", "{correct}", "{correct - draft}", why]
   })

@@ -35,6 +35,23 @@ pub fn Cause.as_rule_changes(self) -> List<RuleChange>? {
   rule_changes
 }
 
+// The changes to feeds and caps, whoever they're for.
+pub fn rule_changes_in(changes: [Change]) -> List<RuleChange> {
+  changes.filter_map(change => match change {
+    :for_all(rule_change) | :for_one(_, rule_change) => some(rule_change)
+    else => none
+  })
+}
+
+// Splits a cause about a pay code, so that people only share a part if the draft did just the same
+// for each of them.
+pub fn Cause.by_setup(self) -> List<Cause> {
+  by_person = @changes.group_by(change => change.employee()).values()
+  by_person.group_by(own => rule_changes_in(own)).values().map(alike => {
+    Cause { kind: @kind, changes: alike.flat_map(own => own) }
+  })
+}
+
 pub fn for_everyone(kind: Kind, changes: [RuleChange]) -> Cause {
   // An edit to the rules goes to its review as a cause, and comes out of it the same.
   claim result.as_rule_changes() is some(found) and found == changes

@@ -2,7 +2,7 @@
 import time { Date }
 import ./basis { RuleChange }
 import ./books { Books, Check, Employee }
-import ./cause { Cause }
+import ./cause { Cause, rule_changes_in }
 import ./money
 import ./review { Entry }
 import ./rules { Feed, Rules }
@@ -74,14 +74,35 @@ pub fn title(books: Books, cause: Cause) -> Text {
     :by_work_date => "Checks were counted by the date of the work"
     :missing_check => "{checks_were(checks, "Check", "checks")} left out"
     :doubled_check => "{checks_were(checks, "Check", "checks")} counted twice"
-    :pay_code | :cap | :proposed => rule_sentences(books, rule_changes(cause)).join("; ")
-    :own_pay_code => {
-      sentences = rule_sentences(books, rule_changes(cause)).join("; ")
-      "{sentences}, for {some_of(names_in(books, cause))} only"
-    }
+    :pay_code | :cap | :proposed => rule_sentences(books, rule_changes_in(cause.changes)).join("; ")
+    // A saved year may have one that joins different people's mistakes.
+    :own_pay_code => cause.by_setup().map(part => setup_title(books, part)).join("; ")
     :swapped_digits => "Two digits are swapped in {slipped_box(books, cause)}"
     :by_hand => "The figure in {slipped_box(books, cause)} is wrong"
   }
+}
+
+fn setup_title(books: Books, cause: Cause) -> Text {
+  sentences = rule_sentences(books, rule_changes_in(cause.changes)).join("; ")
+  "{sentences}, for {some_of(names_in(books, cause))} only"
+}
+
+// An entry as it's given for a box. A title can tell of several people's mistakes, so `own` has
+// what each of them is told instead, by ID.
+pub type Reason { title: Text, own: Map<Text, Text> }
+
+pub fn Reason.given_to(self, employee: Str) -> Text { @own.get(employee) else @title }
+
+pub fn reason(books: Books, entry: Entry) -> Reason {
+  var own = Map<Text, Text>()
+  if entry is :fault(cause) | :carried(cause, _) and cause.kind == :own_pay_code {
+    for part in cause.by_setup() {
+      told = setup_title(books, part)
+      for id in people_in(part) { own[id] = told }
+    }
+  }
+
+  Reason { title: entry_title(books, entry), own }
 }
 
 // Why that's a mistake, or what else to bear in mind.
@@ -97,7 +118,7 @@ pub fn detail(books: Books, rules: Rules, cause: Cause) -> Text {
     :by_work_date => "Wages belong to the year in which they’re paid, whenever the work was done."
     :missing_check | :doubled_check => "The pay date is {date(checks[0].paid_on)}."
     :pay_code | :cap | :own_pay_code | :proposed => {
-      in_force = rule_changes(cause).map(change => change.as_in(rules))
+      in_force = rule_changes_in(cause.changes).map(change => change.as_in(rules))
       advice = if cause.kind == :cap {
         " Limits often change, so look up {books.year}’s."
       } else {
@@ -134,15 +155,10 @@ fn recounted_checks(books: Books, cause: Cause) -> List<Check> {
   })
 }
 
-fn rule_changes(cause: Cause) -> List<RuleChange> {
-  cause.changes.filter_map(change => match change {
-    :for_all(rule_change) | :for_one(_, rule_change) => some(rule_change)
-    else => none
-  })
-}
+fn people_in(cause: Cause) -> Set<Text> { Set.of(cause.changes.filter_map(it => it.employee())) }
 
 fn names_in(books: Books, cause: Cause) -> List<Text> {
-  ids = Set.of(cause.changes.filter_map(change => change.employee()))
+  ids = people_in(cause)
   books.labels_where(employee => ids.has(employee.id))
 }
 

@@ -169,5 +169,5 @@ fn personal_causes(inquiry: Inquiry, clean: [Finding]) -> List<Cause> {
     }
   }
 
-  setups.map((_, changes) => Cause { kind: :own_pay_code, changes }) + slips
+  setups.values().flat_map(changes => Cause { kind: :own_pay_code, changes }.by_setup()) + slips
 }
