@@ -24,12 +24,12 @@ test "a change to the rules is told beside what the rules say now" {
     )
 }
 
-test "checks are named by number, by date or by how many there are" {
+test "one check is named by number or by date, and several by their dates" {
   expect told(:missing_check, [:recount("Ann", 7, :left_out)]).0 == "Check 7 was left out"
   expect told(:doubled_check, [:recount("Ann", 8, :twice)]).0
     == "Check of May 1, 2026 was counted twice"
   expect told(:voided, [:recount("Ann", 7, :once), :recount("Bo", 7, :once)]).0
-    == "2 voided checks were counted"
+    == "2 voided checks dated Jan 2, 2026 were counted"
   expect told(:worked_outside_year, [:recount("Bo", 7, :left_out)])
     == (
       "Pay dated Jan 2, 2026 was left out of 2026",
@@ -41,4 +41,14 @@ test "a long list of names is cut short" {
   expect some_of([]) == "" and some_of(["A"]) == "A"
   expect some_of(["A", "B", "C", "D"]) == "A, B, C and D"
   expect some_of(["A", "B", "C", "D", "E"]) == "A, B, C and 2 others"
+}
+
+test "a long list of pay dates is cut short too, but someone's own checks are all named" {
+  checks = List.filled_by(5, i => stub(i + 1, "2026-0{5 - i}-01", [], is_void: true))
+  books = company([person("Ann", checks, 0, 0)])
+  cause = Cause { kind: :voided, changes: checks.map(it => :recount("Ann", it.id, :once)) }
+  expect title(books, cause)
+    == "5 voided checks dated Jan 1, 2026, Feb 1, 2026, Mar 1, 2026 and 2 others were counted"
+  expect reason(books, :fault(cause)).given_to("Ann")
+    == "Voided checks 5, 4, 3, 2 and 1 were counted"
 }

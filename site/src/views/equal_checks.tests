@@ -1,6 +1,6 @@
 // Which check is blamed when several of a person's would fit.
 import test_tabs { BrowserTab, css }
-import ./blaming { cards, check_either_way }
+import ./blaming { cards, check_either_way, whys }
 
 with test_tabs
 
@@ -72,8 +72,10 @@ const bob_hourly =
 test "someone else's check shows which of a salaried person's was left out" {
   set_time_limit(120s)
   tab = check([(ann_salaried, "E1,Ann,4000.20"), (bob_hourly, "E2,Bob,1700.50")])
-  expect cards(tab) == ["2 checks were left out: Fixes 2, Breaks 0"]
+  expect cards(tab) == ["2 checks dated Jun 19, 2026 were left out: Fixes 2, Breaks 0"]
   expect said_of_another(tab) == [guess_for_ann]
+  tab.click("Accept")
+  expect whys(tab) == ["Ann 1: Check 102 was left out", "Bob 1: Check 202 was left out"]
 }
 
 test "alone, it's her last, unless one crosses the year's boundary" {
