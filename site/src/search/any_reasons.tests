@@ -1,13 +1,14 @@
 // A correction's reason never gives a check or a mistake that's only someone else's.
 import csv
 import ../files/writing { corrections_csv }
-import ../payroll/basis { Basis, Change, RuleChange }
-import ../payroll/books { Books }
-import ../payroll/cause { Cause }
+import ../payroll/basis { Basis, Change, Count, RuleChange }
+import ../payroll/books { Books, Check }
+import ../payroll/cause { Cause, Kind }
 import ../payroll/corrections { corrections }
 import ../payroll/review { Review }
 import ../payroll/rules { Feed }
 import ../payroll/statement { statements_of }
+import ../payroll/wording
 import ./drawn_years { Mistake, Person, Year, drawn_rules, findings_in, ids }
 
 // The year with just these mistakes, for each of its three people.
@@ -85,5 +86,46 @@ test "whatever a saved cause joins together, each row gives just that person's o
     alike = List.filled_by(ids.size, i => i).filter(i => setups[i] == setups[who]).map(i => ids[i])
     names = alike.join(" and ").replace("Ann and Bob and", "Ann, Bob and")
     expect why == "{setups[who].told()}, for {names} only"
+  }
+}
+
+table Miscounted | kind: Kind     | count: Count | noun: Str      | how: Str {
+  voided         | :voided        | :once        | "Voided check" | "counted"
+  missing        | :missing_check | :left_out    | "Check"        | "left out"
+  doubled        | :doubled_check | :twice       | "Check"        | "counted twice"
+}
+
+fn Miscounted.told_of(self, checks: [Check]) -> Text {
+  names = checks
+    .sorted_by(it => (it.paid_on, it.number.lower_ascii()))
+    .map(it => if it.number == "" { "of {wording.date(it.paid_on)}" } else { it.number })
+  if names is [name] { return "{@noun} {name} was {@how}" }
+  "{@noun}s {wording.listed(names)} were {@how}"
+}
+
+test "whoever shares a cause about checks, each row names all that person's, and no others" (
+  year: Year,
+  way: Miscounted,
+  picks: List<(u8, u8)>,
+  seed: u8,
+) {
+  var books = year.books(seed), changes = List<Change>(), own = Map<Text, List<Check>>()
+  for (who, pick) in picks {
+    employee = books.employees[who % books.employees.size]
+    checks = employee.checks.filter(it => it.is_void == (way == :voided))
+    check = checks.get(pick % max(checks.size, 1)) else continue
+    change = Change.recount(employee.id, check.id, way.count)
+    if changes.has(change) { continue }
+    changes.push(change)
+    own.get_or_insert(employee.id, []).push(check)
+  }
+
+  if changes.is_empty() { return }
+  for at, statement in statements_of(books, Basis { rules: drawn_rules() }.with_faults(changes)) {
+    for box, cell in statement.cells { books.employees[at].draft["{box + 1}"] = cell.expected }
+  }
+
+  for (who, why) in whys(books, Cause { kind: way.kind, changes }) {
+    expect why == way.told_of(own[ids[who]])
   }
 }
