@@ -36,6 +36,11 @@ The search tries pay codes that feed a box differently (for everyone, or for a f
 different or missing cap, voided checks, checks across either end of the year, checks left out or
 counted twice, and swapped digits. A cause fits to the cent, but fitting doesn't make it true.
 
+The title of a cause about several checks that were voided, left out or counted twice gives their
+pay dates, earliest first, and a long list is shortened as names are. In a person's box, and on their
+rows of the downloaded list, it names just their own checks, earliest paid first, by number or else
+by date. That list is never shortened.
+
 People only share a cause about a code that's wrong for a few if the draft did just the same with
 that code, in the same boxes, for each of them. If a saved year has an entry that joins different
 mistakes, it's kept, and its title says which is whose.
@@ -213,6 +218,10 @@ shuffled years with planted mistakes, and against a plain model of the rule for 
 the checks that are left once voids are matched. If two rows differ only in their work dates and just
 one is cancelled, it's still the first in the file, which can decide whether the other is a
 year-boundary check.
+
+**A correction's reason never gives a check or a mistake that's only someone else's.** This is only
+tested, on the download for causes that any of three people share, including those that a saved year
+may hold.
 
 **A proposed change shows what it would break as well as what it would fix.** It's proved that:
 

@@ -1,8 +1,8 @@
 // Causes and rule changes, in a payroll specialist's words.
 import time { Date }
 import ./basis { RuleChange }
-import ./books { Books, Check, Employee }
-import ./cause { Cause, rule_changes_in }
+import ./books { Books, Check }
+import ./cause { Cause, Kind, rule_changes_in }
 import ./money
 import ./review { Entry }
 import ./rules { Feed, Rules }
@@ -68,12 +68,16 @@ pub fn title(books: Books, cause: Cause) -> Text {
   checks = recounted_checks(books, cause)
   match cause.kind {
     :left_out_of_draft => "{listed(names_in(books, cause))} was left out of the draft"
-    :voided => "{checks_were(checks, "Voided check", "voided checks")} counted"
+    :voided | :missing_check | :doubled_check => {
+      if checks.size > 1 {
+        checks_by_date(cause.kind, checks)
+      } else {
+        checks_named(cause.kind, checks)
+      }
+    }
     :paid_outside_year => "Pay dated {date(checks[0].paid_on)} was counted in {books.year}"
     :worked_outside_year => "Pay dated {date(checks[0].paid_on)} was left out of {books.year}"
     :by_work_date => "Checks were counted by the date of the work"
-    :missing_check => "{checks_were(checks, "Check", "checks")} left out"
-    :doubled_check => "{checks_were(checks, "Check", "checks")} counted twice"
     :pay_code | :cap | :proposed => rule_sentences(books, rule_changes_in(cause.changes)).join("; ")
     // A saved year may have one that joins different people's mistakes.
     :own_pay_code => cause.by_setup().map(part => setup_title(books, part)).join("; ")
@@ -82,23 +86,26 @@ pub fn title(books: Books, cause: Cause) -> Text {
   }
 }
 
-fn setup_title(books: Books, cause: Cause) -> Text {
-  sentences = rule_sentences(books, rule_changes_in(cause.changes)).join("; ")
-  "{sentences}, for {some_of(names_in(books, cause))} only"
-}
-
-// An entry as it's given for a box. A title can tell of several people's mistakes, so `own` has
-// what each of them is told instead, by ID.
+// An entry as it's given for a box. A title can tell of several people's checks or mistakes, so
+// `own` has what each of them is told instead, by ID.
 pub type Reason { title: Text, own: Map<Text, Text> }
 
 pub fn Reason.given_to(self, employee: Str) -> Text { @own.get(employee) else @title }
 
 pub fn reason(books: Books, entry: Entry) -> Reason {
   var own = Map<Text, Text>()
-  if entry is :fault(cause) | :carried(cause, _) and cause.kind == :own_pay_code {
-    for part in cause.by_setup() {
-      told = setup_title(books, part)
-      for id in people_in(part) { own[id] = told }
+  if entry is :fault(cause) | :carried(cause, _) {
+    match cause.kind {
+      :voided | :missing_check | :doubled_check => {
+        for id, checks in checks_by_person(books, cause) {
+          own[id] = checks_named(cause.kind, checks)
+        }
+      }
+      :own_pay_code => for part in cause.by_setup() {
+        told = setup_title(books, part)
+        for id in people_in(part) { own[id] = told }
+      }
+      else => {}
     }
   }
 
@@ -138,21 +145,49 @@ pub fn guess_for(books: Books, ids: Set<Text>) -> Text {
   "Another check would fit too, so this is a guess for {some_of(names)}."
 }
 
-fn checks_were(checks: [Check], singular: Str, plural: Str) -> Text {
-  if checks.size > 1 { return "{checks.size} {plural} were" }
-  check = checks[0]
-  "{singular} {if check.number.is_empty() { "of {date(check.paid_on)}" } else { check.number }} was"
+fn setup_title(books: Books, cause: Cause) -> Text {
+  sentences = rule_sentences(books, rule_changes_in(cause.changes)).join("; ")
+  "{sentences}, for {some_of(names_in(books, cause))} only"
 }
 
-fn employee_with(books: Books, id: Str) -> read Employee {
-  books.employees.first_where(employee => employee.id == id) else panic("no employee has this id")
+table miscounted(kind: Kind) -> Str {
+  :missing_check => "left out"
+  :doubled_check => "counted twice"
+  else           => "counted"
+}
+
+fn checks_by_date(kind: Kind, checks: [Check]) -> Text {
+  noun = if kind == :voided { "voided checks" } else { "checks" }
+  dates = Set.of(checks.map(check => check.paid_on)).keys().sorted().map(day => date(day))
+  "{checks.size} {noun} dated {some_of(dates)} were {miscounted(kind)}"
+}
+
+// This list is never shortened, since the provider has to find each check on it.
+fn checks_named(kind: Kind, checks: [Check]) -> Text {
+  noun = if kind == :voided { "Voided check" } else { "Check" }
+  names =
+    listed(checks.map(it => if it.number == "" { "of {date(it.paid_on)}" } else { it.number }))
+  subject = if checks.size == 1 { "{noun} {names} was" } else { "{noun}s {names} were" }
+  "{subject} {miscounted(kind)}"
+}
+
+// The checks that the cause is about, by the ID of whose they are, with the earliest paid first.
+fn checks_by_person(books: Books, cause: Cause) -> Map<Text, List<Check>> {
+  var recounted = Map<Text, Set<Int>>(), found = Map<Text, List<Check>>()
+  for change in cause.changes {
+    if change is :recount(id, check, _) { recounted.get_or_insert(id, Set()).add(check) }
+  }
+
+  for employee in books.employees {
+    own = recounted.get(employee.id) else continue
+    found[employee.id] = employee.checks.filter(it => own.has(it.id)).sorted_by(it => it.order())
+  }
+
+  found
 }
 
 fn recounted_checks(books: Books, cause: Cause) -> List<Check> {
-  cause.changes.filter_map(change => {
-    :recount(employee, id, _) = change else return none
-    employee_with(books, employee).checks.first_where(check => check.id == id)
-  })
+  checks_by_person(books, cause).values().flat_map(checks => checks)
 }
 
 fn people_in(cause: Cause) -> Set<Text> { Set.of(cause.changes.filter_map(it => it.employee())) }

@@ -1,4 +1,3 @@
-import ./cause { Kind }
 import ./fixtures { company, person, plain_basis, stub }
 import ./basis { Change }
 

@@ -54,8 +54,12 @@ view NoCauses() {
   </div>
 }
 
-pub view CauseCard(finding: Finding) {
-  live title = wording.title(desk.books, finding.cause)
+// `employee` is the ID of the person whose box the card is in, if any.
+pub view CauseCard(finding: Finding, employee: Text? = none) {
+  live title = match employee {
+    some(id) => wording.reason(desk.books, :fault(finding.cause)).given_to(id)
+    none => wording.title(desk.books, finding.cause)
+  }
 
   <article class="cause" class.costly={not finding.is_clean()}>
     <small class="eyebrow">{finding.cause.kind.label}</small>

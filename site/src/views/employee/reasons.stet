@@ -22,6 +22,8 @@ pub view Reasons(place: Place, cell: Cell) {
     }))
   }
 
+  id = desk.books.employees.get(place.employee)?.id else return
+
   <section class="reasons stack" aria-labelledby="reasons">
     <h2 id="reasons">"What explains the {money.dollars(cell.gap().abs())}"</h2>
     match @explained {
@@ -33,12 +35,12 @@ pub view Reasons(place: Place, cell: Cell) {
             "Any one of these does, to the cent."
           }
         </p>
-        for finding in findings key finding.cause { <CauseCard finding={finding}/> }
+        for finding in findings key finding.cause { <CauseCard finding={finding} employee={id}/> }
       }
       :together(first, second) => {
         <p>"These two do together, to the cent."</p>
-        <CauseCard finding={first}/>
-        <CauseCard finding={second}/>
+        <CauseCard finding={first} employee={id}/>
+        <CauseCard finding={second} employee={id}/>
       }
       :unknown => <p>"No pay code, cap or check that was tried accounts for it."</p>
     }
