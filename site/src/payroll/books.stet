@@ -42,8 +42,8 @@ pub fn Check.belongs_in(self, year: Int) -> Bool { not @is_void and @paid_on.yea
 
 pub type CheckOrder = (Date, Text, Text, Date, List<(Text, Usd)>)
 
-// Checks go by pay date, and then alphabetically by number. Numbers can repeat, so then it's by what
-// else is on the check, and never by its line in the file.
+// Checks go by pay date, and then alphabetically by number. Numbers can repeat, so then it's by
+// what else is on the check, and never by its line in the file.
 pub fn Check.order(self) -> CheckOrder {
   amounts = @lines.map(line => (line.code, line.amount))
   (@paid_on, text_search.fold(@number), @number, @worked_through, amounts)

@@ -47,9 +47,10 @@ pub fn rule_changes_in(changes: [Change]) -> List<RuleChange> {
 // for each of them.
 pub fn Cause.by_setup(self) -> List<Cause> {
   by_person = @changes.group_by(change => change.employee()).values()
-  by_person.group_by(own => rule_changes_in(own)).values().map(alike => {
-    Cause { kind: @kind, changes: alike.flat_map(own => own) }
-  })
+  by_person
+    .group_by(own => rule_changes_in(own))
+    .values()
+    .map(alike => { Cause { kind: @kind, changes: alike.flat_map(own => own) } })
 }
 
 pub fn for_everyone(kind: Kind, changes: [RuleChange]) -> Cause {

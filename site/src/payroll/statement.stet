@@ -189,15 +189,22 @@ pub fn restated(
     }
   }
 
-  List.filled_by(books.employees.size, i => Statement {
-    cells: List.filled_by(books.boxes.size, j => {
-      employee = books.employees[i]
-      box = books.boxes[j].id
-      if faults.any(fault => fault.concerns(employee.id, box)) {
-        cell_of(employee, box, books.year, after)
-      } else {
-        current[i].cells[j]
-      }
-    }),
+  // Each person who's left out of the draft has a cause with all their checks in it, so the others
+  // are passed over without going through those.
+  people = Set.of(faults.map(fault => fault.employee()))
+  is_for_all = people.has(none)
+  List.filled_by(books.employees.size, i => {
+    employee = books.employees[i]
+    if not is_for_all and not people.has(employee.id) { return current[i] }
+    Statement {
+      cells: List.filled_by(books.boxes.size, j => {
+        box = books.boxes[j].id
+        if faults.any(fault => fault.concerns(employee.id, box)) {
+          cell_of(employee, box, books.year, after)
+        } else {
+          current[i].cells[j]
+        }
+      }),
+    }
   })
 }

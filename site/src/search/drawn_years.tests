@@ -69,8 +69,8 @@ pub fn Person.figures(self, mistakes: [Mistake]) -> List<Usd> {
     }
   }
 
-  counted = List.filled_by(stubs.size, i => List.filled(times[i], stubs[i].amounts))
-    .flat_map(it => it)
+  counted =
+    List.filled_by(stubs.size, i => List.filled(times[i], stubs[i].amounts)).flat_map(it => it)
   (pay, life) = (counted.sum(it => it.pay), counted.sum(it => it.life))
   [
     pay + feeds.0.applied_to(life),

@@ -15,7 +15,8 @@ pub fn likely_caps(books: Books, box: Str) -> List<Cap?> {
   if highest > 0 and is_telling { [highest, none] } else { [none] }
 }
 
-// What leaves zeros in every box, whatever has been accepted: no check counts, and no slip is added.
+// What leaves zeros in every box, whatever has been accepted: no check counts, and no slip is
+// added.
 pub fn nothing_counted(employee: Employee, sheet: [Working]) -> List<Change> {
   employee.checks.map(check => Change.recount(employee.id, check.id, :left_out))
     + sheet.filter(box => box.method.excess != 0).map(box => Change.slip(employee.id, box.box, 0))

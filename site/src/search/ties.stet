@@ -20,7 +20,9 @@ pub fn settle(ties: [Tie], year: Int) -> List<Blame> {
   var fits = Fits()
   for tie in ties {
     for story in tie.stories {
-      for miscount in story { fits.get_or_insert(miscount.pay_run(), Set()).add(tie.employee) }
+      for miscount in story {
+        fits.get_or_insert(miscount.pay_run(), Set()).add(tie.employee)
+      }
     }
   }
 
@@ -48,12 +50,14 @@ fn Tie.blamed(self, fits: Fits, year: Int) -> List<Miscount> {
   by_itself = @stories.filter(story => story.size == 1).map(story => story[0])
   on_a_boundary = by_itself.filter(it => it.kind is not :missing_check | :doubled_check)
   if not on_a_boundary.is_empty() {
-    return on_a_boundary.group_by(it => it.kind).values()
+    return on_a_boundary
+      .group_by(it => it.kind)
+      .values()
       .filter_map(alike => alike.max_by(it => likelihood(it, fits, year)))
   }
 
-  best = @stories.max_by(story => story.map(it => likelihood(it, fits, year)).sorted())
-    else return []
+  best =
+    @stories.max_by(story => story.map(it => likelihood(it, fits, year)).sorted()) else return []
   best.sorted_by(it => it.first_check().order())
 }
 
