@@ -51,6 +51,9 @@ test "among checks that are all alike, those on a boundary are blamed, or else t
 
   expect clues_for(checks, 300) == [(:voided, [3]), (:paid_outside_year, [4])]
   expect clues_for(checks, 100) == [(:missing_check, [2])]
+
+  // The second look supposes these in turn, so their order mustn't follow the rows' either.
+  expect clues_for(checks.reversed(), 300) == [(:voided, [3]), (:paid_outside_year, [4])]
 }
 
 test "a check that would spoil one box isn't blamed for another" {

@@ -49,16 +49,14 @@ pub fn settle(ties: [Tie], year: Int) -> List<Blame> {
 fn Tie.blamed(self, fits: Fits, year: Int) -> List<Miscount> {
   by_itself = @stories.filter(story => story.size == 1).map(story => story[0])
   on_a_boundary = by_itself.filter(it => it.kind is not :missing_check | :doubled_check)
-  if not on_a_boundary.is_empty() {
-    return on_a_boundary
-      .group_by(it => it.kind)
-      .values()
-      .filter_map(alike => alike.max_by(it => likelihood(it, fits, year)))
+  chosen = if on_a_boundary.is_empty() {
+    @stories.max_by(story => story.map(it => likelihood(it, fits, year)).sorted()) else return []
+  } else {
+    by_kind = on_a_boundary.group_by(it => it.kind).values()
+    by_kind.filter_map(alike => alike.max_by(it => likelihood(it, fits, year)))
   }
 
-  best =
-    @stories.max_by(story => story.map(it => likelihood(it, fits, year)).sorted()) else return []
-  best.sorted_by(it => it.first_check().order())
+  chosen.sorted_by(it => (Int(it.kind), it.first_check().order()))
 }
 
 // The greater is the likelier: by kind, then fewer checks, then more people, then nearer the year's
