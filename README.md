@@ -37,9 +37,9 @@ different or missing cap, voided checks, checks across either end of the year, c
 counted twice, and swapped digits. A cause fits to the cent, but fitting doesn't make it true.
 
 The title of a cause about several checks that were voided, left out or counted twice gives their
-pay dates, earliest first, and a long list is shortened as names are. In a person's box, and on their
-rows of the downloaded list, it names just their own checks, earliest paid first, by number or else
-by date. That list is never shortened.
+pay dates, earliest first, and a long list is shortened as names are. In a person's box, and on
+their rows of the downloaded list, it names just their own checks, earliest paid first, by number or
+else by date. That list is never shortened.
 
 People only share a cause about a code that's wrong for a few if the draft did just the same with
 that code, in the same boxes, for each of them. If a saved year has an entry that joins different
@@ -215,8 +215,8 @@ that's about to be opened. The sample has no such check.
 
 **The order of the stubs' rows never changes which checks a cause blames.** This is only tested, on
 shuffled years with planted mistakes, and against a plain model of the rule for ties. It starts from
-the checks that are left once voids are matched. If two rows differ only in their work dates and just
-one is cancelled, it's still the first in the file, which can decide whether the other is a
+the checks that are left once voids are matched. If two rows differ only in their work dates and
+just one is cancelled, it's still the first in the file, which can decide whether the other is a
 year-boundary check.
 
 **A correction's reason never gives a check or a mistake that's only someone else's.** This is only
@@ -300,6 +300,24 @@ mistakes meet in one box, or when two codes are both wrong for just one person. 
 person's checks would fit equally well, its guess may be the wrong one, though the corrected figure
 is the same.
 
+## Limits
+
+- Two identical rows with no check number both count, with no warning. So a direct deposit that's
+  listed twice looks like a check that the draft left out.
+- A rule change that alters a listed correction isn't counted as breaking it, so long as the box
+  stays explained. Its preview says "Only moves".
+- A year that's too large to save is only warned of while it's open. A reload brings back the year
+  before it, with no notice.
+- A date such as 01/03/2026 is read with the month first. There's no warning that it may have the
+  day first, so a monthly payroll that's written that way is all in Q1.
+- If two pay codes would explain one person's box equally well, a cause for that person alone names
+  only the one whose column comes first.
+- The search doesn't try a cap that was applied to each check. Such a draft may get no cause, or one
+  that takes its figure for a yearly cap.
+- Nor does it try a cap that isn't a round hundred, if only one person reaches it.
+- Her own files keep the open year's company name, which at first is the sample's, unless she edits
+  that field.
+
 ## What was decided where the brief is silent
 
 - A check counts in the year that it's paid, so December's work paid in January belongs to January.
@@ -325,6 +343,9 @@ is the same.
 - Commas in an amount have to be between the thousands, so 12,50 and 0,500 are refused.
 - A correction names the causes that move its figure, alone or by being left out. If they cover for
   each other so that none does, it names every cause that's about that box.
+- Someone who's left out of the draft can still have one box corrected by hand, or by a cause that's
+  offered for someone else too. The corrected statements then have zeros in their other boxes, until
+  those are explained.
 - Opening a file of rules clears the correction list, so its preview shows a box that loses its
   explanation as broken. With new figures too, it compares the rules with no cause accepted.
 - While a file is refused, no year can be opened, so the preview of a file of rules waits too.
