@@ -46,3 +46,12 @@ test "each has a cause of their own, and a check that fits is still offered" {
     "Pay dated Jan 2, 2026 was left out of 2026: Fixes 1, Breaks 0",
   ]
 }
+
+test "a pay code that the draft got wrong for the others isn't among his reasons" {
+  set_time_limit(120s)
+  tab = check_either_way(stubs, ann_alone.replace("100.01", "0.00"), rules: rules)
+  accept(tab, "Tax is ignored in box 2", blame: "The draft")
+  accept(tab, bob_left_out)
+  expect whys(tab)
+    == ["Ann 2: Tax is ignored in box 2", "Bob 1: {bob_left_out}", "Bob 2: {bob_left_out}"]
+}

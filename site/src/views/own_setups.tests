@@ -56,6 +56,17 @@ test "a code that's subtracted for one and added for another is two causes" {
   ]
 }
 
+// With nobody's box right, Bob's mistake breaks nothing, and so is offered as everyone's.
+test "a cause for everyone isn't a reason for someone whose own cause takes its place" {
+  set_time_limit(120s)
+  stubs = life_stubs.replace("Life", "Health")
+  tab = check_either_way(stubs, "Employee ID,Name,1\nE1,Ann,990.10\nE2,Bob,2025.20")
+  (general, own) = ("Health is added to box 1", "Health is subtracted from box 1, for Ann only")
+  accept(tab, general, blame: "The draft")
+  accept(tab, own)
+  expect whys(tab) == ["Ann 1: {own}", "Bob 1: {general}"]
+}
+
 test "a saved cause that joins different mistakes is kept, and says which is whose" {
   set_time_limit(120s)
   checks = [stub(1, "2026-06-19", [("Pay", 1000), ("Life", 10)])]
