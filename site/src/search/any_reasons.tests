@@ -89,6 +89,37 @@ test "whatever a saved cause joins together, each row gives just that person's o
   }
 }
 
+test "a cause for everyone is only a reason where the draft did as it says" (
+  year: Year,
+  setups: [Setup; 3],
+  is_cy_left_out: Bool,
+  picks: List<u8>,
+  seed: u8,
+) {
+  var drawn = planted(year, setups.map(it => [Mistake.life(it.in_1, it.in_3)].list()))
+  if is_cy_left_out { drawn.cy.presence = :absent }
+  books = drawn.books(seed)
+  var review = Review { supplied_rules: drawn_rules() }, causes = List<Cause>()
+  for pick in picks {
+    offered = findings_in(books, review.basis()).filter(finding => finding.is_clean())
+    if offered.is_empty() { break }
+    causes.push(offered[pick % offered.size].cause)
+    review.carry_out(:accept(:fault(causes[causes.size - 1])))
+  }
+
+  for listed in corrections(books, review, statements_of(books, review.basis())) {
+    (id, box) = (books.employees[listed.employee].id, books.boxes[listed.box].id)
+    (given, as_drafted) =
+      (listed.reasons.map(at => causes[at]), review.basis().method(id, box).rule)
+    for cause in given.filter(it => it.kind == :pay_code) {
+      expect not given.any(it => it.kind == :left_out_of_draft)
+      expect cause.changes.any(change => {
+        change is :for_all(:feed(fed, code, feed)) and fed == box and as_drafted.feed(code) == feed
+      })
+    }
+  }
+}
+
 table Miscounted | kind: Kind     | count: Count | noun: Str      | how: Str {
   voided         | :voided        | :once        | "Voided check" | "counted"
   missing        | :missing_check | :left_out    | "Check"        | "left out"
