@@ -221,7 +221,7 @@ year-boundary check.
 
 **A correction's reason never gives a check or a mistake that's only someone else's.** This is only
 tested, on the download for causes that any of three people share, including those that a saved year
-may hold.
+may hold, and on causes for everyone that are accepted beside a person's own.
 
 **A proposed change shows what it would break as well as what it would fix.** It's proved that:
 
@@ -343,6 +343,8 @@ is the same.
 - Commas in an amount have to be between the thousands, so 12,50 and 0,500 are refused.
 - A correction names the causes that move its figure, alone or by being left out. If they cover for
   each other so that none does, it names every cause that's about that box.
+- A cause for everyone isn't a reason for someone who was left out of the draft, or whose own cause
+  was accepted later and feeds the same codes to that box in another way.
 - Someone who's left out of the draft can still have one box corrected by hand, or by a cause that's
   offered for someone else too. The corrected statements then have zeros in their other boxes, until
   those are explained.

@@ -1,5 +1,5 @@
 // The figures that have to change before the statements go out.
-import ./basis { Basis }
+import ./basis { Basis, Fault }
 import ./books { Books, Employee }
 import ./money { Usd }
 import ./review { Review }
@@ -129,7 +129,36 @@ pub fn is_moved(
     or cell_of(employee, box, year, without).expected != cell.expected
 }
 
-// An entry is a reason for each correction whose figure it moves.
+// What can show that an entry for everyone doesn't hold for someone: the entries that say who was
+// left out of the draft, and those that were accepted after it.
+data Exceptions { left_out: List<Fault>, later: Basis }
+
+fn exceptions_to(review: Review, position: Int) -> Exceptions {
+  left_out = review.entries.filter(entry => {
+    entry is :fault(cause) | :carried(cause, _) and cause.kind == :left_out_of_draft
+  })
+
+  Exceptions {
+    left_out: left_out.filter_map(entry => entry.as_fault()),
+    later: Review { ..review, entries: review.entries[position + 1..] }.basis(),
+  }
+}
+
+// Whether the fault is for everyone, but this person has no statement for it to be in, or has a
+// cause of their own that feeds the same codes to the box in another way.
+fn Exceptions.cover(self, fault: Fault, employee: Str, box: Str) -> Bool {
+  fault.changes.all(change => {
+    :for_all(general) = change else return false
+    if general.box() != box or @left_out.any(it => it.concerns(employee, box)) { return true }
+    @later.changes_in(employee, box).any(it => {
+      it is :for_one(_, own)
+        and own != general
+        and own.as_in(@later.rules) == general.as_in(@later.rules)
+    })
+  })
+}
+
+// An entry is a reason for each correction whose figure it moves, unless it's only others' mistake.
 fn credit(edit corrections: List<Correction>, books: Books, review: Review, position: Int) {
   claim corrections.size == (old corrections).size
   claim every i, was in old corrections {
@@ -145,10 +174,14 @@ fn credit(edit corrections: List<Correction>, books: Books, review: Review, posi
   fault = review.entries[position].as_fault() else return
   without = review.after(:withdraw(position)).basis()
   alone = Basis { rules: without.rules, faults: [fault] }
+  exceptions = exceptions_to(review, position)
   for edit correction in corrections {
     employee = books.employees[correction.employee]
     box = books.boxes[correction.box].id
-    if not fault.concerns(employee.id, box) { continue }
+    if not fault.concerns(employee.id, box) or exceptions.cover(fault, employee.id, box) {
+      continue
+    }
+
     if is_moved(correction.cell, employee, box, books.year, alone, without) {
       correction.reasons.push(position)
     }
