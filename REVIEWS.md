@@ -1,5 +1,8 @@
 # Reviews
 
+Two of these bugs are still open: the IDs that are cut off on the Corrections screen, and the click
+on Review that's lost. The other bugs are fixed, and the questions are settled as README.md says.
+
 ## 2027-01-09, after the Totals screen
 
 Two bugs, neither of which changes a figure. No wrong total, lost data or panic was found.

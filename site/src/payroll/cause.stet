@@ -50,7 +50,7 @@ pub fn Cause.by_setup(self) -> List<Cause> {
   by_person
     .group_by(own => rule_changes_in(own))
     .values()
-    .map(alike => { Cause { kind: @kind, changes: alike.flat_map(own => own) } })
+    .map(alike => Cause { kind: @kind, changes: alike.flat_map(own => own) })
 }
 
 pub fn for_everyone(kind: Kind, changes: [RuleChange]) -> Cause {

@@ -151,10 +151,8 @@ fn left_out_findings(inquiry: Inquiry, open: [Place]) -> List<Finding> {
 fn personal_causes(inquiry: Inquiry, clean: [Finding]) -> List<Cause> {
   covered = boxes_fixed_by(clean)
   var setups = Map<Text, List<Change>>(), slips = List<Cause>()
-  for position in employees_of(
-    inquiry,
-    inquiry.open_boxes().filter(place => not covered.has(place)),
-  ) {
+  uncovered = inquiry.open_boxes().filter(place => not covered.has(place))
+  for position in employees_of(inquiry, uncovered) {
     employee = inquiry.books.employees[position]
     sheet = worksheet(inquiry.books, employee, inquiry.basis)
     for code, clues in code_clues.code_clues(inquiry.books, employee, sheet)
