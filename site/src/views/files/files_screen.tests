@@ -35,6 +35,7 @@ test "her own three files are checked in place of the sample" {
 
   // Bo's round 900.00 is the highest in its box, so a cap would explain it as well as his tips do.
   expect tab.texts(css(".cause h3")) == [
+    "Cy was left out of the draft",
     "Voided check 2 was counted",
     "Check 5 was left out",
     "Tips is ignored in box 1",
