@@ -317,6 +317,12 @@ is the same.
 - Nor does it try a cap that isn't a round hundred, if only one person reaches it.
 - Her own files keep the open year's company name, which at first is the sample's, unless she edits
   that field.
+- The Corrections screen cuts off a long name, and with it the ID that tells two namesakes apart. The
+  downloads, the printout and a phone's screen have it whole.
+- Just after a cap is typed, a click on Review can be lost, since the button moves as it's pressed.
+  A second click works.
+- Of two rows that differ only in their work dates, a void cancels the first in the file.
+- Correcting one box can give half a statement to someone who's left out of the draft.
 
 ## What was decided where the brief is silent
 
