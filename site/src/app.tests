@@ -1,5 +1,5 @@
 import test_tabs { css, open_tab }
-import ./steps { accept, give, multiplied, progress }
+import ./test_helpers/steps { accept, give, multiplied, progress }
 
 with test_tabs
 

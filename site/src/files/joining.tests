@@ -1,4 +1,4 @@
-import ../payroll/fixtures { company, person, stub }
+import ../test_helpers/fixtures { company, person, stub }
 import ../payroll/money { Usd }
 import ../payroll/rules { Feed, Rule }
 import ./reading { read_draft, read_rules, read_stubs }

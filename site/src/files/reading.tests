@@ -1,4 +1,4 @@
-import ../payroll/fixtures { day }
+import ../test_helpers/fixtures { day }
 
 fn stubs_problem(rows: Str) -> Text {
   _ = read_stubs("Employee ID,Check,Paid on,Status,Pay\n{rows}") catch problem {

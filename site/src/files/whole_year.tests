@@ -5,7 +5,7 @@ import random
 import ../payroll/basis { Basis }
 import ../payroll/cause { Cause }
 import ../payroll/corrections { corrected, corrections }
-import ../payroll/fixtures { company }
+import ../test_helpers/fixtures { company }
 import ../payroll/opening { Opening }
 import ../payroll/statement { statements_of }
 import ./joining

@@ -1,6 +1,6 @@
 import ../payroll/basis { Basis }
 import ../payroll/books { Check }
-import ../payroll/fixtures { company, person, stub }
+import ../test_helpers/fixtures { company, person, stub }
 import ../payroll/rules { Cap, Rule }
 import ../payroll/statement { statements_of }
 import ../sample/larkspur { sample_books, sample_rules }

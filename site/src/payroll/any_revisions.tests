@@ -5,7 +5,7 @@ import ./carrying { carried_over }
 import ./cause { Cause }
 import ./comparison { Revision }
 import ./corrections { corrections }
-import ./fixtures { company, person, plain_basis, stub }
+import ../test_helpers/fixtures { company, person, plain_basis, stub }
 import ./money { Usd }
 import ./review { Entry, Review }
 import ./statement { statements_of }

@@ -1,4 +1,4 @@
-import ./fixtures { stub, wages_rule }
+import ../test_helpers/fixtures { stub, wages_rule }
 
 fn unsorted_checks() -> List<Check> {
   [

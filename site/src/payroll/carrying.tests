@@ -1,7 +1,7 @@
 import ./basis { Change }
 import ./cause { Cause }
 import ./corrections { corrections }
-import ./fixtures { company, person, plain_basis, stub }
+import ../test_helpers/fixtures { company, person, plain_basis, stub }
 import ./money { Usd }
 import ./statement { statements_of }
 

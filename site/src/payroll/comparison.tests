@@ -1,6 +1,6 @@
 import ./basis { Change }
 import ./cause { Cause }
-import ./fixtures { company, person, plain_basis, stub }
+import ../test_helpers/fixtures { company, person, plain_basis, stub }
 import ./review { Entry }
 
 const void_counted: Change = :recount("Ann", 2, :once)

@@ -1,6 +1,6 @@
 import ./basis { Change }
 import ./cause { Cause }
-import ./fixtures { company, person, plain_basis, stub }
+import ../test_helpers/fixtures { company, person, plain_basis, stub }
 import ./statement { statements_of }
 
 // Each correction as its box's position, its new figure and its reasons.

@@ -1,5 +1,5 @@
 import ./basis { Basis, amended }
-import ./fixtures { company, person, plain_basis, stub }
+import ../test_helpers/fixtures { company, person, plain_basis, stub }
 import ./money { Usd }
 import ./statement { statements_of }
 

@@ -1,5 +1,5 @@
 import ./cause { for_everyone }
-import ./fixtures { company, person, plain_basis, stub, wages_rule }
+import ../test_helpers/fixtures { company, person, plain_basis, stub, wages_rule }
 import ./money { Usd }
 import ./rules { Rule }
 import ./statement { Cell }

@@ -1,4 +1,4 @@
-import ./fixtures { stub, wages_rule }
+import ../test_helpers/fixtures { stub, wages_rule }
 
 test "a box adds and subtracts its codes, and ignores the rest" {
   checks = [

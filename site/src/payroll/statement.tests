@@ -1,4 +1,4 @@
-import ./fixtures { company, person, plain_basis, stub }
+import ../test_helpers/fixtures { company, person, plain_basis, stub }
 
 fn ann() -> Employee {
   checks = [

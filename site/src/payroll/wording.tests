@@ -1,4 +1,4 @@
-import ./fixtures { company, person, plain_basis, stub }
+import ../test_helpers/fixtures { company, person, plain_basis, stub }
 import ./basis { Change }
 
 fn told(kind: Kind, changes: List<Change>) -> (Text, Text) {

@@ -2,7 +2,7 @@
 import ../payroll/basis { Basis, Count }
 import ../payroll/statement { statements_of }
 import ../payroll/wording
-import ./drawn_years { Year, drawn_rules, findings_in, ids }
+import ../test_helpers/drawn_years { Year, drawn_rules, findings_in, ids }
 
 fn left_out_of(year: Year) -> List<Text> {
   people = year.people()

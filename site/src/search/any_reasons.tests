@@ -9,7 +9,7 @@ import ../payroll/review { Review }
 import ../payroll/rules { Feed }
 import ../payroll/statement { statements_of }
 import ../payroll/wording
-import ./drawn_years { Mistake, Person, Year, drawn_rules, findings_in, ids }
+import ../test_helpers/drawn_years { Mistake, Person, Year, drawn_rules, findings_in, ids }
 
 // The year with just these mistakes, for each of its three people.
 fn planted(year: Year, mistakes: [List<Mistake>]) -> Year {

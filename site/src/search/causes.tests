@@ -3,7 +3,7 @@ import ../payroll/basis { amended }
 import ../payroll/books { Books, Check }
 import ../payroll/cause { Kind }
 import ../payroll/effect { count_of }
-import ../payroll/fixtures { company, person, plain_basis, stub }
+import ../test_helpers/fixtures { company, person, plain_basis, stub }
 import ../payroll/money { Usd }
 import ../payroll/rules { Feed }
 import ../payroll/statement { statements_of }

@@ -1,5 +1,5 @@
 import ../payroll/basis { Fault }
-import ../payroll/fixtures { company, person, plain_basis, stub }
+import ../test_helpers/fixtures { company, person, plain_basis, stub }
 import ./ties { Tie }
 
 // Each cause that the clues lead to, as its kind and its checks, for a draft that has this figure

@@ -1,4 +1,4 @@
-import ../payroll/fixtures { company, person, plain_basis, stub }
+import ../test_helpers/fixtures { company, person, plain_basis, stub }
 import ./worksheet { worksheet }
 
 // By the rules, box 1 is 960 and box 3 is 1,010. The voided check mustn't be in a code's total.

@@ -1,4 +1,4 @@
-import ../payroll/fixtures { company, person }
+import ../test_helpers/fixtures { company, person }
 
 fn caps_for(figures: [Usd]) -> List<Cap?> {
   likely_caps(company(figures.map(figure => person("{figure}", [], 0, figure))), "3")

@@ -1,8 +1,8 @@
 import json
 import test_tabs { css, open_tab }
 import ../desk
-import ../steps { rows }
-import ./files/revising { compared, counts, draft, heading, revise, with_list_sent }
+import ../test_helpers/steps { rows }
+import ../test_helpers/revised_year { compared, counts, draft, heading, revise, with_list_sent }
 
 with test_tabs
 
@@ -58,7 +58,7 @@ test "it's downloaded as it's shown, and a later change to the rules alters neit
 
 test "when both drafts are correct, it says so" {
   set_time_limit(120s)
-  tab = revising.open_year(draft())
+  tab = revised_year.open_year(draft())
   _ = revise(tab, draft())
   expect tab.is_visible("No box is wrong in either draft.") and counts(tab) == "0 0 0 0 0 0 0"
 }
@@ -81,9 +81,9 @@ test "the comparison fits a phone and a tablet, before it's opened and after" {
   set_time_limit(120s)
   tab = with_list_sent()
   tab.resize(each(390, 800), 800)
-  revising.choose_draft(tab, revising.ann_and_di)
+  revised_year.choose_draft(tab, revised_year.ann_and_di)
   expect not tab.overflows_horizontally(css("html"))
-  tab.click(revising.offer)
+  tab.click(revised_year.offer)
   expect not tab.overflows_horizontally(css("html, nav"))
 }
 
@@ -91,6 +91,6 @@ test "no run of clicks and typing makes the page panic on a revised draft" {
   set_time_limit(120s)
   tab = with_list_sent()
   _ = revise(tab, draft(ann: "2000,420", cy: "1000,210"))
-  revising.choose_draft(tab, revising.ann_and_di)
+  revised_year.choose_draft(tab, revised_year.ann_and_di)
   tab.run_random_steps(60)
 }

@@ -2,9 +2,9 @@ import json
 import test_tabs { BrowserTab, css, open_tab }
 import ../desk { Year }
 import ../payroll/cause { Cause }
-import ../payroll/fixtures { company, person, plain_basis, stub }
+import ../test_helpers/fixtures { company, person, plain_basis, stub }
 import ../payroll/review { Review }
-import ../steps {
+import ../test_helpers/steps {
   accept, accept_every_true_cause, give, group_life, new_cap, progress, rows, voided,
 }
 

@@ -1,6 +1,6 @@
 // Which check is blamed when several of a person's would fit.
 import test_tabs { BrowserTab, css }
-import ./blaming { cards, check_either_way, whys }
+import ../test_helpers/blaming { cards, check_either_way, whys }
 
 with test_tabs
 

@@ -1,5 +1,5 @@
 import test_tabs { css, open_tab }
-import ../steps { rows }
+import ../test_helpers/steps { rows }
 
 with test_tabs
 

@@ -1,8 +1,8 @@
 // Someone who's paid, and whose statement is absent or all zeros.
 import test_tabs
-import ../steps { accept }
-import ./blaming { cards, check_either_way, downloaded, whys }
-import ./files/revising { revise }
+import ../test_helpers/steps { accept }
+import ../test_helpers/blaming { cards, check_either_way, downloaded, whys }
+import ../test_helpers/revised_year { revise }
 
 with test_tabs
 

@@ -1,6 +1,6 @@
 // Two employees can have the same name, and a figure must never be taken for the other one's.
 import test_tabs { BrowserTab, css, open_tab, wait }
-import ../steps { give, rows }
+import ../test_helpers/steps { give, rows }
 
 with test_tabs
 

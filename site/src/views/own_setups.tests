@@ -3,10 +3,10 @@ import json
 import test_tabs { BrowserTab, css, open_tab }
 import ../desk { Year }
 import ../payroll/cause { Cause }
-import ../payroll/fixtures { company, person, plain_basis, stub }
+import ../test_helpers/fixtures { company, person, plain_basis, stub }
 import ../payroll/review { Review }
-import ../steps { accept, progress }
-import ./blaming { cards, check_either_way, whys }
+import ../test_helpers/steps { accept, progress }
+import ../test_helpers/blaming { cards, check_either_way, whys }
 
 with test_tabs
 

@@ -3,10 +3,10 @@
 import json
 import test_tabs { BrowserTab, css, open_tab, wait }
 import ../desk { Year }
-import ../payroll/fixtures { company, person, plain_basis, stub }
+import ../test_helpers/fixtures { company, person, plain_basis, stub }
 import ../payroll/money { Usd }
 import ../payroll/review { Review }
-import ../steps { rows }
+import ../test_helpers/steps { rows }
 
 with test_tabs
 

@@ -1,5 +1,7 @@
 import test_tabs { css, open_tab }
-import ../steps { accept, accept_every_true_cause, group_life, january, new_cap, progress, rows }
+import ../test_helpers/steps {
+  accept, accept_every_true_cause, group_life, january, new_cap, progress, rows,
+}
 
 with test_tabs
 

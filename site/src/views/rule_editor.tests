@@ -1,5 +1,5 @@
 import test_tabs { BrowserTab, css, open_tab }
-import ../steps { accept, give, january, new_cap, progress }
+import ../test_helpers/steps { accept, give, january, new_cap, progress }
 
 with test_tabs
 

@@ -1,8 +1,8 @@
 // What's said of a cause that's about more than one check.
 import test_tabs { BrowserTab, css }
-import ../steps { accept }
-import ./blaming { cards, check_either_way, whys }
-import ./files/revising { revise }
+import ../test_helpers/steps { accept }
+import ../test_helpers/blaming { cards, check_either_way, whys }
+import ../test_helpers/revised_year { revise }
 
 with test_tabs
 

@@ -1,6 +1,6 @@
 import test_tabs { BrowserTab, css, open_tab }
-import ../steps { accept, give, new_cap, rows }
-import ./files/revising { grid, revise }
+import ../test_helpers/steps { accept, give, new_cap, rows }
+import ../test_helpers/revised_year { grid, revise }
 
 with test_tabs
 
@@ -133,9 +133,9 @@ test "a revised draft leaves the quarters, and mistakes that cancel aren't calle
 test "a revised draft of just the changes is added up with the statements that it keeps" {
   set_time_limit(120s)
   tab = open_year()
-  revising.choose_draft(tab, "Employee ID,Name,2,1\nE2,Bob,720.00,6049.99")
-  tab.click(revising.tick)
-  tab.click(revising.offer)
+  revised_year.choose_draft(tab, "Employee ID,Name,2,1\nE2,Bob,720.00,6049.99")
+  tab.click(revised_year.tick)
+  tab.click(revised_year.offer)
   expect shown(tab) == [
     "2 | 480.00 | 612.06 | 0.00 | 360.00 | 1,452.06 | 1,452.06 | 0.00",
     "1 | 3,820.00 | 5,030.47 | 0.00 | 3,025.00 | 11,875.47 | 11,875.46 | −0.01",

@@ -1,5 +1,5 @@
 import test_tabs { BrowserTab, css, open_tab }
-import /site/src/steps { accept, rows }
+import /site/src/test_helpers/steps { accept, rows }
 
 with test_tabs
 

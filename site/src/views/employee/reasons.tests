@@ -1,5 +1,5 @@
 import test_tabs { css, open_tab }
-import /site/src/steps { accept, group_life, new_cap, progress, rows, voided }
+import /site/src/test_helpers/steps { accept, group_life, new_cap, progress, rows, voided }
 
 with test_tabs
 

@@ -1,5 +1,5 @@
 import test_tabs { css, open_tab }
-import /site/src/steps {
+import /site/src/test_helpers/steps {
   accept, accept_every_true_cause, give, group_life, january, new_cap, progress, rows, said_of,
 }
 

@@ -1,8 +1,10 @@
 // Opening a revised draft, and the correction list that it leaves.
 import csv
 import test_tabs { css, open_tab }
-import /site/src/steps { accept, accept_every_true_cause, give, new_cap, progress, rows }
-import ./revising {
+import /site/src/test_helpers/steps {
+  accept, accept_every_true_cause, give, new_cap, progress, rows,
+}
+import ../../test_helpers/revised_year {
   ann_and_di, choose_draft, compared, counts, draft, entries, first_draft, grid, heading, life,
   offer, open_year, revise, tick, voided, with_list_sent,
 }
@@ -127,7 +129,7 @@ test "the tick is about one file, and does nothing while there's no offer" {
   tab = open_year(first_draft())
   choose_draft(tab, ann_and_di)
   tab.click(tick)
-  give(tab, "rules", revising.rules)
+  give(tab, "rules", revised_year.rules)
   expect tab.has_text(css(".alert"), "Paid, but not in the draft: Bob and Cy.")
   tab.click("Remove the file of rules")
   expect tab.is_checked(tick)
@@ -189,7 +191,11 @@ test "there's no offer with another file, a refused one or another year" {
   tab = open_year(first_draft())
   tab.click("Files")
   expect not tab.is_visible(offer)
-  for (part, text) in [("stubs", revising.stubs), ("rules", revising.rules), ("rules", "Wrong")] {
+  for (part, text) in [
+    ("stubs", revised_year.stubs),
+    ("rules", revised_year.rules),
+    ("rules", "Wrong"),
+  ] {
     give(tab, "draft", draft())
     expect tab.is_visible(offer) and tab.is_visible(tick)
     give(tab, part, text)
@@ -213,7 +219,7 @@ test "opening a year in any other way drops the comparison and the number, once 
   var (button, agree) = ("Check this year", "Start a new list")
   match each("draft", "rules", "year", "sample") {
     "draft" => give(tab, "draft", first_draft())
-    "rules" => give(tab, "rules", revising.rules)
+    "rules" => give(tab, "rules", revised_year.rules)
     "year" => tab.type("Tax year", "2027")
     else => (button, agree) = ("Start over with the sample", "Start over")
   }

@@ -1,7 +1,7 @@
 // Stubs with rows that cancel each other, followed from the Files screen to the grid and the
 // corrections.
 import test_tabs { BrowserTab, css, open_tab }
-import /site/src/steps { accept, give, progress, rows, said_of }
+import /site/src/test_helpers/steps { accept, give, progress, rows, said_of }
 
 with test_tabs
 

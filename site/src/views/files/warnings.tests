@@ -1,6 +1,6 @@
 // What the Files screen says of mistakes that don't stop a year from opening.
 import test_tabs { BrowserTab, css, open_tab }
-import /site/src/steps { give, rows }
+import /site/src/test_helpers/steps { give, rows }
 
 with test_tabs
 

@@ -1,7 +1,7 @@
 // Steps and questions that the tests of what's blamed share.
 import csv
 import test_tabs { BrowserTab, css, open_tab }
-import ../steps { give }
+import ../test_helpers/steps { give }
 
 // Checks the year once with the stubs' rows as they are, and once with them reversed.
 pub fn check_either_way(stubs: Str, draft: Str, rules: Str = "Pay code,1\nPay,Add") -> BrowserTab {

@@ -7,8 +7,8 @@ import ../payroll/books { Books }
 import ../payroll/money { Usd }
 import ../payroll/rules { Feed, Rules }
 import ../payroll/statement { statements_of }
-import ./causes { find_causes }
-import ./finding { Finding, Inquiry }
+import ../search/causes { find_causes }
+import ../search/finding { Finding, Inquiry }
 
 // `distance` is how many days the pay date is from December 31, 2026.
 pub table Payday | worked: Str  | paid: Str    | distance: Int {

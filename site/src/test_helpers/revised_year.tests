@@ -1,7 +1,7 @@
 // Ann, Bob and Cy's year, whose drafts the tests of revisions share. Ann's boxes should be 2,010
 // and 240, Bob's 3,025 and 360, and Cy's 1,000 and 120.
 import test_tabs { BrowserTab, css, open_tab }
-import /site/src/steps { accept, give, rows }
+import /site/src/test_helpers/steps { accept, give, rows }
 
 pub const stubs = """
   Employee ID,Name,Check,Paid on,Status,Pay,Life,Tax

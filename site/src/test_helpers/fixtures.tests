@@ -1,9 +1,9 @@
 // Short ways to write books in tests. The tax year is always 2026.
 import time { Date }
-import ./basis { Basis }
-import ./books { Books, Box, Check, Employee, Line }
-import ./money { Usd }
-import ./rules { Rule, Rules }
+import ../payroll/basis { Basis }
+import ../payroll/books { Books, Box, Check, Employee, Line }
+import ../payroll/money { Usd }
+import ../payroll/rules { Rule, Rules }
 
 pub fn day(text: Str) -> Date { Date.parse(text) else panic("that isn't a date") }
 
