@@ -2,6 +2,7 @@
 // and 240, Bob's 3,025 and 360, and Cy's 1,000 and 120.
 import test_tabs { BrowserTab, css, open_tab }
 import /site/src/test_helpers/steps { accept, give, rows }
+import ./steps { check_files }
 
 pub const stubs = """
   Employee ID,Name,Check,Paid on,Status,Pay,Life,Tax
@@ -25,15 +26,7 @@ pub fn draft(ann: Str = "2010,240", bob: Str = "3025,360", cy: Str = "1000,120")
 
 pub fn first_draft() -> Text { draft(ann: "3500,420", bob: "3000,360") }
 
-pub fn open_year(first: Str) -> BrowserTab {
-  tab = open_tab("/files")
-  give(tab, "stubs", stubs)
-  give(tab, "draft", first)
-  give(tab, "rules", rules)
-  tab.type("Company", "Tiny Co")
-  tab.click("Check this year")
-  tab
-}
+pub fn open_year(first: Str) -> BrowserTab { check_files(stubs, first, rules: rules) }
 
 pub fn with_list_sent(first: Str = first_draft()) -> BrowserTab {
   tab = open_year(first)

@@ -1,11 +1,13 @@
 // Steps and questions that the page tests share.
-import test_tabs { BrowserTab, css, wait }
+import test_tabs { BrowserTab, css, open_tab, wait }
 
 pub const january = "Pay dated Jan 5, 2027 was counted in 2026"
 pub const group_life = "Group life is ignored in boxes 1, 3 and 5"
 pub const new_cap = "Box 3 is capped at $184,500.00"
 pub const voided = "Voided check 10524 was counted"
 pub const transit_for_all = "Transit pass is ignored in boxes 1, 3 and 5"
+
+const pay_in_box_1 = "Pay code,1\nPay,Add"
 
 // `blame` is "The draft" or "My rules", for a cause that asks.
 pub fn accept(tab: BrowserTab, cause: Str, blame: Str? = none) {
@@ -28,6 +30,14 @@ pub fn accept_every_true_cause(tab: BrowserTab) {
 // How many statements match, are explained and are unexplained.
 pub fn progress(tab: BrowserTab) -> List<Text> { tab.texts(css(".progress b")) }
 
+// Each card, as "Check 101 was left out: Fixes 1, Breaks 0".
+pub fn cards(tab: BrowserTab) -> List<Text> {
+  titles = tab.texts(css(".causes h3"))
+  List.filled_by(titles.size, i => {
+    "{titles[i]}: {tab.texts(css(".causes li:nth-child({i + 1}) dt")).join(", ")}"
+  })
+}
+
 // The cells of the table with this label, a row at a time.
 pub fn rows(tab: BrowserTab, label: Str) -> List<List<Text>> {
   table = "table[aria-label='{label}']"
@@ -38,6 +48,33 @@ pub fn rows(tab: BrowserTab, label: Str) -> List<List<Text>> {
 pub fn give(tab: BrowserTab, part: Str, text: Str) {
   tab.add_file("{part}.csv", "text/csv", text.bytes)
   tab.drop_files(css("[data-part={part}]"), ["{part}.csv"])
+}
+
+// The Files screen, with all three files given to it.
+pub fn choose_files(stubs: Str, draft: Str, rules: Str = pay_in_box_1) -> BrowserTab {
+  tab = open_tab("/files")
+  give(tab, "stubs", stubs)
+  give(tab, "draft", draft)
+  give(tab, "rules", rules)
+  tab
+}
+
+// Opens the files as Tiny Co's, in the tax year that the page picks.
+pub fn check_files(stubs: Str, draft: Str, rules: Str = pay_in_box_1) -> BrowserTab {
+  tab = choose_files(stubs, draft, rules: rules)
+  tab.type("Company", "Tiny Co")
+  tab.click("Check this year")
+  tab
+}
+
+// Opens the files for 2026, once with the stubs' rows as they are, and once with them reversed.
+pub fn check_either_way(stubs: Str, draft: Str, rules: Str = pay_in_box_1) -> BrowserTab {
+  lines = stubs.lines()
+  in_order = if each(false, true) { lines[1..].reversed() } else { lines[1..].list() }
+  tab = choose_files("{lines[0]}\n{in_order.join("\n")}", draft, rules: rules)
+  tab.type("Tax year", "2026")
+  tab.click("Check this year")
+  tab
 }
 
 pub fn said_of(tab: BrowserTab, part: Str) -> Text {

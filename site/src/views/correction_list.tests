@@ -5,7 +5,7 @@ import ../payroll/cause { Cause }
 import ../test_helpers/fixtures { company, person, plain_basis, stub }
 import ../payroll/review { Review }
 import ../test_helpers/steps {
-  accept, accept_every_true_cause, give, group_life, new_cap, progress, rows, voided,
+  accept, accept_every_true_cause, check_files, give, group_life, new_cap, progress, rows, voided,
 }
 
 with test_tabs
@@ -97,13 +97,14 @@ test "withdrawing an entry shows what it would break first" {
 // Ann's checks come to over ten billion dollars, before eleven more take nearly all back.
 test "the largest amounts and the smallest stay exact in the browser, and after a reload" {
   set_time_limit(120s)
-  tab = open_tab("/files")
   (most, most_back) = ("ann,2026-05-01,999999999.99,\n", "ann,2026-06-01,-999999999.98,\n")
   dimes = "bo,2026-05-01,0.10,0.03\nbo,2026-05-01,0.20,\n"
-  give(tab, "stubs", "Employee ID,Paid on,Pay,401k\n{most.repeat(11)}{most_back.repeat(11)}{dimes}")
-  give(tab, "draft", "Employee ID,1\nann,-999999999.88\nbo,0.27")
-  give(tab, "rules", "Pay code,1\nPay,Add\n401k,Subtract")
-  tab.click("Check this year")
+  tab = check_files(
+    "Employee ID,Paid on,Pay,401k\n{most.repeat(11)}{most_back.repeat(11)}{dimes}",
+    "Employee ID,1\nann,-999999999.88\nbo,0.27",
+    rules: "Pay code,1\nPay,Add\n401k,Subtract",
+  )
+
   expect rows(tab, "Statements") == [["ann", "−999,999,999.99"], ["bo", "Matches"]]
   tab.click("ann")
   tab.click("Correct it by hand")

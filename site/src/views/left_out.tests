@@ -1,7 +1,7 @@
 // Someone who's paid, and whose statement is absent or all zeros.
 import test_tabs
-import ../test_helpers/steps { accept }
-import ../test_helpers/blaming { cards, check_either_way, downloaded, whys }
+import ../test_helpers/steps { accept, cards, check_either_way }
+import ../test_helpers/blaming { downloaded, whys }
 import ../test_helpers/revised_year { revise }
 
 with test_tabs

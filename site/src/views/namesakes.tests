@@ -1,31 +1,22 @@
 // Two employees can have the same name, and a figure must never be taken for the other one's.
 import test_tabs { BrowserTab, css, open_tab, wait }
-import ../test_helpers/steps { give, rows }
+import ../test_helpers/steps { choose_files, give, rows }
 
 with test_tabs
 
+const stubs = """
+  Employee ID,Name,Paid on,Pay,Tips,Tax
+  E1,Ann Lee,2026-05-01,700,30,81
+  E2,Ann Lee,2026-05-01,500,20,60
+  E3,Bo,2026-05-01,901,10,90
+  """
+
 // The draft leaves out the second Ann Lee's tips, and swaps two digits of the first one's tax.
 const draft = "Employee ID,1,2\nE1,730,18\nE2,500,60\nE3,911,90"
-
-fn choose_files() -> BrowserTab {
-  tab = open_tab("/files")
-  give(
-    tab,
-    "stubs",
-    """
-      Employee ID,Name,Paid on,Pay,Tips,Tax
-      E1,Ann Lee,2026-05-01,700,30,81
-      E2,Ann Lee,2026-05-01,500,20,60
-      E3,Bo,2026-05-01,901,10,90
-      """,
-  )
-  give(tab, "draft", draft)
-  give(tab, "rules", "Pay code,1,2\nPay,Add,\nTips,Add,\nTax,,Add")
-  tab
-}
+const rules = "Pay code,1,2\nPay,Add,\nTips,Add,\nTax,,Add"
 
 test "the correction list says which of two namesakes a figure is for" {
-  tab = choose_files()
+  tab = choose_files(stubs, draft, rules: rules)
   tab.click("Check this year")
   tab.visit("/employees?id=E2")
   tab.click("Correct it by hand")
@@ -43,7 +34,7 @@ fn expect_told_apart(tab: BrowserTab) {
 
 test "no screen names one of two namesakes without her ID" {
   set_time_limit(120s)
-  tab = choose_files()
+  tab = choose_files(stubs, draft, rules: rules)
   give(tab, "draft", "Employee ID,1,2\nE1,730,18\nE3,911,90")
   expect tab.texts(css(".alert")).size == 1
   expect_told_apart(tab)

@@ -5,8 +5,8 @@ import ../desk { Year }
 import ../payroll/cause { Cause }
 import ../test_helpers/fixtures { company, person, plain_basis, stub }
 import ../payroll/review { Review }
-import ../test_helpers/steps { accept, progress }
-import ../test_helpers/blaming { cards, check_either_way, whys }
+import ../test_helpers/steps { accept, cards, check_either_way, progress }
+import ../test_helpers/blaming { whys }
 
 with test_tabs
 

@@ -1,5 +1,5 @@
 import test_tabs { BrowserTab, css, open_tab }
-import ../test_helpers/steps { accept, give, new_cap, rows }
+import ../test_helpers/steps { accept, check_files, give, new_cap, rows }
 import ../test_helpers/revised_year { grid, revise }
 
 with test_tabs
@@ -25,13 +25,7 @@ const at_first: List<Text> = [
 ]
 
 fn open_year(stubs_file: Str = stubs, draft_file: Str = draft) -> BrowserTab {
-  tab = open_tab("/files")
-  give(tab, "stubs", stubs_file)
-  give(tab, "draft", draft_file)
-  give(tab, "rules", rules)
-  tab.type("Company", "Tiny Co")
-  tab.click("Check this year")
-  tab
+  check_files(stubs_file, draft_file, rules: rules)
 }
 
 fn shown(tab: BrowserTab) -> List<Text> {

@@ -1,6 +1,7 @@
 import test_tabs { css, open_tab }
 import /site/src/test_helpers/steps {
-  accept, accept_every_true_cause, give, group_life, january, new_cap, progress, rows, said_of,
+  accept, accept_every_true_cause, choose_files, give, group_life, january, new_cap, progress, rows,
+  said_of,
 }
 
 with test_tabs
@@ -19,10 +20,7 @@ const draft = "Employee ID,Box 1 Wages,Box 3 Capped\na/1,685.65,755.65\nb 2,900,
 const rules = "Pay code,1,3\nPay,Add,Add\nTips,Add,Add\n401k,Subtract,\nYearly cap,,800"
 
 test "her own three files are checked in place of the sample" {
-  tab = open_tab("/files")
-  give(tab, "stubs", stubs)
-  give(tab, "draft", draft)
-  give(tab, "rules", rules)
+  tab = choose_files(stubs, draft, rules: rules)
   tab.type("Company", "Tiny Co")
   expect said_of(tab, "stubs") == "stubs.csv: 5 checks, 3 pay codes"
   expect tab.value("Tax year") == "2025"
@@ -98,10 +96,8 @@ test "a file that can't be read says why, and holds things up until it's removed
 }
 
 test "whichever file is refused, the warnings and the rules' preview wait until it's replaced" {
-  files = [("stubs", stubs), ("draft", draft), ("rules", rules)]
-  (refused, replacement) = files[each(0..3)]
-  tab = open_tab("/files")
-  for (part, text) in files { give(tab, part, text) }
+  (refused, replacement) = each(("stubs", stubs), ("draft", draft), ("rules", rules))
+  tab = choose_files(stubs, draft, rules: rules)
   give(tab, refused, "Wrong heading")
   expect tab.texts(css(".alert")) == []
   expect tab.count(css(".tally")) == 0 and tab.is_disabled("Check this year")

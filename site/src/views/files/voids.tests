@@ -1,7 +1,7 @@
 // Stubs with rows that cancel each other, followed from the Files screen to the grid and the
 // corrections.
 import test_tabs { BrowserTab, css, open_tab }
-import /site/src/test_helpers/steps { accept, give, progress, rows, said_of }
+import /site/src/test_helpers/steps { accept, choose_files, give, progress, rows, said_of }
 
 with test_tabs
 
@@ -18,16 +18,13 @@ fn stubs_with(more: [Str]) -> Text {
 }
 
 // `drafted` has Ann's boxes 1 and 2, and `cap` is box 1's.
-fn choose_files(stubs: Str, drafted: Str, cap: Str = "") -> BrowserTab {
-  tab = open_tab("/files")
-  give(tab, "stubs", stubs)
-  give(tab, "draft", "Employee ID,Name,1,2\nE1,Ann,{drafted}")
-  give(tab, "rules", "Pay code,1,2\nPay,Add,\nTax,,Add\nYearly cap,{cap},")
-  tab
+fn choose_year(stubs: Str, drafted: Str, cap: Str = "") -> BrowserTab {
+  rules = "Pay code,1,2\nPay,Add,\nTax,,Add\nYearly cap,{cap},"
+  choose_files(stubs, "Employee ID,Name,1,2\nE1,Ann,{drafted}", rules: rules)
 }
 
 fn check_year(stubs: Str, drafted: Str, cap: Str = "") -> BrowserTab {
-  tab = choose_files(stubs, drafted, cap: cap)
+  tab = choose_year(stubs, drafted, cap: cap)
   expect tab.value("Tax year") == "2026"
   tab.click("Check this year")
   tab
@@ -112,7 +109,7 @@ test "a reversal with other amounts, another employee or no number has the file 
     ("E1,Ann,102,2026-03-24", "E2,Bo,102,2026-03-24"),
     (",102,", ",,"),
   )
-  tab = choose_files(stubs_with([paid, reversal]).replace(right, wrong), "2000.00,240.00")
+  tab = choose_year(stubs_with([paid, reversal]).replace(right, wrong), "2000.00,240.00")
   expect said_of(tab, "stubs").starts_with("stubs.csv wasn’t read. On line 4, ")
   expect said_of(tab, "stubs").ends_with("Add the original check or remove the row.")
   expect tab.is_disabled("Check this year")
@@ -132,7 +129,7 @@ test "a refund and the Void row that negates it are one voided check, in any ord
   var lines = stubs_with([refund, refund_negated]).lines().map(line => Text(line))
   lines.swap(1, each(1..=3))
   lines.swap(2, each(2..=3))
-  tab = choose_files(lines.join("\n"), "2000.00,240.00")
+  tab = choose_year(lines.join("\n"), "2000.00,240.00")
   expect tab.texts(css(".alert")) == []
   tab.click("Check this year")
   expect_a_match(tab)
@@ -175,7 +172,7 @@ test "of a refund that's paid in December and again in January, December's is ca
     "E1,Ann,102,2027-01-05,Paid,,-40.00",
   ])
 
-  tab = choose_files(stubs, "2000.00,240.00")
+  tab = choose_year(stubs, "2000.00,240.00")
   tab.type("Tax year", "2026")
   tab.click("Check this year")
   expect_a_match(tab)
@@ -191,7 +188,7 @@ test "a check that only moves pay between codes is voided by its opposite" {
 }
 
 test "a refund whose only row is Void has the file refused" {
-  tab = choose_files(stubs_with([refund.replace("Paid", "Void")]), "2000.00,240.00")
+  tab = choose_year(stubs_with([refund.replace("Paid", "Void")]), "2000.00,240.00")
   expect said_of(tab, "stubs").starts_with("stubs.csv wasn’t read. On line 3, this reversal has no")
 }
 

@@ -1,18 +1,10 @@
 // What the Files screen says of mistakes that don't stop a year from opening.
 import test_tabs { BrowserTab, css, open_tab }
-import /site/src/test_helpers/steps { give, rows }
+import /site/src/test_helpers/steps { choose_files, give, rows }
 
 with test_tabs
 
 const rules = "Pay code,1,2,9\nPay,Add,,\nTax,,Add,\nDues,,,"
-
-fn choose_files(stubs: Str, draft: Str) -> BrowserTab {
-  tab = open_tab("/files")
-  give(tab, "stubs", stubs)
-  give(tab, "draft", draft)
-  give(tab, "rules", rules)
-  tab
-}
 
 fn warnings(tab: BrowserTab) -> List<Text> { tab.texts(css(".alert")) }
 
@@ -29,14 +21,14 @@ const ann_and_bo = "Employee ID,Name,1,2\nE1,Ann,2000.00,240.00\nE2,Bo,,"
 const severance_and_dues = "Pay codes that feed no box: Severance $5,000.00 and Dues $35.50."
 
 test "she's told of pay that feeds no box, and the year opens as it would have" {
-  tab = choose_files(stubs_with_severance, ann_and_bo)
+  tab = choose_files(stubs_with_severance, ann_and_bo, rules: rules)
   expect warnings(tab) == [severance_and_dues]
   tab.click("Check this year")
   expect rows(tab, "Statements") == [["Ann", "Matches", "Matches"], ["Bo", "Matches", "Matches"]]
 }
 
 test "a code is only fed by a box that the draft has" {
-  tab = choose_files(stubs_with_severance, ann_and_bo)
+  tab = choose_files(stubs_with_severance, ann_and_bo, rules: rules)
   give(tab, "rules", "{rules}\nSeverance,Add,,")
   expect warnings(tab) == ["Pay codes that feed no box: Dues $35.50."]
   give(tab, "rules", "{rules}\nSeverance,,,Add")
@@ -45,7 +37,7 @@ test "a code is only fed by a box that the draft has" {
 
 test "every code that feeds no box is named, however many there are" {
   stubs = "Employee ID,Paid on,Pay,Tax,H,G,F,E,D,C,B,A\nE1,2026-03-06,2000,240,1,2,3,4,5,6,7,-8"
-  expect warnings(choose_files(stubs, "Employee ID,1,2\nE1,2000,240")) == [
+  expect warnings(choose_files(stubs, "Employee ID,1,2\nE1,2000,240", rules: rules)) == [
     "Pay codes that feed no box: H $1.00, G $2.00, F $3.00, E $4.00, D $5.00, C $6.00, B $7.00 and A −$8.00.",
   ]
 }
@@ -65,7 +57,7 @@ test "whichever part of the year is new, she's told before it's opened" {
 }
 
 test "she's told as she types another tax year, since her next click may open it" {
-  tab = choose_files(stubs_with_severance, ann_and_bo)
+  tab = choose_files(stubs_with_severance, ann_and_bo, rules: rules)
   tab.click("Check this year")
   tab.click("Files")
   tab.type("Tax year", "20")
@@ -90,7 +82,7 @@ test "a tax year that's left blank goes back to the one in use" {
 }
 
 test "she's told before the sample is opened too" {
-  tab = choose_files(stubs_with_severance, ann_and_bo)
+  tab = choose_files(stubs_with_severance, ann_and_bo, rules: rules)
   tab.click("Start over with the sample")
   expect tab.has_text(css("dialog"), sample_mileage)
 }
@@ -109,14 +101,14 @@ const ann_or_bob = "IDs with different names: E1 (Ann / Bob)."
 test "she's told of an ID with two names, and the year opens as it would have" {
   (first, second, drafted) =
     each(("Ann", "Bob", "Ann"), ("Bob", "Ann", "Ann"), ("Ann", "Ann", "Bob"))
-  tab = choose_files(stubs_naming(first, second), draft_naming(drafted))
+  tab = choose_files(stubs_naming(first, second), draft_naming(drafted), rules: rules)
   expect warnings(tab) == [ann_or_bob]
   tab.click("Check this year")
   expect rows(tab, "Statements") == [[drafted, "−1,500.00", "−180.00"]]
 }
 
 test "a name that's blank, or only written another way, isn't a second name" {
-  tab = choose_files(stubs_naming("Ann Lee", ""), draft_naming("LEE, Ann"))
+  tab = choose_files(stubs_naming("Ann Lee", ""), draft_naming("LEE, Ann"), rules: rules)
   expect warnings(tab) == []
   give(tab, "draft", draft_naming("Ann Leigh"))
   expect warnings(tab) == ["IDs with different names: E1 (Ann Lee / Ann Leigh)."]
@@ -125,7 +117,7 @@ test "a name that's blank, or only written another way, isn't a second name" {
 }
 
 test "a saved year remembers its stubs' names, so a mended draft alone ends the warning" {
-  tab = choose_files(stubs_naming("Ann", "Ann"), draft_naming("Bob"))
+  tab = choose_files(stubs_naming("Ann", "Ann"), draft_naming("Bob"), rules: rules)
   tab.click("Check this year")
   tab.reload()
   tab.click("Files")
@@ -142,11 +134,10 @@ const still_counts = "Checks that still count, though also listed as Void:"
 fn choose_rows(more: [Text]) -> BrowserTab {
   lines: List<Text> = ["E1,Ann,100,2026-02-06,Paid,500.10", "E2,Bob,200,2026-02-06,Paid,9"] + more
   in_order = each(lines, lines.reversed()).join("\n")
-  tab = open_tab("/files")
-  give(tab, "stubs", "Employee ID,Name,Check,Paid on,Status,Pay\n{in_order}")
-  give(tab, "draft", "Employee ID,Name,1\nE1,Ann,1500.10\nE2,Bob,9")
-  give(tab, "rules", "Pay code,1\nPay,Add")
-  tab
+  choose_files(
+    "Employee ID,Name,Check,Paid on,Status,Pay\n{in_order}",
+    "Employee ID,Name,1\nE1,Ann,1500.10\nE2,Bob,9",
+  )
 }
 
 test "she's told of a check that its Void row doesn't cancel, which still counts" {
