@@ -1,4 +1,6 @@
 import test_tabs { css, open_tab }
+import ./test_helpers/downloads { downloaded }
+import ./test_helpers/saved_years { open_saved }
 import ./test_helpers/steps { accept, give, multiplied, progress }
 
 with test_tabs
@@ -53,19 +55,15 @@ test "when nothing can be saved, she's told so and can go on" {
 }
 
 test "a saved year that's damaged isn't mistaken for hers" {
-  tab = open_tab("/")
-  tab.store(:local, "year-end", `{"books": 7}`)
-  tab.reload()
+  tab = open_saved("/", `{"books": 7}`)
   expect tab.has_text(css(".alert"), "couldn’t be read, so this is the sample")
 }
 
 test "a company of 480 is checked, and its review still reaches everyone" {
   set_time_limit(120s)
   tab = open_tab("/files")
-  tab.click("Download the stubs")
-  tab.click("Download the draft")
-  give(tab, "stubs", multiplied(tab.downloads()[0].text(), 30))
-  give(tab, "draft", multiplied(tab.downloads()[1].text(), 30))
+  give(tab, "stubs", multiplied(downloaded(tab, "Download the stubs"), 30))
+  give(tab, "draft", multiplied(downloaded(tab, "Download the draft"), 30))
   tab.click("Check this year")
   expect progress(tab) == ["150", "0", "330"]
   tab.click("Review: {steps.january}")

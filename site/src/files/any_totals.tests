@@ -1,9 +1,9 @@
 // The totals from the three files to their download, against a plain model that counts in cents and
 // posts the checks one at a time, in the order that they were paid.
-import csv
 import random
 import ../payroll/money { Usd }
 import ../payroll/totals { totals_of }
+import ../test_helpers/downloads { rows_in }
 import ./joining
 import ./reading { read_draft, read_rules, read_stubs }
 import ./writing { totals_csv }
@@ -115,7 +115,7 @@ fn downloaded(model: Model, seed: u8) -> List<Text> {
   )
 
   file = totals_csv(totals_of(books, read_rules(shuffled("Pay code,12D,3", rules, seed))))
-  csv.rows(file, ',')[1..].map(row => row.join(","))
+  rows_in(file)
 }
 
 test "whatever the order of the files' rows, the totals are the model's, to the cent" (

@@ -1,10 +1,10 @@
 // A year from its three files to its two downloads, against a plain model that counts in cents. It
 // covers what lies between the proofs: the CSV itself, which column is which, and how they join up.
-import csv
 import random
 import ../payroll/basis { Basis }
 import ../payroll/cause { Cause }
 import ../payroll/corrections { corrected, corrections }
+import ../test_helpers/downloads { rows_in }
 import ../test_helpers/fixtures { company }
 import ../payroll/opening { Opening }
 import ../payroll/statement { statements_of }
@@ -142,9 +142,6 @@ fn opening_of(model: Model, layout: Layout) -> Opening {
     new_rules: read_rules(layout.file(rules)),
   }
 }
-
-// Each row below the headings, without the quotes that a cell may or may not be given.
-fn rows_in(file: Str) -> List<Text> { csv.rows(file, ',')[1..].map(row => row.join(",")) }
 
 test "from the files to the downloads, no cent is lost or given to anyone else" (
   model: Model,

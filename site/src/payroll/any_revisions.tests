@@ -7,7 +7,7 @@ import ./comparison { Revision }
 import ./corrections { corrections }
 import ../test_helpers/fixtures { company, person, plain_basis, stub }
 import ./money { Usd }
-import ./review { Entry, Review }
+import ./review { Review }
 import ./statement { statements_of }
 
 // Bo is over box 3's cap of 5,000, unless his life insurance is left out.

@@ -1,5 +1,4 @@
 // A correction's reason never gives a check or a mistake that's only someone else's.
-import csv
 import ../files/writing { corrections_csv }
 import ../payroll/basis { Basis, Change, Count, RuleChange }
 import ../payroll/books { Books, Check }
@@ -9,6 +8,7 @@ import ../payroll/review { Review }
 import ../payroll/rules { Feed }
 import ../payroll/statement { statements_of }
 import ../payroll/wording
+import ../test_helpers/downloads { cells_in }
 import ../test_helpers/drawn_years { Mistake, Person, Year, drawn_rules, findings_in, ids }
 
 // The year with just these mistakes, for each of its three people.
@@ -24,7 +24,7 @@ fn planted(year: Year, mistakes: [List<Mistake>]) -> Year {
 fn whys(books: Books, cause: Cause) -> List<(Int, Text)> {
   review = Review { supplied_rules: drawn_rules(), entries: [:fault(cause)] }
   listed = corrections(books, review, statements_of(books, review.basis()))
-  rows = csv.rows(corrections_csv(books, review, listed), ',')[1..]
+  rows = cells_in(corrections_csv(books, review, listed))
   rows.map(row => (ids.find(row[0]) else panic("nobody else has checks"), row[6]))
 }
 

@@ -1,6 +1,6 @@
 // Ann, Bob and Cy's year, whose drafts the tests of revisions share. Ann's boxes should be 2,010
 // and 240, Bob's 3,025 and 360, and Cy's 1,000 and 120.
-import test_tabs { BrowserTab, css, open_tab }
+import test_tabs { BrowserTab, css }
 import /site/src/test_helpers/steps { accept, give, rows }
 import ./steps { check_files }
 

@@ -1,6 +1,8 @@
 import json
-import test_tabs { css, open_tab }
+import test_tabs { css }
 import ../desk
+import ../test_helpers/downloads { downloaded }
+import ../test_helpers/saved_years { open_saved }
 import ../test_helpers/steps { rows }
 import ../test_helpers/revised_year { compared, counts, draft, heading, revise, with_list_sent }
 
@@ -45,9 +47,7 @@ test "it's downloaded as it's shown, and a later change to the rules alters neit
   tab.click("Accept, and break 1 statement")
   tab.click("Comparison")
   expect rows(tab, "Comparison") == shown and counts(tab) == "1 0 1 0 0 2 0"
-  tab.click("Download the comparison")
-  file = tab.downloads()[0].text()
-  expect file.lines() == [
+  expect downloaded(tab, "Download the comparison").lines() == [
     "Employee ID,Name,Box,Earlier,Revised,Correct,Result",
     "E3,Cy,2,120.00,210.00,120.00,Newly wrong",
     "E2,Bob,1,3000.00,3000.00,3025.00,Missed",
@@ -64,15 +64,12 @@ test "when both drafts are correct, it says so" {
 }
 
 test "a year that was saved before there were revisions is on its first draft" {
-  tab = open_tab("/comparison")
   sample = desk.sample_year()
-  tab.store(
-    :local,
-    "year-end",
+  tab = open_saved(
+    "/comparison",
     "\{\"books\":{json.encode(sample.books)},\"review\":{json.encode(sample.review)}\}",
   )
 
-  tab.reload()
   expect heading(tab) == "Larkspur Lantern Works · 2026" and tab.count(css(".alert")) == 0
   expect tab.has_text(css(".empty"), "This is the first draft.")
 }

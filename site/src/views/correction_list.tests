@@ -1,11 +1,10 @@
-import json
 import test_tabs { BrowserTab, css, open_tab }
-import ../desk { Year }
 import ../payroll/cause { Cause }
-import ../test_helpers/fixtures { company, person, plain_basis, stub }
-import ../payroll/review { Review }
+import ../test_helpers/downloads { downloaded, rows_in }
+import ../test_helpers/fixtures { person, stub }
+import ../test_helpers/saved_years { open_saved, saved_year }
 import ../test_helpers/steps {
-  accept, accept_every_true_cause, check_files, give, group_life, new_cap, progress, rows, voided,
+  accept, accept_every_true_cause, check_files, group_life, new_cap, progress, rows, voided,
 }
 
 with test_tabs
@@ -46,16 +45,13 @@ test "a box with two causes waits for both, and then names both" {
 }
 
 // Ann's box 1 is over by nine voided checks, which are accepted one at a time.
-fn year_with_nine_reasons() -> Year {
+fn year_with_nine_reasons() -> Text {
   checks = List.filled_by(9, id => stub(id, "2026-03-01", [("Pay", 100)], is_void: true))
   entries = checks.map(check => {
     Entry.fault(Cause { kind: :voided, changes: [:recount("Ann", check.id, :once)] })
   })
 
-  Year {
-    books: company([person("Ann", checks, 900, 0)]),
-    review: Review { supplied_rules: plain_basis().rules, entries },
-  }
+  saved_year([person("Ann", checks, 900, 0)], entries)
 }
 
 fn expect_reasons_in_sight(tab: BrowserTab) {
@@ -74,10 +70,10 @@ test "in a window 1,280 wide, every reason is in sight, however many a figure ha
   accept(tab, group_life, blame: "The draft")
   tab.click("Corrections")
   expect_reasons_in_sight(tab)
-  tab.store(:local, "year-end", json.encode(year_with_nine_reasons()))
-  tab.reload()
-  expect rows(tab, "Figures to change").map(row => row[5]) == ["1 2 3 4 5 6 7 8 9"]
-  expect_reasons_in_sight(tab)
+  crowded = open_saved("/corrections", year_with_nine_reasons())
+  crowded.resize(1280, 800)
+  expect rows(crowded, "Figures to change").map(row => row[5]) == ["1 2 3 4 5 6 7 8 9"]
+  expect_reasons_in_sight(crowded)
 }
 
 test "withdrawing an entry shows what it would break first" {
@@ -111,12 +107,9 @@ test "the largest amounts and the smallest stay exact in the browser, and after 
   tab.click("Accept")
   tab.reload()
   tab.click("Corrections")
-  tab.click("Download the list")
-  tab.click("Corrected statements")
-  texts = tab.downloads().map(file => file.text().replace("\"", ""))
-  expect texts[0].lines()[1..]
+  expect rows_in(downloaded(tab, "Download the list"))
     == ["ann,ann,1,-999999999.88,0.11,999999999.99,The figure in ann’s box 1 is wrong"]
-  expect texts[1].lines()[1..] == ["ann,ann,0.11", "bo,bo,0.27"]
+  expect rows_in(downloaded(tab, "Corrected statements")) == ["ann,ann,0.11", "bo,bo,0.27"]
 }
 
 // Dev's box 2 needs only the voided check, and his box 1 needs the group life too.
@@ -125,8 +118,8 @@ test "the corrected statements keep the draft's figure in a box that's still une
   accept(tab, voided)
   tab.click("Corrections")
   box_2 = rows(tab, "Figures to change")[0]
-  tab.click("Corrected statements")
-  dev = tab.downloads()[0].text().lines().first_where(line => line.contains("Dev Raman")) else ""
+  statements = downloaded(tab, "Corrected statements")
+  dev = statements.lines().first_where(line => line.contains("Dev Raman")) else ""
   expect box_2[1] == "2" and box_2[2] != box_2[3]
   expect dev.starts_with("E104,Dev Raman,97110.50,{box_2[3].replace(",", "")},")
 }
@@ -137,9 +130,7 @@ test "the downloads have the corrections and the corrected statements" {
   accept_every_true_cause(tab)
   tab.click("See the correction list")
   expect tab.count(css(".alert")) == 0
-  tab.click("Download the list")
-  tab.click("Corrected statements")
-  texts = tab.downloads().map(file => file.text())
+  texts = ["Download the list", "Corrected statements"].map(button => downloaded(tab, button))
   (list, statements) = (texts[0].lines(), texts[1].lines())
   expect list.size == 1 + 46 + 1
   expect list.has("E109,Ines Moreau,1,103795.20,104098.80,303.60,\"{group_life}\"")

@@ -1,6 +1,6 @@
 // Which check is blamed when several of a person's would fit.
 import test_tabs { BrowserTab, css }
-import ../test_helpers/blaming { whys }
+import ../test_helpers/downloads { whys }
 import ../test_helpers/steps { cards, check_either_way }
 
 with test_tabs

@@ -1,7 +1,7 @@
 // Someone who's paid, and whose statement is absent or all zeros.
 import test_tabs
 import ../test_helpers/steps { accept, cards, check_either_way }
-import ../test_helpers/blaming { downloaded, whys }
+import ../test_helpers/downloads { cells_in, downloaded, whys }
 import ../test_helpers/revised_year { revise }
 
 with test_tabs
@@ -23,7 +23,8 @@ test "someone who's missing from the draft has one cause, and then a whole state
   expect cards(tab) == ["{bob_left_out}: Fixes 1, Breaks 0"]
   accept(tab, bob_left_out)
   tab.reload()
-  expect downloaded(tab, "Corrected statements")
+  tab.click("Corrections")
+  expect cells_in(downloaded(tab, "Corrected statements"))
     == [["E1", "Ann", "1000.10", "100.01"], ["E2", "Bob", "1600.40", "160.05"]]
   expect whys(tab) == ["Bob 1: {bob_left_out}", "Bob 2: {bob_left_out}"]
 }

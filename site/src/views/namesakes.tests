@@ -1,5 +1,5 @@
 // Two employees can have the same name, and a figure must never be taken for the other one's.
-import test_tabs { BrowserTab, css, open_tab, wait }
+import test_tabs { BrowserTab, css, wait }
 import ../test_helpers/steps { choose_files, give, rows }
 
 with test_tabs

@@ -1,12 +1,10 @@
 // A pay code that's wrong for just a few people.
-import json
-import test_tabs { BrowserTab, css, open_tab }
-import ../desk { Year }
+import test_tabs { BrowserTab, css }
 import ../payroll/cause { Cause }
-import ../test_helpers/fixtures { company, person, plain_basis, stub }
-import ../payroll/review { Review }
+import ../test_helpers/fixtures { person, stub }
+import ../test_helpers/saved_years { open_saved, saved_year }
 import ../test_helpers/steps { accept, cards, check_either_way, progress }
-import ../test_helpers/blaming { whys }
+import ../test_helpers/downloads { whys }
 
 with test_tabs
 
@@ -78,14 +76,8 @@ test "a saved cause that joins different mistakes is kept, and says which is who
     ],
   }
 
-  saved = Year {
-    books: company([person("Ann", checks, 1000, 1010), person("Bob", checks, 1010, 1000)]),
-    review: Review { supplied_rules: plain_basis().rules, entries: [:fault(joined)] },
-  }
-
-  tab = open_tab("/")
-  tab.store(:local, "year-end", json.encode(saved))
-  tab.reload()
+  people = [person("Ann", checks, 1000, 1010), person("Bob", checks, 1010, 1000)]
+  tab = open_saved("/", saved_year(people, [:fault(joined)]))
   expect progress(tab) == ["0", "2", "0"]
   expect whys(tab) == ["Ann 1: {anns}", "Bob 3: {bobs}"]
   expect tab.texts(css(".entries h2")) == ["{anns}; {bobs}"]

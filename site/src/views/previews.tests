@@ -1,11 +1,9 @@
 // No claim says what a view draws. So these steps are taken on the page and in a plain model, and
 // every preview has to name just the people whom the change then fixes and breaks.
-import json
-import test_tabs { BrowserTab, css, open_tab, wait }
-import ../desk { Year }
-import ../test_helpers/fixtures { company, person, plain_basis, stub }
+import test_tabs { BrowserTab, css, wait }
+import ../test_helpers/fixtures { person, stub }
 import ../payroll/money { Usd }
-import ../payroll/review { Review }
+import ../test_helpers/saved_years { open_saved, saved_year }
 import ../test_helpers/steps { rows }
 
 with test_tabs
@@ -60,11 +58,7 @@ fn open_tiny_year() -> BrowserTab {
     person(who.label, checks, Usd(2 * who.pay + who.life), Usd(who.drafted))
   })
 
-  year = Year { books: company(employees), review: Review { supplied_rules: plain_basis().rules } }
-  tab = open_tab("/")
-  tab.store(:local, "year-end", json.encode(year))
-  tab.reload()
-  tab
+  open_saved("/", saved_year(employees, []))
 }
 
 // Returns how many statements the change breaks.

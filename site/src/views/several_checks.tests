@@ -1,7 +1,7 @@
 // What's said of a cause that's about more than one check.
 import test_tabs { BrowserTab, css }
 import ../test_helpers/steps { accept, cards, check_either_way }
-import ../test_helpers/blaming { whys }
+import ../test_helpers/downloads { whys }
 import ../test_helpers/revised_year { revise }
 
 with test_tabs

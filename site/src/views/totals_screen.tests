@@ -1,5 +1,6 @@
 import test_tabs { BrowserTab, css, open_tab }
-import ../test_helpers/steps { accept, check_files, give, new_cap, rows }
+import ../test_helpers/downloads { downloaded, rows_in }
+import ../test_helpers/steps { accept, check_files, new_cap, rows }
 import ../test_helpers/revised_year { grid, revise }
 
 with test_tabs
@@ -19,6 +20,8 @@ const draft = "Employee ID,Name,1,2\nE1,Ann,5825.47,732.06\nE2,Bob,7550.00,900.0
 const second_draft = "Employee ID,Name,1,2\nE1,Ann,5925.47,732.06\nE2,Bob,5950.00,720.00"
 const rules = "Pay code,1,2\nPay,Add,\nLife,Add,\n401k,Subtract,\nTax,,Add"
 
+const download_button = "Download the totals"
+
 const at_first: List<Text> = [
   "1 | 3,820.00 | 5,030.47 | 0.00 | 3,025.00 | 11,875.47 | 13,375.47 | +1,500.00",
   "2 | 480.00 | 612.06 | 0.00 | 360.00 | 1,452.06 | 1,632.06 | +180.00",
@@ -33,32 +36,24 @@ fn shown(tab: BrowserTab) -> List<Text> {
   rows(tab, "Totals").map(row => row.join(" | "))
 }
 
-fn downloaded(tab: BrowserTab) -> List<Text> {
-  tab.click("Totals")
-  tab.click("Download the totals")
-  file = tab.downloads().last() else panic("nothing was downloaded")
-  text = file.text()
-  text.lines().map(line => "{line}")
-}
-
 test "the totals are shown and downloaded, whatever the rows' order or the draft's faults" {
   set_time_limit(120s)
   lines = stubs.lines()
   tab = open_year(each(stubs, "{lines[0]}\n{lines[1..].reversed().join("\n")}"))
-  file: List<Text> = [
+  file: List<Str> = [
     "Box,Q1,Q2,Q3,Q4,Year,Draft,Difference",
     "1,3820.00,5030.47,0.00,3025.00,11875.47,13375.47,1500.00",
     "2,480.00,612.06,0.00,360.00,1452.06,1632.06,180.00",
   ]
 
-  expect shown(tab) == at_first and downloaded(tab) == file
+  expect shown(tab) == at_first and downloaded(tab, download_button).lines() == file
   expect tab.texts(css("thead th")).join(",") == file[0]
   expect tab.texts(css("hgroup p")) == ["Tiny Co, 2026"]
   expect tab.texts(css(".off")) == ["+1,500.00", "+180.00"]
   expect tab.downloads()[0].name == "totals-2026.csv"
   tab.click("Statements")
   accept(tab, "Voided check 202 was counted")
-  expect shown(tab) == at_first and downloaded(tab) == file
+  expect shown(tab) == at_first and downloaded(tab, download_button).lines() == file
 }
 
 test "a change to the rules counts from when it's accepted until it's withdrawn" {
@@ -96,7 +91,7 @@ test "an adjustment can make a quarter negative" {
     "2 | 480.00 | 612.06 | −24.00 | 360.00 | 1,428.06 | 1,632.06 | +204.00",
   ]
 
-  expect downloaded(tab)[2].replace("\"", "")
+  expect rows_in(downloaded(tab, download_button))[1]
     == "2,480.00,612.06,-24.00,360.00,1428.06,1632.06,204.00"
 }
 
@@ -120,7 +115,7 @@ test "a revised draft leaves the quarters, and mistakes that cancel aren't calle
 
   expect tab.texts(css("hgroup p")) == ["Tiny Co, 2026, draft 2"]
   expect tab.count(css(".off")) == 0 and not tab.screen().lower_ascii().contains("match")
-  tab.click("Download the totals")
+  tab.click(download_button)
   expect tab.downloads()[0].name == "totals-2026-draft-2.csv"
 }
 
@@ -168,8 +163,7 @@ fn revised_sample() -> BrowserTab {
   tab = open_tab("/")
   accept(tab, steps.january)
   tab.click("Files")
-  tab.click("Download the draft")
-  _ = revise(tab, tab.downloads()[0].text())
+  _ = revise(tab, downloaded(tab, "Download the draft"))
   tab
 }
 

@@ -1,4 +1,5 @@
 import test_tabs { css, open_tab }
+import /site/src/test_helpers/downloads { downloaded }
 import /site/src/test_helpers/steps {
   accept, accept_every_true_cause, choose_files, give, group_life, january, new_cap, progress, rows,
   said_of,
@@ -108,8 +109,8 @@ test "whichever file is refused, the warnings and the rules' preview wait until 
 
 test "a file of rules shows what it would fix and break before it's used" {
   tab = open_tab("/files")
-  tab.click("Download the rules")
-  give(tab, "rules", tab.downloads()[0].text().replace("Transit pass,Subtract", "Transit pass,"))
+  in_force = downloaded(tab, "Download the rules")
+  give(tab, "rules", in_force.replace("Transit pass,Subtract", "Transit pass,"))
   expect tab.texts(css(".tally dt")) == ["Fixes 0", "Partly fixes 1", "Only moves 1", "Breaks 3"]
   tab.click("Check this year")
   expect progress(tab) == ["2", "0", "14"]
@@ -118,7 +119,7 @@ test "a file of rules shows what it would fix and break before it's used" {
 test "a file of rules is compared with the rules in force, and then opened as it was previewed" {
   set_time_limit(120s)
   tab = open_tab("/files")
-  tab.click("Download the rules")
+  first_rules = downloaded(tab, "Download the rules")
   tab.click("Statements")
   accept(tab, new_cap, blame: "My rules")
   accept(tab, january)
@@ -126,7 +127,7 @@ test "a file of rules is compared with the rules in force, and then opened as it
   expect tab.count(css(".tally")) == 0
 
   // The file has the old cap, and January's cause is cleared with the list.
-  give(tab, "rules", tab.downloads()[0].text())
+  give(tab, "rules", first_rules)
   expect tab.texts(css(".tally dt")) == ["Fixes 0", "Only moves 1", "Breaks 5"]
   expect rows(tab, "Every employee")[..6].map(row => [row[0], row[1], row[4]]) == [
     ["Amara Okafor", "Breaks", "Matches becomes +8,400.00"],
@@ -149,8 +150,7 @@ test "a file of rules shows the explained statements that it would leave unexpla
   accept(tab, january)
   expect progress(tab) == ["5", "3", "8"]
   tab.click("Files")
-  tab.click("Download the rules")
-  give(tab, "rules", tab.downloads()[0].text())
+  give(tab, "rules", downloaded(tab, "Download the rules"))
   expect tab.texts(css(".tally dt")) == ["Fixes 0", "Breaks 3"]
   expect rows(tab, "Every employee")[0][..3]
     == ["Ben Castellano", "Breaks", "Explained: +2,084.10 becomes +2,084.10"]
@@ -164,11 +164,9 @@ test "with a new draft too, a file of rules isn't blamed for the old draft's cau
   tab = open_tab("/")
   accept(tab, january)
   tab.click("Files")
-  tab.click("Download the rules")
-  tab.click("Download the draft")
-  give(tab, "rules", tab.downloads()[0].text())
+  give(tab, "rules", downloaded(tab, "Download the rules"))
   expect tab.has_text(css("main"), "Opening them clears the correction list")
-  give(tab, "draft", tab.downloads()[1].text().replace("49595.70", "49595.71"))
+  give(tab, "draft", downloaded(tab, "Download the draft").replace("49595.70", "49595.71"))
   expect tab.texts(css(".tally dt")) == ["Fixes 0", "Breaks 0"]
   expect not tab.has_text(css("main"), "Opening them clears the correction list")
 }
@@ -178,8 +176,8 @@ test "the rules are downloaded with the changes that she accepted, and not the d
   accept(tab, new_cap, blame: "My rules")
   accept(tab, group_life, blame: "The draft")
   tab.click("Files")
-  tab.click("Download the rules")
-  lines = tab.downloads()[0].text().lines()
+  file = downloaded(tab, "Download the rules")
+  lines = file.lines()
   expect lines.has("Group life,Add,,Add,,Add,,") and lines.last() == "Yearly cap,,,184500.00,,,,"
 }
 
@@ -189,8 +187,7 @@ test "with no file of rules, the new year keeps the rule changes and none of the
   accept(tab, new_cap, blame: "My rules")
   accept(tab, january)
   tab.click("Files")
-  tab.click("Download the draft")
-  give(tab, "draft", tab.downloads()[0].text())
+  give(tab, "draft", downloaded(tab, "Download the draft"))
   tab.click("Check this year")
   tab.click("Start a new list")
   expect tab.is_visible(january) and rows(tab, "Statements")[0][3] == "Matches"
@@ -201,9 +198,9 @@ test "the corrected statements, opened as a new draft, all match" {
   tab = open_tab("/")
   accept_every_true_cause(tab)
   tab.click("Corrections")
-  tab.click("Corrected statements")
+  corrected = downloaded(tab, "Corrected statements")
   tab.click("Files")
-  give(tab, "draft", tab.downloads()[0].text())
+  give(tab, "draft", corrected)
   tab.click("Check this year")
   tab.click("Start a new list")
   expect tab.texts(css("h1")) == ["Every statement matches the stubs"]

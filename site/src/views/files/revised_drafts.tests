@@ -1,6 +1,6 @@
 // Opening a revised draft, and the correction list that it leaves.
-import csv
 import test_tabs { css, open_tab }
+import /site/src/test_helpers/downloads { downloaded, rows_in }
 import /site/src/test_helpers/steps {
   accept, accept_every_true_cause, give, new_cap, progress, rows,
 }
@@ -52,13 +52,10 @@ test "a partly made box keeps one reason, and the next draft is compared with th
   expect grid(tab)[1] == "Bob | Matches | Matches"
   expect entries(tab) == [voided, life]
   expect tab.has_text(css("hgroup"), "Tiny Co, 2026, draft 2")
-  tab.click("Download the list")
-  tab.click("Corrected statements")
-  texts = tab.downloads().map(file => file.text())
-  expect texts.map(text => csv.rows(text, ',')[1..].map(row => row.join(","))) == [
-    ["E1,Ann,1,2000.00,2010.00,10.00,{life}", "E1,Ann,2,420.00,240.00,-180.00,{voided}"],
-    ["E1,Ann,2010.00,240.00", "E2,Bob,3025.00,360.00", "E3,Cy,1000.00,120.00"],
-  ]
+  expect rows_in(downloaded(tab, "Download the list"))
+    == ["E1,Ann,1,2000.00,2010.00,10.00,{life}", "E1,Ann,2,420.00,240.00,-180.00,{voided}"]
+  expect rows_in(downloaded(tab, "Corrected statements"))
+    == ["E1,Ann,2010.00,240.00", "E2,Bob,3025.00,360.00", "E3,Cy,1000.00,120.00"]
 
   expect revise(tab, draft()) == ["Ann 1 Made", "Ann 2 Made"]
   expect entries(tab) == [] and heading(tab) == "Tiny Co · 2026 · draft 3"
@@ -152,8 +149,7 @@ test "in the sample, one missed correction and one new mistake stand out from 45
   tab = open_tab("/")
   accept_every_true_cause(tab)
   tab.click("Corrections")
-  tab.click("Corrected statements")
-  corrected = tab.downloads()[0].text()
+  corrected = downloaded(tab, "Corrected statements")
   lines = corrected.lines().map(line => {
     var cells = line.split(',').list().map(cell => Text(cell))
     if cells[1] == "Keiko Tanaka" { cells[3] = "9601.44" }

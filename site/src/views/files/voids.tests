@@ -1,6 +1,8 @@
 // Stubs with rows that cancel each other, followed from the Files screen to the grid and the
 // corrections.
-import test_tabs { BrowserTab, css, open_tab }
+import test_tabs { BrowserTab, css }
+import /site/src/test_helpers/downloads { downloaded }
+import /site/src/test_helpers/saved_years { open_saved }
 import /site/src/test_helpers/steps { accept, choose_files, give, progress, rows, said_of }
 
 with test_tabs
@@ -39,8 +41,7 @@ fn expect_a_match(tab: BrowserTab) {
 fn open_the_download(tab: BrowserTab) {
   tab.reload()
   tab.click("Files")
-  tab.click("Download the stubs")
-  give(tab, "stubs", tab.downloads()[0].text())
+  give(tab, "stubs", downloaded(tab, "Download the stubs"))
   tab.click("Check this year")
 }
 
@@ -211,9 +212,7 @@ const saved_with_a_reversal =
     + `"is_sample":false}`
 
 test "a year that's already saved keeps its figures, until its stubs are opened again" {
-  tab = open_tab("/")
-  tab.store(:local, "year-end", saved_with_a_reversal)
-  tab.reload()
+  tab = open_saved("/", saved_with_a_reversal)
   expect tab.has_text(css("hgroup"), "from 2 pay stubs")
   expect rows(tab, "Statements") == [["Ann", "−1,500.00"]]
   open_the_download(tab)
@@ -227,9 +226,7 @@ test "so does one that was saved with a refund that a Void row negates" {
       `false,"lines":[{"code":"Pay","amount":-40`,
     )
     .replace("-1500", "40")
-  tab = open_tab("/")
-  tab.store(:local, "year-end", saved)
-  tab.reload()
+  tab = open_saved("/", saved)
   expect rows(tab, "Statements") == [["Ann", "+40.00"]] and tab.count(css(".alert")) == 0
   open_the_download(tab)
   expect rows(tab, "Statements") == [["Ann", "Matches"]]

@@ -1,5 +1,6 @@
 // What the Files screen says of mistakes that don't stop a year from opening.
 import test_tabs { BrowserTab, css, open_tab }
+import /site/src/test_helpers/downloads { downloaded }
 import /site/src/test_helpers/steps { choose_files, give, rows }
 
 with test_tabs
@@ -49,8 +50,7 @@ test "whichever part of the year is new, she's told before it's opened" {
   set_time_limit(120s)
   tab = open_tab("/files")
   part = each("stubs", "draft", "rules")
-  tab.click("Download the {part}")
-  give(tab, part, tab.downloads()[0].text())
+  give(tab, part, downloaded(tab, "Download the {part}"))
   expect warnings(tab) == [sample_mileage]
   give(tab, if part == "draft" { "rules" } else { "draft" }, "Wrong heading")
   expect warnings(tab) == []

@@ -1,0 +1,22 @@
+// Reading back what's downloaded.
+import csv
+import test_tabs { BrowserTab }
+
+// Clicks the button, and returns the file that it gave.
+pub fn downloaded(tab: BrowserTab, button: Str) -> Text {
+  earlier = tab.downloads().size
+  tab.click(button)
+  tab.downloads()[earlier].text()
+}
+
+// The cells of each row below the headings.
+pub fn cells_in(file: Str) -> List<List<Text>> { csv.rows(file, ',')[1..].list() }
+
+// Each row below the headings, without the quotes that a cell may or may not be given.
+pub fn rows_in(file: Str) -> List<Text> { cells_in(file).map(row => row.join(",")) }
+
+// Each row of the correction list's download, as "Ann 1: Check 101 was left out".
+pub fn whys(tab: BrowserTab) -> List<Text> {
+  tab.click("Corrections")
+  cells_in(downloaded(tab, "Download the list")).map(row => "{row[1]} {row[2]}: {row[6]}")
+}
