@@ -4,11 +4,11 @@ import random
 import ../payroll/money { Usd }
 import ../payroll/totals { totals_of }
 import ../test_helpers/downloads { rows_in }
+import ../test_helpers/drawn_boxes { BoxRule, Cents }
 import ./joining
 import ./reading { read_draft, read_rules, read_stubs }
 import ./writing { totals_csv }
 
-type Cents = Int where -5_000_000_000 <= it <= 5_000_000_000
 type Who = ann | bo | cy
 
 table Payday  | date: Str    | quarter: Int? {
@@ -24,19 +24,12 @@ table Payday  | date: Str    | quarter: Int? {
   year_after  | "2027-01-01" | none
 }
 
-table Way    | word: Str  | sign: Int {
-  added      | "Add"      | 1
-  subtracted | "Subtract" | -1
-  ignored    | ""         | 0
-}
-
 data Stub { payday: Payday, pay: Cents, deferral: Cents }
 type Stubs = List<Stub> where 2 <= it.size <= 6
 
 // It stays Paid in the file, and has a Void row that negates it.
 data Voided { who: Who, stub: Stub, on: Payday }
 
-data BoxRule { pay: Way, deferral: Way, cap: Cents? }
 data Drafted { first: Cents, second: Cents }
 
 // Cy is never in the draft, and the draft's third statement is for Di, who has no stubs.

@@ -4,8 +4,7 @@ import ../payroll/books { Books }
 import ../payroll/money { Usd }
 import ../payroll/statement { statements_of }
 import ../payroll/wording
-import ../search/causes { find_causes }
-import ../search/finding { Inquiry }
+import ../test_helpers/fixtures { findings_in }
 import ./joining
 import ./reading { Stubs, read_draft, read_rules, read_stubs }
 import ./writing { stubs_csv }
@@ -96,9 +95,7 @@ fn rebuilt(books: Books) -> List<List<Usd>> {
 }
 
 fn cause_titles(books: Books) -> List<Text> {
-  basis = pay_and_tax()
-  statements = statements_of(books, basis)
-  find_causes(Inquiry { books, basis, statements }).map(it => wording.title(books, it.cause))
+  findings_in(books, pay_and_tax()).map(it => wording.title(books, it.cause))
 }
 
 test "however its voids are written, a year has what was paid, and the same causes" (

@@ -5,6 +5,7 @@ import ../payroll/basis { Basis }
 import ../payroll/cause { Cause }
 import ../payroll/corrections { corrected, corrections }
 import ../test_helpers/downloads { rows_in }
+import ../test_helpers/drawn_boxes { BoxRule, Cents }
 import ../test_helpers/fixtures { company }
 import ../payroll/opening { Opening }
 import ../payroll/statement { statements_of }
@@ -16,8 +17,6 @@ const people: List<Text> = ["ann", "bo", "cy"]
 const codes: List<Text> = ["Pay", "401k"]
 const boxes: List<Text> = ["1", "12D"]
 
-// Seventeen of these stay under a billion dollars, which is the most that a draft can have.
-type Cents = Int where -5_000_000_000 <= it <= 5_000_000_000
 type Who = Int where 0 <= it < 3
 
 table Timing | iso: Str     | american: Str | status: Str | counts: Bool {
@@ -28,12 +27,6 @@ table Timing | iso: Str     | american: Str | status: Str | counts: Bool {
   too_late   | "2027-01-01" | "1/1/2027"    | "paid"      | false
 }
 
-table Way    | word: Str | sign: Int {
-  added      | "Add"     | 1
-  subtracted | "-"       | -1
-  ignored    | ""        | 0
-}
-
 table Separator | text: Str {
   comma         | ","
   semicolon     | ";"
@@ -41,7 +34,6 @@ table Separator | text: Str {
 }
 
 data Stub { who: Who, timing: Timing, pay: Cents, deferral: Cents }
-data BoxRule { pay: Way, deferral: Way, cap: Cents? }
 
 // The draft is off by `error`, which she may correct by hand.
 data Figure { error: Cents, is_corrected: Bool }
@@ -129,8 +121,8 @@ fn opening_of(model: Model, layout: Layout) -> Opening {
   rules: List<List<Text>> = [
     ["Box 12D Deferrals", "Pay code", "1"],
     [caps[1], "Yearly cap", caps[0]],
-    [second.deferral.word, codes[1], first.deferral.word],
-    [second.pay.word, codes[0], first.pay.word],
+    [second.deferral.symbol, codes[1], first.deferral.word],
+    [second.pay.word, codes[0], first.pay.symbol],
   ]
 
   books =

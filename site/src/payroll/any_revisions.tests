@@ -172,7 +172,7 @@ fn accept(mistakes: [Mistake], edit list: List<Accepted>, edit review: Review) {
   }
 }
 
-test "each round's comparison and carried list are as the ticket words them" (
+test "each round's comparison and carried list are the plain model's" (
   first: Round,
   rounds: Rounds,
 ) {

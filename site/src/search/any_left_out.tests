@@ -2,7 +2,8 @@
 import ../payroll/basis { Basis, Count }
 import ../payroll/statement { statements_of }
 import ../payroll/wording
-import ../test_helpers/drawn_years { Year, drawn_rules, findings_in, ids }
+import ../test_helpers/drawn_years { Year, drawn_rules, ids }
+import ../test_helpers/fixtures { findings_in }
 
 fn left_out_of(year: Year) -> List<Text> {
   people = year.people()

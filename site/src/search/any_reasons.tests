@@ -9,7 +9,8 @@ import ../payroll/rules { Feed }
 import ../payroll/statement { statements_of }
 import ../payroll/wording
 import ../test_helpers/downloads { cells_in }
-import ../test_helpers/drawn_years { Mistake, Person, Year, drawn_rules, findings_in, ids }
+import ../test_helpers/drawn_years { Mistake, Person, Year, drawn_rules, ids }
+import ../test_helpers/fixtures { findings_in }
 
 // The year with just these mistakes, for each of its three people.
 fn planted(year: Year, mistakes: [List<Mistake>]) -> Year {

@@ -2,7 +2,8 @@
 import ../payroll/basis { Basis, Count }
 import ../payroll/books { Books }
 import ../payroll/cause { Cause }
-import ../test_helpers/drawn_years { Mistake, Person, Stub, Year, drawn_rules, findings_in, ids }
+import ../test_helpers/drawn_years { Mistake, Person, Stub, Year, drawn_rules, ids }
+import ../test_helpers/fixtures { findings_in }
 
 // Each check that the cause blames, by what's on it and not by its line in the file.
 fn blamed_by(cause: Cause, books: Books) -> List<Text> {

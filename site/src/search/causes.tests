@@ -3,17 +3,12 @@ import ../payroll/basis { amended }
 import ../payroll/books { Books, Check }
 import ../payroll/cause { Kind }
 import ../payroll/effect { count_of }
-import ../test_helpers/fixtures { company, person, plain_basis, stub }
+import ../test_helpers/fixtures { company, findings_in, person, plain_basis, stub }
 import ../payroll/money { Usd }
 import ../payroll/rules { Feed }
 import ../payroll/statement { statements_of }
 import ../payroll/wording
 import ../sample/larkspur { sample_books, sample_rules }
-
-fn causes_in(books: Books, basis: Basis) -> List<Finding> {
-  statements = statements_of(books, basis)
-  find_causes(Inquiry { books, basis, statements })
-}
 
 // Gives the books the draft that these faults would make.
 fn draft_by(edit books: Books, planted: Basis) {
@@ -36,7 +31,7 @@ fn tallies(findings: [Finding]) -> List<(Kind, Int, Int, Int)> {
 }
 
 test "every mistake that's planted in the sample is found, and one tempting wrong answer" {
-  expect tallies(causes_in(sample_books(), Basis { rules: sample_rules() })) == [
+  expect tallies(findings_in(sample_books(), Basis { rules: sample_rules() })) == [
     (:paid_outside_year, 3, 0, 0),
     (:pay_code, 1, 3, 0),
     (:missing_check, 1, 0, 0),
@@ -52,7 +47,7 @@ test "a check is found behind a code that someone else's statement gives away" {
   insured = stub(1, "2026-03-01", [("Pay", 100), ("Life", 7)])
   voided = stub(2, "2026-04-01", [("Pay", 31)], is_void: true)
   books = company([person("Ann", [insured], 100, 100), person("Bo", [insured, voided], 131, 131)])
-  expect causes_in(books, plain_basis()).map(finding => finding.cause.changes) == [
+  expect findings_in(books, plain_basis()).map(finding => finding.cause.changes) == [
     [:for_all(:feed("1", "Life", :ignore)), :for_all(:feed("3", "Life", :ignore))],
     [:recount("Bo", 2, :once)],
   ]
@@ -65,7 +60,7 @@ test "two checks that are wrong together are both found" {
     stub(3, "2027-01-04", [("Pay", 17)], worked: "2026-12-31"),
   ]
 
-  findings = causes_in(company([person("Ann", checks, 148, 148)]), plain_basis())
+  findings = findings_in(company([person("Ann", checks, 148, 148)]), plain_basis())
   expect findings.map(finding => finding.cause.kind) == [:voided, :paid_outside_year]
 }
 
@@ -79,14 +74,14 @@ test "so they are when several pairs fit, by the rule for ties and in any order"
   ]
 
   ann = person("Ann", each(checks.list(), checks.reversed()), 179, 179)
-  expect causes_in(company([ann]), plain_basis())
+  expect findings_in(company([ann]), plain_basis())
       .map(it => (it.cause.changes, it.guessed_for.keys()))
     == [([:recount("Ann", 3, :once)], ["Ann"]), ([:recount("Ann", 5, :once)], ["Ann"])]
 }
 
 test "a draft that caps each check by itself is found to have no yearly cap" {
   checks = [stub(1, "2026-03-01", [("Pay", 3000.01)]), stub(2, "2026-04-01", [("Pay", 3000)])]
-  findings = causes_in(company([person("Ann", checks, 6000.01, 6000.01)]), plain_basis())
+  findings = findings_in(company([person("Ann", checks, 6000.01, 6000.01)]), plain_basis())
   expect findings.map(finding => finding.cause.changes) == [[:for_all(:cap("3", none))]]
 }
 
@@ -100,7 +95,7 @@ test "a code that's wrong for one person is said to feed her capped box in just 
   ann = person("Ann", [stub(1, "2026-03-01", [("Pay", 5200), ("401k", 400)])], 5200, 5000)
   bo = person("Bo", [stub(1, "2026-03-01", [("Pay", 900), ("401k", 70)])], 830, 830)
   books = company([ann, bo])
-  expect causes_in(books, deferring_basis())
+  expect findings_in(books, deferring_basis())
       .filter(finding => finding.cause.kind == :own_pay_code)
       .map(finding => wording.title(books, finding.cause))
     == ["401k is ignored in boxes 1 and 3, for Ann only"]
@@ -123,7 +118,7 @@ test "however near the cap, a cause tells one story of how a code was fed" (
   ])
 
   draft_by(edit books, deferring_basis().with_faults(faults))
-  told = causes_in(books, deferring_basis())
+  told = findings_in(books, deferring_basis())
     .filter(finding => finding.cause.kind is :pay_code | :own_pay_code)
     .flat_map(finding => finding.cause.changes)
   expect told.any(change => faults.has(change))
@@ -134,8 +129,8 @@ test "however near the cap, a cause tells one story of how a code was fed" (
 
 test "there's nothing to find in a draft that's right, or in no books at all" {
   ann = person("Ann", [stub(1, "2026-03-01", [("Pay", 100)])], 100, 100)
-  expect causes_in(company([ann]), plain_basis()).is_empty()
-  expect causes_in(company([]), plain_basis()).is_empty()
+  expect findings_in(company([ann]), plain_basis()).is_empty()
+  expect findings_in(company([]), plain_basis()).is_empty()
 }
 
 // Check 0 is for last December, check 3 is voided, and check 7 is paid next January.
@@ -173,7 +168,7 @@ test "any one planted fault is explained by a cause that breaks nothing" (seed: 
   ])
 
   draft_by(edit books, planted)
-  best = causes_in(books, plain_basis())[0]
+  best = findings_in(books, plain_basis())[0]
   after = statements_of(books, plain_basis().with_faults(best.cause.changes))
   expect best.is_clean() and after.all(statement => statement.status() != :open)
 }

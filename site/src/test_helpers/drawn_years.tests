@@ -2,13 +2,10 @@
 import random
 import ../files/joining
 import ../files/reading { read_draft, read_rules, read_stubs }
-import ../payroll/basis { Basis, Count }
+import ../payroll/basis { Count }
 import ../payroll/books { Books }
 import ../payroll/money { Usd }
 import ../payroll/rules { Feed, Rules }
-import ../payroll/statement { statements_of }
-import ../search/causes { find_causes }
-import ../search/finding { Finding, Inquiry }
 
 // `distance` is how many days the pay date is from December 31, 2026.
 pub table Payday | worked: Str  | paid: Str    | distance: Int {
@@ -101,9 +98,4 @@ pub fn Year.books(self, seed: u8) -> Books {
   rng.shuffle(edit rows)
   stubs = "Employee ID,Check,Work through,Paid on,Status,Pay,Life,Dental,Tax\n{rows.join("\n")}"
   joining.join("Tiny Co", 2026, read_stubs(stubs), read_draft(draft))
-}
-
-pub fn findings_in(books: Books, basis: Basis) -> List<Finding> {
-  statements = statements_of(books, basis)
-  find_causes(Inquiry { books, basis, statements })
 }

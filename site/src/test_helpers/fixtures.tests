@@ -1,9 +1,12 @@
-// Short ways to write books in tests. The tax year is always 2026.
+// Short ways to write books in tests, and to search them. The tax year is always 2026.
 import time { Date }
 import ../payroll/basis { Basis }
 import ../payroll/books { Books, Box, Check, Employee, Line }
 import ../payroll/money { Usd }
 import ../payroll/rules { Rule, Rules }
+import ../payroll/statement { statements_of }
+import ../search/causes { find_causes }
+import ../search/finding { Finding, Inquiry }
 
 pub fn day(text: Str) -> Date { Date.parse(text) else panic("that isn't a date") }
 
@@ -47,4 +50,9 @@ pub fn company(employees: List<Employee>) -> Books {
     boxes: [Box { id: "1", title: "Wages" }, Box { id: "3", title: "Capped wages" }],
     employees,
   }
+}
+
+pub fn findings_in(books: Books, basis: Basis) -> List<Finding> {
+  statements = statements_of(books, basis)
+  find_causes(Inquiry { books, basis, statements })
 }
