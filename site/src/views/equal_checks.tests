@@ -1,7 +1,7 @@
 // Which check is blamed when several of a person's would fit.
 import test_tabs { BrowserTab, css }
-import ../test_helpers/downloads { whys }
-import ../test_helpers/steps { cards, check_either_way }
+import ../test_helpers/downloads { correct_figures, whys }
+import ../test_helpers/steps { accept, cards, check_either_way, check_files }
 
 with test_tabs
 
@@ -88,4 +88,57 @@ test "alone, it's her last, unless one crosses the year's boundary" {
   tab = check([(ann_salaried.replace(",2026-03-06", dates), "E1,Ann,4000.20")])
   expect cards(tab) == ["{cause}: Fixes 1, Breaks 0"]
   expect said_of_another(tab) == [guess_for_ann]
+}
+
+test "checks that only fit together, by the date of the work, are no guess" {
+  set_time_limit(120s)
+  stubs = """
+    E1,Ann,101,2025-12-26,2026-01-02,500.10
+    E1,Ann,102,,2026-06-19,700.25
+    E1,Ann,103,2026-12-25,2027-01-04,900.45
+    """
+  (tab, cause) = (check([(stubs, "E1,Ann,1600.70")]), "Checks were counted by the date of the work")
+  expect cards(tab) == ["{cause}: Fixes 1, Breaks 0"]
+  expect said_of_another(tab) == []
+  tab.click("Accept")
+  expect correct_figures(tab) == ["Ann 1200.35: {cause}"]
+}
+
+const headings_with_status = "Employee ID,Name,Check,Work through,Paid on,Status,Pay"
+
+test "a voided check and a January one that each fit are both offered, as guesses" {
+  set_time_limit(120s)
+  stubs = """
+    {headings_with_status}
+    E1,Ann,101,,2026-03-06,Void,500.10
+    E1,Ann,102,,2026-06-19,Paid,700.25
+    E1,Ann,103,2026-12-25,2027-01-04,Paid,500.10
+    """
+  tab = check_either_way(stubs, "Employee ID,Name,1\nE1,Ann,1200.35")
+  causes = ["Voided check 101 was counted", counted_in_january]
+  expect cards(tab) == causes.map(cause => "{cause}: Fixes 1, Breaks 0")
+  for cause in causes {
+    tab.click("Review: {cause}")
+    expect tab.is_visible(guess_for_ann)
+    tab.click("Cancel")
+  }
+}
+
+test "of two rows that differ only in their work dates, a void cancels the first in the file" {
+  set_time_limit(120s)
+  (first, second, cause) = each(
+    ("2025-12-26", "2026-01-01", "Check 101 was left out"),
+    ("2026-01-01", "2025-12-26", "Pay dated Jan 2, 2026 was left out of 2026"),
+  )
+  stubs = """
+    {headings_with_status}
+    E1,Ann,101,{first},2026-01-02,Paid,500.10
+    E1,Ann,101,{second},2026-01-02,Paid,500.10
+    E1,Ann,101,,2026-01-09,Void,-500.10
+    E1,Ann,102,,2026-06-19,Paid,700.25
+    """
+  tab = check_files(stubs, "Employee ID,Name,1\nE1,Ann,700.25")
+  expect cards(tab) == ["{cause}: Fixes 1, Breaks 0"]
+  accept(tab, cause)
+  expect correct_figures(tab) == ["Ann 1200.35: {cause}"]
 }

@@ -1,5 +1,6 @@
 // Someone who's paid, and whose statement is absent or all zeros.
-import test_tabs
+import test_tabs { BrowserTab, css }
+import ../test_helpers/saved_years { open_saved }
 import ../test_helpers/steps { accept, cards, check_either_way }
 import ../test_helpers/downloads { cells_in, downloaded, whys }
 import ../test_helpers/revised_year { revise }
@@ -17,14 +18,18 @@ const rules = "Pay code,1,2\nPay,Add,\nTax,,Add"
 const ann_alone = "Employee ID,Name,1,2\nE1,Ann,1000.10,100.01"
 const bob_left_out = "Bob was left out of the draft"
 
+fn corrected_statements(tab: BrowserTab) -> List<List<Text>> {
+  tab.click("Corrections")
+  cells_in(downloaded(tab, "Corrected statements"))
+}
+
 test "someone who's missing from the draft has one cause, and then a whole statement" {
   set_time_limit(120s)
   tab = check_either_way(stubs, each(ann_alone, "{ann_alone}\nE2,Bob,0.00,"), rules: rules)
   expect cards(tab) == ["{bob_left_out}: Fixes 1, Breaks 0"]
   accept(tab, bob_left_out)
   tab.reload()
-  tab.click("Corrections")
-  expect cells_in(downloaded(tab, "Corrected statements"))
+  expect corrected_statements(tab)
     == [["E1", "Ann", "1000.10", "100.01"], ["E2", "Bob", "1600.40", "160.05"]]
   expect whys(tab) == ["Bob 1: {bob_left_out}", "Bob 2: {bob_left_out}"]
 }
@@ -55,4 +60,34 @@ test "a pay code that the draft got wrong for the others isn't among his reasons
   accept(tab, bob_left_out)
   expect whys(tab)
     == ["Ann 2: Tax is ignored in box 2", "Bob 1: {bob_left_out}", "Bob 2: {bob_left_out}"]
+}
+
+test "one box that's corrected by hand gives him half a statement, until his cause is accepted" {
+  set_time_limit(120s)
+  tab = check_either_way(stubs, ann_alone, rules: rules)
+  tab.visit("/employees?id=E2&box=1")
+  tab.click("Correct it by hand")
+  tab.click("Accept")
+  expect corrected_statements(tab)[1] == ["E2", "Bob", "1600.40", "0.00"]
+
+  tab.click("Statements")
+  expect tab.texts(css(".cause .eyebrow, .cause h3"))[..2] == ["Missing statement", bob_left_out]
+  tab.click("Review: {bob_left_out}")
+  expect tab.is_visible("Their statement is absent or all zeros, so none of their pay is on it.")
+  tab.click("Accept")
+  expect corrected_statements(tab)[1] == ["E2", "Bob", "1600.40", "160.05"]
+  expect whys(tab)
+    == ["Bob 1: The figure in Bob’s box 1 is wrong; {bob_left_out}", "Bob 2: {bob_left_out}"]
+}
+
+const saved_with_his_cause =
+  `{"books":{"company":"Tiny Co","year":2026,"codes":["Pay"],"boxes":[{"id":"1","title":""}],`
+    + `"employees":[{"id":"E2","name":"Bob","checks":[`
+    + `{"id":2,"number":"201","worked_through":"2026-03-06","paid_on":"2026-03-06",`
+    + `"is_void":false,"lines":[{"code":"Pay","amount":900.15}]}],"draft":{}}]},`
+    + `"review":{"supplied_rules":{"boxes":{"1":{"feeds":{"Pay":"add"}}}},"entries":[`
+    + `{"fault":{"kind":"left_out_of_draft","changes":[{"recount":["E2",2,"left_out"]}]}}]}}`
+
+test "a year that was saved with his cause still has it" {
+  expect whys(open_saved("/", saved_with_his_cause)) == ["Bob 1: {bob_left_out}"]
 }

@@ -1,7 +1,7 @@
 // What's said of a cause that's about more than one check.
 import test_tabs { BrowserTab, css }
 import ../test_helpers/steps { accept, cards, check_either_way }
-import ../test_helpers/downloads { whys }
+import ../test_helpers/downloads { correct_figures, whys }
 import ../test_helpers/revised_year { revise }
 
 with test_tabs
@@ -55,4 +55,23 @@ test "one person's checks are all named, the earliest first" {
   expect cards(tab) == ["{title}: Fixes 1, Breaks 0"]
   accept(tab, title)
   expect whys(tab) == ["Ann 1: Voided checks 101 and 102 were counted"]
+}
+
+test "of two checks that were counted twice, one is named by its number and one by its date" {
+  set_time_limit(120s)
+  stubs = """
+    Employee ID,Name,Check,Paid on,Pay
+    E1,Ann,101,2026-03-06,500.10
+    E1,Ann,102,2026-06-19,700.25
+    E2,Bob,,2026-03-06,300.45
+    E2,Bob,,2026-06-19,800.40
+    """
+  tab = check_either_way(stubs, "Employee ID,Name,1\nE1,Ann,1900.60\nE2,Bob,1901.25")
+  title = "2 checks dated Jun 19, 2026 were counted twice"
+  expect cards(tab) == ["{title}: Fixes 2, Breaks 0"]
+  accept(tab, title)
+  expect correct_figures(tab) == [
+    "Ann 1200.35: Check 102 was counted twice",
+    "Bob 1100.85: Check of Jun 19, 2026 was counted twice",
+  ]
 }

@@ -9,6 +9,26 @@ const rules = "Pay code,1,2,9\nPay,Add,,\nTax,,Add,\nDues,,,"
 
 fn warnings(tab: BrowserTab) -> List<Text> { tab.texts(css(".alert")) }
 
+test "all eight warnings can show at once, in their order" {
+  stubs = """
+    Employee ID,Name,Check,Paid on,Status,Pay,Prize
+    E1,Ann,101,2026-03-06,Paid,1000.10,25.00
+    E1,Ann,101,2026-03-09,Void,,
+    E2,Bob,201,2026-03-06,Paid,900.15,
+    """
+  draft = "Employee ID,Name,1,2\nE1,Amy,1000.10,\nE3,Cy,50.00,"
+  expect warnings(choose_files(stubs, draft, rules: "Pay code,1,9\nPay,Add,\nTips,Add,Add")) == [
+    "Paid, but not in the draft: Bob.",
+    "In the draft, but not paid in 2026: Cy.",
+    "IDs with different names: E1 (Amy / Ann).",
+    "Boxes that have no rule: 2.",
+    "Boxes in the rules, but not in the draft: 9.",
+    "Codes in the rules, but not on the stubs: Tips.",
+    "Checks that still count, though also listed as Void: 101 (Amy).",
+    "Pay codes that feed no box: Prize $25.00.",
+  ]
+}
+
 const stubs_with_severance = """
   Employee ID,Name,Check,Paid on,Status,Pay,Tax,Severance,Dues,Prize
   E1,Ann,101,2026-03-06,Paid,2000.00,240.00,,,
@@ -159,6 +179,17 @@ test "every such check is named, by ID and then by pay date" {
     + [4, 3, 2, 1].map(number => "E1,Ann,{number},2026-0{9 - number}-01")
   expect warnings(choose_rows(checks.flat_map(it => ["{it},Paid,10", "{it},Void,"])))
     == ["{still_counts} 4 (Ann), 3 (Ann), 2 (Ann), 1 (Ann), 7 (Bob) and 6 (Bob)."]
+}
+
+test "those IDs go a character at a time, whatever their case, and tell namesakes apart" {
+  people = ["E3,Ann", "e2,Ann", "E10,Bob"]
+  checks = people.map(who => "{who},7,2026-03-06,Paid,100.10\n{who},7,2026-03-09,Void,")
+  tab = choose_files(
+    "Employee ID,Name,Check,Paid on,Status,Pay\n{checks.join("\n")}",
+    "Employee ID,Name,1\n{people.map(who => "{who},100.10").join("\n")}",
+  )
+
+  expect warnings(tab) == ["{still_counts} 7 (Bob), 7 (Ann (e2)) and 7 (Ann (E3))."]
 }
 
 test "nothing is said if the Void row cancels it or isn't its own, or it's another year's" {
