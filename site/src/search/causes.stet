@@ -1,15 +1,15 @@
 // Gathers clues from every mismatched statement, joins them into causes, and keeps the best.
 import ../payroll/basis { Basis, Change, RuleChange }
 import ../payroll/cause { Cause, for_everyone }
-import ./check_clues
+import ./check_clues { CheckClue }
 import ./code_clues { CodeClue }
 import ./figure_clues
 import ./finding { Finding, Inquiry, Place }
-import ./ties { Tie }
+import ./ties { check_findings }
 import ./worksheet { worksheet }
 
 // What has been noticed about anyone.
-data Clues { codes: List<CodeClue> = [], checks: List<Tie> = [] }
+data Clues { codes: List<CodeClue> = [], checks: List<CheckClue> = [] }
 
 // The causes that are worth a look, with the most useful first.
 pub fn find_causes(inquiry: Inquiry) -> List<Finding> {
@@ -78,9 +78,7 @@ fn Clues.gather(edit self, inquiry: Inquiry, position: Int, basis: Basis) {
     @codes.extend(code_clues.code_clues(inquiry.books, employee, sheet))
   }
 
-  for clue in check_clues.check_clues(employee, inquiry.books.year, sheet) {
-    @checks.push(Tie { employee: employee.id, stories: clue.miscounts.map(it => [it]) })
-  }
+  @checks.extend(check_clues.check_clues(employee, inquiry.books.year, sheet))
 }
 
 // Supposes that each known cause is true in turn, and looks for another that explains the rest.
@@ -92,16 +90,14 @@ fn Clues.look_again(edit self, inquiry: Inquiry, position: Int, known: [Finding]
   }
 
   employee = inquiry.books.employees[position]
-  pairs = check_clues.miscounted_pairs(inquiry.books, employee, inquiry.basis)
-  @checks.push(Tie { employee: employee.id, stories: pairs })
+  if check_clues.pair_clue(inquiry.books, employee, inquiry.basis) is some(clue) {
+    @checks.push(clue)
+  }
 }
 
 fn Clues.findings(self, inquiry: Inquiry) -> List<Finding> {
   by_code = @codes.group_by(clue => clue.code).values()
-  by_code.flat_map(clues => code_findings(inquiry, clues))
-    + ties.settle(@checks, inquiry.books.year).map(blame => {
-      Finding { ..inquiry.try_out(blame.cause), guessed_for: blame.guessed_for }
-    })
+  by_code.flat_map(clues => code_findings(inquiry, clues)) + check_findings(inquiry, @checks)
 }
 
 // A misclassified code is usually wrong in several boxes, which make one cause. The boxes in which

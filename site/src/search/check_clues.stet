@@ -1,41 +1,57 @@
 // Looks for checks that the draft counted wrongly.
-import ../payroll/basis { Basis, Change, Count }
+import ../payroll/basis { Basis }
 import ../payroll/books { Books, Check, Employee }
 import ../payroll/cause { Kind }
 import ../payroll/money { Usd }
+import ./miscount { Miscount }
 import ./worksheet { Working, worksheet }
 
-data Recount { check: Check, count: Count }
+pub type Pair = (Miscount, Miscount)
 
-// A way in which one employee's checks might have been miscounted. The earliest paid is first.
-pub type Miscount { pub readonly kind: Kind, recounts: List<Recount> }
+// What would explain some of one employee's boxes. Any one of the miscounts does so `alone`, or any
+// one of the pairs `together`. There's at least one, and if there are more, they fit equally well.
+pub type CheckClue = alone(List<Miscount>) | together(List<Pair>)
 
-// Any one of the miscounts would explain just the boxes whose ids are in `closes`.
-pub data CheckClue { miscounts: List<Miscount>, closes: List<Text> }
+// The ids of some of a statement's boxes, in the draft's order.
+type Boxes = List<Text>
 
-// Miscounts of one kind with one pay date are a single cause, however many people they touch.
-pub type PayRun = (Kind, Int)
-
-pub fn Miscount.changes(self, employee: Str) -> List<Change> {
-  @recounts.map(recount => :recount(employee, recount.check.id, recount.count))
-}
-
-pub fn Miscount.size(self) -> Int { @recounts.size }
-
-pub fn Miscount.first_check(self) -> read Check { @recounts[0].check }
-
-pub fn Miscount.pay_run(self) -> PayRun { (@kind, @first_check().paid_on.day_number()) }
-
-pub fn Miscount.shares_a_check_with(self, other: Miscount) -> Bool {
-  @recounts.any(mine => other.recounts.any(theirs => mine.check.id == theirs.check.id))
-}
-
-// The miscounts that explain some of the employee's boxes and spoil none, unless another explains
-// those boxes and more.
+// A clue for each set of boxes that a miscount explains, unless another explains those and more.
 pub fn check_clues(employee: Employee, year: Int, sheet: [Working]) -> List<CheckClue> {
-  var by_boxes = Map<List<Text>, List<Miscount>>()
+  by_boxes = miscounts_by_boxes(employee, year, sheet)
+  by_boxes.keys()
+    .filter(boxes => not by_boxes.any((other, _) => outdoes(other, boxes)))
+    .sorted_by(boxes => (-boxes.size, boxes[..]))
+    .map(boxes => :alone(by_boxes[boxes]))
+}
+
+fn outdoes(better: Boxes, boxes: Boxes) -> Bool {
+  better.size > boxes.size and boxes.all(box => better.has(box))
+}
+
+// Each way that a boundary check and one other might both be miscounted. There are so many pairs
+// that some will fit a box or two by chance, so these have to explain the whole statement.
+pub fn pair_clue(books: Books, employee: Employee, basis: Basis) -> CheckClue? {
+  var pairs = List<Pair>()
+  for first in boundary_miscounts(employee, books.year, worksheet(books, employee, basis)) {
+    rest = worksheet(books, employee, basis.with_faults(first.changes(books.year)))
+    still_open = rest.filter(box => box.is_open()).map(it => it.box)
+    by_boxes = miscounts_by_boxes(employee, books.year, rest)
+    seconds = by_boxes.get(still_open) else continue
+    for second in seconds { pairs.push((first, second)) }
+  }
+
+  if pairs.is_empty() { none } else { CheckClue.together(pairs) }
+}
+
+// The miscounts that explain some of the employee's boxes and spoil none, by those boxes.
+fn miscounts_by_boxes(
+  employee: Employee,
+  year: Int,
+  sheet: [Working],
+) -> Map<Boxes, List<Miscount>> {
+  var by_boxes = Map<Boxes, List<Miscount>>()
   for miscount in boundary_miscounts(employee, year, sheet)
-      + plain_miscounts(employee, year, sheet) {
+      + ordinary_miscounts(employee, year, sheet) {
     if sheet.any(box => box.is_opened_by(extra_in(box, miscount, year))) { continue }
     closed = sheet.filter(box => box.is_closed_by(extra_in(box, miscount, year)))
     if not closed.is_empty() {
@@ -43,55 +59,33 @@ pub fn check_clues(employee: Employee, year: Int, sheet: [Working]) -> List<Chec
     }
   }
 
-  clues = by_boxes.map((closes, miscounts) => CheckClue { miscounts, closes })
-  clues
-    .filter(clue => not clues.any(better => outdoes(better, clue)))
-    .sorted_by(clue => (-clue.closes.size, clue.closes[..]))
-}
-
-fn outdoes(better: CheckClue, clue: CheckClue) -> Bool {
-  better.closes.size > clue.closes.size and clue.closes.all(box => better.closes.has(box))
-}
-
-// Each way that a boundary check and one other might both be miscounted. There are so many pairs
-// that some will fit a box or two by chance, so these have to explain the whole statement.
-pub fn miscounted_pairs(books: Books, employee: Employee, basis: Basis) -> List<List<Miscount>> {
-  var pairs = List<List<Miscount>>()
-  for first in boundary_miscounts(employee, books.year, worksheet(books, employee, basis)) {
-    rest = worksheet(books, employee, basis.with_faults(first.changes(employee.id)))
-    clues = check_clues(employee, books.year, rest)
-    best = clues.first() else continue
-    if best.closes.size < rest.count(box => box.is_open()) { continue }
-    for second in best.miscounts { pairs.push([first, second]) }
-  }
-
-  pairs
+  by_boxes
 }
 
 fn extra_in(box: Working, miscount: Miscount, year: Int) -> Usd {
-  miscount.recounts.sum(recount => {
-    extra_times = recount.count.times - box.method.count(recount.check, year).times
-    box.method.rule.share(recount.check) * extra_times
+  miscount.checks.sum(check => {
+    extra_times = miscount.count_of(check, year).times - box.method.count(check, year).times
+    box.method.rule.share(check) * extra_times
   })
 }
 
 // The voided checks and those that cross the year's ends, each by itself and then all together.
 fn boundary_miscounts(employee: Employee, year: Int, sheet: [Working]) -> List<Miscount> {
-  var miscounts = List<Miscount>(), voided = List<Recount>(), crossing = List<Recount>()
+  var miscounts = List<Miscount>(), voided = List<Check>(), crossing = List<Check>()
   for check in unquestioned(employee, sheet) {
     kind = boundary_kind(check, year) else continue
-    recount = Recount { check, count: if check.belongs_in(year) { :left_out } else { :once } }
-    miscounts.push(Miscount { kind, recounts: [recount] })
+    miscounts.push(Miscount { employee: employee.id, kind, checks: [check] })
     if check.is_void {
-      voided.push(recount)
+      voided.push(check)
     } else if check.belongs_in(year) != (check.worked_through.year == year) {
-      crossing.push(recount)
+      crossing.push(check)
     }
   }
 
   for (kind, together) in [(Kind.voided, voided), (Kind.by_work_date, crossing)] {
     if together.size < 2 { continue }
-    miscounts.push(Miscount { kind, recounts: together.sorted_by(it => it.check.order()) })
+    checks = together.sorted_by(check => check.order())
+    miscounts.push(Miscount { employee: employee.id, kind, checks })
   }
 
   miscounts
@@ -104,11 +98,11 @@ fn boundary_kind(check: Check, year: Int) -> Kind? {
   none
 }
 
-fn plain_miscounts(employee: Employee, year: Int, sheet: [Working]) -> List<Miscount> {
+fn ordinary_miscounts(employee: Employee, year: Int, sheet: [Working]) -> List<Miscount> {
   checks = unquestioned(employee, sheet).filter(check => check.belongs_in(year))
   checks.flat_map(check => [
-    Miscount { kind: :missing_check, recounts: [Recount { check, count: :left_out }] },
-    Miscount { kind: :doubled_check, recounts: [Recount { check, count: :twice }] },
+    Miscount { employee: employee.id, kind: :missing_check, checks: [check] },
+    Miscount { employee: employee.id, kind: :doubled_check, checks: [check] },
   ])
 }
 

@@ -1,16 +1,19 @@
 import ../payroll/basis { Fault }
+import ../payroll/statement { statements_of }
 import ../test_helpers/fixtures { company, person, plain_basis, stub }
-import ./ties { Tie }
+import ./finding { Inquiry }
+import ./ties { check_findings }
 
 // Each cause that the clues lead to, as its kind and its checks, for a draft that has this figure
 // in both boxes.
 fn clues_for(checks: List<Check>, drafted: Usd) -> List<(Kind, List<Int>)> {
   ann = person("Ann", checks, drafted, drafted)
-  clues = check_clues(ann, 2026, worksheet(company([ann]), ann, plain_basis()))
-  found = clues.map(clue => Tie { employee: "Ann", stories: clue.miscounts.map(it => [it]) })
-  ties.settle(found, 2026).map(blame => {
-    ids = blame.cause.changes.filter_map(it => if it is :recount(_, id, _) { id } else { none })
-    (blame.cause.kind, ids)
+  (books, basis) = (company([ann]), plain_basis())
+  statements = statements_of(books, basis)
+  clues = check_clues(ann, 2026, worksheet(books, ann, basis))
+  check_findings(Inquiry { books, basis, statements }, clues).map(finding => {
+    ids = finding.cause.changes.filter_map(it => if it is :recount(_, id, _) { id } else { none })
+    (finding.cause.kind, ids)
   })
 }
 
@@ -69,6 +72,7 @@ test "a check that's carried over in one box can still be blamed for another" {
   }
 
   sheet = worksheet(company([ann]), ann, Basis { ..plain_basis(), faults: [carried] })
-  expect check_clues(ann, 2026, sheet).map(it => (it.miscounts.map(one => one.kind), it.closes))
-    == [([:voided], ["3"])]
+  voided = Miscount { employee: "Ann", kind: :voided, checks: [ann.checks[3]] }
+  expect check_clues(ann, 2026, sheet) == [:alone([voided])]
+  expect miscounts_by_boxes(ann, 2026, sheet).keys() == [["3"]]
 }
