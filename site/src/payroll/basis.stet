@@ -26,8 +26,8 @@ pub type Change =
 // One employee's box, as the employee's id and the box's.
 pub type BoxKey = (Text, Text)
 
-// What an accepted cause says that the draft did. If it was carried over from an earlier draft, it
-// only holds in the boxes that kept it.
+// All that one accepted cause says that the draft did. If it was carried over from an earlier
+// draft, it only holds in the boxes that kept it.
 pub data Fault { changes: List<Change>, only_in: Set<BoxKey>? = none }
 
 pub data Basis { rules: Rules, faults: List<Fault> = [] }
@@ -77,7 +77,7 @@ pub fn Change.employee(self) -> Text? {
 
 // Whether the change has any bearing on this employee's box.
 pub fn Change.concerns(self, employee: Str, box: Str) -> Bool {
-  // It's never so of someone else's fault, or of one that's in another box.
+  // It's never so of a change for someone else, or of one that's in another box.
   claim if self is :for_one(id, _) | :recount(id, _, _) | :slip(id, _, _) and id != employee {
     not result
   }
@@ -151,8 +151,9 @@ pub fn Basis.changes_in(self, employee: Str, box: Str) -> List<Change> {
   found
 }
 
-pub fn Basis.with_faults(self, more: [Change]) -> Basis {
-  Basis { rules: @rules, faults: @faults + [Fault { changes: more }] }
+// The basis with one more fault, which makes these changes in every box that they're about.
+pub fn Basis.with_fault(self, changes: [Change]) -> Basis {
+  Basis { rules: @rules, faults: @faults + [Fault { changes }] }
 }
 
 pub fn amended(take rules: Rules, changes: [RuleChange]) -> Rules {
@@ -204,8 +205,8 @@ pub fn Basis.method(self, employee: Str, box: Str) -> Method {
     identical(result, Method { rule: @rules.for_box(box) })
   }
 
-  claim follows_faults(result, @rules.for_box(box), held_in(@faults, employee, box), employee, box)
-  claim follows_faults(
+  claim follows_changes(result, @rules.for_box(box), held_in(@faults, employee, box), employee, box)
+  claim follows_changes(
     result,
     @rules.for_box(box),
     bearing_on(@faults, employee, box),
@@ -218,65 +219,65 @@ pub fn Basis.method(self, employee: Str, box: Str) -> Method {
   method_of(@rules.for_box(box), @changes_in(employee, box))
 }
 
-// The method is the rule, but for what the faults say about this employee's box. Where two of them
+// The method is the rule, but for what the changes say about this employee's box. Where two of them
 // disagree, the later holds.
-pub spec fn follows_faults(
+pub spec fn follows_changes(
   method: Method,
   rule: Rule,
-  faults: [Change],
+  changes: [Change],
   employee: Str,
   box: Str,
 ) -> Bool {
-  changes = departures(faults, employee)
-  method.rule.cap == cap_after(rule.cap, changes, box)
+  departed = departures(changes, employee)
+  method.rule.cap == cap_after(rule.cap, departed, box)
     and (every code: Text {
-      method.rule.feed(code) == feed_after(rule.feed(code), changes, box, code)
+      method.rule.feed(code) == feed_after(rule.feed(code), departed, box, code)
     })
     and (every check: Int {
-      method.counts.get(check) == recount_in(faults, employee, check)
+      method.counts.get(check) == recount_in(changes, employee, check)
     })
-    and method.excess == slip_in(faults, employee, box)
+    and method.excess == slip_in(changes, employee, box)
 }
 
 // How the draft departed from the rules for this employee.
-pub spec fn departures(faults: [Change], employee: Str) -> [RuleChange] {
-  faults.flat_map(fault => match fault {
-    :for_all(change) => [change]
-    :for_one(id, change) if id == employee => [change]
+pub spec fn departures(changes: [Change], employee: Str) -> [RuleChange] {
+  changes.flat_map(change => match change {
+    :for_all(rule_change) => [rule_change]
+    :for_one(id, rule_change) if id == employee => [rule_change]
     else => []
   })
 }
 
-pub spec fn recount_in(faults: [Change], employee: Str, check: Int) -> Count? {
+pub spec fn recount_in(changes: [Change], employee: Str, check: Int) -> Count? {
   recounts =
-    faults.filter(it => it is :recount(id, its_check, _) and id == employee and its_check == check)
+    changes.filter(it => it is :recount(id, its_check, _) and id == employee and its_check == check)
   if recounts.last() is some(:recount(_, _, count)) { count } else { none }
 }
 
-pub spec fn slip_in(faults: [Change], employee: Str, box: Str) -> Usd {
-  slips = faults.filter(it => it is :slip(id, its_box, _) and id == employee and its_box == box)
+pub spec fn slip_in(changes: [Change], employee: Str, box: Str) -> Usd {
+  slips = changes.filter(it => it is :slip(id, its_box, _) and id == employee and its_box == box)
   if slips.last() is some(:slip(_, _, excess)) { excess } else { 0 }
 }
 
-// `concerns` leaves out no fault that has a bearing on the box.
-proof fn others_play_no_part(faults: [Change], employee: Str, box: Str) {
-  spec own = faults.filter(fault => fault.concerns(employee, box))
+// `concerns` leaves out no change that has a bearing on the box.
+proof fn others_play_no_part(changes: [Change], employee: Str, box: Str) {
+  spec own = changes.filter(change => change.concerns(employee, box))
 
   claim departures(own, employee).filter(it => it.sets_cap(box))
-    == departures(faults, employee).filter(it => it.sets_cap(box))
+    == departures(changes, employee).filter(it => it.sets_cap(box))
   claim every code: Text {
     departures(own, employee).filter(it => it.sets_feed(box, code))
-      == departures(faults, employee).filter(it => it.sets_feed(box, code))
+      == departures(changes, employee).filter(it => it.sets_feed(box, code))
   }
 
   claim every check: Int {
-    recount_in(own, employee, check) == recount_in(faults, employee, check)
+    recount_in(own, employee, check) == recount_in(changes, employee, check)
   }
 
-  claim slip_in(own, employee, box) == slip_in(faults, employee, box)
+  claim slip_in(own, employee, box) == slip_in(changes, employee, box)
 
-  if faults.size > 0 {
-    others_play_no_part(faults[..faults.size - 1], employee, box)
+  if changes.size > 0 {
+    others_play_no_part(changes[..changes.size - 1], employee, box)
   }
 }
 
@@ -290,24 +291,24 @@ pub fn Basis.slip(self, employee: Str, box: Str, gap: Usd) -> Change {
   :slip(employee, box, @method(employee, box).excess + gap)
 }
 
-fn method_of(take rule: Rule, faults: [Change]) -> Method {
-  claim if faults.is_empty() { identical(result, Method { rule: old rule }) }
+fn method_of(take rule: Rule, changes: [Change]) -> Method {
+  claim if changes.is_empty() { identical(result, Method { rule: old rule }) }
   claim every employee: Text, box: Text {
-    if faults.all(fault => fault.concerns(employee, box)) {
-      follows_faults(result, old rule, faults, employee, box)
+    if changes.all(change => change.concerns(employee, box)) {
+      follows_changes(result, old rule, changes, employee, box)
     }
   }
 
   var method = Method { rule }
-  for at, fault in faults {
+  for at, change in changes {
     invariant every employee: Text, box: Text {
-      if faults.all(it => it.concerns(employee, box)) {
-        follows_faults(method, old rule, faults[..at], employee, box)
+      if changes.all(it => it.concerns(employee, box)) {
+        follows_changes(method, old rule, changes[..at], employee, box)
       }
     }
 
-    match fault {
-      :for_all(change) | :for_one(_, change) => change.apply_to(edit method.rule)
+    match change {
+      :for_all(rule_change) | :for_one(_, rule_change) => rule_change.apply_to(edit method.rule)
       :recount(_, check, count) => method.counts[check] = count
       :slip(_, _, excess) => method.excess = excess
     }
@@ -329,7 +330,7 @@ pub fn Method.total(self, employee: Employee, year: Int) -> Usd {
   employee.checks.sum(check => @rule.share(check) * @count(check, year).times)
 }
 
-// Unless a fault says otherwise, a draft counts the year's paid checks once, and no others.
+// Unless a change says otherwise, a draft counts the year's paid checks once, and no others.
 pub spec fn times_counted(recount: Count?, check: Check, year: Int) -> Int {
   match recount {
     some(:left_out) => 0

@@ -4,7 +4,7 @@ import ../test_helpers/fixtures { company, person, plain_basis, stub }
 import ./statement { statements_of }
 
 // Each correction as its box's position, its new figure and its reasons.
-fn corrections_for(box_1: Usd, box_3: Usd, faults: [Change]) -> List<(Int, Usd, List<Int>)> {
+fn corrections_for(box_1: Usd, box_3: Usd, changes: [Change]) -> List<(Int, Usd, List<Int>)> {
   checks = [
     stub(1, "2026-03-01", [("Pay", 4900)]),
     stub(2, "2026-04-01", [("Pay", 200)], is_void: true),
@@ -12,20 +12,20 @@ fn corrections_for(box_1: Usd, box_3: Usd, faults: [Change]) -> List<(Int, Usd, 
   ]
 
   books = company([person("Ann", checks, box_1, box_3)])
-  entries = faults.map(fault => review.Entry.fault(Cause { kind: :voided, changes: [fault] }))
+  entries = changes.map(change => review.Entry.fault(Cause { kind: :voided, changes: [change] }))
   accepted = Review { supplied_rules: plain_basis().rules, entries }
   corrections(books, accepted, statements_of(books, accepted.basis()))
     .map(it => (it.box, corrected(it.cell), it.reasons))
 }
 
 test "a correction names the entries that move its figure, even behind a cap, and no others" {
-  faults: List<Change> = [
+  changes: List<Change> = [
     :recount("Ann", 2, :once),
     :for_all(:feed("1", "Life", :ignore)),
     :recount("Ann", 3, :once),
   ]
 
-  expect corrections_for(5400, 5000, faults) == [(0, 4900, [0, 2]), (1, 4900, [0, 2])]
+  expect corrections_for(5400, 5000, changes) == [(0, 4900, [0, 2]), (1, 4900, [0, 2])]
 }
 
 test "a box that's only partly explained isn't corrected" {

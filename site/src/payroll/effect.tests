@@ -24,7 +24,7 @@ test "a rule change reports what it breaks beside what it fixes" {
 }
 
 test "an accepted fault doesn't hide what a later rule change breaks" {
-  before = plain_basis().with_faults([:for_all(:cap("3", none))])
+  before = plain_basis().with_fault([:for_all(:cap("3", none))])
   after = Basis { ..before, rules: amended(before.rules, [:cap("3", 105)]) }
   expect outcomes(before, after) == [:broken, :broken, :shifted, :broken, :unchanged]
 }

@@ -180,14 +180,11 @@ pub proof fn withdrawal_leaves_other_rules(
   }
 }
 
-// Blaming the draft never changes the rules, and so never changes what a box should say.
-pub proof fn faults_leave_the_rules_alone(before: Review, after: Review, cause: Cause) {
+// Blaming the draft adds just that cause's fault, which is what its card was worked out from.
+pub proof fn a_cause_adds_its_fault(before: Review, after: Review, cause: Cause) {
   require identical(after.supplied_rules, before.supplied_rules)
   require identical(after.entries, before.entries + [Entry.fault(cause)])
-  claim after.basis().rules == before.basis().rules
-
-  // It adds just that cause's faults, which are what its card was worked out from.
-  claim identical(after.basis().faults, before.basis().with_faults(cause.changes).faults)
+  claim identical(after.basis().faults, before.basis().with_fault(cause.changes).faults)
 }
 
 pub spec fn have_same_rules(a: Review, b: Review) -> Bool {
@@ -195,7 +192,8 @@ pub spec fn have_same_rules(a: Review, b: Review) -> Bool {
     and changes_to_rules(a.entries) == changes_to_rules(b.entries)
 }
 
-// The rules in force go by the changes to them, whatever causes are on the list.
+// The rules in force go by the changes to them, whatever causes are on the list. So blaming the
+// draft never changes what a box should say.
 pub proof fn causes_leave_the_rules(a: Review, b: Review) {
   require have_same_rules(a, b)
   claim identical(a.basis().rules, b.basis().rules)

@@ -1,6 +1,6 @@
 // An employee's draft statement, set beside what the stubs say.
 import ./basis {
-  Basis, Change, Method, RuleChange, follows_faults, bearing_on, cap_after, departures, feed_after,
+  Basis, Change, Method, RuleChange, follows_changes, bearing_on, cap_after, departures, feed_after,
   held_in, recount_in, slip_in, times_counted,
 }
 import ./books { Books, Check, Employee }
@@ -65,8 +65,7 @@ pub fn cell_of(employee: Employee, box: Str, year: Int, basis: Basis) -> Cell {
   // However many checks were miscounted, only a slip can explain a figure that's over the cap.
   claim if cap is some(limit) and slip_in(held, employee.id, box) == 0 { result.expected <= limit }
 
-  // A box with no known faults is expected to be right.
-  claim if basis.faults.is_empty() { result.expected == result.rebuilt }
+  // A box that no known fault is about is expected to be right.
   claim result.expected == result.rebuilt
     or any fault in basis.faults { fault.concerns(employee.id, box) }
 
@@ -134,7 +133,7 @@ proof fn is_drafted_with(
   box: Str,
   year: Int,
 ) {
-  require follows_faults(method, rule, changes, employee, box)
+  require follows_changes(method, rule, changes, employee, box)
 
   spec total = checks.sum(
     check => method.rule.fed_by(check) * times_counted(method.counts.get(check.id), check, year)
@@ -167,22 +166,22 @@ pub fn statements_of(books: Books, basis: Basis) -> List<Statement> {
   books.employees.map(employee => statement_of(books, employee, basis))
 }
 
-// The statements as they'd be with more faults. The search asks this of every cause that it thinks
-// of, so only the boxes that those faults concern are added up again.
+// The statements as they'd be with one more fault, which has these changes. The search asks this of
+// every cause that it thinks of, so only the boxes that they concern are added up again.
 pub fn restated(
   books: Books,
   basis: Basis,
   current: [Statement],
-  faults: [Change],
+  changes: [Change],
 ) -> List<Statement> {
   claim if current == statements_of(books, basis) {
-    result == statements_of(books, basis.with_faults(faults))
+    result == statements_of(books, basis.with_fault(changes))
   }
 
-  after = basis.with_faults(faults)
+  after = basis.with_fault(changes)
   prove every employee in books.employees {
     every box in books.boxes {
-      if not faults.any(fault => fault.concerns(employee.id, box.id)) {
+      if not changes.any(change => change.concerns(employee.id, box.id)) {
         bearing_on(after.faults, employee.id, box.id)
           == bearing_on(basis.faults, employee.id, box.id)
       }
@@ -191,7 +190,7 @@ pub fn restated(
 
   // Each person who's left out of the draft has a cause with all their checks in it, so the others
   // are passed over without going through those.
-  people = Set.of(faults.map(fault => fault.employee()))
+  people = Set.of(changes.map(change => change.employee()))
   is_for_all = people.has(none)
   List.filled_by(books.employees.size, i => {
     employee = books.employees[i]
@@ -199,7 +198,7 @@ pub fn restated(
     Statement {
       cells: List.filled_by(books.boxes.size, j => {
         box = books.boxes[j].id
-        if faults.any(fault => fault.concerns(employee.id, box)) {
+        if changes.any(change => change.concerns(employee.id, box)) {
           cell_of(employee, box, books.year, after)
         } else {
           current[i].cells[j]

@@ -9,13 +9,13 @@ fn ann() -> Employee {
   person("Ann", checks, 5410, 5000)
 }
 
-fn expected_with(faults: [Change]) -> List<Usd> {
-  statement = statement_of(company([ann()]), ann(), plain_basis().with_faults(faults))
+fn expected_with(changes: [Change]) -> List<Usd> {
+  statement = statement_of(company([ann()]), ann(), plain_basis().with_fault(changes))
   expect statement.cells.map(cell => cell.rebuilt) == [2910, 3010]
   statement.cells.map(cell => cell.expected)
 }
 
-test "each kind of fault changes what's expected, and never what's rebuilt" {
+test "each kind of change changes what's expected, and never what's rebuilt" {
   expect expected_with([]) == [2910, 3010]
   expect expected_with([:for_all(:feed("1", "401k", :ignore))]) == [3010, 3010]
   expect expected_with([:for_one("Ann", :feed("3", "Life", :subtract))]) == [2910, 2990]
@@ -37,21 +37,21 @@ test "a draft's own cap is for the year too, the later of two holds, and a slip 
   expect expected_with([:slip("Ann", "3", 0.09), both_checks]) == [5410, 5000.09]
 }
 
-test "someone else's faults make no difference" {
+test "changes for someone else make no difference" {
   expect expected_with([:recount("Bo", 2, :once), :slip("Bo", "1", 5)]) == [2910, 3010]
   expect expected_with([:for_one("Bo", :cap("1", 0))]) == [2910, 3010]
 }
 
 test "a statement is explained only when every box is, to the cent" {
   books = company([ann()])
-  voided = plain_basis().with_faults([:recount("Ann", 2, :once)])
+  voided = plain_basis().with_fault([:recount("Ann", 2, :once)])
   expect statement_of(books, ann(), plain_basis()).status() == :open
   expect statement_of(books, ann(), voided).status() == :explained
-  expect statement_of(books, ann(), voided.with_faults([:slip("Ann", "3", 0.01)])).status() == :open
+  expect statement_of(books, ann(), voided.with_fault([:slip("Ann", "3", 0.01)])).status() == :open
 }
 
 test "a second slip in a box closes what the first left open" {
-  first = plain_basis().with_faults([:slip("Ann", "1", 100)])
-  second = first.with_faults([first.slip("Ann", "1", cell_of(ann(), "1", 2026, first).gap())])
+  first = plain_basis().with_fault([:slip("Ann", "1", 100)])
+  second = first.with_fault([first.slip("Ann", "1", cell_of(ann(), "1", 2026, first).gap())])
   expect cell_of(ann(), "1", 2026, second).status() == :explained
 }

@@ -25,9 +25,9 @@ test "just those with no statement are said to be left out, and that explains al
   ann = books.employees.first_where(it => it.id == "Ann") else panic("she has a check")
   var basis = Basis { rules: drawn_rules() }
   match earlier {
-    some(:by_hand(box)) => basis = basis.with_faults([:slip("Ann", books.boxes[box % 3].id, -7)])
+    some(:by_hand(box)) => basis = basis.with_fault([:slip("Ann", books.boxes[box % 3].id, -7)])
     some(:miscount(pick, count)) => {
-      basis = basis.with_faults([:recount("Ann", ann.checks[pick % ann.checks.size].id, count)])
+      basis = basis.with_fault([:recount("Ann", ann.checks[pick % ann.checks.size].id, count)])
     }
     none => {}
   }
@@ -53,12 +53,12 @@ test "no pay code is blamed for those who are left out alone" (year: Year, seed:
   })
 
   // A code may be on a check that only counts with another cause.
-  supposed = [basis].list() + findings.map(it => basis.with_faults(it.cause.changes))
+  supposed = [basis].list() + findings.map(it => basis.with_fault(it.cause.changes))
   for finding in findings.filter(it => it.cause.kind is :pay_code | :own_pay_code) {
     expect not finding.cause.changes.any(it => it is :for_one(id, _) and left_out.has(id))
     expect supposed.any(without => {
       before = statements_of(books, without)
-      after = statements_of(books, without.with_faults(finding.cause.changes))
+      after = statements_of(books, without.with_fault(finding.cause.changes))
       others.any(at => before[at] != after[at])
     })
   }

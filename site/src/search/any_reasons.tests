@@ -153,7 +153,7 @@ test "whoever shares a cause about checks, each row names all that person's, and
   }
 
   if changes.is_empty() { return }
-  for at, statement in statements_of(books, Basis { rules: drawn_rules() }.with_faults(changes)) {
+  for at, statement in statements_of(books, Basis { rules: drawn_rules() }.with_fault(changes)) {
     for box, cell in statement.cells { books.employees[at].draft["{box + 1}"] = cell.expected }
   }
 

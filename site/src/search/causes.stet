@@ -85,7 +85,7 @@ fn Clues.gather(edit self, inquiry: Inquiry, position: Int, basis: Basis) {
 fn Clues.look_again(edit self, inquiry: Inquiry, position: Int, known: [Finding]) {
   for finding in known {
     if finding.impacts.any(impact => impact.employee == position) {
-      @gather(inquiry, position, inquiry.basis.with_faults(finding.cause.changes))
+      @gather(inquiry, position, inquiry.basis.with_fault(finding.cause.changes))
     }
   }
 

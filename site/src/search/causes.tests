@@ -110,18 +110,18 @@ test "however near the cap, a cause tells one story of how a code was fed" (
 ) {
   (feed, is_for_all) = (each(Feed.ignore, Feed.add), each(false, true))
   changes = ["1", "3"].map(box => RuleChange.feed(box, "401k", feed))
-  faults =
+  planted =
     changes.map(it => if is_for_all { Change.for_all(it) } else { Change.for_one("Ann", it) })
   var books = company([
     person("Ann", [stub(1, "2026-03-01", [("Pay", Usd(pay)), ("401k", Usd(deferral))])], 0, 0),
     person("Bo", [stub(1, "2026-03-01", [("Pay", 9000), ("401k", 70)])], 0, 0),
   ])
 
-  draft_by(edit books, deferring_basis().with_faults(faults))
+  draft_by(edit books, deferring_basis().with_fault(planted))
   told = findings_in(books, deferring_basis())
     .filter(finding => finding.cause.kind is :pay_code | :own_pay_code)
     .flat_map(finding => finding.cause.changes)
-  expect told.any(change => faults.has(change))
+  expect told.any(change => planted.has(change))
   for change in told {
     expect change is :for_all(it) | :for_one(_, it) and changes.has(it)
   }
@@ -150,7 +150,7 @@ fn random_checks(seed: u16) -> List<Check> {
 }
 
 test "any one planted fault is explained by a cause that breaks nothing" (seed: u16, pick: u8) {
-  faults: List<Change> = [
+  changes: List<Change> = [
     :recount("Ann", 0, :left_out),
     :recount("Ann", 3, :once),
     :recount("Ann", 7, :once),
@@ -161,7 +161,7 @@ test "any one planted fault is explained by a cause that breaks nothing" (seed: 
     :for_one("Ann", :feed("1", "401k", :ignore)),
   ]
 
-  planted = plain_basis().with_faults([faults[pick % faults.size]])
+  planted = plain_basis().with_fault([changes[pick % changes.size]])
   var books = company([
     person("Ann", random_checks(seed), 0, 0),
     person("Bo", random_checks(seed +% 1), 0, 0),
@@ -169,6 +169,6 @@ test "any one planted fault is explained by a cause that breaks nothing" (seed: 
 
   draft_by(edit books, planted)
   best = findings_in(books, plain_basis())[0]
-  after = statements_of(books, plain_basis().with_faults(best.cause.changes))
+  after = statements_of(books, plain_basis().with_fault(best.cause.changes))
   expect best.is_clean() and after.all(statement => statement.status() != :open)
 }

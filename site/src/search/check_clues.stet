@@ -33,7 +33,7 @@ fn outdoes(better: Boxes, boxes: Boxes) -> Bool {
 pub fn pair_clue(books: Books, employee: Employee, basis: Basis) -> CheckClue? {
   var pairs = List<Pair>()
   for first in boundary_miscounts(employee, books.year, worksheet(books, employee, basis)) {
-    rest = worksheet(books, employee, basis.with_faults(first.changes(books.year)))
+    rest = worksheet(books, employee, basis.with_fault(first.changes(books.year)))
     still_open = rest.filter(box => box.is_open()).map(it => it.box)
     by_boxes = miscounts_by_boxes(employee, books.year, rest)
     seconds = by_boxes.get(still_open) else continue

@@ -16,7 +16,7 @@ pub fn explain(inquiry: Inquiry, findings: [Finding], place: Place) -> Explanati
     findings.filter(it => it.cause.changes.any(change => change.concerns(employee.id, box)))
   for i, first in relevant {
     for second in relevant[i + 1..] {
-      both = inquiry.basis.with_faults(first.cause.changes).with_faults(second.cause.changes)
+      both = inquiry.basis.with_fault(first.cause.changes).with_fault(second.cause.changes)
       if not cell_of(employee, box, inquiry.books.year, both).is_open() {
         return :together(first, second)
       }

@@ -20,7 +20,7 @@ pub fn Inquiry.try_out(self, cause: Cause) -> Finding {
   // as a full rebuild would find them.
   claim if @statements == statements_of(@books, @basis) {
     result.impacts
-      == effect.effect(@statements, statements_of(@books, @basis.with_faults(cause.changes)))
+      == effect.effect(@statements, statements_of(@books, @basis.with_fault(cause.changes)))
         .filter(impact => impact.outcome != :unchanged)
   }
 
