@@ -1,7 +1,7 @@
 // The year that's open, and everything that follows from it. It's saved in this browser.
 import json { Json }
 import storage
-import ./payroll/basis { RuleChange, differing }
+import ./payroll/amending { RuleChange, differing }
 import ./payroll/books { Books }
 import ./payroll/carrying { carried_over }
 import ./payroll/cause { Cause }

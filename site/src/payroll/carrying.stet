@@ -1,8 +1,9 @@
 // The correction list as it carries over to a revised draft.
-import ./basis { Basis, BoxKey }
+import ./basis { Basis }
 import ./books { Books, Employee, have_same_stubs, person_in }
 import ./comparison { Revision, Verdict }
 import ./corrections { is_moved }
+import ./faults { BoxKey }
 import ./money { Usd }
 import ./review {
   Entry, Review, causes_leave_the_rules, changes_to_rules, have_same_rules,

@@ -1,7 +1,7 @@
-import ./basis { Change }
 import ./cause { Cause }
 import ./corrections { corrections }
 import ../test_helpers/fixtures { company, person, plain_basis, stub }
+import ./faults { Change }
 import ./money { Usd }
 import ./statement { statements_of }
 

@@ -1,5 +1,6 @@
 // A cause is one story about why the draft is wrong, with the changes that the story amounts to.
-import ./basis { Change, RuleChange }
+import ./amending { RuleChange }
+import ./faults { Change }
 
 // These are in order from the likeliest story to the least likely.
 pub table Kind        | label: Str {

@@ -1,9 +1,10 @@
 // What a revised draft did with each box that's wrong in it, or in the draft before it.
 import fields
 import text_search
-import ./basis { Basis, BoxKey, Fault, bearing_on }
+import ./basis { Basis }
 import ./books { Books, Employee, absent, person_in }
 import ./corrections { corrections }
+import ./faults { BoxKey, Fault, bearing_on }
 import ./money { Usd }
 import ./review { Review }
 import ./statement { Cell, cell_of, drafted_with, statements_of }

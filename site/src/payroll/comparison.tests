@@ -1,6 +1,6 @@
-import ./basis { Change }
 import ./cause { Cause }
 import ../test_helpers/fixtures { company, person, plain_basis, stub }
+import ./faults { Change }
 import ./review { Entry }
 
 const void_counted: Change = :recount("Ann", 2, :once)

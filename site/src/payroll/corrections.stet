@@ -1,6 +1,7 @@
 // The figures that have to change before the statements go out.
-import ./basis { Basis, Fault }
+import ./basis { Basis }
 import ./books { Books, Employee }
+import ./faults { Fault }
 import ./money { Usd }
 import ./review { Review }
 import ./statement { Cell, Statement, cell_of, statements_of }

@@ -1,6 +1,6 @@
-import ./basis { Change }
 import ./cause { Cause }
 import ../test_helpers/fixtures { company, person, plain_basis, stub }
+import ./faults { Change }
 import ./statement { statements_of }
 
 // Each correction as its box's position, its new figure and its reasons.

@@ -1,5 +1,6 @@
-import ./basis { Basis, amended }
 import ../test_helpers/fixtures { company, person, plain_basis, stub }
+import ./amending { amended }
+import ./basis { Basis }
 import ./money { Usd }
 import ./statement { statements_of }
 

@@ -1,11 +1,11 @@
 // The specialist's rules, and the correction list that she builds up as she accepts causes.
 import json { Json }
-import ./basis {
-  Basis, BoxKey, Change, Fault, RuleChange, bearing_on, cap_after, feed_after, is_amended,
-}
+import ./amending { RuleChange, amended, cap_after, feed_after, is_amended }
+import ./basis { Basis }
 import ./books { Books }
 import ./cause { Cause }
 import ./effect { Impact }
+import ./faults { BoxKey, Change, Fault, bearing_on }
 import ./rules { Cap, Feed, Rules }
 import ./statement { statements_of }
 
@@ -42,7 +42,7 @@ pub fn Review.basis(self) -> Basis {
   }
 
   Basis {
-    rules: basis.amended(@supplied_rules, @entries.flat_map(entry => entry.rule_changes())),
+    rules: amended(@supplied_rules, @entries.flat_map(entry => entry.rule_changes())),
     faults: @faults(),
   }
 }

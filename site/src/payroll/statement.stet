@@ -1,9 +1,9 @@
 // An employee's draft statement, set beside what the stubs say.
-import ./basis {
-  Basis, Change, Method, RuleChange, follows_changes, bearing_on, cap_after, departures, feed_after,
-  held_in, recount_in, slip_in, times_counted,
-}
+import ./amending { RuleChange, cap_after, feed_after }
+import ./basis { Basis }
 import ./books { Books, Check, Employee }
+import ./faults { Change, bearing_on, held_in }
+import ./method { Method, departures, follows_changes, recount_in, slip_in, times_counted }
 import ./money { Usd }
 import ./rules { Feed, Rule }
 

@@ -1,6 +1,6 @@
 // Causes and rule changes, in a payroll specialist's words.
 import time { Date }
-import ./basis { RuleChange }
+import ./amending { RuleChange }
 import ./books { Books, Check }
 import ./cause { Cause, Kind, rule_changes_in }
 import ./money

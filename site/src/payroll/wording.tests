@@ -1,5 +1,5 @@
 import ../test_helpers/fixtures { company, person, plain_basis, stub }
-import ./basis { Change }
+import ./faults { Change }
 
 fn told(kind: Kind, changes: List<Change>) -> (Text, Text) {
   checks = [

@@ -1,5 +1,6 @@
 // Years in which anyone may be missing from the draft.
-import ../payroll/basis { Basis, Count }
+import ../payroll/basis { Basis }
+import ../payroll/faults { Count }
 import ../payroll/statement { statements_of }
 import ../payroll/wording
 import ../test_helpers/drawn_years { Year, drawn_rules, ids }

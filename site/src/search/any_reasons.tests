@@ -1,9 +1,11 @@
 // A correction's reason never gives a check or a mistake that's only someone else's.
 import ../files/writing { corrections_csv }
-import ../payroll/basis { Basis, Change, Count, RuleChange }
+import ../payroll/amending { RuleChange }
+import ../payroll/basis { Basis }
 import ../payroll/books { Books, Check }
 import ../payroll/cause { Cause, Kind }
 import ../payroll/corrections { corrections }
+import ../payroll/faults { Change, Count }
 import ../payroll/review { Review }
 import ../payroll/rules { Feed }
 import ../payroll/statement { statements_of }

@@ -1,7 +1,8 @@
 // Which checks are blamed, in years whose checks often fit equally well.
-import ../payroll/basis { Basis, Count }
+import ../payroll/basis { Basis }
 import ../payroll/books { Books }
 import ../payroll/cause { Cause }
+import ../payroll/faults { Count }
 import ../test_helpers/drawn_years { Mistake, Person, Stub, Year, drawn_rules, ids }
 import ../test_helpers/fixtures { findings_in }
 

@@ -1,6 +1,8 @@
 // Gathers clues from every mismatched statement, joins them into causes, and keeps the best.
-import ../payroll/basis { Basis, Change, RuleChange }
+import ../payroll/amending { RuleChange }
+import ../payroll/basis { Basis }
 import ../payroll/cause { Cause, for_everyone }
+import ../payroll/faults { Change }
 import ./check_clues { CheckClue }
 import ./code_clues { CodeClue }
 import ./figure_clues

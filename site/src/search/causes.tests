@@ -1,5 +1,5 @@
 import random
-import ../payroll/basis { amended }
+import ../payroll/amending { amended }
 import ../payroll/books { Books, Check }
 import ../payroll/cause { Kind }
 import ../payroll/effect { count_of }

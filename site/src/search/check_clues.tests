@@ -1,4 +1,4 @@
-import ../payroll/basis { Fault }
+import ../payroll/faults { Fault }
 import ../payroll/statement { statements_of }
 import ../test_helpers/fixtures { company, person, plain_basis, stub }
 import ./finding { Inquiry }

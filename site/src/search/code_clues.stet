@@ -1,5 +1,5 @@
 // Looks for pay codes that the draft fed to a box differently from the rules.
-import ../payroll/basis { RuleChange }
+import ../payroll/amending { RuleChange }
 import ../payroll/books { Books, Employee }
 import ../payroll/money { Usd }
 import ../payroll/rules { Feed }

@@ -1,7 +1,7 @@
 // Looks for what a draft's figures give away by themselves: a different cap, a missing statement or
 // a typing slip.
-import ../payroll/basis { Change }
 import ../payroll/books { Books, Employee }
+import ../payroll/faults { Change }
 import ../payroll/money { Usd }
 import ../payroll/rules { Cap }
 import ./worksheet { Working }

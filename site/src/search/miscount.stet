@@ -1,7 +1,7 @@
 // One way in which the draft might have counted some of an employee's checks wrongly.
-import ../payroll/basis { Change, Count }
 import ../payroll/books { Check }
 import ../payroll/cause { Kind }
+import ../payroll/faults { Change, Count }
 
 // `employee` is an ID, and `checks` has the earliest paid first.
 pub data Miscount { employee: Text, kind: Kind, checks: List<Check> }

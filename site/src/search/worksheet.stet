@@ -1,7 +1,8 @@
 // One employee's totals, on which an idea can be tried with a little arithmetic. An idea that works
 // here is only a clue. The causes that clues lead to are then tested against everyone.
-import ../payroll/basis { Basis, Method }
+import ../payroll/basis { Basis }
 import ../payroll/books { Books, Employee }
+import ../payroll/method { Method }
 import ../payroll/money { Usd }
 
 // How one box was added up. `total` is before the cap.

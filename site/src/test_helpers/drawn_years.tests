@@ -2,8 +2,8 @@
 import random
 import ../files/joining
 import ../files/reading { read_draft, read_rules, read_stubs }
-import ../payroll/basis { Count }
 import ../payroll/books { Books }
+import ../payroll/faults { Count }
 import ../payroll/money { Usd }
 import ../payroll/rules { Feed, Rules }
 

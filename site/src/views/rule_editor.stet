@@ -5,7 +5,7 @@ import icons { Icon }
 import extra/data_table
 import widgets/toasts
 import ../desk
-import ../payroll/basis { RuleChange }
+import ../payroll/amending { RuleChange, amended }
 import ../payroll/cause
 import ../payroll/money
 import ../payroll/rules { Cap, Feed }
@@ -23,7 +23,7 @@ table feed_label(feed: Feed) -> Str {
   :subtract => "− Subtract"
 }
 
-live proposed = basis.amended(desk.basis.rules, desk.rule_edits)
+live proposed = amended(desk.basis.rules, desk.rule_edits)
 
 fn is_edited(setting: RuleChange) -> Bool { desk.rule_edits.has(setting) }
 
