@@ -1,10 +1,11 @@
 // A cause is one story about why the draft is wrong, with the changes that the story amounts to.
+import json { Json }
 import ./amending { RuleChange }
 import ./faults { Change }
 
 // These are in order from the likeliest story to the least likely.
 pub table Kind        | label: Str {
-  left_out_of_draft   | "Missing statement"
+  missing_statement   | "Missing statement"
   voided              | "Voided check"
   paid_outside_year   | "Year boundary"
   worked_outside_year | "Year boundary"
@@ -18,6 +19,9 @@ pub table Kind        | label: Str {
   proposed            | "Your proposal"
   by_hand             | "By hand"
 }
+
+// Saved years have this name for it.
+pub Kind is Json { missing_statement as "left_out_of_draft" }
 
 pub data Cause { kind: Kind, changes: List<Change> }
 

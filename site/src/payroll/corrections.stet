@@ -130,17 +130,17 @@ pub fn is_moved(
     or cell_of(employee, box, year, without).expected != cell.expected
 }
 
-// What can show that an entry for everyone doesn't hold for someone: the entries that say who was
-// left out of the draft, and those that were accepted after it.
-data Exceptions { left_out: List<Fault>, later: Basis }
+// What can show that an entry for everyone doesn't hold for someone: the entries that say whose
+// statement is missing, and those that were accepted after it.
+data Exceptions { missing: List<Fault>, later: Basis }
 
 fn exceptions_to(review: Review, position: Int) -> Exceptions {
-  left_out = review.entries.filter(entry => {
-    entry is :fault(cause) | :carried(cause, _) and cause.kind == :left_out_of_draft
+  missing = review.entries.filter(entry => {
+    entry is :fault(cause) | :carried(cause, _) and cause.kind == :missing_statement
   })
 
   Exceptions {
-    left_out: left_out.filter_map(entry => entry.as_fault()),
+    missing: missing.filter_map(entry => entry.as_fault()),
     later: Review { ..review, entries: review.entries[position + 1..] }.basis(),
   }
 }
@@ -150,7 +150,7 @@ fn exceptions_to(review: Review, position: Int) -> Exceptions {
 fn Exceptions.cover(self, fault: Fault, employee: Str, box: Str) -> Bool {
   fault.changes.all(change => {
     :for_all(general) = change else return false
-    if general.box() != box or @left_out.any(it => it.concerns(employee, box)) { return true }
+    if general.box() != box or @missing.any(it => it.concerns(employee, box)) { return true }
     @later.changes_in(employee, box).any(it => {
       it is :for_one(_, own)
         and own != general

@@ -44,7 +44,7 @@ pub fn Statement.status(self) -> Status {
 }
 
 // The draft has no statement, or one of zeros, for someone who's due one.
-pub fn Statement.is_left_out(self) -> Bool {
+pub fn Statement.is_missing(self) -> Bool {
   @cells.all(cell => cell.draft == 0) and @cells.any(cell => cell.rebuilt != 0)
 }
 
@@ -188,7 +188,7 @@ pub fn restated(
     }
   }
 
-  // Each person who's left out of the draft has a cause with all their checks in it, so the others
+  // Each person whose statement is missing has a cause with all their checks in it, so the others
   // are passed over without going through those.
   people = Set.of(changes.map(change => change.employee()))
   is_for_all = people.has(none)

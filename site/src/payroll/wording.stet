@@ -67,7 +67,7 @@ pub fn entry_title(books: Books, entry: Entry) -> Text {
 pub fn title(books: Books, cause: Cause) -> Text {
   checks = recounted_checks(books, cause)
   match cause.kind {
-    :left_out_of_draft => "{listed(names_in(books, cause))} was left out of the draft"
+    :missing_statement => "{listed(names_in(books, cause))} was left out of the draft"
     :voided | :missing_check | :doubled_check => {
       if checks.size > 1 {
         checks_by_date(cause.kind, checks)
@@ -116,7 +116,7 @@ pub fn reason(books: Books, entry: Entry) -> Reason {
 pub fn detail(books: Books, rules: Rules, cause: Cause) -> Text {
   checks = recounted_checks(books, cause)
   match cause.kind {
-    :left_out_of_draft => "Their statement is absent or all zeros, so none of their pay is on it."
+    :missing_statement => "Their statement is absent or all zeros, so none of their pay is on it."
     :voided => "A voided check paid nothing, so it belongs in no box."
     :paid_outside_year | :worked_outside_year => {
       work = "It’s for work through {date(checks[0].worked_through)}"

@@ -95,12 +95,12 @@ test "whatever a saved cause joins together, each row gives just that person's o
 test "a cause for everyone is only a reason where the draft did as it says" (
   year: Year,
   setups: [Setup; 3],
-  is_cy_left_out: Bool,
+  is_cy_absent: Bool,
   picks: List<u8>,
   seed: u8,
 ) {
   var drawn = planted(year, setups.map(it => [Mistake.life(it.in_1, it.in_3)].list()))
-  if is_cy_left_out { drawn.cy.presence = :absent }
+  if is_cy_absent { drawn.cy.presence = :absent }
   books = drawn.books(seed)
   var review = Review { supplied_rules: drawn_rules() }, causes = List<Cause>()
   for pick in picks {
@@ -115,7 +115,7 @@ test "a cause for everyone is only a reason where the draft did as it says" (
     (given, as_drafted) =
       (listed.reasons.map(at => causes[at]), review.basis().method(id, box).rule)
     for cause in given.filter(it => it.kind == :pay_code) {
-      expect not given.any(it => it.kind == :left_out_of_draft)
+      expect not given.any(it => it.kind == :missing_statement)
       expect cause.changes.any(change => {
         change is :for_all(:feed(fed, code, feed)) and fed == box and as_drafted.feed(code) == feed
       })

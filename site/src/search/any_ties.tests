@@ -118,7 +118,7 @@ test "of the checks that fit equally well, the one that's blamed goes by the rul
 
   books = year.books(seed)
   blamed = blamed_in(books).flat_map(it => it)
-  expect blamed.filter(it => not it.starts_with("left_out_of_draft")).sorted() == expected.sorted()
+  expect blamed.filter(it => not it.starts_with("missing_statement")).sorted() == expected.sorted()
 
   findings = findings_in(books, Basis { rules: drawn_rules() })
   said = findings.flat_map(it => it.guessed_for.keys().map(id => "{it.cause.kind.name} {id}"))

@@ -28,7 +28,8 @@ pub fn find_causes(inquiry: Inquiry) -> List<Finding> {
   }
 
   found = caps + clues.findings(inquiry)
-  clean = left_out_findings(inquiry, open) + without_coincidences(found.filter(it => it.is_clean()))
+  clean = missing_statement_findings(inquiry, open)
+    + without_coincidences(found.filter(it => it.is_clean()))
   costly = adding_to(clean, found.filter(finding => not finding.is_clean()))
   personal = adding_to(clean, personal_causes(inquiry, clean).map(it => inquiry.try_out(it)))
   (clean + personal + costly).sorted_by(finding => finding.rank())
@@ -75,8 +76,8 @@ fn Clues.gather(edit self, inquiry: Inquiry, position: Int, basis: Basis) {
   employee = inquiry.books.employees[position]
   sheet = worksheet(inquiry.books, employee, basis)
 
-  // Ignoring a box's codes would fit anyone who's left out, so their zeros are no sign of that.
-  if not inquiry.statements[position].is_left_out() {
+  // Ignoring a box's codes would fit any missing statement, so its zeros are no sign of that.
+  if not inquiry.statements[position].is_missing() {
     @codes.extend(code_clues.code_clues(inquiry.books, employee, sheet))
   }
 
@@ -135,12 +136,12 @@ fn cap_findings(inquiry: Inquiry, open: [Place]) -> List<Finding> {
   findings
 }
 
-fn left_out_findings(inquiry: Inquiry, open: [Place]) -> List<Finding> {
-  employees_of(inquiry, open).filter(at => inquiry.statements[at].is_left_out()).map(position => {
+fn missing_statement_findings(inquiry: Inquiry, open: [Place]) -> List<Finding> {
+  employees_of(inquiry, open).filter(at => inquiry.statements[at].is_missing()).map(position => {
     employee = inquiry.books.employees[position]
     sheet = worksheet(inquiry.books, employee, inquiry.basis)
     changes = figure_clues.nothing_counted(employee, sheet)
-    inquiry.try_out(Cause { kind: :left_out_of_draft, changes })
+    inquiry.try_out(Cause { kind: :missing_statement, changes })
   })
 }
 

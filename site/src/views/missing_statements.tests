@@ -16,7 +16,7 @@ const stubs = """
 
 const rules = "Pay code,1,2\nPay,Add,\nTax,,Add"
 const ann_alone = "Employee ID,Name,1,2\nE1,Ann,1000.10,100.01"
-const bob_left_out = "Bob was left out of the draft"
+const bobs_cause = "Bob was left out of the draft"
 
 fn corrected_statements(tab: BrowserTab) -> List<List<Text>> {
   tab.click("Corrections")
@@ -26,20 +26,20 @@ fn corrected_statements(tab: BrowserTab) -> List<List<Text>> {
 test "someone who's missing from the draft has one cause, and then a whole statement" {
   set_time_limit(120s)
   tab = check_either_way(stubs, each(ann_alone, "{ann_alone}\nE2,Bob,0.00,"), rules: rules)
-  expect cards(tab) == ["{bob_left_out}: Fixes 1, Breaks 0"]
-  accept(tab, bob_left_out)
+  expect cards(tab) == ["{bobs_cause}: Fixes 1, Breaks 0"]
+  accept(tab, bobs_cause)
   tab.reload()
   expect corrected_statements(tab)
     == [["E1", "Ann", "1000.10", "100.01"], ["E2", "Bob", "1600.40", "160.05"]]
-  expect whys(tab) == ["Bob 1: {bob_left_out}", "Bob 2: {bob_left_out}"]
+  expect whys(tab) == ["Bob 1: {bobs_cause}", "Bob 2: {bobs_cause}"]
 }
 
 test "his corrections are missed by a draft that still lacks him, and made by one that has him" {
   set_time_limit(120s)
   tab = check_either_way(stubs, ann_alone, rules: rules)
-  accept(tab, bob_left_out)
+  accept(tab, bobs_cause)
   expect revise(tab, ann_alone) == ["Bob 1 Missed", "Bob 2 Missed"]
-  expect whys(tab) == ["Bob 1: {bob_left_out}", "Bob 2: {bob_left_out}"]
+  expect whys(tab) == ["Bob 1: {bobs_cause}", "Bob 2: {bobs_cause}"]
   expect revise(tab, "{ann_alone}\nE2,Bob,1600.40,160.05") == ["Bob 1 Made", "Bob 2 Made"]
 }
 
@@ -47,7 +47,7 @@ test "each has a cause of their own, and a check that fits is still offered" {
   set_time_limit(120s)
   with_cy = "{stubs}\nE3,Cy,301,2025-12-26,2026-01-02,300.45,30.05"
   expect cards(check_either_way(with_cy, ann_alone, rules: rules)) == [
-    "{bob_left_out}: Fixes 1, Breaks 0",
+    "{bobs_cause}: Fixes 1, Breaks 0",
     "Cy was left out of the draft: Fixes 1, Breaks 0",
     "Pay dated Jan 2, 2026 was left out of 2026: Fixes 1, Breaks 0",
   ]
@@ -57,9 +57,9 @@ test "a pay code that the draft got wrong for the others isn't among his reasons
   set_time_limit(120s)
   tab = check_either_way(stubs, ann_alone.replace("100.01", "0.00"), rules: rules)
   accept(tab, "Tax is ignored in box 2", blame: "The draft")
-  accept(tab, bob_left_out)
+  accept(tab, bobs_cause)
   expect whys(tab)
-    == ["Ann 2: Tax is ignored in box 2", "Bob 1: {bob_left_out}", "Bob 2: {bob_left_out}"]
+    == ["Ann 2: Tax is ignored in box 2", "Bob 1: {bobs_cause}", "Bob 2: {bobs_cause}"]
 }
 
 test "one box that's corrected by hand gives him half a statement, until his cause is accepted" {
@@ -71,13 +71,13 @@ test "one box that's corrected by hand gives him half a statement, until his cau
   expect corrected_statements(tab)[1] == ["E2", "Bob", "1600.40", "0.00"]
 
   tab.click("Statements")
-  expect tab.texts(css(".cause .eyebrow, .cause h3"))[..2] == ["Missing statement", bob_left_out]
-  tab.click("Review: {bob_left_out}")
+  expect tab.texts(css(".cause .eyebrow, .cause h3"))[..2] == ["Missing statement", bobs_cause]
+  tab.click("Review: {bobs_cause}")
   expect tab.is_visible("Their statement is absent or all zeros, so none of their pay is on it.")
   tab.click("Accept")
   expect corrected_statements(tab)[1] == ["E2", "Bob", "1600.40", "160.05"]
   expect whys(tab)
-    == ["Bob 1: The figure in Bob’s box 1 is wrong; {bob_left_out}", "Bob 2: {bob_left_out}"]
+    == ["Bob 1: The figure in Bob’s box 1 is wrong; {bobs_cause}", "Bob 2: {bobs_cause}"]
 }
 
 const saved_with_his_cause =
@@ -89,5 +89,5 @@ const saved_with_his_cause =
     + `{"fault":{"kind":"left_out_of_draft","changes":[{"recount":["E2",2,"left_out"]}]}}]}}`
 
 test "a year that was saved with his cause still has it" {
-  expect whys(open_saved("/", saved_with_his_cause)) == ["Bob 1: {bob_left_out}"]
+  expect whys(open_saved("/", saved_with_his_cause)) == ["Bob 1: {bobs_cause}"]
 }

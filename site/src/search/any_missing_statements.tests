@@ -6,7 +6,7 @@ import ../payroll/wording
 import ../test_helpers/drawn_years { Year, drawn_rules, ids }
 import ../test_helpers/fixtures { findings_in }
 
-fn left_out_of(year: Year) -> List<Text> {
+fn missing_in(year: Year) -> List<Text> {
   people = year.people()
   List
     .filled_by(ids.size, who => who)
@@ -17,7 +17,7 @@ fn left_out_of(year: Year) -> List<Text> {
 // What she may already have accepted about Ann. Neither need be true.
 type Earlier = by_hand(box: u8) | miscount(pick: u8, count: Count)
 
-test "just those with no statement are said to be left out, and that explains all their boxes" (
+test "just those whose statement is missing have that cause, which explains all their boxes" (
   year: Year,
   earlier: Earlier?,
   seed: u8,
@@ -39,24 +39,24 @@ test "just those with no statement are said to be left out, and that explains al
       wording.title(books, it.cause) == "{employee.id} was left out of the draft"
     })
 
-    expect told.size == Int(left_out_of(year).has(employee.id) and before[at].status() == :open)
+    expect told.size == Int(missing_in(year).has(employee.id) and before[at].status() == :open)
     for finding in told {
       expect finding.impacts.map(it => (it.employee, it.outcome)) == [(at, :fixed)]
     }
   }
 }
 
-test "no pay code is blamed for those who are left out alone" (year: Year, seed: u8) {
-  (books, left_out, basis) = (year.books(seed), left_out_of(year), Basis { rules: drawn_rules() })
+test "no pay code is blamed for missing statements alone" (year: Year, seed: u8) {
+  (books, missing, basis) = (year.books(seed), missing_in(year), Basis { rules: drawn_rules() })
   (statements, findings) = (statements_of(books, basis), findings_in(books, basis))
   others = List.filled_by(statements.size, at => at).filter(at => {
-    statements[at].status() == :open and not left_out.has(books.employees[at].id)
+    statements[at].status() == :open and not missing.has(books.employees[at].id)
   })
 
   // A code may be on a check that only counts with another cause.
   supposed = [basis].list() + findings.map(it => basis.with_fault(it.cause.changes))
   for finding in findings.filter(it => it.cause.kind is :pay_code | :own_pay_code) {
-    expect not finding.cause.changes.any(it => it is :for_one(id, _) and left_out.has(id))
+    expect not finding.cause.changes.any(it => it is :for_one(id, _) and missing.has(id))
     expect supposed.any(without => {
       before = statements_of(books, without)
       after = statements_of(books, without.with_fault(finding.cause.changes))
