@@ -74,7 +74,7 @@ fn narrowed(entry: Entry, position: Int, verdicts: [Verdict]) -> Entry {
   claim changes_to_rules([result]) == changes_to_rules([entry])
   claim every id: Text, box: Text { is_narrowed(result, entry, position, verdicts, id, box) }
 
-  (:fault(cause) | :carried(cause, _)) = entry else return entry
+  cause = entry.cause() else return entry
   fault = entry.as_fault() else panic("a cause is a fault")
   var boxes = Set<BoxKey>()
   for at, verdict in verdicts {

@@ -1,4 +1,5 @@
 // The figures that have to change before the statements go out.
+import ./amending { RuleChange }
 import ./basis { Basis }
 import ./books { Books, Employee }
 import ./faults { Fault }
@@ -130,33 +131,35 @@ pub fn is_moved(
     or cell_of(employee, box, year, without).expected != cell.expected
 }
 
-// What can show that an entry for everyone doesn't hold for someone: the entries that say whose
-// statement is missing, and those that were accepted after it.
-data Exceptions { missing: List<Fault>, later: Basis }
+// A cause that's about everyone, with what can show that it doesn't hold for someone. `missing` has
+// the faults that say whose statement is missing, and `later` has those accepted after this cause.
+data GeneralCause { changes: List<RuleChange>, missing: List<Fault>, later: Basis }
 
-fn exceptions_to(review: Review, position: Int) -> Exceptions {
-  missing = review.entries.filter(entry => {
-    entry is :fault(cause) | :carried(cause, _) and cause.kind == :missing_statement
-  })
-
-  Exceptions {
+// None unless the entry at this position is a cause that's the same for everyone.
+fn general_cause_at(review: Review, position: Int) -> GeneralCause? {
+  changes = try review.entries[position].cause()?.as_rule_changes()
+  missing = review.entries.filter(entry => entry.cause()?.kind == :missing_statement)
+  GeneralCause {
+    changes,
     missing: missing.filter_map(entry => entry.as_fault()),
     later: Review { ..review, entries: review.entries[position + 1..] }.basis(),
   }
 }
 
-// Whether the fault is for everyone, but this person has no statement for it to be in, or has a
-// cause of their own that feeds the same codes to the box in another way.
-fn Exceptions.cover(self, fault: Fault, employee: Str, box: Str) -> Bool {
-  fault.changes.all(change => {
-    :for_all(general) = change else return false
-    if general.box() != box or @missing.any(it => it.concerns(employee, box)) { return true }
-    @later.changes_in(employee, box).any(it => {
-      it is :for_one(_, own)
-        and own != general
-        and own.as_in(@later.rules) == general.as_in(@later.rules)
-    })
-  })
+fn GeneralCause.holds_for(self, employee: Str, box: Str) -> Bool {
+  not @is_statement_missing(employee, box) and not @is_overridden(employee, box)
+}
+
+fn GeneralCause.is_statement_missing(self, employee: Str, box: Str) -> Bool {
+  @missing.any(fault => fault.concerns(employee, box))
+}
+
+// Whether the person's own later causes feed all the same codes to the box in another way.
+fn GeneralCause.is_overridden(self, employee: Str, box: Str) -> Bool {
+  (later, rules) = (@later.changes_in(employee, box), @later.rules)
+  @changes.filter(general => general.box() == box).all(general => later.any(change => {
+    change is :for_one(_, own) and own != general and own.as_in(rules) == general.as_in(rules)
+  }))
 }
 
 // An entry is a reason for each correction whose figure it moves, unless it's only others' mistake.
@@ -175,14 +178,12 @@ fn credit(edit corrections: List<Correction>, books: Books, review: Review, posi
   fault = review.entries[position].as_fault() else return
   without = review.after(:withdraw(position)).basis()
   alone = Basis { rules: without.rules, faults: [fault] }
-  exceptions = exceptions_to(review, position)
+  general = general_cause_at(review, position)
   for edit correction in corrections {
     employee = books.employees[correction.employee]
     box = books.boxes[correction.box].id
-    if not fault.concerns(employee.id, box) or exceptions.cover(fault, employee.id, box) {
-      continue
-    }
-
+    if not fault.concerns(employee.id, box) { continue }
+    if general is some(cause) and not cause.holds_for(employee.id, box) { continue }
     if is_moved(correction.cell, employee, box, books.year, alone, without) {
       correction.reasons.push(position)
     }

@@ -21,6 +21,10 @@ pub type Proposal = accept(Entry) | withdraw(position: Int)
 pub data Review { supplied_rules: Rules, entries: List<Entry> = [] }
 pub Review is Json
 
+pub fn Entry.cause(self) -> read Cause? {
+  if self is :fault(cause) | :carried(cause, _) { cause } else { none }
+}
+
 pub fn Entry.as_fault(self) -> Fault? {
   match self {
     :fault(cause) => Fault { changes: cause.changes }
@@ -29,7 +33,7 @@ pub fn Entry.as_fault(self) -> Fault? {
   }
 }
 
-fn Entry.rule_changes(self) -> List<RuleChange> {
+pub fn Entry.rule_changes(self) -> List<RuleChange> {
   if self is :new_rules(changes) { changes } else { [] }
 }
 

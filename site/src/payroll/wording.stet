@@ -57,10 +57,8 @@ pub fn rule_sentences(books: Books, changes: [RuleChange]) -> List<Text> {
 }
 
 pub fn entry_title(books: Books, entry: Entry) -> Text {
-  match entry {
-    :fault(cause) | :carried(cause, _) => title(books, cause)
-    :new_rules(changes) => rule_sentences(books, changes).join("; ")
-  }
+  cause = entry.cause() else return rule_sentences(books, entry.rule_changes()).join("; ")
+  title(books, cause)
 }
 
 // What the draft did, in one line.
@@ -94,7 +92,7 @@ pub fn Reason.given_to(self, employee: Str) -> Text { @own.get(employee) else @t
 
 pub fn reason(books: Books, entry: Entry) -> Reason {
   var own = Map<Text, Text>()
-  if entry is :fault(cause) | :carried(cause, _) {
+  if entry.cause() is some(cause) {
     match cause.kind {
       :voided | :missing_check | :doubled_check => {
         for id, checks in checks_by_person(books, cause) {
