@@ -23,7 +23,7 @@ fn row_of(first: [Text], rest: [Text]) -> List<Text> { first.list() + rest }
 fn box_headings(boxes: [Box]) -> List<Text> { boxes.map(box => "Box {box.id} {box.title}".trim()) }
 
 pub fn corrections_csv(books: Books, review: Review, listed: [Correction]) -> Text {
-  reasons = review.entries.map(entry => wording.reason(books, entry))
+  reasons = review.entries.map(entry => entry.cause().map(cause => wording.reason(books, cause)))
   var rows: List<List<Text>> = [["Employee ID", "Name", "Box", "Draft", "Correct", "Change", "Why"]]
   rows.append(correction_rows(books, listed, reasons))
 
@@ -37,7 +37,8 @@ pub fn corrections_csv(books: Books, review: Review, listed: [Correction]) -> Te
   csv_of(rows)
 }
 
-fn correction_rows(books: Books, listed: [Correction], reasons: [Reason]) -> List<List<Text>> {
+// `reasons` has one for each entry that's a cause.
+fn correction_rows(books: Books, listed: [Correction], reasons: [Reason?]) -> List<List<Text>> {
   // Each correction has a row, with its own employee and box, and every cent of its figures.
   claim result.size == listed.size
   claim every i, correction in listed {
@@ -47,9 +48,13 @@ fn correction_rows(books: Books, listed: [Correction], reasons: [Reason]) -> Lis
   listed.map(correction => {
     employee = books.employees[correction.employee]
     (draft, correct) = (correction.cell.draft, corrections.corrected(correction.cell))
-    why = correction.reasons.map(at => reasons[at].given_to(employee.id)).join("; ")
+    why = correction.reasons.map(at => {
+      reason = reasons[at] else panic("a rule change is never a reason")
+      reason.given_to(employee.id)
+    })
+
     box = books.boxes[correction.box].id
-    [employee.id, employee.name, box, "{draft}", "{correct}", "{correct - draft}", why]
+    [employee.id, employee.name, box, "{draft}", "{correct}", "{correct - draft}", why.join("; ")]
   })
 }
 

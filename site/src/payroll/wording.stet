@@ -56,72 +56,76 @@ pub fn rule_sentences(books: Books, changes: [RuleChange]) -> List<Text> {
   boxes_by_feed.map((way, boxes) => "{way.0} is {feed_phrase(way.1)} {boxes_named(boxes)}") + caps
 }
 
+fn rule_line(books: Books, changes: [RuleChange]) -> Text {
+  rule_sentences(books, changes).join("; ")
+}
+
 pub fn entry_title(books: Books, entry: Entry) -> Text {
-  cause = entry.cause() else return rule_sentences(books, entry.rule_changes()).join("; ")
+  cause = entry.cause() else return rule_line(books, entry.rule_changes())
   title(books, cause)
 }
 
 // What the draft did, in one line.
-pub fn title(books: Books, cause: Cause) -> Text {
-  checks = recounted_checks(books, cause)
-  match cause.kind {
-    :missing_statement => "{listed(names_in(books, cause))} was left out of the draft"
+pub fn title(books: Books, cause: Cause) -> Text { reason(books, cause).in_full() }
+
+// What's said of a cause. If it can join several people's checks or setups, they're kept apart, so
+// that each person can be given just their own.
+pub type Reason =
+  | same_for_all(Text)
+  | checks(kind: Kind, by_person: Map<Text, List<Check>>)
+  | setups(List<Setup>)
+
+// What the draft did with a pay code for those with these IDs.
+pub type Setup { people: Set<Text>, sentence: Text }
+
+pub fn reason(books: Books, cause: Cause) -> Reason {
+  line = match cause.kind {
     :voided | :missing_check | :doubled_check => {
-      if checks.size > 1 {
-        checks_by_date(cause.kind, checks)
-      } else {
-        checks_named(cause.kind, checks)
-      }
+      return :checks(cause.kind, checks_by_person(books, cause))
     }
-    :paid_outside_year => "Pay dated {date(checks[0].paid_on)} was counted in {books.year}"
-    :worked_outside_year => "Pay dated {date(checks[0].paid_on)} was left out of {books.year}"
-    :by_work_date => "Checks were counted by the date of the work"
-    :pay_code | :cap | :proposed => rule_sentences(books, rule_changes_in(cause.changes)).join("; ")
     // A saved year may have one that joins different people's mistakes.
-    :own_pay_code => cause.by_setup().map(part => setup_title(books, part)).join("; ")
+    :own_pay_code => return :setups(cause.by_setup().map(part => setup_of(books, part)))
+    :missing_statement => "{listed(names_in(books, cause))} was left out of the draft"
+    :paid_outside_year => "Pay dated {pay_date(books, cause)} was counted in {books.year}"
+    :worked_outside_year => "Pay dated {pay_date(books, cause)} was left out of {books.year}"
+    :by_work_date => "Checks were counted by the date of the work"
+    :pay_code | :cap | :proposed => rule_line(books, rule_changes_in(cause.changes))
     :swapped_digits => "Two digits are swapped in {slipped_box(books, cause)}"
     :by_hand => "The figure in {slipped_box(books, cause)} is wrong"
   }
+
+  :same_for_all(line)
 }
 
-// An entry as it's given for a box. A title can tell of several people's checks or mistakes, so
-// `own` has what each of them is told instead, by ID.
-pub type Reason { title: Text, own: Map<Text, Text> }
-
-pub fn Reason.given_to(self, employee: Str) -> Text { @own.get(employee) else @title }
-
-pub fn reason(books: Books, entry: Entry) -> Reason {
-  var own = Map<Text, Text>()
-  if entry.cause() is some(cause) {
-    match cause.kind {
-      :voided | :missing_check | :doubled_check => {
-        for id, checks in checks_by_person(books, cause) {
-          own[id] = checks_named(cause.kind, checks)
-        }
-      }
-      :own_pay_code => for part in cause.by_setup() {
-        told = setup_title(books, part)
-        for id in people_in(part) { own[id] = told }
-      }
-      else => {}
-    }
+fn Reason.in_full(self) -> Text {
+  match self {
+    :same_for_all(line) => line
+    :checks(kind, by_person) => checks_in_brief(kind, by_person.values().flatten())
+    :setups(setups) => setups.map(it => it.sentence).join("; ")
   }
+}
 
-  Reason { title: entry_title(books, entry), own }
+// `employee` is the ID of someone whom the cause is about.
+pub fn Reason.given_to(self, employee: Str) -> Text {
+  match self {
+    :same_for_all(line) => line
+    :checks(kind, by_person) => checks_named(kind, by_person[employee])
+    :setups(setups) =>
+      setups.filter(it => it.people.has(employee)).map(it => it.sentence).join("; ")
+  }
 }
 
 // Why that's a mistake, or what else to bear in mind.
 pub fn detail(books: Books, rules: Rules, cause: Cause) -> Text {
-  checks = recounted_checks(books, cause)
   match cause.kind {
     :missing_statement => "Their statement is absent or all zeros, so none of their pay is on it."
     :voided => "A voided check paid nothing, so it belongs in no box."
     :paid_outside_year | :worked_outside_year => {
-      work = "It’s for work through {date(checks[0].worked_through)}"
+      work = "It’s for work through {date(first_check(books, cause).worked_through)}"
       "{work}, but wages belong to the year in which they’re paid."
     }
     :by_work_date => "Wages belong to the year in which they’re paid, whenever the work was done."
-    :missing_check | :doubled_check => "The pay date is {date(checks[0].paid_on)}."
+    :missing_check | :doubled_check => "The pay date is {pay_date(books, cause)}."
     :pay_code | :cap | :own_pay_code | :proposed => {
       in_force = rule_changes_in(cause.changes).map(change => change.as_in(rules))
       advice = if cause.kind == :cap {
@@ -130,7 +134,7 @@ pub fn detail(books: Books, rules: Rules, cause: Cause) -> Text {
         ""
       }
 
-      "Your rules say: {rule_sentences(books, in_force).join("; ")}.{advice}"
+      "Your rules say: {rule_line(books, in_force)}.{advice}"
     }
     :swapped_digits => "With those two put back, the figure agrees with the stubs."
     :by_hand => "No cause is given. The draft’s figure is replaced by the one from the stubs."
@@ -143,9 +147,9 @@ pub fn guess_for(books: Books, ids: Set<Text>) -> Text {
   "Another check would fit too, so this is a guess for {some_of(names)}."
 }
 
-fn setup_title(books: Books, cause: Cause) -> Text {
-  sentences = rule_sentences(books, rule_changes_in(cause.changes)).join("; ")
-  "{sentences}, for {some_of(names_in(books, cause))} only"
+fn setup_of(books: Books, cause: Cause) -> Setup {
+  (what, who) = (rule_line(books, rule_changes_in(cause.changes)), some_of(names_in(books, cause)))
+  Setup { people: people_in(cause), sentence: "{what}, for {who} only" }
 }
 
 table miscounted(kind: Kind) -> Str {
@@ -154,7 +158,9 @@ table miscounted(kind: Kind) -> Str {
   else           => "counted"
 }
 
-fn checks_by_date(kind: Kind, checks: [Check]) -> Text {
+// One check is named, and several are counted and dated.
+fn checks_in_brief(kind: Kind, checks: [Check]) -> Text {
+  if checks.size <= 1 { return checks_named(kind, checks) }
   noun = if kind == :voided { "voided checks" } else { "checks" }
   dates = Set.of(checks.map(check => check.paid_on)).keys().sorted().map(day => date(day))
   "{checks.size} {noun} dated {some_of(dates)} were {miscounted(kind)}"
@@ -184,9 +190,12 @@ fn checks_by_person(books: Books, cause: Cause) -> Map<Text, List<Check>> {
   found
 }
 
-fn recounted_checks(books: Books, cause: Cause) -> List<Check> {
-  checks_by_person(books, cause).values().flat_map(checks => checks)
+fn first_check(books: Books, cause: Cause) -> Check {
+  checks_by_person(books, cause).values().flatten()[0]
 }
+
+// For a cause about checks that share one.
+fn pay_date(books: Books, cause: Cause) -> Text { date(first_check(books, cause).paid_on) }
 
 fn people_in(cause: Cause) -> Set<Text> { Set.of(cause.changes.filter_map(it => it.employee())) }
 

@@ -48,6 +48,5 @@ test "a long list of pay dates is cut short too, but someone's own checks are al
   cause = Cause { kind: :voided, changes: checks.map(it => :recount("Ann", it.id, :once)) }
   expect title(books, cause)
     == "5 voided checks dated Jan 1, 2026, Feb 1, 2026, Mar 1, 2026 and 2 others were counted"
-  expect reason(books, :fault(cause)).given_to("Ann")
-    == "Voided checks 5, 4, 3, 2 and 1 were counted"
+  expect reason(books, cause).given_to("Ann") == "Voided checks 5, 4, 3, 2 and 1 were counted"
 }

@@ -57,7 +57,7 @@ view NoCauses() {
 // `employee` is the ID of the person whose box the card is in, if any.
 pub view CauseCard(finding: Finding, employee: Text? = none) {
   live title = match employee {
-    some(id) => wording.reason(desk.books, :fault(finding.cause)).given_to(id)
+    some(id) => wording.reason(desk.books, finding.cause).given_to(id)
     none => wording.title(desk.books, finding.cause)
   }
 
