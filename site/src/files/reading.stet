@@ -1,8 +1,8 @@
 // Reads the three files that a year is checked from: its pay stubs, its draft and its rules.
 import ../payroll/books { Box, Check, Employee, Line }
 import ../payroll/rules { Cap, Feed, Rule, Rules }
-import ./reversals { apply_reversals, apply_voids }
 import ./sheet { Problem, Row, Sheet }
+import ./voids { cancel_by_reversals, cancel_by_voided_checks }
 
 part reading_stubs, reading_draft, reading_rules
 

@@ -122,20 +122,20 @@ fn settled(take employees: List<Employee>) -> List<Employee> {
   claim if succeeds { result.size == (old employees).size }
   claim if succeeds {
     every i, listed in old employees {
-      apply_reversals(listed.checks) returns checks
-        and result[i] == Employee { ..listed, checks: apply_voids(checks) }
+      cancel_by_reversals(listed.checks) returns checks
+        and result[i] == Employee { ..listed, checks: cancel_by_voided_checks(checks) }
     }
   }
 
   for edit employee in employees {
-    checks = apply_reversals(employee.checks) catch stray {
+    checks = cancel_by_reversals(employee.checks) catch stray {
       fail sheet.problem_on(
         stray.reversal.id,
         "this reversal has no check to cancel with the same employee, the same number and opposite amounts. Add the original check or remove the row",
       )
     }
 
-    employee.checks = apply_voids(checks)
+    employee.checks = cancel_by_voided_checks(checks)
   }
 
   repeats = employees.filter_map(employee => first_repeat(employee.checks))

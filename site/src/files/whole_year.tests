@@ -48,7 +48,7 @@ data Model {
   cy: Drafted,
 } where stubs.size <= 8
 
-// A Void row that adds up to less than zero would be a reversal, which reversals.tests is about.
+// A Void row that adds up to less than zero would be a reversal, which voids.tests is about.
 fn Stub.amounts(self) -> (Int, Int) {
   if @timing == :voided and @pay + @deferral < 0 { (-@pay, -@deferral) } else { (@pay, @deferral) }
 }
