@@ -3,6 +3,7 @@ import random
 import ../payroll/money { Usd }
 import ../payroll/rules { Rules }
 import ../payroll/wording
+import ../warnings/warnings { warnings }
 import ./joining
 import ./reading { Draft, Stubs, read_stubs }
 import ./writing { stubs_csv }
@@ -158,7 +159,7 @@ test "she's told of just the checks that count although a Void row has their num
 
   books =
     joining.join("Tiny Co", 2026, read_stubs(file_of(rows)), Draft { boxes: [], employees: [] })
-  told = joining.warnings(books, Rules {})
+  told = warnings(books, Rules {})
     .filter_map(it => it.strip_prefix("Checks that still count, though also listed as Void: "))
   expect told.join("") == if due.is_empty() { "" } else { "{wording.listed(due)}." }
 }

@@ -7,6 +7,7 @@ import ../payroll/wording
 import ../test_helpers/fixtures { findings_in }
 import ./joining
 import ./reading { Stubs, read_draft, read_rules, read_stubs }
+import ./tax_year
 import ./writing { stubs_csv }
 
 // There are few of each, so that rows often look alike.
@@ -124,7 +125,7 @@ type Listings = List<Listing> where it.size <= 6
 fn boxes_from(rows: [Text]) -> List<List<Usd>>? {
   stubs = stubs_in(rows) catch _ { return none }
   draft = read_draft("Employee ID,1,2\nann,,\nbo,,")
-  rebuilt(joining.join("Tiny Co", try joining.busiest_year(stubs), stubs, draft))
+  rebuilt(joining.join("Tiny Co", try tax_year.busiest_year(stubs), stubs, draft))
 }
 
 test "the order of the rows changes no box, nor whether the file is read" (

@@ -1,5 +1,7 @@
 // Short ways to write books in tests, and to search them. The tax year is always 2026.
 import time { Date }
+import ../files/joining { join }
+import ../files/reading { read_draft, read_stubs }
 import ../payroll/basis { Basis }
 import ../payroll/books { Books, Box, Check, Employee, Line }
 import ../payroll/money { Usd }
@@ -50,6 +52,14 @@ pub fn company(employees: List<Employee>) -> Books {
     boxes: [Box { id: "1", title: "Wages" }, Box { id: "3", title: "Capped wages" }],
     employees,
   }
+}
+
+pub const lopsided_stubs =
+  "Employee ID,Name,Paid on,Pay\n1,Ann,2026-05-01,10\n2,Bo,2026-06-01,20\n2,Bo,2027-01-02,5"
+
+// Ann is in both files, Bo only in the stubs, and employee 3 only in the draft.
+pub fn lopsided_books() -> Books {
+  join("Tiny Co", 2026, read_stubs(lopsided_stubs), read_draft("Employee ID,1,2\n1,10,0\n3,30,0"))
 }
 
 pub fn findings_in(books: Books, basis: Basis) -> List<Finding> {

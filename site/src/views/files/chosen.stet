@@ -2,7 +2,9 @@
 import /site/src/desk
 import /site/src/files/joining
 import /site/src/files/reading { Draft, Stubs }
+import /site/src/files/revised_draft
 import /site/src/files/sheet { Problem }
+import /site/src/files/tax_year
 import /site/src/payroll/books { Books }
 import /site/src/payroll/comparison { Revision }
 import /site/src/payroll/opening { Opening }
@@ -27,7 +29,7 @@ var year: Int? = none
 // Whether she has said of the chosen draft that it has only the statements that changed.
 pub var has_only_changes = false
 
-live year_of_stubs = if @stubs is some(given) { joining.busiest_year(given) } else { none }
+live year_of_stubs = if @stubs is some(given) { tax_year.busiest_year(given) } else { none }
 
 pub live books = joining.join(
   @company else desk.books.company,
@@ -46,12 +48,12 @@ pub live opening = Opening {
 pub live offers_revision =
   @draft is not none and @choices.size == 1 and @books.year == desk.books.year
 
-pub live box_mismatch = joining.box_mismatch(desk.books.boxes, @books.boxes)
+pub live box_mismatch = revised_draft.box_mismatch(desk.books.boxes, @books.boxes)
 
 pub live revision: Revision? = if @draft is some(given)
     and @offers_revision
     and @box_mismatch is none {
-  revised = joining.revised(desk.books, given, @has_only_changes)
+  revised = revised_draft.revised(desk.books, given, @has_only_changes)
   Revision {
     earlier: desk.books,
     review: desk.review,

@@ -2,7 +2,7 @@
 import router
 import widgets/dialog
 import /site/src/desk
-import /site/src/files/joining
+import /site/src/warnings/warnings { Warning, warnings }
 import ../comparison_table { ComparisonTable, verdict_on }
 import ../effect_table { EffectTable }
 import ../frame { Frame }
@@ -98,7 +98,7 @@ view YearField() {
 }
 
 view Warnings() {
-  for warning in joining.warnings(chosen.revision?.books else chosen.books, chosen.rules_to_use) {
+  for warning in warnings(chosen.revision?.books else chosen.books, chosen.rules_to_use) {
     <p class="alert warning">{warning}</p>
   }
 }
@@ -185,7 +185,7 @@ fn start_over() {
   sample = desk.sample_year()
   var detail = "The open year, its rules and its correction list will be replaced."
   if desk.round is not none { detail.add(" {comparison_dropped}") }
-  if joining.unfed_warning(sample.books, sample.review.supplied_rules) is some(warning) {
+  if Warning.unfed_codes.text(sample.books, sample.review.supplied_rules) is some(warning) {
     detail.add(" {warning}")
   }
 

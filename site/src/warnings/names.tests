@@ -1,7 +1,8 @@
 // Whatever the stubs and the draft call an ID, she's told just when that's more than one person.
 import ../payroll/rules { Rules }
-import ./joining { draft_of, join, stubs_of, warnings }
-import ./reading { Draft, Stubs, read_draft, read_stubs }
+import ../files/joining { draft_of, join, stubs_of }
+import ../files/reading { Draft, Stubs, read_draft, read_stubs }
+import ./warnings { warnings }
 
 // These are in alphabetical order. A download has the ID where a name is blank.
 table Written  | text: Str               | person: Str {

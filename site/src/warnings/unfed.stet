@@ -1,7 +1,7 @@
 // Pay that feeds no box can't make a statement differ, so it has to be looked for.
-import ./books { Books, Line }
-import ./money { Usd }
-import ./rules { Rules }
+import ../payroll/books { Books, Line }
+import ../payroll/money { Usd }
+import ../payroll/rules { Rules }
 
 // `total` is for everyone, over the checks that count in the tax year.
 pub data Unfed { code: Text, total: Usd }

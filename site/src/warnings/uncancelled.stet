@@ -1,7 +1,7 @@
 // A Void row that cancels nothing can't be told from the void of a check that was then reissued. So
 // the Paid row counts, and a draft that counted it matches.
 import text_search
-import ./books { Books, Check, Employee }
+import ../payroll/books { Books, Check, Employee }
 
 // `employee` is a position in the books.
 pub data Uncancelled { employee: Int, check: Check }
