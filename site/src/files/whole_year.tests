@@ -4,11 +4,11 @@ import random
 import ../payroll/basis { Basis }
 import ../payroll/cause { Cause }
 import ../payroll/corrections { corrected, corrections }
+import ../payroll/opening { Opening }
+import ../payroll/statement { statements_of }
 import ../test_helpers/downloads { rows_in }
 import ../test_helpers/drawn_boxes { BoxRule, Cents }
 import ../test_helpers/fixtures { company }
-import ../payroll/opening { Opening }
-import ../payroll/statement { statements_of }
 import ./joining
 import ./reading { read_draft, read_rules, read_stubs }
 import ./writing { corrections_csv, statements_csv }

@@ -1,9 +1,9 @@
 import ../payroll/basis { Basis }
 import ../payroll/books { Check }
-import ../test_helpers/fixtures { company, person, stub }
 import ../payroll/rules { Cap, Rule }
 import ../payroll/statement { statements_of }
 import ../sample/larkspur { sample_books, sample_rules }
+import ../test_helpers/fixtures { company, person, stub }
 import ./joining
 
 fn read_back(books: Books, rules: Rules) -> Books {

@@ -1,10 +1,10 @@
 // Rounds of accepted causes and revised drafts, against a plain model that counts in dollars.
+import ../test_helpers/fixtures { company, person, plain_basis, stub }
 import ./books { Books }
 import ./carrying { carried_over }
 import ./cause { Cause }
 import ./comparison { Revision }
 import ./corrections { corrections }
-import ../test_helpers/fixtures { company, person, plain_basis, stub }
 import ./faults { Change }
 import ./money { Usd }
 import ./review { Review }

@@ -1,6 +1,6 @@
+import ../test_helpers/fixtures { company, person, plain_basis, stub }
 import ./cause { Cause }
 import ./corrections { corrections }
-import ../test_helpers/fixtures { company, person, plain_basis, stub }
 import ./faults { Change }
 import ./money { Usd }
 import ./statement { statements_of }

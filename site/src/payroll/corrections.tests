@@ -1,5 +1,5 @@
-import ./cause { Cause }
 import ../test_helpers/fixtures { company, person, plain_basis, stub }
+import ./cause { Cause }
 import ./faults { Change }
 import ./statement { statements_of }
 

@@ -1,5 +1,5 @@
-import ./cause { for_everyone }
 import ../test_helpers/fixtures { company, person, plain_basis, stub, wages_rule }
+import ./cause { for_everyone }
 import ./money { Usd }
 import ./rules { Rule }
 import ./statement { Cell }

@@ -1,6 +1,6 @@
 import ../sample/larkspur { sample_books, sample_rules }
-import ./books { Employee }
 import ../test_helpers/fixtures { company, person, plain_basis, stub }
+import ./books { Employee }
 
 // Box 1 has no cap, and box 3's is 5,000.
 fn totals_for(employees: List<Employee>) -> List<Total> {

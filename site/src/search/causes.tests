@@ -3,12 +3,12 @@ import ../payroll/amending { amended }
 import ../payroll/books { Books, Check }
 import ../payroll/cause { Kind }
 import ../payroll/effect { count_of }
-import ../test_helpers/fixtures { company, findings_in, person, plain_basis, stub }
 import ../payroll/money { Usd }
 import ../payroll/rules { Feed }
 import ../payroll/statement { statements_of }
 import ../payroll/wording
 import ../sample/larkspur { sample_books, sample_rules }
+import ../test_helpers/fixtures { company, findings_in, person, plain_basis, stub }
 
 // Gives the books the draft that these faults would make.
 fn draft_by(edit books: Books, planted: Basis) {

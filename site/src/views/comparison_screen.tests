@@ -2,9 +2,9 @@ import json
 import test_tabs { css }
 import ../desk
 import ../test_helpers/downloads { downloaded }
+import ../test_helpers/revised_year { compared, counts, draft, heading, revise, with_list_sent }
 import ../test_helpers/saved_years { open_saved }
 import ../test_helpers/steps { rows }
-import ../test_helpers/revised_year { compared, counts, draft, heading, revise, with_list_sent }
 
 with test_tabs
 

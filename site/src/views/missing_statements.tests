@@ -1,9 +1,9 @@
 // Someone who's paid, and whose statement is absent or all zeros.
 import test_tabs { BrowserTab, css }
-import ../test_helpers/saved_years { open_saved }
-import ../test_helpers/steps { accept, cards, check_either_way }
 import ../test_helpers/downloads { cells_in, downloaded, whys }
 import ../test_helpers/revised_year { revise }
+import ../test_helpers/saved_years { open_saved }
+import ../test_helpers/steps { accept, cards, check_either_way }
 
 with test_tabs
 

@@ -1,10 +1,10 @@
 // A pay code that's wrong for just a few people.
 import test_tabs { BrowserTab, css }
 import ../payroll/cause { Cause }
+import ../test_helpers/downloads { whys }
 import ../test_helpers/fixtures { person, stub }
 import ../test_helpers/saved_years { open_saved, saved_year }
 import ../test_helpers/steps { accept, cards, check_either_way, progress }
-import ../test_helpers/downloads { whys }
 
 with test_tabs
 

@@ -1,8 +1,8 @@
 // No claim says what a view draws. So these steps are taken on the page and in a plain model, and
 // every preview has to name just the people whom the change then fixes and breaks.
 import test_tabs { BrowserTab, css, wait }
-import ../test_helpers/fixtures { person, stub }
 import ../payroll/money { Usd }
+import ../test_helpers/fixtures { person, stub }
 import ../test_helpers/saved_years { open_saved, saved_year }
 import ../test_helpers/steps { rows }
 

@@ -1,8 +1,8 @@
 // What's said of a cause that's about more than one check.
 import test_tabs { BrowserTab, css }
-import ../test_helpers/steps { accept, cards, check_either_way }
 import ../test_helpers/downloads { correct_figures, whys }
 import ../test_helpers/revised_year { revise }
+import ../test_helpers/steps { accept, cards, check_either_way }
 
 with test_tabs
 

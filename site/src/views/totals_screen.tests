@@ -1,7 +1,7 @@
 import test_tabs { BrowserTab, css, open_tab }
 import ../test_helpers/downloads { downloaded, rows_in }
-import ../test_helpers/steps { accept, check_files, new_cap, rows }
 import ../test_helpers/revised_year { grid, revise }
+import ../test_helpers/steps { accept, check_files, new_cap, rows }
 
 with test_tabs
 

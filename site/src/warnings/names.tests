@@ -1,7 +1,7 @@
 // Whatever the stubs and the draft call an ID, she's told just when that's more than one person.
-import ../payroll/rules { Rules }
 import ../files/joining { draft_of, join, stubs_of }
 import ../files/reading { Draft, Stubs, read_draft, read_stubs }
+import ../payroll/rules { Rules }
 import ./warnings { warnings }
 
 // These are in alphabetical order. A download has the ID where a name is blank.
