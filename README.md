@@ -1,112 +1,296 @@
 # Pay Stubs and Year End
 
-A page for the payroll specialist who has to check annual wage statements before they go out. It
-rebuilds every box from the year's pay stubs, finds what explains each difference from the draft,
-and keeps a list of corrections. It has no server, and nothing leaves the browser.
+This page is for the payroll specialist who has to check annual wage statements before they go out.
+You give it the year's pay stubs, the provider's draft of the statements, and your rules for which
+pay codes feed each box. It rebuilds every box from the stubs, finds what explains each difference,
+and keeps a list of corrections to send back. It has no server, and nothing leaves the browser.
 
-It's written in Stet, whose pages are experimental. It has only been tried in Chromium.
+## Checking a year
 
-    stet run --watch    # serves it at http://127.0.0.1:8080
-    stet test           # runs the tests
-    stet prove          # proves the claims
-    stet release        # writes site/dist, for a host that answers every path with index.html
+Run `stet run`, and open http://127.0.0.1:8080. The page opens on a made-up company, whose year has
+seven mistakes to find. To check a year of your own, start with three CSV files like these.
 
-## Using it
+The **stubs** have a row for each check, and a column for each pay code.
 
-It opens on a made-up company, whose year has seven mistakes to find.
+```csv
+Employee ID,Name,Check,Work through,Paid on,Status,Pay,Life,Tax
+E1,Ann,101,2026-02-27,2026-03-06,Paid,2000.10,,240.01
+E1,Ann,102,2026-03-13,2026-03-20,Void,1500.20,,180.02
+E2,Bob,201,2026-02-27,2026-03-06,Paid,3000.30,25.00,360.04
+E3,Cy,301,2026-02-27,2026-03-06,Paid,1000.40,,120.05
+```
 
-- **Statements** shows how far off each box is, beside the likely causes. Point at a cause to light
-  up what it would fix and break. Review it to see its effect on every employee, and accept it.
-- **Open a box** to see it add up by pay code and by check, and which cause, or pair of causes,
-  explains it. If none does, it can be corrected by hand.
-- **Rules** says which codes feed each box, and the caps. An edit is a proposal until it's accepted,
-  and is saved until she accepts it, discards it or starts over.
-- **Corrections** lists what's accepted and the figures to change. Download the list or the
-  corrected statements, or withdraw an entry.
-- **Totals** adds up each box for the whole company, by quarter, beside the draft's total. It can be
-  printed or downloaded.
-- **Files** opens your own stubs, draft and rules as CSV. Download the sample's to see the layout.
-  It warns where the files don't fit each other, of pay that feeds no box, of a check that counts
-  though it's also listed as Void, and of an ID with different names. No warning stops a year or
-  changes a figure, and none shows while a file is refused. A draft that's chosen alone can be
-  opened as a revised draft.
+The **draft** has a row for each statement, and a column for each box.
+
+```csv
+Employee ID,Name,Box 1 Wages,Box 2 Tax
+E1,Ann,3500.30,420.03
+E2,Bob,3000.30,360.04
+E3,Cy,1000.40,120.05
+```
+
+The **rules** have Add, Subtract or nothing under each box. The last row is for any yearly caps.
+
+```csv
+Pay code,1,2
+Pay,Add,
+Life,Add,
+Tax,,Add
+Yearly cap,,
+```
+
+1. Click **Files**, and drop each file on its card. Type your company's name, and click **Check this
+   year**.
+2. The page says "2 of 3 statements have something to explain", and offers two likely causes:
+   - "Voided check 102 was counted" fixes Ann's statement, and breaks none.
+   - "Life is ignored in box 1" fixes Bob's, and breaks none.
+3. Click **Review** on the first to see its effect on every employee, and then click **Accept**.
+4. Click **Review** on the second. It asks which is wrong, so choose **The draft**, and click
+   **Accept**. The page now says "Every difference is explained".
+5. Click **Corrections**, and then **Download the list**. This is the file for the provider. A
+   spreadsheet doesn't show the quotes that some rows have.
+
+```csv
+Employee ID,Name,Box,Draft,Correct,Change,Why
+"E1","Ann","1","3500.30","2000.10","-1500.20","Voided check 102 was counted"
+"E1","Ann","2","420.03","240.01","-180.02","Voided check 102 was counted"
+E2,Bob,1,3000.30,3025.30,25.00,Life is ignored in box 1
+```
+
+Each screen does a little more than that.
+
+- **Statements** shows how far off each box is. Point at a cause to light up what it would fix and
+  break. Open a box to see it add up by pay code and by check, to see which cause or pair of causes
+  explains it, or to correct it by hand.
+- **Rules** lets you try a change to a pay code or a cap.
+- **Corrections** also downloads the corrected statements, and lets you withdraw an entry.
+- **Totals** adds up each box by quarter, and can be printed or downloaded.
+- **Files** also downloads the open year's three files, and opens a revised draft.
 - **Comparison** shows what a revised draft did with each wrong box, and can be downloaded.
 
-The search tries pay codes that feed a box differently (for everyone, or for a few people), a
-different or missing cap, voided checks, checks across either end of the year, checks left out or
-counted twice, and swapped digits. A cause fits to the cent, but fitting doesn't make it true.
+## What is proved, and what is only tested
 
-The title of a cause about several checks that were voided, left out or counted twice gives their
-pay dates, earliest first, and a long list is shortened as names are. In a person's box, and on
-their rows of the downloaded list, it names just their own checks, earliest paid first, by number or
-else by date. That list is never shortened.
+These promises must always hold. What's *proved* has been shown by the compiler to hold for every
+input. What's *only tested* has held on written examples, and often on generated years too.
 
-People only share a cause about a code that's wrong for a few if the draft did just the same with
-that code, in the same boxes, for each of them. If a saved year has an entry that joins different
-mistakes, it's kept, and its title says which is whose.
+| | The promise | Checked by |
+|-|-|-|
+| 1 | Every box is exact to the cent, and a cap applies once to each employee's year. | **Proof** |
+| 2 | No cent is lost between the files and the downloads. | **Proof** of each step |
+| 3 | A voided check counts in no box, whatever the signs of its amounts. | **Proof** |
+| 4 | Before a year opens, you're told of all pay that feeds no box. | **Proof** of the list |
+| 5 | You're also told of every check that counts though it's listed as Void. | **Proof** of the list |
+| 6 | A proposed change shows what it would break, as well as what it would fix. | **Proof** |
+| 7 | Accepting a cause adds it to the correction list. | **Proof** |
+| 8 | A comparison has every wrong box once, and ticks off just the correct ones. | **Proof** |
+| 9 | A revised draft changes no correct figure, and loses no missed correction. | **Proof** |
+| 10 | The company's totals are exact, and no check counts in two quarters. | **Proof** |
+| 11 | The order of a file's rows changes no box and no total. | Tests, and proof in part |
+| 12 | The order of the stubs' rows never changes which checks are blamed ([one limit](#limits)). | Tests only |
+| 13 | A correction's reason never gives a check or a mistake that's only someone else's. | Tests only |
+| 14 | Stubs that are downloaded open again with the same figures. | Tests only |
 
-Anyone who has a wrong box, and whose statement is absent or all zeros, has a cause of their own
-while any of their boxes is unexplained: "Bob was left out of the draft". It explains all of their
-boxes at once. No pay code is blamed for them alone, but a check that fits is still offered.
+**The search for causes, the wording, the other warnings, saving and all that's drawn on the screen
+are only tested.** Each proof also stops somewhere, and tests take over from there:
+
+1. A rebuilt box, an explained one and a matching one are proved to be as [Boxes](#boxes) says. Of a
+   box's breakdown, it's only proved that every check is listed, and that the running total ends at
+   the box's figure.
+2. It's proved that an amount is read just as its digits and sign say, and is read back the same
+   from a download. It's also proved that each employee gets just their own checks and figures, that
+   each cell of the draft and the rules goes in its own box, and that formatting keeps every cent
+   and the sign. Each downloaded row of the correction list and the corrected statements is proved
+   to have its figures beside the right name. The few lines that join these steps are only tested.
+   So are splitting and writing CSV, which column is which, dates, other spellings of an amount,
+   that a good file isn't refused, and downloading the stubs and the rules.
+3. Which rows are cancelled in the first two steps of [Voids](#voids) is proved, as is when a
+   reversal has the file refused, and that every other row is kept as it was. It's only tested which
+   rows are reversals, that both ways of writing a void give the same figures and causes, and that a
+   check that's listed twice is refused.
+4. The list is proved to have just those codes, in order, with exact totals. It's only tested that
+   the screen shows all of it, for the year and the rules that are about to be used.
+5. The list is proved to have just those checks. It's only tested that every Void row leaves a
+   voided check, and that the screen shows all of the list, in order, for the year about to open.
+6. Each preview is proved to be worked out as [Previews](#previews-and-rule-changes) says, and a
+   cause's card to have every effect of blaming the draft for it. Accepting or withdrawing a rule
+   change is proved to disturb no other rule or cap. It's also proved that an entry is only accepted
+   or withdrawn in the dialog that previews it, and that only what the Files screen has ready is
+   opened, or the sample once you agree. Those two proofs rest on Stet's experimental model of a
+   page, and assume that nothing else changes the saved year. It's only tested that the dialog
+   carries out the change that it shows, that a file of rules is compared with the year that's open,
+   and how your edits are gathered into one proposal and saved.
+7. It's proved that accepting or withdrawing changes just that entry, that blaming the draft never
+   changes the rules, and that the list has just the explained boxes, once each, with their rebuilt
+   figures. Each is proved to have a reason, and only accepted causes about that box. Which of those
+   are named is only tested.
+8. Given the two drafts' figures, each row is proved to have its own three figures and the result
+   that [the table](#revised-drafts) gives. A Partly made box is proved to be explained by one cause
+   alone, but that none is overlooked is only tested. So are the rows' order, the names, the counts,
+   the download, and that the revised figures are those in your file.
+9. It's also proved that everyone keeps their own checks, that the tax year and the rules stay, and
+   that a box which now has its correct figure matches. It's only tested what a changed box keeps,
+   which causes leave the list, when the offer is made, whose statements the tick keeps, that each
+   proved step is handed what it expects, such as no ID twice, and how long the comparison lasts.
+10. Each figure is proved to be as [Totals](#totals-by-quarter) says, and to be downloaded whole.
+    It's only tested that the screen uses the rules in force and the open draft, and that a revised
+    draft leaves the quarters as they were.
+11. It's proved that the order of the employees and of their checks changes no box and no total.
+    That the order of the rows plays no part in reading a file is only tested.
+
+## The rules
+
+### Files
+
+- An amount is never rounded, and has to be under a billion dollars. Its commas have to be between
+  the thousands, so 12,50 and 0,500 are refused.
+- Unless you type a tax year, new stubs set it to the one with the most checks, or to the earlier
+  one if there's a tie.
+- The open year stands in for any file that you don't choose. While a file is refused, no year can
+  be opened, and no warning or preview is shown.
+- Opening a file, other than as a revised draft, or changing the tax year starts a new correction
+  list, after asking. Accepted rule changes are kept, unless the file is one of rules.
+- People are matched by ID. Someone who's in only one file is checked against zero.
+- A statement has the draft's name, or else the one on the ID's first stub. Two employees with the
+  same name are each shown with their ID.
+- Where IDs are in alphabetical order, that ignores case and goes a character at a time, so E10 is
+  before E2.
+- The downloaded rules include those for codes and boxes that the open year doesn't have.
+- The open year is saved in the browser, unencrypted.
+
+### Voids
+
+To void a check, either mark its own row Void, or leave that and add a Void row that negates it. One
+row *negates* another if it has the same employee, the same check number (not blank) and exactly
+opposite amounts (not all zero). The two can be anywhere in the file. They're matched in three steps
+as the file is read.
+
+1. A *reversal* is a Void row whose amounts add up to less than zero. It cancels one row that it
+   negates: one that's already Void, or else the earliest paid, or else the first in the file. Its
+   own date has to be readable, but doesn't matter, and no row is cancelled twice. The two become
+   one voided check, with the cancelled row's dates and amounts, and are downloaded as one Void row.
+2. Then each voided check cancels one row that's still Paid, if it negates any. On either side, the
+   earliest paid goes first, or else the first in the file. The two become one voided check, with
+   the Paid row's dates and amounts, which cancels nothing further. It's downloaded as two rows, one
+   Paid and one Void.
+3. Only then is the file refused if a numbered check is listed twice. Two identical rows that are
+   both cancelled are refused too, just as two identical Void rows are.
+
+Any other negative Paid row is an adjustment, which counts. A Void row and a Paid row with the same
+amounts are a void and its reissue, so the Paid row counts. It also counts if the Void row has blank
+or other amounts.
+
+### Warnings
+
+The Files screen warns of these, in this order. No warning stops a year or changes a figure.
+
+1. Someone is paid, but isn't in the draft.
+2. Someone is in the draft, but isn't paid in the tax year.
+3. An ID has different names, within the stubs or between them and the draft. Case, commas, spacing
+   and the order of the words make no difference, so Ann De Luca is DELUCA, Ann. A blank is no name,
+   and nor is the ID itself, which the downloads write for a blank. A name that's spelled in several
+   ways is shown in the one that's first alphabetically. If the open year stands in for the draft,
+   or a new draft has no name, the statement's name is the one that's compared.
+4. A box has no rule.
+5. A box is in the rules, but not in the draft.
+6. A pay code is in the rules, but not on the stubs.
+7. A check counts in the tax year, though the same employee has a voided check with its number (not
+   blank). Every such check is named, in order of ID and then pay date. The sample has none.
+8. A pay code is on a check that counts in the tax year, but feeds none of the draft's boxes. Every
+   such code is named, in the order of the columns, with its total for everyone. That's so even if
+   it's left blank on purpose, or adds up to nothing. The sample's Mileage is one, so starting over
+   names it too.
+
+### Boxes
+
+- A check counts in the year that it's paid, unless it's voided. So December's work that's paid in
+  January belongs to January.
+- A box is *rebuilt* as the exact total of its codes on the checks that count, cut to its cap once.
+  It can be negative.
+- A box *matches* if the draft has that figure to the cent, and no accepted cause says otherwise.
+- A wrong box is *explained* if the accepted causes lead to the draft's figure, to the cent. The
+  checks are added up as the draft counted them, and cut to the draft's cap once. Any typing slip or
+  correction by hand comes on top. Where two causes disagree, the later holds.
+- Any other box is *unexplained*, and shows what's left after the accepted causes.
+
+### Causes
+
+The search tries pay codes that feed a box differently, for everyone or for a few people. It also
+tries a different or missing cap, voided checks, checks across either end of the year, checks that
+were left out or counted twice, and swapped digits. A cause fits to the cent, but fitting doesn't
+make it true.
+
+- When a cause is the same for everyone, the figures can't tell whether the draft or your rules are
+  wrong, so the page asks. Blaming the draft lists its figures for correction, and blaming the rules
+  changes them. In the sample, the rules have last year's cap on box 3.
+- People only share a cause about a code that's wrong for a few if the draft did just the same with
+  that code, in the same boxes, for each of them.
+- Someone's statement is *missing* if they have a wrong box, and it's absent from the draft or all
+  zeros. While any of their boxes is unexplained, they have a cause of their own, such as "Bob was
+  left out of the draft", which explains them all at once. No pay code is blamed for them alone, but
+  a check that fits is still offered.
 
 ### When several checks fit
 
 The figures can't say which of a salaried person's checks was miscounted, so **this rule is a
-guess**. Where several of a person's checks fit the same kind of cause equally well, it blames:
+guess**. The corrected figure is the same either way. Where another of a person's checks would fit
+too, of whatever kind, the cause's review says so, and names the person.
+
+Checks fit equally well if they explain the same boxes. Among those, an ordinary check is only
+blamed where no voided or year-boundary check fits, and one check is blamed before several that only
+fit together. Of the checks that are left for one kind of cause, the page blames:
 
 1. the pay date that fits the most people,
 2. then the one nearest December 31 of the tax year,
 3. then the later,
 4. and on one date, the last by number, alphabetically, so 9 rather than 10.
 
-An ordinary check is only blamed where no voided or year-boundary check fits. Where another of a
-person's checks would fit too, of whatever kind, the cause's review says so, and names the person.
+A pay date fits everyone who has such a check on it, for that kind of cause, even if another is
+blamed for them. Checks with the same date and number go by their work dates, and then by their
+amounts.
 
-Checks fit equally well if they explain the same boxes. A pay date fits everyone who has such a
-check on it, for that kind of cause, even if another is blamed for them. One check is blamed before
-several that only fit together. Checks with the same date and number go by their work dates, and
-then their amounts.
+### Previews and rule changes
 
-## How a void may be written
+- A preview has every employee in it, and shows the correction list as it would be after the change.
+- A statement is *broken* if any of its boxes stops agreeing, whatever else is fixed in it, and is
+  *fixed* if it comes to match. You can still accept an entry that breaks statements, by a button
+  that says so.
+- An edit on the Rules screen is a proposal. It's saved until you accept it, discard it or start
+  over.
+- A file of rules has a preview too, of the very year that's then opened. If the stubs, the draft
+  and the tax year stay, it starts from the open year with its accepted causes. Opening the file
+  clears those, so a box that loses its explanation is shown as broken. With new figures too, the
+  two sets of rules are compared with no cause accepted.
 
-Either mark the check's own row Void, or leave it and add a Void row that negates it. One row
-negates another if it has the same employee, the same check number (not blank) and exactly opposite
-amounts (not all zero). The two can be anywhere in the file.
+### Corrections and their reasons
 
-1. Reversals are matched first. A reversal is a Void row whose amounts add up to less than zero. It
-   cancels one row that it negates: one that's already Void, or else the earliest paid, or else the
-   first in the file. Its own date doesn't matter, and no row is cancelled twice. The two become one
-   voided check, with the cancelled row's dates and amounts, and are downloaded as one Void row.
-2. Then each voided check cancels one row that's still Paid, if it negates any. On either side, the
-   earliest paid goes first, or else the first in the file. The two become one voided check, with
-   the Paid row's dates and amounts, which cancels nothing further. It's downloaded as two rows, one
-   Paid and one Void, so that it opens again with the same figures.
-3. Only then is a check refused for being listed twice.
+A box is only corrected once it's fully explained, and then it gets its rebuilt figure.
 
-Any other negative Paid row is an adjustment, which counts. A Void row and a Paid row with the same
-amounts are a void and its reissue, and the Paid row also counts if the Void one has blank or other
-amounts. So the Files screen names each check that counts in the tax year, if the same employee has
-a voided check with its number (not blank). They're in order of ID and then pay date.
+- Its reasons are the accepted causes that *move* its figure, which means that they change it either
+  alone or by being taken away. If they cover for each other so that none does, its reasons are all
+  the causes that are about that box.
+- A cause for everyone isn't a reason for someone whose statement is missing. Nor is it for someone
+  whose own cause was accepted later, and feeds the same codes to that box in another way.
+- The title of a cause about several checks that were voided, left out or counted twice gives their
+  pay dates, earliest first. A long list of those is shortened, as one of names is.
+- In a person's box, and on their rows of the download, that cause names just their own checks. They
+  go earliest paid first, by number or else by date, and that list is never shortened.
+- If a saved year has an entry that joins different people's mistakes with one pay code, it's kept.
+  Its title says which is whose, and each person is given just their own.
 
-There are two limits:
+### Revised drafts
 
-- A negative Void row that cancels nothing has the file refused, with its line, since it can't be
-  told from a reversal whose check is missing. So to void a refund, leave it Paid and negate it.
-- An adjustment that exactly negates a voided check needs another number if it's to count.
+When a draft is the only file chosen and the tax year is unchanged, you can open it as a revised
+draft, if it has the same boxes in any order. The stubs and the rules in force stay, and its order
+of boxes and rows becomes the year's. Someone who's absent from either draft has zeros in it, and
+someone who's left with no stubs and no statement is only in the comparison.
 
-Rows are matched as a file is read. A saved year keeps the figures that it had, with no notice,
-until its stubs are opened again.
+If you tick "It has only the statements that changed", those who are absent from the file keep their
+earlier statements, and people keep their places. The tick is cleared when that file is replaced.
+"Check this year" ignores it, and asks first.
 
-## Revised drafts
-
-When a draft is the only file chosen and the tax year is unchanged, it can be opened as a revised
-draft, if it has the same boxes in any order. The stubs and the rules in force stay. People are
-matched by ID, and someone who's absent from either draft has zeros in it. If she ticks "It has only
-the statements that changed", those who are absent from the file keep their earlier statements.
-
-The comparison has each box that's wrong in either draft, where correct means rebuilt from the stubs
-and listed means among the figures to change. Rows go in this order, then alphabetically by ID, then
-in the earlier draft's order of boxes. The first five results have to go back to the provider.
+The comparison has each box that's wrong in either draft. Here *correct* means rebuilt from the
+stubs, and *listed* means among the figures to change. The first five results have to go back to the
+provider.
 
 | Result | The earlier figure | The revised figure |
 |-|-|-|
@@ -118,266 +302,115 @@ in the earlier draft's order of boxes. The first five results have to go back to
 | Made | listed | correct |
 | Put right | wrong, not listed | correct |
 
-It's shown before the draft is opened, and is then saved with the year as a record of that moment,
-which later causes and rule changes don't alter. The correction list carries over, box by box:
+Its rows go in that order, then alphabetically by ID, and then in the earlier draft's order of
+boxes. Each shows the ID, and the revised statement's name or else the earlier one's.
+
+You see the comparison before the draft is opened. It's then saved with the year as a record of that
+moment, which later causes and rule changes don't alter. Each revision is compared with the draft
+before it, replaces the last comparison, and has the next number, as in "draft 2". Opening a year in
+any other way drops the comparison and the number, after asking. A year that was saved without a
+number is on its first draft.
+
+The correction list carries over, box by box:
 
 - A box that's unchanged and still wrong keeps its accepted causes.
 - A partly made box keeps only the reason that explains it, or the earliest accepted if several do.
 - Every other box keeps no cause, and is searched as usual if it's wrong.
-- A cause that no longer moves any figure leaves the list. Rule changes stay on it.
+- A cause leaves the list if it no longer moves any figure, listed or not. Of causes that only cover
+  for each other, the later leaves, so that the box stays explained. Rule changes stay on the list.
+- An entry that's carried over keeps its wording, and is marked, since it now holds in fewer boxes.
+  If the same mistake turns up in another box, it's offered again and makes a second entry. A cause
+  that's accepted later applies to every box that it's about.
 
-A cause that's accepted later applies to every box that it's about. Each revision is compared with
-the draft before it, replaces the last comparison, and has the next number, as in "draft 2". Opening
-a year in any other way drops the comparison and the number, after asking. A year that was saved
-without a number is on its first draft.
-
-## Totals by quarter
+### Totals by quarter
 
 The Totals screen is for tying the statements to the four quarterly returns. It has a row for each
-box, in the draft's order.
+box, in the open draft's order. Someone who's in only one file counts on that side.
 
-- **Q1 to Q4** are what the checks paid in that calendar quarter of the tax year add to the box, for
-  everyone. A voided check is in no quarter, whenever it was voided. A quarter can be negative.
+- **Q1 to Q4** are what the checks that count add to the box in each calendar quarter, for everyone.
+  They go by the date paid, and a quarter can be negative. A voided check is in no quarter, whenever
+  it was voided. They follow the rules in force, so they aren't changed by a proposal, by a cause
+  that blames the draft, or by a revised draft.
 - **A cap** applies to each employee's year so far. Their part of a quarter is what their box holds
   at the end of it, less what it held at the start. So with a cap of 5,000 and pay of 3,000 a
-  quarter, they add 3,000, 2,000, 0 and 0. Pay that's taken back only lowers a quarter by as much as
-  it brings them below the cap.
+  quarter, they add 3,000, 2,000, 0 and 0. A check never changes an earlier quarter, and pay that's
+  taken back only lowers one by as much as it brings them below the cap.
 - **Year** is the four quarters added up, which is also everyone's rebuilt box added up.
 - **Draft** is the box added up over the open draft's statements, with no correction made.
 - **Difference** is Draft minus Year, and stands out unless it's zero. Zero is 0.00, and is never
   called a match, since two people's mistakes can cancel.
 
-Someone who's only in the stubs, or only in the draft, counts on that side. The quarters go by the
-rules in force, so neither a proposal nor a cause that blames the draft changes them. A revised
-draft changes only Draft and Difference, though its order of boxes becomes the order of the rows.
-
-## The rules that it keeps
-
-**Totals are exact, and a cap applies once for each employee's year.** It's proved that:
-
-- A rebuilt box is the exact total of the codes on that year's checks, cut to the cap once. A voided
-  check, one paid in another year, and the order of the checks never change it.
-- A box is explained if its accepted causes lead to the draft's figure. The checks are added up as
-  the draft counted them, and cut to the draft's cap once. Any typing slip or correction by hand
-  comes on top. Where two causes disagree, the later holds.
-- A box only matches, or counts as explained, if it does so to the cent.
-
-**No cent is lost between the files and the downloads.** Each of these steps is proved:
-
-- An amount that's read is just what its digits and sign say, with nothing rounded, and is under a
-  billion dollars. Any such amount that's written as a download writes it is read back the same.
-- A row of the stubs becomes a check with the amounts in its own cells, and each employee gets their
-  own checks and no others. Each cell of the draft and of the rules goes in its own box. Joining the
-  stubs to the draft keeps everyone's checks and figures.
-- In the downloads of the correction list and the corrected statements, each row has every cent of
-  its figures, beside the right name.
-- Formatting a figure for the screen keeps its sign and every cent.
-
-The few lines that pass one step's answer to the next are only tested, against a plain model from
-the files to the downloads. So are splitting a CSV file into cells and writing one, which column is
-which, dates, which other spellings of an amount are accepted, that a good file isn't refused, and
-downloading the stubs and rules.
-
-**A voided check counts in no box, whatever the signs of its amounts, and the order of the rows
-changes no box.** It's proved that when an employee's reversals are applied:
-
-- Every other row is kept with its dates and amounts, and a Paid row is only voided by a reversal
-  with the same number and opposite amounts.
-- Each reversal takes one row, and no two take the same. Rows that are Void already go first, so a
-  reissue is only voided if it has a reversal of its own. Then it's the earliest paid, or the first.
-- Reversals are refused just when they outnumber the rows that they could cancel.
-
-And when the voided checks then cancel Paid rows:
-
-- Rows that negate each other are paired off, the earliest paid or else the first, until one side
-  runs out. A pair leaves one voided check, with the Paid row's dates and amounts, and every other
-  row is kept as it was.
-- No check still counts while a voided check that negates it has cancelled nothing.
-
-It's only tested which rows are reversals, that both ways of writing a void give the same figures
-and causes, and that the order of a file's rows changes no box. It's also only tested that a check
-listed twice is refused. That needs a check number, so two identical rows without one both count.
-
-**Stubs that are read and then downloaded open again with the same figures.** This is only tested,
-on rows of any sign and status.
-
-**Before a year is opened from the Files screen, she's told of every pay code that's paid in it and
-feeds no box.** It's proved that the list has just the stubs' codes that are on a check that counts
-in the tax year, and feed none of the draft's boxes. They're in the order of the columns, each with
-its exact total for everyone. It's only tested that the screen shows this list, whole, for the year
-and the rules that are about to be used.
-
-**Before a year is opened from the Files screen, she's told of every check that counts although it's
-also listed as Void.** It's proved that the list has just the checks that count in the tax year and
-share a number with one of the same employee's voided checks. It's only tested that every Void row
-leaves such a voided check, and that the screen shows this list, whole and in order, for the year
-that's about to be opened. The sample has no such check.
-
-**The order of the stubs' rows never changes which checks a cause blames.** This is only tested, on
-shuffled years with planted mistakes, and against a plain model of the rule for ties. It starts from
-the checks that are left once voids are matched. If two rows differ only in their work dates and
-just one is cancelled, it's still the first in the file, which can decide whether the other is a
-year-boundary check.
-
-**A correction's reason never gives a check or a mistake that's only someone else's.** This is only
-tested, on the download for causes that any of three people share, including those that a saved year
-may hold, and on causes for everyone that are accepted beside a person's own.
-
-**A proposed change shows what it would break as well as what it would fix.** It's proved that:
-
-- A preview has every employee in it. A statement in which any box stops agreeing is marked as
-  broken, whatever else is fixed in it, and one which comes to match is marked as fixed. A box that
-  stays explained isn't broken, even if its corrected figure changes.
-- A cause's card has every effect that blaming the draft for it would have.
-- A preview is of the list as it would be after the change. Accepting a rule change applies just
-  that change, and every other feed and cap stays as it was. Withdrawing an entry disturbs no feed
-  or cap but its own.
-- A file of rules has a preview, and that's of the very rules and books that are opened. If the
-  stubs, the draft and the tax year stay the same, it starts from the open year's statements, with
-  their accepted causes.
-- An entry is only accepted or withdrawn in the dialog that previews it. The only year or revised
-  draft that can be opened is the one that the Files screen has ready, or the sample once she
-  agrees. Both proofs rest on Stet's experimental model of a page, and assume that nothing else
-  changes the saved year.
-
-It's only tested that the page draws these previews, that the dialog carries out the change that it
-shows, that a file of rules is compared with the year that's open, and that the rule editor gathers
-her edits into one proposal.
-
-**Accepting a cause adds it to the correction list.** It's proved that:
-
-- Accepting or withdrawing changes just that entry, and blaming the draft never changes the rules.
-- The list that the page is given has each fully explained box once, and no other box. A corrected
-  figure is the rebuilt one.
-- Every correction has a reason, and each reason is an accepted cause that's about that employee's
-  box. Which of those causes are named is only tested.
-
-**Every box that's wrong in either draft is in the comparison once, and it's Made or Put right just
-when its revised figure is correct to the cent.** That's proved, given the two drafts' figures. It's
-also proved that each row has its own three figures, and the result that the table above gives. Of
-Partly made, it's proved that one accepted cause alone explains each such box, and only tested that
-none is overlooked.
-
-It's only tested that the revised figures, which are compared and then opened, are those in her
-file. So are the order of the rows, the names, the counts and the download.
-
-**Opening a revised draft changes no correct figure, and loses no missed correction. Every box that
-then agrees with the stubs shows as matching.** It's proved that:
-
-- Everyone keeps just their own checks, and the tax year stays.
-- With the same checks, tax year and boxes, every correct figure stays as it was, and a box that has
-  its correct figure matches. The rules in force are unchanged.
-- A box that's unchanged and still wrong is explained by just as much as it was, so a missed
-  correction stays listed.
-
-The rest of the carrying over is only tested, against a plain model over several rounds: what a
-changed box keeps, and which causes leave. It's also only tested when the offer is made, that it
-needs the same boxes, whose statements the tick keeps, that each proved step is handed what it
-expects, such as no ID twice, and that the comparison and the number last until they're dropped.
-
-**The company's totals are exact to the cent, no check counts in two quarters, and the order of the
-rows in the files changes none.** It's proved that:
-
-- Each of the draft's boxes has one total, in order, whose quarters and Draft are just as described
-  above. The Year is everyone's rebuilt box added up, and nobody's year so far goes over the cap.
-- In a box with no cap, a check adds its amount to the quarter that it's paid in, and to no other.
-  With a cap, it can also change what's left for later quarters, but never changes an earlier one.
-  A voided check, or one paid in another year, changes none.
-- The order of the employees, and of each one's checks, changes no total.
-- A row of the download has every cent of its quarters, Year, Draft and Difference.
-
-That the order of a file's rows plays no part in reading it is only tested, against a plain model
-from the files to the download. It's also only tested that the screen shows these totals for the
-rules in force and the open draft, and that a revised draft leaves the quarters as they were.
-
-The proofs are about calls that return: a total too large for 64 bits would stop with an error,
-which is checked as the page runs. The limit of a billion dollars keeps real files far from that.
-
-These are only tested too: the search for causes, the wording, the other warnings about files,
-saving, and all that's drawn. Of a box's breakdown, it's only proved that every check is listed and
-that the running total ends at the box's figure. The search can miss a cause, most likely when three
-mistakes meet in one box, or when two codes are both wrong for just one person. Where two of a
-person's checks would fit equally well, its guess may be the wrong one, though the corrected figure
-is the same.
+The download has only the table. Its name has the tax year, and a revised draft's number.
 
 ## Limits
 
-- Two identical rows with no check number both count, with no warning. So a direct deposit that's
-  listed twice looks like a check that the draft left out.
-- A rule change that alters a listed correction isn't counted as breaking it, so long as the box
-  stays explained. Its preview says "Only moves".
-- A year that's too large to save is only warned of while it's open. A reload brings back the year
-  before it, with no notice.
+**In the files**
+
 - A date such as 01/03/2026 is read with the month first. There's no warning that it may have the
   day first, so a monthly payroll that's written that way is all in Q1.
+- Two identical rows with no check number both count, with no warning. So a direct deposit that's
+  listed twice looks like a check that the draft left out.
+- A reversal that cancels nothing has the file refused, with its line. A refund that's marked Void
+  can't be told from one, so to void a refund, leave it Paid and negate it.
+- An adjustment that exactly negates a voided check needs another number if it's to count.
+- Of two rows that differ only in their work dates, a void cancels the first in the file. That can
+  decide whether the other is a year-boundary check, and so which cause is offered.
+- Your own files keep the open year's company name, which at first is the sample's, unless you edit
+  that field.
+
+**In the search**
+
+- It can miss a cause, most likely when three mistakes meet in one box, or when two codes are both
+  wrong for just one person.
 - If two pay codes would explain one person's box equally well, a cause for that person alone names
   only the one whose column comes first.
-- The search doesn't try a cap that was applied to each check. Such a draft may get no cause, or one
-  that takes its figure for a yearly cap.
+- It doesn't try a cap that was applied to each check. Such a draft may get no cause, or one that
+  takes its figure for a yearly cap.
 - Nor does it try a cap that isn't a round hundred, if only one person reaches it.
-- Her own files keep the open year's company name, which at first is the sample's, unless she edits
-  that field.
-- The Corrections screen cuts off a long name, and with it the ID that tells two namesakes apart. The
-  downloads, the printout and a phone's screen have it whole.
-- Just after a cap is typed, a click on Review can be lost, since the button moves as it's pressed.
+
+**In the corrections**
+
+- Correcting one box, by hand or by a cause that's offered for someone else too, can give half a
+  statement to someone whose statement is missing. The corrected statements have zeros in their
+  other boxes, until those are explained.
+- A rule change that alters a listed correction isn't counted as breaking it, so long as the box
+  stays explained. Its preview says "Only moves".
+
+**In the browser**
+
+- The Corrections screen cuts off a long name, and with it the ID that tells two namesakes apart.
+  The downloads, the printout and a phone's screen have it whole.
+- Just after you type a cap, a click on Review can be lost, since the button moves as it's pressed.
   A second click works.
-- Of two rows that differ only in their work dates, a void cancels the first in the file.
-- Correcting one box can give half a statement to someone who's left out of the draft.
-
-## What was decided where the brief is silent
-
-- A check counts in the year that it's paid, so December's work paid in January belongs to January.
-- Unless she types a tax year, new stubs set it to the one with most checks, or the earlier one if
-  there's a tie.
-- When a cause is the same for everyone, the figures can't tell whether the draft or the rules are
-  wrong, so the page asks. Blaming the draft lists its figures for correction, and blaming the rules
-  changes them. In the sample, the rules have last year's cap on box 3.
-- An unexplained box shows what's left after the accepted causes, and isn't corrected until that's
-  nothing. An entry that breaks statements can still be accepted, by a button that says so.
-- Two employees with the same name are each shown with their ID.
-- A code that feeds no box is named even if it's left blank on purpose, or adds up to nothing. The
-  sample's Mileage is one, so starting over names it too.
-- An ID is warned of if it has different names, within the stubs or between them and the draft.
-  Case, commas, the order of the words and spacing make no difference, so Ann De Luca is DELUCA,
-  Ann. A blank name is no name, and nor is the ID itself, which the downloads write for a blank. A
-  name that's spelled in several ways is shown in the one that comes first alphabetically.
-- A statement has the draft's name, or else the one on the ID's first stub. If the open year stands
-  in for the draft, or a new draft has no name, the statement's name is the one that's compared.
-- A box can be negative. Someone who's in only one file is checked against zero.
-- A reversal still needs a date that can be read. Two identical rows that are both cancelled are one
-  voided check listed twice, and are refused just as two identical Void rows are.
-- Commas in an amount have to be between the thousands, so 12,50 and 0,500 are refused.
-- A correction names the causes that move its figure, alone or by being left out. If they cover for
-  each other so that none does, it names every cause that's about that box.
-- A cause for everyone isn't a reason for someone who was left out of the draft, or whose own cause
-  was accepted later and feeds the same codes to that box in another way.
-- Someone who's left out of the draft can still have one box corrected by hand, or by a cause that's
-  offered for someone else too. The corrected statements then have zeros in their other boxes, until
-  those are explained.
-- Opening a file of rules clears the correction list, so its preview shows a box that loses its
-  explanation as broken. With new figures too, it compares the rules with no cause accepted.
-- While a file is refused, no year can be opened, so the preview of a file of rules waits too.
-- Opening a file, other than as a revised draft, or changing the tax year starts a new correction
-  list, after asking. Accepted rule changes are kept, unless the file is one of rules.
-- IDs are in alphabetical order whatever their case, and a character at a time, so E10 is before E2.
-- An entry that's carried over keeps its wording, and is marked, since it now holds in fewer boxes.
-  If the same mistake turns up in another box, it's offered again and makes a second entry.
-- A carried cause still moves a figure, listed or not, if it does so alone or by being left out. Of
-  causes that only cover for each other, the later leaves, so that the box stays explained.
-- The tick is about one file, and is cleared when that's replaced. It's only for a revised draft, so
-  "Check this year" ignores it, and asks first.
-- A revised draft's order of boxes and rows becomes the year's. With the tick, people keep their
-  places. Someone who's left with no stubs and no statement is only in the comparison.
-- The comparison always shows IDs. It has the revised statement's name, or else the earlier one's.
-- The totals' download has only the table. Its name has the tax year, and a revised draft's number.
-- The downloaded rules include those for codes and boxes that the open year doesn't have.
-- The year is saved in the browser, unencrypted, where there's room for about 13,000 checks, or a
-  few less with a long comparison. A larger year still works, and the page says that it isn't saved.
+- There's room to save about 13,000 checks, or a few less with a long comparison. A larger year
+  still works, and the page says that it isn't saved. But a reload then brings back the year before
+  it, with no notice.
+- A saved year's voids aren't matched again. It keeps the figures that it had, with no notice, until
+  its stubs are opened again.
+- The proofs don't rule out a total that's too large for 64 bits, which would stop with an error.
+  The limit of a billion dollars keeps real files far from that.
+- Stet's pages are experimental, and this one has only been tried in Chromium.
 
 ## The code
 
-In site/src, payroll/ has the rules and their claims, search/ finds causes, files/ reads and writes
-CSV, and sample/ makes the sample. desk.stet has the state, and views/ has the screens.
+    stet run --watch    # serves the page, and follows your edits
+    stet test           # runs the tests, one of which follows the example above
+    stet prove          # proves the claims
+    stet release        # writes site/dist, for a host that answers every path with index.html
+
+| In site/src | What's there |
+|-|-|
+| payroll/ | Boxes, previews, corrections, comparisons and totals, with their claims and wording |
+| files/ | Reading the CSV files, matching voids, joining the files, and writing the downloads |
+| warnings/ | The eight warnings, and what finds each |
+| search/ | The search for causes, with the rule for when several checks fit in ties.stet |
+| sample/ | The made-up company |
+| desk.stet, views/ | What's open and saved, and the screens |
+| test_helpers/ | What the tests share. The tests themselves are beside the code that they check |
+
+In the code, a `Change` is one way in which a draft departs from the rules, and a `Cause` is a story
+that's made of changes. A `Finding` is a cause that has been tried on every statement. Once it's
+accepted it's an `Entry`, and if that blames the draft, its changes and their boxes are a `Fault`.
 
 The tables, dialogs, tabs, toasts, drop zones and icons are Stet's own. Two parts were left.
 extra/undo would change the rules without a preview, so an entry is withdrawn instead.
